@@ -1,0 +1,36 @@
+// The bridges that the office works on.
+import error
+import json { Json }
+import sql { Row }
+import server/db { Page, Tx }
+import server/http { Created, SignedIn }
+import server/owned
+import server/verbs { Verbs }
+import ./access { Analyst }
+
+pub fn add_routes(edit router: http.Router<Text>) {
+  router.read("GET /bridges", list_bridges)
+  router.change("POST /bridges", add_bridge)
+}
+
+// Reads a list's `after` and `limit` from the query string.
+pub type Paging = owned.Wanted<100>
+
+// `units` is a label for readers, such as "kN, m". Nothing is converted.
+pub data Bridge is Json, Row { id: Int, name: Text, units: Text }
+
+fn list_bridges(_: SignedIn<Text>, paging: Paging) -> Page<Bridge> {
+  db.page<Bridge>(access.bridges(), "id", paging.page())
+}
+
+type Label = Text where 1 <= it.char_count() <= 200
+data NewBridge is Json { name: Label, units: Label }
+data Added is Json, Row { id: Int }
+
+fn add_bridge(analyst: Analyst, edit tx: Tx, new: NewBridge) -> Created<Added> {
+  added = tx.execute_one<Added>("""
+    insert into {access.bridges_to_add(analyst)} (name, units) values ({new.name}, {new.units})
+    on conflict (name) do nothing returning id
+    """)
+  Created(added else fail error.conflict("a bridge has that name already", code: "name_taken"))
+}
