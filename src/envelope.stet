@@ -1,0 +1,193 @@
+// Finds the worst high or low that a set of combinations gives at one point. A load is known by its
+// position in `forces`, which has every load's unfactored force at that point.
+import ./amounts {
+  Amount, Extreme, Factor, Factored, Force, Total, factored, is_rounded_toward, max_loads, toward,
+}
+
+// Loads that exclude each other have the same `group`. Any other load has one to itself.
+pub data Term { load: Size, group: Size, factor: Factor }
+
+// A combination's terms from one group, of which at most one is applied.
+pub data Slot { terms: List<Term>, is_optional: Bool } where is_optional or terms.size == 1
+
+pub data Combination { name: Text, slots: List<Slot> }
+  where slots.size <= max_loads and keeps_groups_apart(slots)
+
+fn keeps_groups_apart(slots: [Slot]) -> Bool {
+  every later in 0..slots.size {
+    every earlier in 0..later {
+      slots[earlier].terms.all(a => slots[later].terms.all(b => a.group != b.group))
+    }
+  }
+}
+
+pub data Contribution { term: Term, is_optional: Bool, amount: Factored }
+
+// What one combination gives for one extreme.
+pub type Figure { pub readonly force: Total, pub readonly contributions: List<Contribution> }
+  claim @force.units == @contributions.sum(each => each.amount.units)
+
+// ## What the claims mean
+
+// A load's force times its factor, with nothing rounded, in ten-millionths.
+pub spec fn exact(term: Term, forces: [Force]) -> Int {
+  if term.load < forces.size { forces[term.load].units * term.factor.units } else { 0 }
+}
+
+// An arrangement says which term of each slot is applied. A number that isn't a term's position
+// leaves an optional slot out.
+pub spec fn exact_pick(slot: Slot, pick: Int, forces: [Force]) -> Int {
+  if not slot.is_optional { return exact(slot.terms[0], forces) }
+  if 0 <= pick < slot.terms.size { exact(slot.terms[pick], forces) } else { 0 }
+}
+
+pub spec fn exact_total(slots: [Slot], picks: [Int], forces: [Force]) -> Int {
+  last = slots.last() else return 0
+  pick = picks.get(slots.size - 1) else -1
+  exact_total(slots[..slots.size - 1], picks, forces) + exact_pick(last, pick, forces)
+}
+
+// No arrangement of the combination's loads, worked out exactly, is worse than `force`.
+pub spec fn covers(
+  force: Total,
+  combination: Combination,
+  forces: [Force],
+  extreme: Extreme,
+) -> Bool {
+  every picks: List<Int> {
+    toward(extreme, exact_total(combination.slots, picks, forces))
+      <= toward(extreme, force.units * 10_000)
+  }
+}
+
+spec fn is_from(contribution: Contribution, slot: Slot) -> Bool {
+  slot.terms.has(contribution.term) and slot.is_optional == contribution.is_optional
+}
+
+// It's the load's factored force, and if the load is optional then it makes the extreme worse.
+spec fn is_warranted(contribution: Contribution, forces: [Force], extreme: Extreme) -> Bool {
+  is_rounded_toward(extreme, contribution.amount.units, exact(contribution.term, forces))
+    and (not contribution.is_optional or toward(extreme, exact(contribution.term, forces)) > 0)
+}
+
+// ## The search
+
+// Of two terms that are equally bad, the first is chosen.
+fn Slot.worst(self, forces: [Force], extreme: Extreme) -> Contribution? {
+  claim @is_optional or result is not none
+  claim if result is some(chosen) {
+    is_from(chosen, self) and is_warranted(chosen, forces, extreme)
+  }
+
+  claim every pick: Int {
+    toward(extreme, exact_pick(self, pick, forces))
+      <= toward(extreme, if result is some(chosen) { chosen.amount.units * 10_000 } else { 0 })
+  }
+
+  if not @is_optional {
+    term = @terms[0]
+    amount = factored(forces[term.load], term.factor, extreme)
+    return Contribution { term, is_optional: false, amount }
+  }
+
+  var worst: Contribution? = none, to_beat = 0
+  for at, term in @terms {
+    invariant to_beat >= 0
+    invariant if worst is some(chosen) {
+      is_from(chosen, self)
+        and is_warranted(chosen, forces, extreme)
+        and to_beat == toward(extreme, chosen.amount.units)
+    } else {
+      to_beat == 0
+    }
+
+    invariant every done in @terms[..at] {
+      toward(extreme, exact(done, forces)) <= to_beat * 10_000
+    }
+
+    amount = factored(forces[term.load], term.factor, extreme)
+    if extreme.severity(amount) > to_beat {
+      worst = Contribution { term, is_optional: true, amount }
+      to_beat = extreme.severity(amount)
+    }
+  }
+
+  worst
+}
+
+// The slots don't affect each other, so the worst of each makes the worst of the whole.
+pub fn Combination.worst(self, forces: [Force], extreme: Extreme) -> Figure {
+  claim covers(result.force, self, forces, extreme)
+  claim every each in result.contributions { is_warranted(each, forces, extreme) }
+  claim every each in result.contributions {
+    any slot in @slots { is_from(each, slot) }
+  }
+
+  // Every load that isn't optional is there.
+  claim every slot in @slots {
+    slot.is_optional or any each in result.contributions { is_from(each, slot) }
+  }
+
+  // Loads that exclude each other never appear together, and no load appears twice.
+  claim every later in 0..result.contributions.size {
+    every earlier in 0..later {
+      result.contributions[earlier].term.group != result.contributions[later].term.group
+    }
+  }
+
+  var force: Amount = 0, contributions = List<Contribution>()
+  contributions.reserve(@slots.size)
+  for at, slot in @slots {
+    invariant force.units == contributions.sum(each => each.amount.units)
+    invariant every picks: List<Int> {
+      toward(extreme, exact_total(@slots[..at], picks, forces))
+        <= toward(extreme, force.units * 10_000)
+    }
+
+    invariant every each in contributions { is_warranted(each, forces, extreme) }
+    invariant every each in contributions {
+      any done in 0..at { is_from(each, @slots[done]) }
+    }
+
+    invariant every done in @slots[..at] {
+      done.is_optional or any each in contributions { is_from(each, done) }
+    }
+
+    invariant every later in 0..contributions.size {
+      every earlier in 0..later {
+        contributions[earlier].term.group != contributions[later].term.group
+      }
+    }
+
+    chosen = slot.worst(forces, extreme) else continue
+    force += chosen.amount
+    contributions.push(chosen)
+  }
+
+  Figure { force, contributions }
+}
+
+// An extreme, and the position of the combination that's responsible for it.
+pub data Peak { combination: Size, force: Total }
+
+// Of two combinations that are equally bad, the first governs.
+pub fn governing(combinations: [Combination], forces: [Force], extreme: Extreme) -> Peak {
+  require not combinations.is_empty()
+  claim result.combination < combinations.size
+  claim result.force == combinations[result.combination].worst(forces, extreme).force
+  claim every combination in combinations { covers(result.force, combination, forces, extreme) }
+
+  var peak = Peak { combination: 0, force: combinations[0].worst(forces, extreme).force }
+  for at in 1..combinations.size {
+    invariant peak.combination < at
+    invariant peak.force == combinations[peak.combination].worst(forces, extreme).force
+    invariant every done in combinations[..at] { covers(peak.force, done, forces, extreme) }
+
+    force = combinations[at].worst(forces, extreme).force
+    if extreme.severity(force) > extreme.severity(peak.force) {
+      peak = Peak { combination: at, force }
+    }
+  }
+
+  peak
+}
