@@ -1,0 +1,112 @@
+import ./amounts { Extreme, Force }
+
+fn refused_field(combinations: Str, exclusive: Str) -> Text {
+  text = "\{\"combinations\":[{combinations}],\"exclusive\":[{exclusive}]}"
+  _ = Plan.new(json.decode<Written>(text)) catch error.Error(e) { return error.field_of(e) }
+  "nothing"
+}
+
+const winds: Str = `{"name":"A","loads":[{"load":"left","factor":1,"optional":true},{"load":"right","factor":1,"optional":true}]}`
+
+test "combinations that are ambiguous are refused" {
+  expect refused_field(winds, `["left","right"]`) == "nothing"
+  expect refused_field("", "") == "combinations"
+  expect refused_field("{winds},{winds}", "") == "combinations[1].name"
+  expect refused_field(`{"name":"A","loads":[]}`, "") == "combinations[0].loads"
+  expect refused_field(winds.replace("right", "left"), "") == "combinations[0].loads[1]"
+}
+
+test "an exclusive group is refused if it's misspelled, alone or overlaps another" {
+  expect refused_field(winds, `["left","rihgt"]`) == "exclusive[0][1]"
+  expect refused_field(winds, `["left"]`) == "exclusive[0]"
+  expect refused_field(winds, `["left","right"],["right","left"]`) == "exclusive[1][0]"
+}
+
+test "a load that's always applied can't share a combination with one that it excludes" {
+  (left, right) = each((false, false), (false, true), (true, false))
+  loads = "\{\"load\":\"left\",\"factor\":1,\"optional\":{left}},\{\"load\":\"right\",\"factor\":1,\"optional\":{right}}"
+  expect refused_field("\{\"name\":\"A\",\"loads\":[{loads}]}", `["left","right"]`)
+    == "combinations[0].loads[1]"
+}
+
+test "there's a limit on loads and on combinations" {
+  load = WrittenLoad { load: "weight", factor: 1 }
+  many = List.filled_by(501, at => WrittenCombination { name: "C{at}", loads: [load] })
+  expect Plan.new(Written { combinations: many[..500] }).combinations.size == 500
+  expect Plan.new(Written { combinations: many }) fails error.Error { status: 400, .. }
+
+  loads = List.filled_by(201, at => WrittenLoad { load: "L{at}", factor: 1 })
+  most = WrittenCombination { name: "C", loads: loads[..200] }
+  expect Plan.new(Written { combinations: [most] }).loads.size == 200
+  expect Plan.new(Written {
+    combinations: [WrittenCombination { name: "C", loads }],
+  }) fails error.Error { status: 400, .. }
+}
+
+// ## Against a model that tries every subset of the loads, as they were written
+
+type Club = alone | red | blue
+data Use { factor: Factor, optional: Bool }
+data DrawnLoad { force: Force, club: Club, use: Use? }
+
+// Returns the worst severity of any subset that's allowed, or none if no subset is.
+fn worst_of_subsets(loads: [DrawnLoad], extreme: Extreme) -> Int? {
+  var worst: Int? = none
+  for subset in 0..(1 << loads.size) {
+    var total = 0, clubs = List<Club>(), is_allowed = true
+    for at, load in loads {
+      use = load.use else continue
+      if ((subset >> at) & 1) == 0 {
+        is_allowed = is_allowed and use.optional
+        continue
+      }
+
+      if load.club != :alone and clubs.has(load.club) { is_allowed = false }
+      clubs.push(load.club)
+      sign = if extreme == :high { 1 } else { -1 }
+      total += (sign * load.force.units * use.factor.units).ceil_div(10_000)
+    }
+
+    if is_allowed { worst = max(total, worst else total) }
+  }
+
+  worst
+}
+
+fn as_written(loads: [DrawnLoad]) -> Written {
+  var all = List<WrittenLoad>(), used = List<WrittenLoad>(), clubs = Map<Club, List<Name>>()
+  for at, load in loads {
+    name: Name = "L{at}"
+    all.push(WrittenLoad { load: name, factor: 1, optional: true })
+    if load.club != :alone { clubs.get_or_insert(load.club, []).push(name) }
+    if load.use is some(use) {
+      used.insert(0, WrittenLoad { load: name, factor: use.factor, optional: use.optional })
+    }
+  }
+
+  // The first combination numbers the loads in their order, and the second is the one on trial.
+  Written {
+    combinations: [
+      WrittenCombination { name: "all", loads: all },
+      WrittenCombination { name: "drawn", loads: used },
+    ],
+    exclusive: clubs.values().filter(names => names.size > 1),
+  }
+}
+
+test "the search finds the worst of all subsets" (loads: [DrawnLoad; 6], extreme: Extreme) {
+  used = loads.filter(load => load.use is not none)
+  is_contradictory = used.any(load => {
+    load.club != :alone
+      and load.use?.optional == false
+      and used.count(other => other.club == load.club) > 1
+  })
+
+  if used.is_empty() or is_contradictory {
+    expect Plan.new(as_written(loads)) fails error.Error { status: 400, .. }
+    return
+  }
+
+  figure = Plan.new(as_written(loads)).combinations[1].worst(loads.map(load => load.force), extreme)
+  expect extreme.severity(figure.force) == worst_of_subsets(loads, extreme)
+}
