@@ -73,3 +73,18 @@ Bridges is tables.Shared { name = "bridge" }
 
 pub fn bridges() -> sql.Rows<Bridges> { Bridges.rows().read_only() }
 pub fn bridges_to_add(_: Analyst) -> sql.Writable<Bridges, sql.Everyone> { Bridges.rows() }
+
+pub type Uploads {}
+Uploads is tables.Shared { name = "upload" }
+
+pub fn uploads() -> sql.Rows<Uploads> { Uploads.rows().read_only() }
+pub fn uploads_to_add(_: Analyst) -> sql.Writable<Uploads, sql.Everyone> { Uploads.rows() }
+
+pub type CombinationSets {}
+CombinationSets is tables.Shared { name = "combination_set" }
+
+pub fn combination_sets() -> sql.Rows<CombinationSets> { CombinationSets.rows().read_only() }
+
+pub fn combination_sets_to_add(_: Analyst) -> sql.Writable<CombinationSets, sql.Everyone> {
+  CombinationSets.rows()
+}

@@ -23,9 +23,12 @@ fn list_bridges(_: SignedIn<Text>, paging: Paging) -> Page<Bridge> {
   db.page<Bridge>(access.bridges(), "id", paging.page())
 }
 
+// Fails with 404 if there's no such bridge.
+pub fn find(edit tx: Tx, id: Int) -> Bridge { error.found(tx.find<Bridge>(access.bridges(), id)) }
+
 type Label = Text where 1 <= it.char_count() <= 200
 data NewBridge is Json { name: Label, units: Label }
-data Added is Json, Row { id: Int }
+pub data Added is Json, Row { id: Int }
 
 fn add_bridge(analyst: Analyst, edit tx: Tx, new: NewBridge) -> Created<Added> {
   added = tx.execute_one<Added>("""

@@ -32,5 +32,21 @@ pub Migrations is db.Schema {
           units text not null)
         """,
     ),
+    db.step(
+      "create_upload",
+      """
+        create table upload (
+          id bigserial primary key,
+          bridge_id bigint not null references bridge,
+          kind text not null check (kind in ('combinations', 'capacities', 'forces')),
+          size bigint not null,
+          uploaded_by bigint not null references account,
+          uploaded_at timestamptz not null default now(),
+          unique (bridge_id, id));
+        create table combination_set (
+          upload_id bigint primary key references upload,
+          written jsonb not null)
+        """,
+    ),
   ]
 }

@@ -53,3 +53,57 @@ test "only an analyst adds a bridge, and everyone sees it" {
     expect cy.get("/bridges").json_at("items") == `[{"id":1,"name":"Mill Road","units":"kN, m"}]`
   })
 }
+
+// ## Uploads
+
+const combinations: Str = `
+  {"exclusive": [["wind left", "wind right"]],
+   "combinations": [
+    {"name": "Strength", "loads": [
+      {"load": "weight", "factor": 1.25},
+      {"load": "traffic", "factor": 1.75, "optional": true}]},
+    {"name": "Storm", "loads": [
+      {"load": "weight", "factor": 0.9},
+      {"load": "wind left", "factor": 1.4, "optional": true},
+      {"load": "wind right", "factor": 1.4, "optional": true}]}]}
+  `
+
+// Bridge 1 is there, and the scene gets an analyst and a checker.
+fn with_bridge(scene: fn(TestClient, TestClient)) {
+  with_server(() => {
+    (ann, cy) = (hire("ann", :analyst), hire("cy", :checker))
+    expect add_bridge(ann, "Mill Road").int_at("id") == 1
+    scene(ann, cy)
+  })
+}
+
+test "a checker reads the combinations that an analyst uploaded" {
+  with_bridge((ann, cy) => {
+    expect cy.post("/bridges/1/combinations", combinations).status() == 403
+    expect ann.post("/bridges/2/combinations", combinations).status() == 404
+    expect ann.post("/bridges/1/combinations", combinations).int_at("id") == 1
+    expect cy.get("/bridges/1/combinations/1").json_at("combinations.1.loads.2")
+      == `{"load":"wind right","factor":1.4000,"optional":true}`
+    expect cy.get("/bridges/2/combinations/1").status() == 404
+
+    listed = cy.get("/bridges/1/uploads")
+    expect listed.text_at("items.0.kind") == "combinations" and listed.int_at("items.0.size") == 2
+  })
+}
+
+test "bad combinations are refused, with the field that's at fault" {
+  with_bridge((ann, _) => {
+    for (before, after, field) in [
+      (`["wind left"`, `["wind lfet"`, "exclusive[0][0]"),
+      ("1.25", "1.00001", "combinations[0].loads[0].factor"),
+      ("1.25", "101", "combinations[0].loads[0].factor"),
+      ("Storm", "Storm ", "combinations[1].name"),
+      (`1.75, "optional"`, `1.75, "optinal"`, "combinations[0].loads[1].optinal"),
+    ] {
+      reply = ann.post("/bridges/1/combinations", combinations.replace(before, after))
+      expect reply.status() == 400 and reply.text_at("field") == field
+    }
+
+    expect ann.get("/bridges/1/uploads").int_at("items.size") == 0
+  })
+}
