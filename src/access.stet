@@ -88,3 +88,13 @@ pub fn combination_sets() -> sql.Rows<CombinationSets> { CombinationSets.rows().
 pub fn combination_sets_to_add(_: Analyst) -> sql.Writable<CombinationSets, sql.Everyone> {
   CombinationSets.rows()
 }
+
+pub type Capacities {}
+Capacities is tables.Shared { name = "capacity" }
+
+pub fn capacities_to_add(_: Analyst) -> sql.Writable<Capacities, sql.Everyone> { Capacities.rows() }
+
+pub type Forces {}
+Forces is tables.Shared { name = "force" }
+
+pub fn forces_to_add(_: Analyst) -> sql.Writable<Forces, sql.Everyone> { Forces.rows() }

@@ -10,6 +10,10 @@ pub type Force = Amount where -100_000_000 <= it <= 100_000_000
 pub type Factor = Decimal(4) where -100 <= it <= 100
 pub type Factored = Amount where -10_000_000_000 <= it <= 10_000_000_000
 pub type Total = Amount where -2_000_000_000_000 <= it <= 2_000_000_000_000
+pub type Capacity = Amount where 0.001 <= it <= 100_000_000
+
+// The distance along a member.
+pub type Position = Decimal(3) where 0 <= it <= 100_000_000
 
 // The units of a Factor that make 1.
 pub const factor_scale = 10_000

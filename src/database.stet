@@ -48,5 +48,28 @@ pub Migrations is db.Schema {
           written jsonb not null)
         """,
     ),
+    db.step(
+      "create_capacity_and_force",
+      """
+        create table capacity (
+          upload_id bigint not null references upload,
+          line bigint not null,
+          member text not null,
+          position numeric(12, 3) not null,
+          effect text not null,
+          positive numeric(12, 3) not null check (positive > 0),
+          negative numeric(12, 3) not null check (negative > 0),
+          primary key (upload_id, member, position, effect));
+        create table force (
+          upload_id bigint not null references upload,
+          line bigint not null,
+          member text not null,
+          position numeric(12, 3) not null,
+          effect text not null,
+          load text not null,
+          force numeric(12, 3) not null,
+          primary key (upload_id, member, position, effect, load))
+        """,
+    ),
   ]
 }

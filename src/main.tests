@@ -107,3 +107,61 @@ test "bad combinations are refused, with the field that's at fault" {
     expect ann.get("/bridges/1/uploads").int_at("items.size") == 0
   })
 }
+
+const capacities: Str = """
+  member,position,effect,positive,negative
+  G1,0,shear,400,400
+  G1,10,moment,2000,500
+  Pier 1/A,0,axial,50,1000
+  """
+
+const forces: Str = """
+  member,position,effect,load,force
+  G1,0,shear,weight,100
+  G1,0,shear,traffic,60
+  G1,0,shear,wind left,5
+  G1,0,shear,wind right,-5
+  G1,10,moment,weight,800
+  G1,10,moment,traffic,400
+  G1,10,moment,wind left,30
+  G1,10,moment,wind right,-20
+  Pier 1/A,0,axial,weight,-300
+  Pier 1/A,0,axial,traffic,-100
+  Pier 1/A,0,axial,wind left,200
+  Pier 1/A,0,axial,wind right,240
+  """
+
+fn upload(client: TestClient, kind: Str, file: Str) -> Reply {
+  client.with_header("content-type", "text/csv").call_with_bytes("POST", "/bridges/1/{kind}", file)
+}
+
+test "only an analyst uploads forces and capacities" {
+  with_bridge((ann, cy) => {
+    expect upload(cy, "forces", forces).status() == 403
+    expect upload(cy, "capacities", capacities).status() == 403
+    expect upload(ann, "forces", forces).status() == 201
+    expect upload(ann, "capacities", capacities).status() == 201
+    listed = cy.get("/bridges/1/uploads")
+    expect listed.int_at("items.0.size") == 12 and listed.int_at("items.1.size") == 3
+  })
+}
+
+test "a file with one bad line saves nothing, and the reply names the line" {
+  with_bridge((ann, _) => {
+    reply = upload(ann, "forces", forces.replace("240", "24o"))
+    expect reply.status() == 400 and reply.text_at("error").contains("line 13")
+    expect reply.text_at("field") == "force"
+    expect ann.get("/bridges/1/uploads").int_at("items.size") == 0
+  })
+}
+
+test "a retried upload is saved once and whole, whatever fails" {
+  set_time_limit(5m)
+  with_bridge((ann, _) => {
+    retrying = ann.with_header("idempotency-key", "k")
+    _ = simulate(() => upload(retrying, "forces", forces))
+    expect upload(retrying, "forces", forces).status() == 201
+    expect ann.get("/bridges/1/uploads").int_at("items.size") == 1
+    expect test_db.rows("select line from force").size == 12
+  })
+}

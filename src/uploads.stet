@@ -9,12 +9,15 @@ import server/verbs { Verbs }
 import ./access { Analyst }
 import ./bridges { Added, Paging }
 import ./plan { Plan, Written }
+import ./sheets { CapacityRow, ForceRow, Line }
 
 pub fn add_routes(edit router: http.Router<Text>) {
   router.query("GET /bridges/:bridge/uploads", list_uploads)
   router.query("GET /bridges/:bridge/combinations/:id", show_combinations)
   router.with(http.Options { max_body: 16 << 20, time_limit: 2m, cpu: 2s }, large => {
     large.change("POST /bridges/:bridge/combinations", add_combinations)
+    large.change_after("POST /bridges/:bridge/capacities", read_capacities, add_capacities)
+    large.change_after("POST /bridges/:bridge/forces", read_forces, add_forces)
   })
 }
 
@@ -65,4 +68,53 @@ pub fn find_combinations(edit tx: Tx, bridge: Int, id: Int) -> Written? {
     where upload_id = (select id from {access.uploads()} where id = {id} and bridge_id = {bridge})
     """)
   found.value
+}
+
+// ## Capacities and forces
+// A file is read before the transaction starts, so that it doesn't hold a connection meanwhile.
+
+data Sheet<T> { bridge: Int, lines: List<Line<T>> }
+
+// Each row keeps its upload and line, so that a checker can trace a figure to its source.
+pub data SavedCapacity is Row { upload_id: Int, line: Int, row: CapacityRow }
+pub data SavedForce is Row { upload_id: Int, line: Int, row: ForceRow }
+
+fn read_capacities(
+  _: Analyst,
+  take _key: http.CallKey,
+  request: http.Request,
+  bridge: Int,
+  file: http.Body,
+) -> Sheet<CapacityRow> {
+  Sheet { bridge, lines: request.compute(() => sheets.read_capacities(file.bytes)) }
+}
+
+fn add_capacities(analyst: Analyst, edit tx: Tx, sheet: Sheet<CapacityRow>) -> Created<Added> {
+  upload = add_upload(analyst, edit tx, sheet.bridge, :capacities, sheet.lines.size)
+  rows = sheet.lines.map(line => SavedCapacity {
+    upload_id: upload.id,
+    line: line.number,
+    row: line.row,
+  })
+
+  _ = tx.insert_all(access.capacities_to_add(analyst), rows)
+  Created(upload)
+}
+
+fn read_forces(
+  _: Analyst,
+  take _key: http.CallKey,
+  request: http.Request,
+  bridge: Int,
+  file: http.Body,
+) -> Sheet<ForceRow> {
+  Sheet { bridge, lines: request.compute(() => sheets.read_forces(file.bytes)) }
+}
+
+fn add_forces(analyst: Analyst, edit tx: Tx, sheet: Sheet<ForceRow>) -> Created<Added> {
+  upload = add_upload(analyst, edit tx, sheet.bridge, :forces, sheet.lines.size)
+  rows =
+    sheet.lines.map(line => SavedForce { upload_id: upload.id, line: line.number, row: line.row })
+  _ = tx.insert_all(access.forces_to_add(analyst), rows)
+  Created(upload)
 }

@@ -1,0 +1,77 @@
+// Reads the CSV files of forces and capacities. A file is taken whole or not at all.
+import csv { Csv }
+import error
+import sql { Row }
+import ./amounts { Capacity, Force, Position }
+import ./names { Name }
+
+pub const max_rows = 200_000
+const max_columns = 100
+
+// A point is a position along a member and an effect there, such as moment or shear.
+pub data ForceRow is Csv, Row {
+  member: Name,
+  position: Position,
+  effect: Name,
+  load: Name,
+  force: Force,
+}
+
+// How much the point can bear in each direction. Both are sizes, so both are above zero.
+pub data CapacityRow is Csv, Row {
+  member: Name,
+  position: Position,
+  effect: Name,
+  positive: Capacity,
+  negative: Capacity,
+}
+
+pub data Line<T> { number: Int, row: T }
+
+pub fn read_forces(file: [u8]) -> List<Line<ForceRow>> {
+  lines = read_lines<ForceRow>(file)
+  refuse_repeats(lines, row => (row.member, row.position, row.effect, row.load))
+  lines
+}
+
+pub fn read_capacities(file: [u8]) -> List<Line<CapacityRow>> {
+  lines = read_lines<CapacityRow>(file)
+  refuse_repeats(lines, row => (row.member, row.position, row.effect))
+  lines
+}
+
+fn read_lines<T: Csv + Owned>(file: [u8]) -> List<Line<T>> {
+  text = file.utf8() else fail error.bad_request("the file isn't UTF-8")
+  var lines = List<Line<T>>()
+  {
+    var reader = csv.named_reader(text, ',', max_columns)
+    while reader.next() {
+      if lines.size == max_rows {
+        fail error.new(413, "a file may have at most {max_rows} rows")
+      }
+
+      row = reader.decode<T>(csv.RecordOptions { trim_cells: true })
+      lines.push(Line { number: reader.line, row })
+    }
+  } catch e {
+    fail match e {
+      csv.ParseError(bad) => bad.error()
+      csv.RecordError(bad) => bad.error()
+      error.Error(other) => other
+    }
+  }
+
+  if lines.is_empty() { fail error.bad_request("the file has no rows") }
+  lines
+}
+
+// Neither of two values for the same thing can be trusted.
+fn refuse_repeats<T, K: Key + Copy + Owned>(lines: [Line<T>], key_of: fn(T) -> K) {
+  var seen = Map<K, Int>()
+  for line in lines {
+    first = seen.get_or_insert(key_of(line.row), line.number)
+    if first != line.number {
+      fail error.bad_request("line {line.number} gives a second value for line {first}")
+    }
+  }
+}
