@@ -1,0 +1,32 @@
+// A small plan, and points for it, which several modules' tests share.
+import json
+import ./amounts { Capacity, Force, Position }
+import ./names { Name }
+import ./plan { Plan, Written }
+import ./points { Capacities, Point }
+
+// With a weight of w and a wind of v >= 0, the high is w + v in "Windy", and the low is w in
+// "Calm".
+pub fn plan() -> Plan {
+  Plan.new(json.decode<Written>(`
+    {"combinations": [
+      {"name": "Calm", "loads": [{"load": "weight", "factor": 1}]},
+      {"name": "Windy", "loads": [
+        {"load": "weight", "factor": 1}, {"load": "wind", "factor": 1, "optional": true}]}]}
+    `))
+}
+
+// Its capacity is the same in both directions.
+pub fn point(
+  position: Position,
+  weight: Force,
+  wind: Force?,
+  capacity: Capacity? = 100,
+  effect: Name = "shear",
+) -> Point {
+  var made = Point { position, effect }
+  made.capacities = capacity.map(size => Capacities { positive: size, negative: size })
+  made.forces.put("weight", weight)
+  if wind is some(force) { made.forces.put("wind", force) }
+  made
+}
