@@ -1,0 +1,162 @@
+// Gives each member its verdict, and ranks them.
+import json { Json }
+import ./names { Name }
+import ./plan { Plan }
+import ./points { Checked, Point, Range, Usage, Worst, is_complete, is_safe }
+
+// In the order that they're ranked. An overload that's known outweighs a gap somewhere else.
+pub type Status = failing | incomplete | passing
+
+// An effect's worst high and low along the member. It has none if a force is missing at any of its
+// points, since the worst might be there.
+pub data EffectRange { effect: Name, range: Range? }
+
+// `governing` is the point that uses most of its capacity. An incomplete member has none, so that a
+// low share from its other points can't be taken for a pass.
+pub type Member {
+  pub readonly name: Name,
+  pub readonly status: Status,
+  pub readonly points: Int,
+  pub readonly incomplete_points: Int,
+  pub readonly governing: Usage?,
+  pub readonly effects: List<EffectRange>,
+}
+  claim if @status == :passing { @incomplete_points == 0 }
+  claim (@governing is none) == (@status == :incomplete)
+
+pub Member is Json {
+  is_saved = true
+  writes_null = true
+}
+
+pub data Assessed { member: Member, points: List<Checked> }
+
+pub fn assess(name: Name, points: [Point], plan: Plan) -> Assessed {
+  require not points.is_empty()
+
+  // A member with missing results is never shown as passing, and nor is one that's over capacity.
+  claim if result.member.status == :passing {
+    every point in points { is_complete(point, plan) and is_safe(point, plan) }
+  }
+
+  checked = points.map(point => point.check(plan))
+  Assessed { member: Member.of(name, checked), points: checked }
+}
+
+spec fn is_overloaded(point: Checked) -> Bool { point.usage is some(usage) and usage.is_over() }
+
+fn Member.of(name: Name, points: [Checked]) -> Member {
+  require not points.is_empty()
+  claim result.incomplete_points == points.count(point => point.usage is none)
+  claim (result.status == :failing) == any point in points { is_overloaded(point) }
+  claim (result.status == :passing)
+    == every point in points { point.usage is not none and not is_overloaded(point) }
+  claim result.governing is none or result.governing == most_used(points)
+
+  incomplete_points = points.count(point => point.usage is none)
+  most = most_used(points)
+  status: Status = if most is some(usage) and usage.is_over() {
+    :failing
+  } else if incomplete_points > 0 {
+    :incomplete
+  } else {
+    :passing
+  }
+
+  Member {
+    name,
+    status,
+    points: points.size,
+    incomplete_points,
+    governing: if status == :incomplete { none } else { most },
+    effects: effects_of(points),
+  }
+}
+
+// Of two points that use the same share, the first governs.
+fn most_used(points: [Checked]) -> Usage? {
+  claim if result is some(most) {
+    any point in points { point.usage == result }
+  }
+
+  claim every point in points {
+    if point.usage is some(usage) { result is some(most) and not usage.exceeds(most) }
+  }
+
+  var found: Usage? = none
+  for at, point in points {
+    invariant found is none or any done in points[..at] { done.usage == found }
+    invariant every done in points[..at] {
+      if done.usage is some(usage) { found is some(most) and not usage.exceeds(most) }
+    }
+
+    usage = point.usage else continue
+    if found is some(most) and not usage.exceeds(most) { continue }
+    found = usage
+  }
+
+  found
+}
+
+fn effects_of(points: [Checked]) -> List<EffectRange> {
+  var ranges = Map<Name, List<Range?>>()
+  for point in points { ranges.get_or_insert(point.effect, []).push(point.range) }
+  ranges
+    .map((effect, each) => EffectRange { effect, range: widest(each) })
+    .sorted_by(each => each.effect[..])
+}
+
+fn widest(ranges: [Range?]) -> Range? {
+  require not ranges.is_empty()
+  claim (result is none) == ranges.has(none)
+  claim if result is some(whole) {
+    every each in ranges {
+      each is some(range)
+        and whole.low.force <= range.low.force
+        and range.high.force <= whole.high.force
+    }
+  }
+
+  claim if result is some(whole) {
+    (any each in ranges { each is some(range) and range.high == whole.high })
+      and any each in ranges { each is some(range) and range.low == whole.low }
+  }
+
+  var whole = try ranges[0]
+  for at, each in ranges {
+    invariant any done in ranges { done is some(range) and range.high == whole.high }
+    invariant any done in ranges { done is some(range) and range.low == whole.low }
+    invariant every done in ranges[..at] {
+      done is some(range)
+        and whole.low.force <= range.low.force
+        and range.high.force <= whole.high.force
+    }
+
+    range = try each
+    if range.high.force > whole.high.force { whole.high = range.high }
+    if range.low.force < whole.low.force { whole.low = range.low }
+  }
+
+  whole
+}
+
+// Members that rank equally stay in the order that they're given.
+pub fn ranked(members: [Member]) -> List<Member> {
+  claim is_permutation(result, members)
+  claim every later in 0..result.size {
+    every earlier in 0..later { may_precede(result[earlier], result[later]) }
+  }
+
+  members.sorted_by(
+    member => (Int(member.status), member.governing.map(usage => -usage.share) else 0)
+  )
+}
+
+spec fn may_precede(a: Member, b: Member) -> Bool {
+  if a.status != b.status { return a.status == :failing or b.status == :passing }
+  if a.governing is some(first) and b.governing is some(second) {
+    first.share >= second.share
+  } else {
+    true
+  }
+}

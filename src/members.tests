@@ -1,0 +1,57 @@
+import ./samples { point }
+
+fn member(given: [Point], name: Name = "G1") -> Member {
+  assess(name, given, samples.plan()).member
+}
+
+test "the point that uses most of its capacity governs, and not the largest force" {
+  girder = member([point(0, 500, 0, 1000), point(5, 40, 20), point(9, 10, 0)])
+  expect girder.status == :passing
+  expect girder.governing?.share == 0.6 and girder.governing?.worst.position == 5
+}
+
+test "of two points whose shares round alike, the worse governs" {
+  expect member([point(0, 99.91, 0), point(5, 99.92, 0)]).governing?.worst.position == 5
+}
+
+test "a member that lacks a force or a capacity is incomplete, and has no share" {
+  girder = member([point(0, 1, 1), each(point(5, 1, none), point(5, 1, 1, none))])
+  expect girder.status == :incomplete and girder.governing is none and girder.incomplete_points == 1
+}
+
+test "a gap doesn't hide an overload" {
+  girder = member([point(0, 1, none), point(5, 101, 0)])
+  expect girder.status == :failing and girder.incomplete_points == 1
+}
+
+test "each effect has its own high and low, unless one of its forces is missing" {
+  girder = member([
+    point(0, 10, 5),
+    point(0, 70, 0, effect: "moment"),
+    point(5, -20, -5),
+    point(5, 70, none, effect: "moment"),
+  ])
+
+  shear = Range {
+    high: Worst { force: 15, position: 0, combination: "Windy" },
+    low: Worst { force: -25, position: 5, combination: "Windy" },
+  }
+
+  expect girder.effects == [
+    EffectRange { effect: "moment", range: none },
+    EffectRange { effect: "shear", range: shear },
+  ]
+}
+
+test "failing members come first, then incomplete ones, and each kind goes by share" {
+  all = [
+    member([point(0, 10, 0)], "A"),
+    member([point(0, 101, 0)], "B"),
+    member([point(0, 1, none)], "C"),
+    member([point(0, -90, 0)], "D"),
+    member([point(0, 300, 0)], "E"),
+    member([point(0, 10, 0)], "F"),
+  ]
+
+  expect ranked(all).map(each => each.name).join("") == "EBCDAF"
+}
