@@ -92,9 +92,26 @@ pub fn combination_sets_to_add(_: Analyst) -> sql.Writable<CombinationSets, sql.
 pub type Capacities {}
 Capacities is tables.Shared { name = "capacity" }
 
+pub fn capacities() -> sql.Rows<Capacities> { Capacities.rows().read_only() }
 pub fn capacities_to_add(_: Analyst) -> sql.Writable<Capacities, sql.Everyone> { Capacities.rows() }
 
 pub type Forces {}
 Forces is tables.Shared { name = "force" }
 
+pub fn forces() -> sql.Rows<Forces> { Forces.rows().read_only() }
 pub fn forces_to_add(_: Analyst) -> sql.Writable<Forces, sql.Everyone> { Forces.rows() }
+
+pub type Revisions {}
+Revisions is tables.Shared { name = "revision" }
+
+pub fn revisions() -> sql.Rows<Revisions> { Revisions.rows().read_only() }
+pub fn revisions_to_add(_: Analyst) -> sql.Writable<Revisions, sql.Everyone> { Revisions.rows() }
+
+pub type MemberResults {}
+MemberResults is tables.Shared { name = "member_result" }
+
+pub fn member_results() -> sql.Rows<MemberResults> { MemberResults.rows().read_only() }
+
+pub fn member_results_to_add(_: Analyst) -> sql.Writable<MemberResults, sql.Everyone> {
+  MemberResults.rows()
+}

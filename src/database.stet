@@ -71,5 +71,35 @@ pub Migrations is db.Schema {
           primary key (upload_id, member, position, effect, load))
         """,
     ),
+    db.step(
+      "create_revision",
+      """
+        create table revision (
+          bridge_id bigint not null references bridge,
+          number bigint not null,
+          note text not null,
+          combinations bigint not null,
+          capacities bigint not null,
+          forces bigint[] not null,
+          unused_loads text[] not null,
+          failing bigint not null,
+          incomplete bigint not null,
+          passing bigint not null,
+          incomplete_points bigint not null,
+          created_by bigint not null references account,
+          created_at timestamptz not null default now(),
+          primary key (bridge_id, number),
+          foreign key (bridge_id, combinations) references upload (bridge_id, id),
+          foreign key (bridge_id, capacities) references upload (bridge_id, id));
+        create table member_result (
+          bridge_id bigint not null,
+          revision bigint not null,
+          name text not null,
+          rank bigint not null,
+          result jsonb not null,
+          primary key (bridge_id, revision, name),
+          foreign key (bridge_id, revision) references revision)
+        """,
+    ),
   ]
 }

@@ -13,12 +13,14 @@ import ./access { Role }
 import ./accounts
 import ./bridges
 import ./database
+import ./revisions
 import ./uploads
 
 fn add_routes(edit router: http.Router<Text>) {
   accounts.add_routes(edit router)
   bridges.add_routes(edit router)
   uploads.add_routes(edit router)
+  revisions.add_routes(edit router)
   router.health("/healthz", () => true)
 }
 

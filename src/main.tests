@@ -1,6 +1,7 @@
 // These tests run the real server beside an empty database, on a simulated network and clock.
 import json
 import keys { FakeKeys }
+import tasks
 import server/db { Schema }
 import server/scenarios { Reply, TestClient, anonymous, as_user }
 import server/test_db
@@ -163,5 +164,124 @@ test "a retried upload is saved once and whole, whatever fails" {
     expect upload(retrying, "forces", forces).status() == 201
     expect ann.get("/bridges/1/uploads").int_at("items.size") == 1
     expect test_db.rows("select line from force").size == 12
+  })
+}
+
+// ## Revisions
+
+fn post_revision(
+  analyst: TestClient,
+  combinations_id: Int,
+  capacities_id: Int,
+  force_ids: List<Int>,
+) -> Reply {
+  sources = json.object()
+    .put("combinations", combinations_id)
+    .put("capacities", capacities_id)
+    .put("forces", force_ids)
+  analyst.post("/bridges/1/revisions", json.object().object("uploads", sources).finish())
+}
+
+// Uploads the combinations, the capacities and then each file of forces, and makes a revision.
+fn revise(
+  analyst: TestClient,
+  force_files: [Str] = [forces],
+  capacity_file: Str = capacities,
+) -> Reply {
+  combinations_id = analyst.post("/bridges/1/combinations", combinations).int_at("id")
+  capacities_id = upload(analyst, "capacities", capacity_file).int_at("id")
+  force_ids = force_files.map(file => upload(analyst, "forces", file).int_at("id"))
+  post_revision(analyst, combinations_id, capacities_id, force_ids)
+}
+
+// The sample's header, and its rows that pass the test.
+fn forces_where(keeps: fn(Str) -> Bool) -> Text {
+  forces.lines().filter(line => line.starts_with("member,") or keeps(line)).join("\n")
+}
+
+test "the summary ranks the members, and names the combination for each extreme" {
+  with_bridge((ann, cy) => {
+    expect revise(ann).int_at("number") == 1
+    summary = cy.get("/bridges/1/revisions/1")
+    expect summary.json_at("revision.counts")
+      == `{"failing":1,"incomplete":0,"passing":1,"incomplete_points":0}`
+
+    // The storm lifts the pier: 0.9 * -300 + 1.4 * 240 = 66, and it can take 50.
+    expect summary.text_at("members.0.name") == "Pier 1/A"
+    expect summary.text_at("members.0.status") == "failing"
+    expect summary.json_at("members.0.governing")
+      == `{"share":1.320,"capacity":50.000,"effect":"axial","extreme":"high","worst":{"force":66.000,"position":0.000,"combination":"Storm"}}`
+
+    expect summary.text_at("members.1.status") == "passing"
+    expect summary.json_at("members.1.governing.share") == "0.850"
+    expect summary.json_at("members.1.effects.0")
+      == `{"effect":"moment","range":{"high":{"force":1700.000,"position":10.000,"combination":"Strength"},"low":{"force":692.000,"position":10.000,"combination":"Storm"}}}`
+  })
+}
+
+test "a member is never shown as passing if any one of its rows is left out" {
+  with_bridge((ann, cy) => {
+    for lost in forces.lines().filter(line => line.starts_with("G1")) {
+      number = revise(ann, [forces_where(line => line != lost)]).int_at("number")
+      expect cy.get("/bridges/1/revisions/{number}").text_at("members.1.status") == "incomplete"
+    }
+
+    number =
+      revise(ann, capacity_file: capacities.replace("G1,0,shear,400,400\n", "")).int_at("number")
+    summary = cy.get("/bridges/1/revisions/{number}")
+    expect summary.text_at("members.1.status") == "incomplete"
+    expect summary.json_at("members.1.governing") == "null"
+  })
+}
+
+test "a point or a member that has no forces at all is still listed, as incomplete" {
+  with_bridge((ann, cy) => {
+    _ = revise(ann, [forces_where(line => line.starts_with("G1,0"))])
+    expect cy.get("/bridges/1/revisions/1").json_at("revision.counts")
+      == `{"failing":0,"incomplete":2,"passing":0,"incomplete_points":2}`
+  })
+}
+
+test "forces may come in several files, which mustn't overlap" {
+  with_bridge((ann, cy) => {
+    wind = forces_where(line => line.contains("wind"))
+    _ = revise(ann)
+    _ = revise(ann, [wind, forces_where(line => not line.contains("wind"))])
+    expect cy.get("/bridges/1/revisions/2").json_at("members")
+      == cy.get("/bridges/1/revisions/1").json_at("members")
+    expect revise(ann, [forces, wind]).text_at("error").contains("line 2 of upload 11")
+  })
+}
+
+test "the summary lists loads that no combination uses" {
+  with_bridge((ann, cy) => {
+    _ = revise(ann, ["{forces}\nG1,0,shear,snow,9"])
+    expect cy.get("/bridges/1/revisions/1").json_at("unused_loads") == `["snow"]`
+  })
+}
+
+test "a revision takes only its own bridge's uploads, of the right kinds" {
+  with_bridge((ann, cy) => {
+    _ = revise(ann)
+    _ = add_bridge(ann, "Quay Street")
+    foreign = ann.call_with_bytes("POST", "/bridges/2/forces", forces).int_at("id")
+    expect post_revision(cy, 1, 2, [3]).status() == 403
+    expect post_revision(ann, 2, 2, [3]).text_at("field") == "uploads.combinations"
+    expect post_revision(ann, 1, 3, [3]).text_at("field") == "uploads.capacities"
+    wrong: List<List<Int>> = [[], [2], [3, 3], [foreign], [3, 99]]
+    for ids in wrong {
+      expect post_revision(ann, 1, 2, ids).text_at("field") == "uploads.forces"
+    }
+
+    expect cy.get("/bridges/1/revisions").int_at("items.size") == 1
+    expect cy.get("/bridges/2/revisions/1").status() == 404
+  })
+}
+
+test "revisions that are made at once each get their own number" {
+  with_bridge((ann, _) => {
+    _ = revise(ann)
+    numbers = tasks.map_index(3, _ => post_revision(ann, 1, 2, [3]).int_at("number"))
+    expect numbers.sorted() == [2, 3, 4]
   })
 }

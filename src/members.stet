@@ -75,7 +75,7 @@ fn Member.of(name: Name, points: [Checked]) -> Member {
 
 // Of two points that use the same share, the first governs.
 fn most_used(points: [Checked]) -> Usage? {
-  claim if result is some(most) {
+  claim if result is not none {
     any point in points { point.usage == result }
   }
 

@@ -28,6 +28,10 @@ pub data CapacityRow is Csv, Row {
 
 pub data Line<T> { number: Int, row: T }
 
+// Each row keeps its upload and line, so that a checker can trace a figure to its source.
+pub data SavedCapacity is Row { upload_id: Int, line: Int, row: CapacityRow }
+pub data SavedForce is Row { upload_id: Int, line: Int, row: ForceRow }
+
 pub fn read_forces(file: [u8]) -> List<Line<ForceRow>> {
   lines = read_lines<ForceRow>(file)
   refuse_repeats(lines, row => (row.member, row.position, row.effect, row.load))

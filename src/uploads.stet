@@ -9,7 +9,7 @@ import server/verbs { Verbs }
 import ./access { Analyst }
 import ./bridges { Added, Paging }
 import ./plan { Plan, Written }
-import ./sheets { CapacityRow, ForceRow, Line }
+import ./sheets { CapacityRow, ForceRow, Line, SavedCapacity, SavedForce, max_rows }
 
 pub fn add_routes(edit router: http.Router<Text>) {
   router.query("GET /bridges/:bridge/uploads", list_uploads)
@@ -62,7 +62,7 @@ fn show_combinations(_: SignedIn<Text>, edit tx: Tx, bridge: Int, id: Int) -> Wr
   error.found(find_combinations(edit tx, bridge, id))
 }
 
-pub fn find_combinations(edit tx: Tx, bridge: Int, id: Int) -> Written? {
+fn find_combinations(edit tx: Tx, bridge: Int, id: Int) -> Written? {
   found = try tx.one<json.AsText<Written>>("""
     select written from {access.combination_sets()}
     where upload_id = (select id from {access.uploads()} where id = {id} and bridge_id = {bridge})
@@ -74,10 +74,6 @@ pub fn find_combinations(edit tx: Tx, bridge: Int, id: Int) -> Written? {
 // A file is read before the transaction starts, so that it doesn't hold a connection meanwhile.
 
 data Sheet<T> { bridge: Int, lines: List<Line<T>> }
-
-// Each row keeps its upload and line, so that a checker can trace a figure to its source.
-pub data SavedCapacity is Row { upload_id: Int, line: Int, row: CapacityRow }
-pub data SavedForce is Row { upload_id: Int, line: Int, row: ForceRow }
 
 fn read_capacities(
   _: Analyst,
@@ -117,4 +113,47 @@ fn add_forces(analyst: Analyst, edit tx: Tx, sheet: Sheet<ForceRow>) -> Created<
     sheet.lines.map(line => SavedForce { upload_id: upload.id, line: line.number, row: line.row })
   _ = tx.insert_all(access.forces_to_add(analyst), rows)
   Created(upload)
+}
+
+// ## Reading them back
+
+// The uploads that a revision is made from. Its forces may come from several files, such as one for
+// each model that was run.
+pub data Sources is Json, Row { combinations: Int, capacities: Int, forces: List<Int> }
+
+pub data Inputs { written: Written, capacities: List<SavedCapacity>, forces: List<SavedForce> }
+
+// Fails with 400 unless each upload is this bridge's, and of the right kind.
+pub fn load(edit tx: Tx, bridge: Int, sources: Sources) -> Inputs {
+  _ = bridges.find(edit tx, bridge)
+  _ = size_of(edit tx, bridge, :capacities, [sources.capacities])
+  if size_of(edit tx, bridge, :forces, sources.forces) > max_rows {
+    fail error.new(413, "a revision may have at most {max_rows} forces")
+  }
+
+  Inputs {
+    written: find_combinations(edit tx, bridge, sources.combinations)
+      else fail wrong_uploads(:combinations),
+    capacities: tx.all<SavedCapacity>(
+      "select * from {access.capacities()} where upload_id = {sources.capacities}"
+    ),
+    forces: tx.all<SavedForce>(
+      "select * from {access.forces()} where upload_id = any({sources.forces}) order by upload_id, line"
+    ),
+  }
+}
+
+fn size_of(edit tx: Tx, bridge: Int, kind: Kind, ids: [Int]) -> Int {
+  sizes = tx.all<Int>("""
+    select size from {access.uploads()} where bridge_id = {bridge} and kind = {kind} and id = any({ids})
+    """)
+  if ids.is_empty() or sizes.size != ids.size { fail wrong_uploads(kind) }
+  sizes.sum()
+}
+
+fn wrong_uploads(kind: Kind) -> error.Error {
+  error.with_field(
+    error.bad_request("must name {kind} that were uploaded for this bridge, each once"),
+    "uploads.{kind}",
+  )
 }

@@ -1,0 +1,158 @@
+// A revision names the uploads that belong together, and keeps the ranked members that they give.
+// It's worked out once, as it's created, and never changes.
+import error
+import json { Json }
+import sql { Row }
+import server/db { Page, Tx }
+import server/http { Created, SignedIn }
+import server/row
+import server/verbs { Verbs }
+import ./access { Analyst }
+import ./bridges { Bridge, Paging }
+import ./gather
+import ./members { Member }
+import ./names { Name }
+import ./plan { Plan }
+import ./uploads { Sources }
+
+pub fn add_routes(edit router: http.Router<Text>) {
+  router.query("GET /bridges/:bridge/revisions", list_revisions)
+  router.with(http.Options { time_limit: 2m, cpu: 2s }, large => {
+    large.change_after("POST /bridges/:bridge/revisions", assess, add_revision)
+    large.query("GET /bridges/:bridge/revisions/:number", show_summary)
+  })
+}
+
+// How many members have each status, and how many points lack a result.
+data Counts is Row { failing: Int, incomplete: Int, passing: Int, incomplete_points: Int }
+
+pub data Revision is Json, Row {
+  number: Int,
+  note: Text,
+  uploads: Sources,
+  counts: Counts,
+  created_by: Int,
+  created_at: Moment,
+}
+
+// Fails with 404 if there's no such revision.
+pub fn find(edit tx: Tx, bridge: Int, number: Int) -> Revision {
+  error.found(
+    tx.one<Revision>(
+      "select * from {access.revisions()} where bridge_id = {bridge} and number = {number}"
+    )
+  )
+}
+
+fn list_revisions(_: SignedIn<Text>, edit tx: Tx, bridge: Int, paging: Paging) -> Page<Revision> {
+  _ = bridges.find(edit tx, bridge)
+  tx.page<Revision>(access.revisions().where("bridge_id = {bridge}"), "number", paging.page())
+}
+
+// ## Creating one
+
+pub type Note = Text where it.char_count() <= 2_000
+data NewRevision is Json { uploads: Sources, note: Note = "" }
+
+data Assessment { bridge: Int, new: NewRevision, ranked: List<Member>, unused_loads: List<Name> }
+
+// Uploads never change, so this can run before the transaction, and what it read is still true.
+fn assess(
+  _: Analyst,
+  take _key: http.CallKey,
+  request: http.Request,
+  bridge: Int,
+  new: NewRevision,
+) -> Assessment {
+  inputs = db.snapshot(tx => uploads.load(edit tx, bridge, new.uploads))
+  request.compute(() => {
+    plan = Plan.new(inputs.written)
+    all = gather.by_member(inputs.capacities, inputs.forces)
+      .map(each => members.assess(each.name, each.points, plan).member)
+    Assessment {
+      bridge,
+      new,
+      ranked: members.ranked(all),
+      unused_loads: gather.unused_loads(inputs.forces, plan),
+    }
+  })
+}
+
+data SavedMember is Row {
+  bridge_id: Int,
+  revision: Int,
+  rank: Int,
+  name: Name,
+  result: json.AsText<Member>,
+}
+
+data Numbered is Json { number: Int }
+
+fn add_revision(analyst: Analyst, edit tx: Tx, made: Assessment) -> Created<Numbered> {
+  (bridge, sources) = (made.bridge, made.new.uploads)
+  number = row.required(
+    tx.one<Int>(
+      "select coalesce(max(number), 0) + 1 from {access.revisions()} where bridge_id = {bridge}"
+    )
+  )
+
+  counts = count(made.ranked)
+  tx.execute("""
+    insert into {access.revisions_to_add(analyst)} (
+      bridge_id, number, note, combinations, capacities, forces, unused_loads,
+      failing, incomplete, passing, incomplete_points, created_by)
+    values (
+      {bridge}, {number}, {made.new.note}, {sources.combinations}, {sources.capacities},
+      {sources.forces}::bigint[], {made.unused_loads}::text[], {counts.failing},
+      {counts.incomplete}, {counts.passing}, {counts.incomplete_points}, {analyst.account})
+    """)
+
+  var rows = List<SavedMember>()
+  for at, member in made.ranked {
+    rows.push(SavedMember {
+      bridge_id: bridge,
+      revision: number,
+      rank: at + 1,
+      name: member.name,
+      result: json.AsText(member),
+    })
+  }
+
+  _ = tx.insert_all(access.member_results_to_add(analyst), rows)
+  Created(Numbered { number })
+}
+
+fn count(all: [Member]) -> Counts {
+  Counts {
+    failing: all.count(member => member.status == :failing),
+    incomplete: all.count(member => member.status == :incomplete),
+    passing: all.count(member => member.status == :passing),
+    incomplete_points: all.sum(member => member.incomplete_points),
+  }
+}
+
+// ## Its summary
+
+data Summary { bridge: Bridge, revision: Revision, unused_loads: List<Text>, members: List<Member> }
+Summary is Json { writes_null = true }
+
+fn show_summary(_: SignedIn<Text>, edit tx: Tx, bridge: Int, number: Int) -> Summary {
+  Summary {
+    bridge: bridges.find(edit tx, bridge),
+    revision: find(edit tx, bridge, number),
+    unused_loads: row.required(
+      tx.one<List<Text>>(
+        "select unused_loads from {access.revisions()} where bridge_id = {bridge} and number = {number}"
+      )
+    ),
+    members: ranked_members(edit tx, bridge, number),
+  }
+}
+
+pub fn ranked_members(edit tx: Tx, bridge: Int, number: Int) -> List<Member> {
+  tx.all<json.AsText<Member>>("""
+    select result from {access.member_results()}
+    where bridge_id = {bridge} and revision = {number} order by rank
+    """)
+    .map(saved => saved.value)
+}
