@@ -13,6 +13,7 @@ import ./access { Role }
 import ./accounts
 import ./bridges
 import ./database
+import ./figures
 import ./revisions
 import ./uploads
 
@@ -21,6 +22,7 @@ fn add_routes(edit router: http.Router<Text>) {
   bridges.add_routes(edit router)
   uploads.add_routes(edit router)
   revisions.add_routes(edit router)
+  figures.add_routes(edit router)
   router.health("/healthz", () => true)
 }
 

@@ -30,6 +30,7 @@ pub Member is Json {
 }
 
 pub data Assessed { member: Member, points: List<Checked> }
+pub Assessed is Json { writes_null = true }
 
 pub fn assess(name: Name, points: [Point], plan: Plan) -> Assessed {
   require not points.is_empty()

@@ -156,3 +156,11 @@ pub fn ranked_members(edit tx: Tx, bridge: Int, number: Int) -> List<Member> {
     """)
     .map(saved => saved.value)
 }
+
+pub fn find_member(edit tx: Tx, bridge: Int, number: Int, name: Str) -> Member? {
+  saved = try tx.one<json.AsText<Member>>("""
+    select result from {access.member_results()}
+    where bridge_id = {bridge} and revision = {number} and name = {name}
+    """)
+  saved.value
+}

@@ -123,22 +123,29 @@ pub data Sources is Json, Row { combinations: Int, capacities: Int, forces: List
 
 pub data Inputs { written: Written, capacities: List<SavedCapacity>, forces: List<SavedForce> }
 
-// Fails with 400 unless each upload is this bridge's, and of the right kind.
-pub fn load(edit tx: Tx, bridge: Int, sources: Sources) -> Inputs {
+// Fails with 400 unless each upload is this bridge's, and of the right kind. With `only`, it reads
+// the rows of just that member.
+pub fn load(edit tx: Tx, bridge: Int, sources: Sources, only: Str? = none) -> Inputs {
   _ = bridges.find(edit tx, bridge)
   _ = size_of(edit tx, bridge, :capacities, [sources.capacities])
   if size_of(edit tx, bridge, :forces, sources.forces) > max_rows {
     fail error.new(413, "a revision may have at most {max_rows} forces")
   }
 
+  var capacities = access.capacities(), forces = access.forces()
+  if only is some(member) {
+    capacities = capacities.where("member = {member}")
+    forces = forces.where("member = {member}")
+  }
+
   Inputs {
     written: find_combinations(edit tx, bridge, sources.combinations)
       else fail wrong_uploads(:combinations),
     capacities: tx.all<SavedCapacity>(
-      "select * from {access.capacities()} where upload_id = {sources.capacities}"
+      "select * from {capacities} where upload_id = {sources.capacities}"
     ),
     forces: tx.all<SavedForce>(
-      "select * from {access.forces()} where upload_id = any({sources.forces}) order by upload_id, line"
+      "select * from {forces} where upload_id = any({sources.forces}) order by upload_id, line"
     ),
   }
 }
