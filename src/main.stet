@@ -13,6 +13,7 @@ import ./access { Role }
 import ./accounts
 import ./bridges
 import ./database
+import ./comparison
 import ./figures
 import ./revisions
 import ./uploads
@@ -23,6 +24,7 @@ fn add_routes(edit router: http.Router<Text>) {
   uploads.add_routes(edit router)
   revisions.add_routes(edit router)
   figures.add_routes(edit router)
+  comparison.add_routes(edit router)
   router.health("/healthz", () => true)
 }
 

@@ -340,3 +340,46 @@ test "an incomplete point says what it lacks, and shows no extreme" {
     expect point.json_at("high") == "null" and point.json_at("point.usage") == "null"
   })
 }
+
+// ## Comparing
+
+test "a comparison shows the members that changed, and by how much" {
+  with_bridge((ann, cy) => {
+    _ = revise(ann)
+    _ = revise(ann, capacity_file: capacities.replace("axial,50", "axial,100"))
+    compared = cy.get("/bridges/1/comparison?before=1&after=2")
+    expect compared.int_at("members.unchanged") == 1
+      and compared.int_at("members.changes.size") == 1
+    expect compared.text_at("members.changes.0.before.status") == "failing"
+    expect compared.text_at("members.changes.0.after.status") == "passing"
+    expect compared.json_at("members.changes.0.share_change") == "-0.660"
+    expect cy.get("/bridges/1/comparison?before=2&after=2").json_at("members")
+      == `{"changes":[],"unchanged":2}`
+    expect cy.get("/bridges/1/comparison?before=1&after=3").status() == 404
+  })
+}
+
+test "a comparison shows members that were added or dropped" {
+  with_bridge((ann, cy) => {
+    _ = revise(ann)
+    _ = revise(ann, [forces.replace("G1", "G2")], capacities.replace("G1", "G2"))
+    compared = cy.get("/bridges/1/comparison?before=1&after=2")
+    expect compared.json_at("members.changes.0.before") == "null"
+    expect compared.text_at("members.changes.0.after.name") == "G2"
+    expect compared.text_at("members.changes.1.before.name") == "G1"
+    expect compared.json_at("members.changes.1.after") == "null"
+    expect cy.get("/bridges/1/comparison/G1?before=1&after=2").int_at("points.changes.size") == 2
+    expect cy.get("/bridges/1/comparison/G3?before=1&after=2").status() == 404
+  })
+}
+
+test "a member's comparison shows a point that changed, even if it doesn't govern" {
+  with_bridge((ann, cy) => {
+    _ = revise(ann)
+    _ = revise(ann, capacity_file: capacities.replace("shear,400", "shear,460"))
+    compared = cy.get("/bridges/1/comparison/G1?before=1&after=2")
+    expect compared.int_at("points.unchanged") == 1
+    expect compared.text_at("points.changes.0.after.effect") == "shear"
+    expect compared.json_at("points.changes.0.share_change") == "-0.075"
+  })
+}
