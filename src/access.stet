@@ -54,6 +54,15 @@ pub Analyst is verbs.Caller<Text> {
   }
 }
 
+pub check Checker { pub account: Int }
+
+pub Checker is verbs.Caller<Text> {
+  checks = ["checker"]
+  fn admit(take by: SignedIn<Text>, _given: (), edit _tx: verbs.NoDatabase) -> Checker {
+    Checker { account: account_in_role(by, :checker) }
+  }
+}
+
 // ## Tables
 
 pub type Accounts {}
@@ -63,6 +72,8 @@ Accounts is tables.Unowned {
   name = "account"
   Public = Person
 }
+
+pub fn people() -> sql.Rows<Person> { Accounts.readable() }
 
 pub fn accounts_for_staff(staff: Staff<Text>) -> sql.Writable<Accounts, sql.Everyone> {
   Accounts.whole().for_staff(staff)
@@ -115,3 +126,9 @@ pub fn member_results() -> sql.Rows<MemberResults> { MemberResults.rows().read_o
 pub fn member_results_to_add(_: Analyst) -> sql.Writable<MemberResults, sql.Everyone> {
   MemberResults.rows()
 }
+
+pub type SignOffs {}
+SignOffs is tables.Shared { name = "sign_off" }
+
+pub fn sign_offs() -> sql.Rows<SignOffs> { SignOffs.rows().read_only() }
+pub fn sign_offs_to_add(_: Checker) -> sql.Writable<SignOffs, sql.Everyone> { SignOffs.rows() }

@@ -2,17 +2,24 @@
 import json { Json }
 import sql { Row }
 import server/auth
-import server/db { Tx }
-import server/http { Created, Staff }
+import server/db { Page, Tx }
+import server/http { Created, SignedIn, Staff }
 import server/row
 import server/verbs { Verbs }
-import ./access { Role }
+import ./access { Person, Role }
+import ./bridges { Paging }
 
 pub fn add_routes(edit router: http.Router<Text>) {
+  router.read("GET /accounts", list_accounts)
   router.change("POST /accounts", add_account)
 
   // A token is never stored, so a retry can't be sent the same one. It gets a new one.
   router.change("POST /accounts/:id/token", replace_token, key: :ignored)
+}
+
+// Uploads and revisions name their authors by id, so everyone may look the names up.
+fn list_accounts(_: SignedIn<Text>, paging: Paging) -> Page<Person> {
+  db.page<Person>(access.people(), "id", paging.page())
 }
 
 type Name = Text where 1 <= it.char_count() <= 100

@@ -1,5 +1,6 @@
 // The tables.
 import server/db
+import server/db_rules
 import server/idempotency_sql
 
 pub type Migrations {}
@@ -99,6 +100,29 @@ pub Migrations is db.Schema {
           result jsonb not null,
           primary key (bridge_id, revision, name),
           foreign key (bridge_id, revision) references revision)
+        """,
+    ),
+    db.step(
+      "create_sign_off",
+      """
+        create table sign_off (
+          bridge_id bigint not null,
+          revision bigint not null,
+          signed_by bigint not null references account,
+          comment text not null,
+          signed_at timestamptz not null default now(),
+          primary key (bridge_id, revision),
+          foreign key (bridge_id, revision) references revision)
+        """,
+    ),
+    db_rules.on_insert(
+      "sign_off_is_independent_and_complete",
+      "sign_off",
+      """
+        exists (
+          select 1 from revision r
+          where r.bridge_id = new.bridge_id and r.number = new.revision
+            and r.created_by <> new.signed_by and r.incomplete_points = 0)
         """,
     ),
   ]

@@ -13,6 +13,7 @@ import ./access { Role }
 import ./accounts
 import ./bridges
 import ./database
+import ./sign_offs
 import ./comparison
 import ./figures
 import ./revisions
@@ -25,6 +26,7 @@ fn add_routes(edit router: http.Router<Text>) {
   revisions.add_routes(edit router)
   figures.add_routes(edit router)
   comparison.add_routes(edit router)
+  sign_offs.add_routes(edit router)
   router.health("/healthz", () => true)
 }
 

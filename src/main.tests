@@ -3,7 +3,7 @@ import json
 import keys { FakeKeys }
 import tasks
 import server/db { Schema }
-import server/scenarios { Reply, TestClient, anonymous, as_user }
+import server/scenarios { Reply, TestClient, anonymous, as_user, kill, start }
 import server/test_db
 
 with scenarios
@@ -381,5 +381,61 @@ test "a member's comparison shows a point that changed, even if it doesn't gover
     expect compared.int_at("points.unchanged") == 1
     expect compared.text_at("points.changes.0.after.effect") == "shear"
     expect compared.json_at("points.changes.0.share_change") == "-0.075"
+  })
+}
+
+// ## Signing off
+
+fn sign(client: TestClient, number: Int) -> Reply {
+  client.post("/bridges/1/revisions/{number}/sign-off", `{"comment":"The pier needs tying down."}`)
+}
+
+test "only a checker signs off, and the summary then says who did" {
+  with_bridge((ann, cy) => {
+    _ = revise(ann)
+    expect ann.get("/bridges/1/revisions/1").json_at("sign_off") == "null"
+    expect sign(ann, 1).status() == 403 and sign(admin(), 1).status() == 403
+    expect sign(cy, 2).status() == 404 and sign(cy, 1).status() == 201
+
+    summary = ann.get("/bridges/1/revisions/1")
+    expect summary.text_at("sign_off.checker") == "cy"
+    expect summary.text_at("sign_off.comment") == "The pier needs tying down."
+    expect cy.get("/accounts").json_at("items.1") == `{"id":2,"name":"ann"}`
+    expect summary.int_at("revision.created_by") == 2
+  })
+}
+
+test "a summary with missing results can't be signed, even if the gap is in a failing member" {
+  with_bridge((ann, cy) => {
+    _ = revise(ann, [forces_where(line => not line.ends_with("800"))])
+    _ = revise(ann, capacity_file: "{capacities}\nPier 1/A,4,axial,50,1000")
+    expect cy.get("/bridges/1/revisions/2").int_at("revision.counts.incomplete") == 0
+    expect sign(cy, 1).text_at("code") == "incomplete"
+      and sign(cy, 2).text_at("code") == "incomplete"
+  })
+}
+
+test "when two checkers sign at once, only one does" {
+  with_bridge((ann, cy) => {
+    _ = revise(ann)
+    checkers = [cy, hire("di", :checker)]
+    statuses = tasks.map_index(2, at => sign(checkers[at], 1).status())
+    expect statuses.sorted() == [201, 409]
+    winner = if statuses[0] == 201 { "cy" } else { "di" }
+    expect ann.get("/bridges/1/revisions/1").text_at("sign_off.checker") == winner
+  })
+}
+
+test "later work and a restart leave a signed summary as it was, and the next one unsigned" {
+  with_bridge((ann, cy) => {
+    _ = revise(ann)
+    _ = sign(cy, 1)
+    signed = cy.get("/bridges/1/revisions/1").body
+    _ = revise(ann, [forces.replace("240", "999")])
+    kill()
+    start([])
+    expect cy.get("/bridges/1/revisions/1").body == signed
+    expect cy.get("{pier}/axial/0").json_at("high.force") == "66.000"
+    expect cy.get("/bridges/1/revisions/2").json_at("sign_off") == "null"
   })
 }

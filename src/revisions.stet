@@ -13,6 +13,7 @@ import ./gather
 import ./members { Member }
 import ./names { Name }
 import ./plan { Plan }
+import ./sign_offs { SignOff }
 import ./uploads { Sources }
 
 pub fn add_routes(edit router: http.Router<Text>) {
@@ -24,7 +25,7 @@ pub fn add_routes(edit router: http.Router<Text>) {
 }
 
 // How many members have each status, and how many points lack a result.
-data Counts is Row { failing: Int, incomplete: Int, passing: Int, incomplete_points: Int }
+pub data Counts is Row { failing: Int, incomplete: Int, passing: Int, incomplete_points: Int }
 
 pub data Revision is Json, Row {
   number: Int,
@@ -133,13 +134,21 @@ fn count(all: [Member]) -> Counts {
 
 // ## Its summary
 
-data Summary { bridge: Bridge, revision: Revision, unused_loads: List<Text>, members: List<Member> }
+data Summary {
+  bridge: Bridge,
+  revision: Revision,
+  sign_off: SignOff?,
+  unused_loads: List<Text>,
+  members: List<Member>,
+}
+
 Summary is Json { writes_null = true }
 
 fn show_summary(_: SignedIn<Text>, edit tx: Tx, bridge: Int, number: Int) -> Summary {
   Summary {
     bridge: bridges.find(edit tx, bridge),
     revision: find(edit tx, bridge, number),
+    sign_off: sign_offs.find(edit tx, bridge, number),
     unused_loads: row.required(
       tx.one<List<Text>>(
         "select unused_loads from {access.revisions()} where bridge_id = {bridge} and number = {number}"
