@@ -125,5 +125,23 @@ pub Migrations is db.Schema {
             and r.created_by <> new.signed_by and r.incomplete_points = 0)
         """,
     ),
+
+    // What a checker has signed rests on these rows, so none of them is ever changed or removed.
+    db_rules.on_update("bridge_never_changes", "bridge", "false"),
+    db_rules.on_delete("bridge_is_kept", "bridge", "false"),
+    db_rules.on_update("upload_never_changes", "upload", "false"),
+    db_rules.on_delete("upload_is_kept", "upload", "false"),
+    db_rules.on_update("combination_set_never_changes", "combination_set", "false"),
+    db_rules.on_delete("combination_set_is_kept", "combination_set", "false"),
+    db_rules.on_update("capacity_never_changes", "capacity", "false"),
+    db_rules.on_delete("capacity_is_kept", "capacity", "false"),
+    db_rules.on_update("force_never_changes", "force", "false"),
+    db_rules.on_delete("force_is_kept", "force", "false"),
+    db_rules.on_update("revision_never_changes", "revision", "false"),
+    db_rules.on_delete("revision_is_kept", "revision", "false"),
+    db_rules.on_update("member_result_never_changes", "member_result", "false"),
+    db_rules.on_delete("member_result_is_kept", "member_result", "false"),
+    db_rules.on_update("sign_off_never_changes", "sign_off", "false"),
+    db_rules.on_delete("sign_off_is_kept", "sign_off", "false"),
   ]
 }

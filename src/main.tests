@@ -1,6 +1,7 @@
 // These tests run the real server beside an empty database, on a simulated network and clock.
 import json
 import keys { FakeKeys }
+import sql
 import tasks
 import server/db { Schema }
 import server/scenarios { Reply, TestClient, anonymous, as_user, kill, start }
@@ -437,5 +438,61 @@ test "later work and a restart leave a signed summary as it was, and the next on
     expect cy.get("/bridges/1/revisions/1").body == signed
     expect cy.get("{pier}/axial/0").json_at("high.force") == "66.000"
     expect cy.get("/bridges/1/revisions/2").json_at("sign_off") == "null"
+  })
+}
+
+// ## What the database refuses, whichever route asks
+
+// Returns why the statement failed, which names the rule that it broke, or "saved".
+fn refusal(statement: Sql) -> Text {
+  with db.Pool = db.new_pool(), db.Db = test_db.of_scene() {
+    _ = db.execute(db.unchecked(statement)) catch e { return "{e}" }
+  }
+
+  "saved"
+}
+
+test "the database refuses to change or remove what was signed" {
+  with_bridge((ann, cy) => {
+    _ = revise(ann)
+    _ = sign(cy, 1)
+    expect refusal("update bridge set units = 'N, mm'").contains("bridge_never_changes")
+    expect refusal("update upload set uploaded_by = 3").contains("upload_never_changes")
+    expect refusal("update combination_set set written = '[]'")
+      .contains("combination_set_never_changes")
+    expect refusal("update capacity set positive = 999").contains("capacity_never_changes")
+    expect refusal("update force set force = 0").contains("force_never_changes")
+    expect refusal("update revision set failing = 0").contains("revision_never_changes")
+    expect refusal("update member_result set rank = 9").contains("member_result_never_changes")
+    expect refusal("update sign_off set comment = ''").contains("sign_off_never_changes")
+    expect refusal("delete from combination_set").contains("combination_set_is_kept")
+    expect refusal("delete from capacity").contains("capacity_is_kept")
+    expect refusal("delete from force").contains("force_is_kept")
+    expect refusal("delete from member_result").contains("member_result_is_kept")
+    expect refusal("delete from sign_off").contains("sign_off_is_kept")
+  })
+}
+
+test "the database refuses a sign-off by the author, or of missing results" {
+  with_bridge((ann, _) => {
+    _ = revise(ann)
+    _ = revise(ann, [forces_where(line => not line.ends_with("800"))])
+    expect refusal("insert into sign_off values (1, 1, 2, '')")
+      .contains("sign_off_is_independent_and_complete")
+    expect refusal("insert into sign_off values (1, 2, 3, '')")
+      .contains("sign_off_is_independent_and_complete")
+    expect refusal("insert into sign_off values (1, 1, 3, '')") == "saved"
+  })
+}
+
+test "a retried revision is saved once and whole, whatever fails" {
+  set_time_limit(5m)
+  with_bridge((ann, _) => {
+    _ = revise(ann)
+    retrying = ann.with_header("idempotency-key", "k")
+    _ = simulate(() => post_revision(retrying, 1, 2, [3]))
+    expect post_revision(retrying, 1, 2, [3]).int_at("number") == 2
+    expect ann.get("/bridges/1/revisions").int_at("items.size") == 2
+    expect ann.get("/bridges/1/revisions/2").int_at("members.size") == 2
   })
 }
