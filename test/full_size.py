@@ -72,8 +72,9 @@ def model(plan, forces, sign):
 
 
 def draw_plan(loads, combinations, exclusive):
+    """The combinations have the longest names that are allowed, which makes the replies large."""
     return {"exclusive": exclusive, "combinations": [
-        {"name": f"C{number}", "loads": [
+        {"name": f"{number:🌉>80}", "loads": [
             {"load": load, "factor": rng.randint(-5000, 20000) / 10000, "optional": load != loads[0]} for load in loads]}
         for number in range(combinations)]}
 
