@@ -3,6 +3,7 @@ import json
 import keys { FakeKeys }
 import sql
 import tasks
+import server/access_test { Customer }
 import server/db { Schema }
 import server/scenarios { Reply, TestClient, anonymous, as_user, kill, start }
 import server/test_db
@@ -495,4 +496,48 @@ test "a retried revision is saved once and whole, whatever fails" {
     expect ann.get("/bridges/1/revisions").int_at("items.size") == 2
     expect ann.get("/bridges/1/revisions/2").int_at("members.size") == 2
   })
+}
+
+// ## Roles
+
+// Each name gets a bridge with a signed revision and an unsigned one.
+fn set_up_team(name: Str) -> Customer {
+  (analyst, checker) = (hire("{name} analyst", :analyst), hire("{name} checker", :checker))
+  bridge = "/bridges/{add_bridge(analyst, name).int_at("id")}"
+  set = analyst.post("{bridge}/combinations", combinations).int_at("id")
+  sources = json.object()
+    .put("combinations", set)
+    .put(
+      "capacities",
+      analyst.call_with_bytes("POST", "{bridge}/capacities", capacities).int_at("id"),
+    )
+    .put("forces", [analyst.call_with_bytes("POST", "{bridge}/forces", forces).int_at("id")])
+  body = json.object().object("uploads", sources).finish()
+  for _ in 0..2 { _ = analyst.post("{bridge}/revisions", body) }
+  _ = checker.post("{bridge}/revisions/1/sign-off", `{}`)
+  for path in [
+    "combinations/{set}",
+    "revisions/1/members/G1",
+    "revisions/1/members/G1/shear/0",
+    "comparison?before=1&after=2",
+    "comparison/G1?before=1&after=2",
+  ] {
+    expect checker.get("{bridge}/{path}").status() == 200
+  }
+
+  Customer {
+    people: [admin(), analyst, checker],
+    refused: [
+      (admin(), "POST PUT PATCH DELETE /bridges/*"),
+      (analyst, "POST PUT PATCH DELETE /accounts/*"),
+      (analyst, "POST /bridges/:bridge/revisions/:number/sign-off"),
+      (checker, "POST PUT PATCH DELETE /* except /bridges/:bridge/revisions/:number/sign-off"),
+    ],
+  }
+}
+
+// This finds each route by itself, including any that are added later.
+test "no role can do another's work, and no stranger gets in" {
+  set_time_limit(5m)
+  access_test.run(with_server, set_up_team, [:shared("/*")])
 }
