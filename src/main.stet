@@ -12,11 +12,11 @@ import server/http
 import ./access { Role }
 import ./accounts
 import ./bridges
-import ./database
-import ./sign_offs
 import ./comparison
+import ./database
 import ./figures
 import ./revisions
+import ./sign_offs
 import ./uploads
 
 fn add_routes(edit router: http.Router<Text>) {

@@ -40,6 +40,9 @@ pub fn assess(name: Name, points: [Point], plan: Plan) -> Assessed {
     every point in points { is_complete(point, plan) and is_safe(point, plan) }
   }
 
+  claim result.points == points.map(point => point.check(plan))
+  claim result.member == Member.of(name, result.points)
+
   checked = points.map(point => point.check(plan))
   Assessed { member: Member.of(name, checked), points: checked }
 }

@@ -46,6 +46,15 @@ pub fn Point.range(self, plan: Plan) -> Range? {
       and range.low.position == @position
   }
 
+  claim if result is some(range) and @forces_for(plan) is some(forces) {
+    (any named in plan.combinations {
+      named.name == range.high.combination and named.worst(forces, :high).force == range.high.force
+    })
+      and any named in plan.combinations {
+        named.name == range.low.combination and named.worst(forces, :low).force == range.low.force
+      }
+  }
+
   forces = try @forces_for(plan)
   Range { high: @worst(plan, forces, :high), low: @worst(plan, forces, :low) }
 }
@@ -113,6 +122,19 @@ pub spec fn is_safe(point: Point, plan: Plan) -> Bool {
     }
 }
 
+// Both extremes are within this many thousandths of the capacity in their direction.
+spec fn fits(range: Range, capacities: Capacities, thousandths: Int) -> Bool {
+  1000 * range.high.force.units <= thousandths * capacities.positive.units
+    and -1000 * range.low.force.units <= thousandths * capacities.negative.units
+}
+
+// A share that's enough for one usage is enough for any that doesn't exceed it.
+proof fn enough_for_lesser(lesser: Usage, greater: Usage, thousandths: Int) {
+  require not lesser.exceeds(greater),
+    1000 * demand(greater) <= thousandths * greater.capacity.units
+  claim 1000 * demand(lesser) <= thousandths * lesser.capacity.units
+}
+
 pub fn Point.check(self, plan: Plan) -> Checked {
   claim result.position == @position and result.effect == @effect and result.range == @range(plan)
   claim (result.usage is not none) == is_complete(self, plan)
@@ -123,13 +145,23 @@ pub fn Point.check(self, plan: Plan) -> Checked {
       == (range.high.force > capacities.positive or range.low.force < -capacities.negative)
   }
 
+  // The share is the least that holds both extremes.
+  claim if result.usage is some(usage)
+      and result.range is some(range)
+      and @capacities is some(capacities) {
+    fits(range, capacities, usage.share.units)
+      and not fits(range, capacities, usage.share.units - 1)
+  }
+
   claim if result.usage is some(usage) and not usage.is_over() { is_safe(self, plan) }
 
   var checked = Checked { position: @position, effect: @effect, range: @range(plan), usage: none }
   if checked.range is some(range) and @capacities is some(capacities) {
     high = Usage.new(@effect, :high, range.high, capacities.positive)
     low = Usage.new(@effect, :low, range.low, capacities.negative)
-    checked.usage = if low.exceeds(high) { low } else { high }
+    (greater, lesser) = if low.exceeds(high) { (low, high) } else { (high, low) }
+    proof enough_for_lesser(lesser, greater, greater.share.units)
+    checked.usage = greater
   }
 
   checked
