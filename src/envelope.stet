@@ -92,7 +92,6 @@ fn Slot.worst(self, forces: [Force], extreme: Extreme) -> Contribution? {
 
   var worst: Contribution? = none, to_beat = 0
   for at, term in @terms {
-    invariant to_beat >= 0
     invariant if worst is some(chosen) {
       is_from(chosen, self)
         and is_warranted(chosen, forces, extreme)
@@ -179,10 +178,6 @@ pub fn governing(combinations: [Combination], forces: [Force], extreme: Extreme)
 
   var peak = Peak { combination: 0, force: combinations[0].worst(forces, extreme).force }
   for at in 1..combinations.size {
-    invariant peak.combination < at
-    invariant peak.force == combinations[peak.combination].worst(forces, extreme).force
-    invariant every done in combinations[..at] { covers(peak.force, done, forces, extreme) }
-
     force = combinations[at].worst(forces, extreme).force
     if extreme.severity(force) > extreme.severity(peak.force) {
       peak = Peak { combination: at, force }

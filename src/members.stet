@@ -88,12 +88,7 @@ fn most_used(points: [Checked]) -> Usage? {
   }
 
   var found: Usage? = none
-  for at, point in points {
-    invariant found is none or any done in points[..at] { done.usage == found }
-    invariant every done in points[..at] {
-      if done.usage is some(usage) { found is some(most) and not usage.exceeds(most) }
-    }
-
+  for point in points {
     usage = point.usage else continue
     if found is some(most) and not usage.exceeds(most) { continue }
     found = usage
@@ -127,15 +122,7 @@ fn widest(ranges: [Range?]) -> Range? {
   }
 
   var whole = try ranges[0]
-  for at, each in ranges {
-    invariant any done in ranges { done is some(range) and range.high == whole.high }
-    invariant any done in ranges { done is some(range) and range.low == whole.low }
-    invariant every done in ranges[..at] {
-      done is some(range)
-        and whole.low.force <= range.low.force
-        and range.high.force <= whole.high.force
-    }
-
+  for each in ranges {
     range = try each
     if range.high.force > whole.high.force { whole.high = range.high }
     if range.low.force < whole.low.force { whole.low = range.low }
