@@ -20,3 +20,32 @@
 5. A member with missing results is never shown as passing, and nor is one that's over capacity.
 6. Members are ranked by the share of capacity that they use, worst first.
 7. What a checker signed never changes, and nobody signs off their own work.
+
+## Other rules
+- An account has one role for good. An admin manages accounts, and can't upload or sign, but can
+  issue anyone's token, so admins are trusted.
+- Nothing is ever edited or deleted, and there's no quota on how much an analyst uploads.
+- A revision is signed at most once. An older revision can still be signed, and a signature doesn't
+  carry over to a newer one.
+- A member or point exists if either the capacities or the forces name it. One that's in neither is
+  unknown, and shows only as removed in a comparison.
+- A missing force is never taken for zero, even for an optional load. A point that lacks one has no
+  high or low, and nor has that effect for the whole member.
+- An incomplete member has no share. A failing member that also has gaps shows the share of its
+  complete points, so the true one may be higher.
+- Using exactly all of the capacity passes. A capacity of zero is refused, so a member that can bear
+  nothing in one direction is given 0.001.
+- Ties go to the first combination or load as written, to the first point by effect and position,
+  and to the high before the low. Members whose status and rounded share are equal go by name.
+- Loads that exclude each other may share a combination only if all of them are optional. A load
+  appears once in a combination, and an exclusive group may name only loads that are used.
+- An optional load is applied with the sign of its factor, and is never reversed automatically.
+- Forces for a load that no combination uses are kept, and the summary lists it in `unused_loads`.
+- A file with any bad line is refused whole. That includes a second value for the same thing, a
+  number with too many places, and one with an exponent. Two files of forces in one revision can't
+  overlap.
+- Files are UTF-8 CSV with a header, and at most 200,000 rows and 100 columns. Other columns are
+  ignored, and cells are trimmed.
+- Names of members, effects, loads and combinations have up to 80 characters, and are matched
+  exactly, including case. Positions are matched by value, and are from 0 to 100,000,000.
+- A bridge's name is unique. Its `units` are only a label, so all of its uploads have to use them.
