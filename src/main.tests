@@ -5,7 +5,7 @@ import sql
 import tasks
 import server/access_test { Customer }
 import server/db { Schema }
-import server/scenarios { Reply, TestClient, anonymous, as_user, kill, start }
+import server/scenarios { Reply, TestClient, anonymous, as_user, kill, start, wait }
 import server/test_db
 
 with scenarios
@@ -158,12 +158,22 @@ test "a file with one bad line saves nothing, and the reply names the line" {
   })
 }
 
+// A request that's cut off from the database can't free its idempotency key, so a repeat is told to
+// come back until the hold on that key runs out.
+fn after_any_hold(send: fn() -> Reply) -> Reply {
+  reply = send()
+  if reply.status() != 503 { return reply }
+  expect reply.header("retry-after") == "1"
+  wait(30s)
+  send()
+}
+
 test "a retried upload is saved once and whole, whatever fails" {
   set_time_limit(5m)
   with_bridge((ann, _) => {
     retrying = ann.with_header("idempotency-key", "k")
     _ = simulate(() => upload(retrying, "forces", forces))
-    expect upload(retrying, "forces", forces).status() == 201
+    expect after_any_hold(() => upload(retrying, "forces", forces)).status() == 201
     expect ann.get("/bridges/1/uploads").int_at("items.size") == 1
     expect test_db.rows("select line from force").size == 12
   })
@@ -492,7 +502,7 @@ test "a retried revision is saved once and whole, whatever fails" {
     _ = revise(ann)
     retrying = ann.with_header("idempotency-key", "k")
     _ = simulate(() => post_revision(retrying, 1, 2, [3]))
-    expect post_revision(retrying, 1, 2, [3]).int_at("number") == 2
+    expect after_any_hold(() => post_revision(retrying, 1, 2, [3])).int_at("number") == 2
     expect ann.get("/bridges/1/revisions").int_at("items.size") == 2
     expect ann.get("/bridges/1/revisions/2").int_at("members.size") == 2
   })
