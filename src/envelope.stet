@@ -175,6 +175,10 @@ pub fn governing(combinations: [Combination], forces: [Force], extreme: Extreme)
   claim result.combination < combinations.size
   claim result.force == combinations[result.combination].worst(forces, extreme).force
   claim every combination in combinations { covers(result.force, combination, forces, extreme) }
+  claim every at, combination in combinations {
+    margin = toward(extreme, result.force.units - combination.worst(forces, extreme).force.units)
+    if at < result.combination { margin > 0 } else { margin >= 0 }
+  }
 
   var peak = Peak { combination: 0, force: combinations[0].worst(forces, extreme).force }
   for at in 1..combinations.size {

@@ -85,9 +85,14 @@ pub data Usage { share: Share, capacity: Capacity, effect: Name, extreme: Extrem
 
 pub spec fn demand(usage: Usage) -> Int { toward(usage.extreme, usage.worst.force.units) }
 
-// The share is rounded up, so that an overload can't be shown as 1.000.
+// The share is the force over the capacity, rounded up, so that an overload can't be shown as
+// 1.000.
+pub spec fn has_true_share(usage: Usage) -> Bool {
+  0 <= usage.share.units * usage.capacity.units - 1000 * demand(usage) < usage.capacity.units
+}
+
 fn Usage.new(effect: Name, extreme: Extreme, worst: Worst, capacity: Capacity) -> Usage {
-  claim 0 <= result.share.units * capacity.units - 1000 * demand(result) < capacity.units
+  claim has_true_share(result)
 
   share = Share.units((1000 * extreme.severity(worst.force)).ceil_div(capacity.units))
   Usage { share, capacity, effect, extreme, worst }
@@ -128,6 +133,17 @@ spec fn fits(range: Range, capacities: Capacities, thousandths: Int) -> Bool {
     and -1000 * range.low.force.units <= thousandths * capacities.negative.units
 }
 
+// The usage is the range's own high or low, beside the capacity in that direction. It's the one
+// that takes more of its capacity, compared exactly, and the high if they take the same.
+pub spec fn is_usage_of(usage: Usage, range: Range, capacities: Capacities) -> Bool {
+  up = range.high.force.units * capacities.negative.units
+  down = -range.low.force.units * capacities.positive.units
+  match usage.extreme {
+    :high => usage.worst == range.high and usage.capacity == capacities.positive and up >= down
+    :low => usage.worst == range.low and usage.capacity == capacities.negative and down > up
+  }
+}
+
 // A share that's enough for one usage is enough for any that doesn't exceed it.
 proof fn enough_for_lesser(lesser: Usage, greater: Usage, thousandths: Int) {
   require not lesser.exceeds(greater),
@@ -143,6 +159,14 @@ pub fn Point.check(self, plan: Plan) -> Checked {
       and @capacities is some(capacities) {
     usage.is_over()
       == (range.high.force > capacities.positive or range.low.force < -capacities.negative)
+  }
+
+  claim if result.usage is some(usage) {
+    usage.effect == @effect
+      and has_true_share(usage)
+      and result.range is some(range)
+      and @capacities is some(capacities)
+      and is_usage_of(usage, range, capacities)
   }
 
   // The share is the least that holds both extremes.

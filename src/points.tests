@@ -18,6 +18,13 @@ test "each direction is set against its own capacity" {
   expect usage.extreme == :low and usage.share == 1.25 and usage.is_over()
 }
 
+test "if the high and the low use the same share, the high is shown" {
+  var strut = point(0, 60, -70)
+  strut.capacities = Capacities { positive: 120, negative: 20 }
+  usage = usage_of(strut)
+  expect usage.extreme == :high and usage.share == 0.5 and usage.capacity == 120
+}
+
 test "the whole capacity may be used, and the least bit more shows" {
   full = usage_of(point(0, 100, 0))
   expect full.share == 1 and not full.is_over()
