@@ -51,11 +51,13 @@ spec fn is_overloaded(point: Checked) -> Bool { point.usage is some(usage) and u
 
 fn Member.of(name: Name, points: [Checked]) -> Member {
   require not points.is_empty()
+  claim result.name == name and result.points == points.size
   claim result.incomplete_points == points.count(point => point.usage is none)
   claim (result.status == :failing) == any point in points { is_overloaded(point) }
   claim (result.status == :passing)
     == every point in points { point.usage is not none and not is_overloaded(point) }
   claim result.governing is none or result.governing == most_used(points)
+  claim result.effects == effects_of(points)
 
   incomplete_points = points.count(point => point.usage is none)
   most = most_used(points)
@@ -87,6 +89,14 @@ fn most_used(points: [Checked]) -> Usage? {
     if point.usage is some(usage) { result is some(most) and not usage.exceeds(most) }
   }
 
+  claim if result is some(most) {
+    any at, point in points {
+      point.usage == result and every earlier in points[..at] {
+        if earlier.usage is some(usage) { most.exceeds(usage) }
+      }
+    }
+  }
+
   var found: Usage? = none
   for point in points {
     usage = point.usage else continue
@@ -97,9 +107,47 @@ fn most_used(points: [Checked]) -> Usage? {
   found
 }
 
+// The range is missing just if one of the effect's points has none. Otherwise its high and its low
+// are each one of those points' own, and none of them goes further.
+spec fn spans(whole: EffectRange, points: [Checked]) -> Bool {
+  range = whole.range
+    else return any point in points { point.effect == whole.effect and point.range is none }
+
+  (every point in points {
+    if point.effect == whole.effect {
+      point.range is some(own)
+        and range.low.force <= own.low.force
+        and own.high.force <= range.high.force
+    }
+  })
+    and (any point in points {
+      point.effect == whole.effect and point.range?.high == range.high
+    })
+    and any point in points {
+      point.effect == whole.effect and point.range?.low == range.low
+    }
+}
+
 fn effects_of(points: [Checked]) -> List<EffectRange> {
+  claim every each in result { spans(each, points) }
+  claim every point in points {
+    any each in result { each.effect == point.effect }
+  }
+
+  claim every later in 0..result.size {
+    every earlier in 0..later { result[earlier].effect < result[later].effect }
+  }
+
   var ranges = Map<Name, List<Range?>>()
-  for point in points { ranges.get_or_insert(point.effect, []).push(point.range) }
+  for at, point in points {
+    invariant every done in points[..at] { ranges.has(done.effect) }
+    invariant every effect, each in ranges {
+      each == points[..at].filter(done => done.effect == effect).map(done => done.range)
+    }
+
+    ranges.get_or_insert(point.effect, []).push(point.range)
+  }
+
   ranges
     .map((effect, each) => EffectRange { effect, range: widest(each) })
     .sorted_by(each => each.effect[..])
@@ -138,6 +186,15 @@ pub fn ranked(members: [Member]) -> List<Member> {
     every earlier in 0..later { may_precede(result[earlier], result[later]) }
   }
 
+  claim if is_by_name(members) {
+    every later in 0..result.size {
+      every earlier in 0..later {
+        (a, b) = (result[earlier], result[later])
+        if a.status == b.status and a.governing?.share == b.governing?.share { a.name < b.name }
+      }
+    }
+  }
+
   members.sorted_by(
     member => (Int(member.status), member.governing.map(usage => -usage.share) else 0)
   )
@@ -149,5 +206,11 @@ spec fn may_precede(a: Member, b: Member) -> Bool {
     first.share >= second.share
   } else {
     true
+  }
+}
+
+pub spec fn is_by_name(members: [Member]) -> Bool {
+  every later in 0..members.size {
+    every earlier in 0..later { members[earlier].name < members[later].name }
   }
 }
