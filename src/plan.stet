@@ -18,11 +18,136 @@ pub Written is Json { is_saved = true }
 pub type Plan { pub readonly loads: List<Name>, pub readonly combinations: List<Combination> }
   where not combinations.is_empty()
 
+// ## What the claims mean
+
+pub spec fn is_used(load: Name, combinations: [WrittenCombination]) -> Bool {
+  any combination in combinations {
+    any each in combination.loads { each.load == load }
+  }
+}
+
+// They can't both be applied: they're the same load, or the analyst put them in one group.
+pub spec fn are_rivals(a: Name, b: Name, exclusive: [List<Name>]) -> Bool {
+  a == b or any group in exclusive { group.has(a) and group.has(b) }
+}
+
+pub spec fn stands_for(term: Term, slot: Slot, written: WrittenLoad, loads: [Name]) -> Bool {
+  loads.get(term.load) == written.load
+    and term.factor == written.factor
+    and slot.is_optional == written.optional
+}
+
+// The terms are the written loads, with their factors and optional flags, each once.
+pub spec fn has_loads_of(slots: [Slot], written: [WrittenLoad], loads: [Name]) -> Bool {
+  (every each in written {
+    any slot in slots {
+      any term in slot.terms { stands_for(term, slot, each, loads) }
+    }
+  })
+    and every slot in slots {
+      every term in slot.terms {
+        any each in written { stands_for(term, slot, each, loads) }
+      }
+    }
+}
+
+// Two terms have one group, and share a slot, just if they're rivals.
+pub spec fn has_groups_of(slots: [Slot], exclusive: [List<Name>], loads: [Name]) -> Bool {
+  every i, first in slots {
+    every j, second in slots {
+      every a in first.terms {
+        every b in second.terms {
+          loads.get(a.load) is some(one)
+            and loads.get(b.load) is some(other)
+            and (a.group == b.group) == are_rivals(one, other, exclusive)
+            and (a.group == b.group) == (i == j)
+        }
+      }
+    }
+  }
+}
+
+// The plan has the loads that the analyst used, and their combinations in the order written.
+pub spec fn Plan.follows(self, written: Written) -> Bool {
+  (every load: Name { @loads.has(load) == is_used(load, written.combinations) })
+    and @loads.all_distinct(load => load)
+    and @combinations.size == written.combinations.size
+    and every at, combination in @combinations {
+      combination.name == written.combinations[at].name
+        and has_loads_of(combination.slots, written.combinations[at].loads, @loads)
+        and has_groups_of(combination.slots, written.exclusive, @loads)
+    }
+}
+
+// No load is there twice, and rivals are there together only if both are optional.
+spec fn is_consistent(loads: [WrittenLoad], exclusive: [List<Name>]) -> Bool {
+  every later in 0..loads.size {
+    every earlier in 0..later {
+      (a, b) = (loads[earlier], loads[later])
+      a.load != b.load
+        and (not are_rivals(a.load, b.load, exclusive) or (a.optional and b.optional))
+    }
+  }
+}
+
+// Each group has two or more loads, and no load is named twice.
+spec fn are_separate(exclusive: [List<Name>]) -> Bool {
+  every at, group in exclusive {
+    group.size >= 2 and every place, name in group {
+      not group[..place].has(name) and every earlier in exclusive[..at] { not earlier.has(name) }
+    }
+  }
+}
+
+// All that's asked of an analyst, apart from the limit on loads.
+spec fn is_sound(written: Written) -> Bool {
+  1 <= written.combinations.size <= 500
+    and (every at, each in written.combinations {
+      not each.loads.is_empty()
+        and is_consistent(each.loads, written.exclusive)
+        and every earlier in written.combinations[..at] { earlier.name != each.name }
+    })
+    and are_separate(written.exclusive)
+    and every group in written.exclusive {
+      every load in group { is_used(load, written.combinations) }
+    }
+}
+
+spec fn has_too_many_loads(combinations: [WrittenCombination]) -> Bool {
+  any many: List<Name> {
+    many.size > 200
+      and many.all_distinct(load => load)
+      and every load in many { is_used(load, combinations) }
+  }
+}
+
+// Each load's number is its position.
+spec fn is_numbered(loads: Map<Name, Size>) -> Bool {
+  every at in 0..loads.size { loads.value_at(at) == at }
+}
+
+// Two loads have the same group just if they're rivals.
+spec fn is_grouped(groups: [Size], loads: Map<Name, Size>, exclusive: [List<Name>]) -> Bool {
+  groups.size == loads.size and every i in 0..loads.size {
+    every j in 0..loads.size {
+      (groups[i] == groups[j]) == are_rivals(loads.key_at(i), loads.key_at(j), exclusive)
+    }
+  }
+}
+
+// ## Making a plan
+
 fn refusal(field: Str, reason: error.Sentence) -> error.Error {
   error.with_field(error.bad_request(reason), field)
 }
 
 pub fn Plan.new(written: Written) -> Plan {
+  claim if succeeds { result.follows(written) }
+  claim if succeeds { is_sound(written) and result.loads.size <= 200 }
+  claim if fails {
+    not is_sound(written) or has_too_many_loads(written.combinations)
+  }
+
   if not (1 <= written.combinations.size <= max_combinations) {
     fail refusal("combinations", "there must be 1 to {max_combinations} combinations")
   }
@@ -31,13 +156,33 @@ pub fn Plan.new(written: Written) -> Plan {
   groups = group_loads(loads, written.exclusive)
   var names = Set<Name>(), combinations = List<Combination>()
   for at, each in written.combinations {
+    invariant combinations.size == at
+    invariant every name: Name {
+      names.has(name) == any done in written.combinations[..at] { done.name == name }
+    }
+
+    invariant every done, combination in combinations {
+      combination.name == written.combinations[done].name
+        and has_loads_of(combination.slots, written.combinations[done].loads, loads.keys())
+        and has_groups_of(combination.slots, written.exclusive, loads.keys())
+    }
+
+    invariant every done, source in written.combinations[..at] {
+      not source.loads.is_empty()
+        and is_consistent(source.loads, written.exclusive)
+        and every earlier in written.combinations[..done] { earlier.name != source.name }
+    }
+
     field = "combinations[{at}]"
     if names.has(each.name) {
       fail refusal("{field}.name", "another combination has this name")
     }
 
     names.add(each.name)
-    combinations.push(Combination { name: each.name, slots: slots_of(each, field, loads, groups) })
+    combinations.push(Combination {
+      name: each.name,
+      slots: slots_of(each, field, loads, groups, proof_only(written.exclusive)),
+    })
   }
 
   Plan { loads: loads.keys(), combinations }
@@ -45,14 +190,33 @@ pub fn Plan.new(written: Written) -> Plan {
 
 // Numbers the loads in the order that they're first used.
 fn number_loads(combinations: [WrittenCombination]) -> Map<Name, Size> {
+  claim if succeeds { is_numbered(result) and result.size <= 200 }
+  claim every load: Name {
+    if succeeds { result.has(load) == is_used(load, combinations) }
+  }
+
+  claim if fails { has_too_many_loads(combinations) }
+
   var loads = Map<Name, Size>()
-  for combination in combinations {
-    for each in combination.loads {
+  for at, combination in combinations {
+    invariant is_numbered(loads)
+    invariant every load: Name { loads.has(load) == is_used(load, combinations[..at]) }
+
+    for place, each in combination.loads {
+      invariant is_numbered(loads)
+      invariant every load: Name {
+        loads.has(load)
+          == (is_used(load, combinations[..at])
+            or any done in combination.loads[..place] { done.load == load })
+      }
+
       if not loads.has(each.load) { loads.put(each.load, loads.size) }
     }
   }
 
   if loads.size > max_loads {
+    prove loads.keys().all_distinct(load => load)
+      and every load in loads.keys() { is_used(load, combinations) }
     fail refusal("combinations", "they may use at most {max_loads} different loads")
   }
 
@@ -61,14 +225,69 @@ fn number_loads(combinations: [WrittenCombination]) -> Map<Name, Size> {
 
 // Returns each load's group, which has the number of the group's first load.
 fn group_loads(loads: Map<Name, Size>, exclusive: [List<Name>]) -> List<Size> {
+  proved require is_numbered(loads)
+  claim if succeeds { is_grouped(result, loads, exclusive) }
+  claim succeeds
+    == (are_separate(exclusive) and every group in exclusive {
+      every load in group { loads.has(load) }
+    })
+
   var groups: List<Size> = loads.values(), grouped = Set<Size>()
   for at, names in exclusive {
+    invariant are_separate(exclusive[..at])
+    invariant every group in exclusive[..at] {
+      every load in group { loads.has(load) }
+    }
+
+    invariant groups.size == loads.size
+    invariant every i in 0..loads.size {
+      grouped.has(i) == any group in exclusive[..at] { group.has(loads.key_at(i)) }
+    }
+
+    invariant every i in 0..loads.size {
+      if not grouped.has(i) { groups[i] == i }
+    }
+
+    invariant every group in exclusive[..at] {
+      every i in 0..loads.size {
+        if group.has(loads.key_at(i)) { loads.get(group[0]) == groups[i] }
+      }
+    }
+
     if names.size < 2 {
       fail refusal("exclusive[{at}]", "a group needs at least two loads")
     }
 
     var first: Size? = none
     for place, name in names {
+      invariant groups.size == loads.size
+      invariant every done, load in names[..place] {
+        loads.has(load)
+          and not names[..done].has(load)
+          and every group in exclusive[..at] { not group.has(load) }
+      }
+
+      invariant first == if place == 0 { none } else { loads.get(names[0]) }
+      invariant every i in 0..loads.size {
+        grouped.has(i)
+          == (names[..place].has(loads.key_at(i))
+            or any group in exclusive[..at] { group.has(loads.key_at(i)) })
+      }
+
+      invariant every i in 0..loads.size {
+        if not grouped.has(i) { groups[i] == i }
+      }
+
+      invariant every i in 0..loads.size {
+        if names[..place].has(loads.key_at(i)) { first == groups[i] }
+      }
+
+      invariant every group in exclusive[..at] {
+        every i in 0..loads.size {
+          if group.has(loads.key_at(i)) { loads.get(group[0]) == groups[i] }
+        }
+      }
+
       field = "exclusive[{at}][{place}]"
 
       // A misspelled name would leave the real load free to act with the others.
@@ -89,11 +308,26 @@ fn slots_of(
   field: Str,
   loads: Map<Name, Size>,
   groups: [Size],
+  exclusive: ProofOnly<List<List<Name>>>,
 ) -> List<Slot> {
+  proved require is_numbered(loads) and is_grouped(groups, loads, exclusive)
+  proved require every each in written.loads { loads.has(each.load) }
+  claim if succeeds { has_loads_of(result, written.loads, loads.keys()) }
+  claim if succeeds { has_groups_of(result, exclusive, loads.keys()) }
+  claim succeeds == (not written.loads.is_empty() and is_consistent(written.loads, exclusive))
+
   if written.loads.is_empty() { fail refusal("{field}.loads", "a combination needs a load") }
 
   var slots = Map<Size, Slot>()
   for at, each in written.loads {
+    invariant has_loads_of(slots.values(), written.loads[..at], loads.keys())
+    invariant every group, slot in slots {
+      not slot.terms.is_empty()
+        and every term in slot.terms { term.group == group and groups.get(term.load) == group }
+    }
+
+    invariant is_consistent(written.loads[..at], exclusive)
+
     load = loads.get(each.load) else panic("every load was numbered")
     term = Term { load, group: groups[load], factor: each.factor }
     if not slots.has(term.group) {

@@ -29,6 +29,18 @@ test "a load that's always applied can't share a combination with one that it ex
     == "combinations[0].loads[1]"
 }
 
+test "of rivals that are equally bad, the one that's first in the combination is applied" {
+  loads = each(["left", "right"], ["right", "left"])
+    .map(load => WrittenLoad { load: Name(load), factor: 1, optional: true })
+  made = Plan.new(Written {
+    combinations: [WrittenCombination { name: "A", loads }],
+    exclusive: [["left", "right"]],
+  })
+
+  applied = made.combinations[0].worst([5, 5], :high).contributions
+  expect applied.map(each => made.loads[each.term.load]) == [loads[0].load]
+}
+
 test "there's a limit on loads and on combinations" {
   load = WrittenLoad { load: "weight", factor: 1 }
   many = List.filled_by(501, at => WrittenCombination { name: "C{at}", loads: [load] })
