@@ -13,7 +13,8 @@ import ./names { Name }
 import ./plan { Plan }
 import ./points { Checked, Point }
 import ./revisions
-import ./uploads { Inputs }
+import ./summary { Inputs }
+import ./uploads
 
 pub fn add_routes(edit router: http.Router<Text>) {
   router.with(http.Options { time_limit: 2m, cpu: 2s }, large => {

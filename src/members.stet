@@ -182,22 +182,27 @@ fn widest(ranges: [Range?]) -> Range? {
 // Members that rank equally stay in the order that they're given.
 pub fn ranked(members: [Member]) -> List<Member> {
   claim is_permutation(result, members)
-  claim every later in 0..result.size {
-    every earlier in 0..later { may_precede(result[earlier], result[later]) }
-  }
-
-  claim if is_by_name(members) {
-    every later in 0..result.size {
-      every earlier in 0..later {
-        (a, b) = (result[earlier], result[later])
-        if a.status == b.status and a.governing?.share == b.governing?.share { a.name < b.name }
-      }
-    }
-  }
+  claim is_ranked(result)
+  claim if is_by_name(members) { ties_go_by_name(result) }
 
   members.sorted_by(
     member => (Int(member.status), member.governing.map(usage => -usage.share) else 0)
   )
+}
+
+pub spec fn is_ranked(members: [Member]) -> Bool {
+  every later in 0..members.size {
+    every earlier in 0..later { may_precede(members[earlier], members[later]) }
+  }
+}
+
+pub spec fn ties_go_by_name(members: [Member]) -> Bool {
+  every later in 0..members.size {
+    every earlier in 0..later {
+      (a, b) = (members[earlier], members[later])
+      if a.status == b.status and a.governing?.share == b.governing?.share { a.name < b.name }
+    }
+  }
 }
 
 spec fn may_precede(a: Member, b: Member) -> Bool {

@@ -9,11 +9,10 @@ import server/row
 import server/verbs { Verbs }
 import ./access { Analyst }
 import ./bridges { Bridge, Paging }
-import ./gather
 import ./members { Member }
 import ./names { Name }
-import ./plan { Plan }
 import ./sign_offs { SignOff }
+import ./summary { Counts, Summary }
 import ./uploads { Sources }
 
 pub fn add_routes(edit router: http.Router<Text>) {
@@ -23,9 +22,6 @@ pub fn add_routes(edit router: http.Router<Text>) {
     large.query("GET /bridges/:bridge/revisions/:number", show_summary)
   })
 }
-
-// How many members have each status, and how many points lack a result.
-pub data Counts is Row { failing: Int, incomplete: Int, passing: Int, incomplete_points: Int }
 
 pub data Revision is Json, Row {
   number: Int,
@@ -55,7 +51,7 @@ fn list_revisions(_: SignedIn<Text>, edit tx: Tx, bridge: Int, paging: Paging) -
 pub type Note = Text where it.char_count() <= 2_000
 data NewRevision is Json { uploads: Sources, note: Note = "" }
 
-data Assessment { bridge: Int, new: NewRevision, ranked: List<Member>, unused_loads: List<Name> }
+data Assessment { bridge: Int, new: NewRevision, summary: Summary }
 
 // Uploads never change, so this can run before the transaction, and what it read is still true.
 fn assess(
@@ -66,17 +62,7 @@ fn assess(
   new: NewRevision,
 ) -> Assessment {
   inputs = db.snapshot(tx => uploads.load(edit tx, bridge, new.uploads))
-  request.compute(() => {
-    plan = Plan.new(inputs.written)
-    all = gather.by_member(inputs.capacities, inputs.forces)
-      .map(each => members.assess(each.name, each.points, plan).member)
-    Assessment {
-      bridge,
-      new,
-      ranked: members.ranked(all),
-      unused_loads: gather.unused_loads(inputs.forces, plan),
-    }
-  })
+  Assessment { bridge, new, summary: request.compute(() => summary.of(inputs)) }
 }
 
 data SavedMember is Row {
@@ -97,19 +83,19 @@ fn add_revision(analyst: Analyst, edit tx: Tx, made: Assessment) -> Created<Numb
     )
   )
 
-  counts = count(made.ranked)
+  counts = made.summary.counts
   tx.execute("""
     insert into {access.revisions_to_add(analyst)} (
       bridge_id, number, note, combinations, capacities, forces, unused_loads,
       failing, incomplete, passing, incomplete_points, created_by)
     values (
       {bridge}, {number}, {made.new.note}, {sources.combinations}, {sources.capacities},
-      {sources.forces}::bigint[], {made.unused_loads}::text[], {counts.failing},
+      {sources.forces}::bigint[], {made.summary.unused_loads}::text[], {counts.failing},
       {counts.incomplete}, {counts.passing}, {counts.incomplete_points}, {analyst.account})
     """)
 
   var rows = List<SavedMember>()
-  for at, member in made.ranked {
+  for at, member in made.summary.ranked {
     rows.push(SavedMember {
       bridge_id: bridge,
       revision: number,
@@ -123,18 +109,9 @@ fn add_revision(analyst: Analyst, edit tx: Tx, made: Assessment) -> Created<Numb
   Created(Numbered { number })
 }
 
-fn count(all: [Member]) -> Counts {
-  Counts {
-    failing: all.count(member => member.status == :failing),
-    incomplete: all.count(member => member.status == :incomplete),
-    passing: all.count(member => member.status == :passing),
-    incomplete_points: all.sum(member => member.incomplete_points),
-  }
-}
-
 // ## Its summary
 
-data Summary {
+data SummaryView {
   bridge: Bridge,
   revision: Revision,
   sign_off: SignOff?,
@@ -142,10 +119,10 @@ data Summary {
   members: List<Member>,
 }
 
-Summary is Json { writes_null = true }
+SummaryView is Json { writes_null = true }
 
-fn show_summary(_: SignedIn<Text>, edit tx: Tx, bridge: Int, number: Int) -> Summary {
-  Summary {
+fn show_summary(_: SignedIn<Text>, edit tx: Tx, bridge: Int, number: Int) -> SummaryView {
+  SummaryView {
     bridge: bridges.find(edit tx, bridge),
     revision: find(edit tx, bridge, number),
     sign_off: sign_offs.find(edit tx, bridge, number),

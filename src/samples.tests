@@ -7,14 +7,16 @@ import ./points { Capacities, Point }
 
 // With a weight of w and a wind of v >= 0, the high is w + v in "Windy", and the low is w in
 // "Calm".
-pub fn plan() -> Plan {
-  Plan.new(json.decode<Written>(`
+pub fn written() -> Written {
+  json.decode<Written>(`
     {"combinations": [
       {"name": "Calm", "loads": [{"load": "weight", "factor": 1}]},
       {"name": "Windy", "loads": [
         {"load": "weight", "factor": 1}, {"load": "wind", "factor": 1, "optional": true}]}]}
-    `))
+    `)
 }
+
+pub fn plan() -> Plan { Plan.new(written()) }
 
 // Its capacity is the same in both directions.
 pub fn point(

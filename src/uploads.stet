@@ -10,6 +10,7 @@ import ./access { Analyst }
 import ./bridges { Added, Paging }
 import ./plan { Plan, Written }
 import ./sheets { CapacityRow, ForceRow, Line, SavedCapacity, SavedForce, max_rows }
+import ./summary { Inputs }
 
 pub fn add_routes(edit router: http.Router<Text>) {
   router.query("GET /bridges/:bridge/uploads", list_uploads)
@@ -120,8 +121,6 @@ fn add_forces(analyst: Analyst, edit tx: Tx, sheet: Sheet<ForceRow>) -> Created<
 // The uploads that a revision is made from. Its forces may come from several files, such as one for
 // each model that was run.
 pub data Sources is Json, Row { combinations: Int, capacities: Int, forces: List<Int> }
-
-pub data Inputs { written: Written, capacities: List<SavedCapacity>, forces: List<SavedForce> }
 
 // Fails with 400 unless each upload is this bridge's, and of the right kind. With `only`, it reads
 // the rows of just that member.
