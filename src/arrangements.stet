@@ -7,7 +7,7 @@ import ./plan {
   Plan, Written, WrittenCombination, WrittenLoad, are_rivals, has_groups_of, has_loads_of,
   stands_for,
 }
-import ./points { Point, is_safe }
+import ./points { Point, are_forces_of, is_safe }
 
 // ## What the claims mean
 
@@ -83,10 +83,6 @@ pub proof fn safe_is_within_capacity(point: Point, plan: Plan, written: Written)
 // ## Why they hold
 // Loads that may act together have at most one term in each slot. So they're one of the
 // arrangements that the search covers, and they have the same total.
-
-spec fn are_forces_of(forces: [Force], point: Point, loads: [Name]) -> Bool {
-  forces.size == loads.size and every at, load in loads { point.forces.get(load) == forces[at] }
-}
 
 proof fn plan_covers_written(
   limit: Total,

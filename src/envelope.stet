@@ -60,14 +60,27 @@ pub spec fn covers(
   }
 }
 
-spec fn is_from(contribution: Contribution, slot: Slot) -> Bool {
+pub spec fn is_from(contribution: Contribution, slot: Slot) -> Bool {
   slot.terms.has(contribution.term) and slot.is_optional == contribution.is_optional
 }
 
 // It's the load's factored force, and if the load is optional then it makes the extreme worse.
-spec fn is_warranted(contribution: Contribution, forces: [Force], extreme: Extreme) -> Bool {
+pub spec fn is_warranted(contribution: Contribution, forces: [Force], extreme: Extreme) -> Bool {
   is_rounded_toward(extreme, contribution.amount.units, exact(contribution.term, forces))
     and (not contribution.is_optional or toward(extreme, exact(contribution.term, forces)) > 0)
+}
+
+pub spec fn is_served(
+  slot: Slot,
+  contributions: [Contribution],
+  forces: [Force],
+  extreme: Extreme,
+) -> Bool {
+  every term in slot.terms {
+    toward(extreme, exact(term, forces)) <= 0 or any each in contributions {
+      is_from(each, slot) and toward(extreme, exact(term, forces) - each.amount.units * 10_000) <= 0
+    }
+  }
 }
 
 // ## The search
@@ -127,6 +140,9 @@ pub fn Combination.worst(self, forces: [Force], extreme: Extreme) -> Figure {
     slot.is_optional or any each in result.contributions { is_from(each, slot) }
   }
 
+  // A load that would make it worse is there, or else one from its slot that's at least as bad.
+  claim every slot in @slots { is_served(slot, result.contributions, forces, extreme) }
+
   // Loads that exclude each other never appear together, and no load appears twice.
   claim every later in 0..result.contributions.size {
     every earlier in 0..later {
@@ -152,6 +168,7 @@ pub fn Combination.worst(self, forces: [Force], extreme: Extreme) -> Figure {
       done.is_optional or any each in contributions { is_from(each, done) }
     }
 
+    invariant every done in @slots[..at] { is_served(done, contributions, forces, extreme) }
     invariant every later in 0..contributions.size {
       every earlier in 0..later {
         contributions[earlier].term.group != contributions[later].term.group

@@ -45,7 +45,7 @@ pub spec fn has_loads_of(slots: [Slot], written: [WrittenLoad], loads: [Name]) -
     }
   })
     and every slot in slots {
-      every term in slot.terms {
+      slot.terms.all_distinct(term => term.load) and every term in slot.terms {
         any each in written { stands_for(term, slot, each, loads) }
       }
     }
@@ -67,15 +67,24 @@ pub spec fn has_groups_of(slots: [Slot], exclusive: [List<Name>], loads: [Name])
   }
 }
 
+pub spec fn is_as_written(
+  combination: Combination,
+  written: WrittenCombination,
+  exclusive: [List<Name>],
+  loads: [Name],
+) -> Bool {
+  combination.name == written.name
+    and has_loads_of(combination.slots, written.loads, loads)
+    and has_groups_of(combination.slots, exclusive, loads)
+}
+
 // The plan has the loads that the analyst used, and their combinations in the order written.
 pub spec fn Plan.follows(self, written: Written) -> Bool {
   (every load: Name { @loads.has(load) == is_used(load, written.combinations) })
     and @loads.all_distinct(load => load)
     and @combinations.size == written.combinations.size
     and every at, combination in @combinations {
-      combination.name == written.combinations[at].name
-        and has_loads_of(combination.slots, written.combinations[at].loads, @loads)
-        and has_groups_of(combination.slots, written.exclusive, @loads)
+      is_as_written(combination, written.combinations[at], written.exclusive, @loads)
     }
 }
 
@@ -162,9 +171,7 @@ pub fn Plan.new(written: Written) -> Plan {
     }
 
     invariant every done, combination in combinations {
-      combination.name == written.combinations[done].name
-        and has_loads_of(combination.slots, written.combinations[done].loads, loads.keys())
-        and has_groups_of(combination.slots, written.exclusive, loads.keys())
+      is_as_written(combination, written.combinations[done], written.exclusive, loads.keys())
     }
 
     invariant every done, source in written.combinations[..at] {

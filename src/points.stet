@@ -20,13 +20,14 @@ pub spec fn is_complete(point: Point, plan: Plan) -> Bool {
   point.capacities is not none and every load in plan.loads { point.forces.has(load) }
 }
 
+pub spec fn are_forces_of(forces: [Force], point: Point, loads: [Name]) -> Bool {
+  forces.size == loads.size and every at, load in loads { point.forces.get(load) == forces[at] }
+}
+
 // Returns the forces in the order of the plan's loads, or none if any is missing.
 pub fn Point.forces_for(self, plan: Plan) -> List<Force>? {
   claim (result is not none) == every load in plan.loads { @forces.has(load) }
-  claim if result is some(forces) {
-    forces.size == plan.loads.size
-      and every at, load in plan.loads { @forces.get(load) == forces[at] }
-  }
+  claim if result is some(forces) { are_forces_of(forces, self, plan.loads) }
 
   var forces = List<Force>()
   for load in plan.loads { forces.push(try @forces.get(load)) }

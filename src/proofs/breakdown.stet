@@ -1,0 +1,181 @@
+// Carries what's known of a figure's terms over to the loads that the analyst named.
+part of breakdown
+
+spec fn has_term(slots: [Slot], term: Term) -> Bool {
+  any slot in slots { slot.terms.has(term) }
+}
+
+spec fn has_each_load_once(slots: [Slot]) -> Bool {
+  every at, slot in slots {
+    slot.terms.all_distinct(term => term.load) and every earlier in slots[..at] {
+      every a in earlier.terms {
+        every b in slot.terms { a.load != b.load }
+      }
+    }
+  }
+}
+
+// The breakdown has a part for each of the figure's contributions, and leaves out the other terms.
+spec fn lists(
+  shown: Breakdown,
+  combination: Combination,
+  figure: Figure,
+  loads: [Name],
+  forces: [Force],
+  extreme: Extreme,
+) -> Bool {
+  terms = unapplied(combination.slots, figure.contributions)
+  shown.contributions.size == figure.contributions.size
+    and shown.left_out.size == terms.size
+    and (every at, each in figure.contributions {
+      part = shown.contributions[at]
+      loads.get(each.term.load) == part.load
+        and forces.get(each.term.load) == part.force
+        and part.factor == each.term.factor
+        and part.amount == each.amount
+    })
+    and every at, term in terms {
+      left = shown.left_out[at]
+      loads.get(term.load) == left.load
+        and (left.reason == :does_not_worsen) == (toward(extreme, exact(term, forces)) <= 0)
+    }
+}
+
+proof fn loads_are_accounted_for(
+  shown: Breakdown,
+  combination: Combination,
+  figure: Figure,
+  loads: [Name],
+  forces: [Force],
+  extreme: Extreme,
+  written: WrittenCombination,
+) {
+  require unapplied(combination.slots, figure.contributions) returns _
+  require lists(shown, combination, figure, loads, forces, extreme)
+  require has_each_load_once(combination.slots), loads.all_distinct(load => load)
+  require plan.has_loads_of(combination.slots, written.loads, loads)
+  require every each in figure.contributions { has_term(combination.slots, each.term) }
+  claim shown.accounts_for(written)
+
+  terms = unapplied(combination.slots, figure.contributions)
+  prove shown.left_out.all_distinct(left => left.load)
+  prove every other in terms { has_term(combination.slots, other) }
+  prove every each in written.loads {
+    (any part in shown.contributions { part.load == each.load })
+      != (any left in shown.left_out { left.load == each.load })
+  } by {
+    if combination.slots.first_where(
+      slot => slot.terms.any(term => stands_for(term, slot, each, loads))
+    ) is some(slot)
+        and slot.terms.first_where(term => stands_for(term, slot, each, loads)) is some(term) {
+      prove has_term(combination.slots, term)
+      prove every other: Term {
+        if has_term(combination.slots, other) and other.load == term.load { other == term }
+      }
+
+      prove (any part in shown.contributions { part.load == each.load })
+        == any chosen in figure.contributions { chosen.term == term }
+      prove (any left in shown.left_out { left.load == each.load }) == terms.has(term)
+    } else {
+      prove false
+    }
+  }
+}
+
+proof fn parts_apply(
+  shown: Breakdown,
+  combination: Combination,
+  figure: Figure,
+  loads: [Name],
+  forces: [Force],
+  extreme: Extreme,
+  written: WrittenCombination,
+  point: Point,
+) {
+  require unapplied(combination.slots, figure.contributions) returns _
+  require lists(shown, combination, figure, loads, forces, extreme)
+  require plan.has_loads_of(combination.slots, written.loads, loads),
+    are_forces_of(forces, point, loads)
+  require every each in figure.contributions {
+    envelope.is_warranted(each, forces, extreme)
+      and any slot in combination.slots { envelope.is_from(each, slot) }
+  }
+
+  claim every part in shown.contributions {
+    any each in written.loads { part.applies(each, point, extreme) }
+  }
+
+  prove every at, part in shown.contributions {
+    any each in written.loads { part.applies(each, point, extreme) }
+  } by {
+    chosen = figure.contributions[at]
+    prove any slot in combination.slots { envelope.is_from(chosen, slot) }
+    prove every slot in combination.slots {
+      every each in written.loads {
+        if envelope.is_from(chosen, slot) and stands_for(chosen.term, slot, each, loads) {
+          part.applies(each, point, extreme)
+        }
+      }
+    }
+  }
+}
+
+proof fn omissions_are_justified(
+  shown: Breakdown,
+  combination: Combination,
+  figure: Figure,
+  loads: [Name],
+  forces: [Force],
+  extreme: Extreme,
+  written: WrittenCombination,
+  exclusive: [List<Name>],
+  point: Point,
+) {
+  require unapplied(combination.slots, figure.contributions) returns _
+  require lists(shown, combination, figure, loads, forces, extreme)
+  require is_as_written(combination, written, exclusive, loads), are_forces_of(forces, point, loads)
+  require every slot in combination.slots {
+    envelope.is_served(slot, figure.contributions, forces, extreme)
+      and (slot.is_optional or any each in figure.contributions { envelope.is_from(each, slot) })
+  }
+
+  claim every left in shown.left_out {
+    any each in written.loads {
+      left.is_justified(each, shown.contributions, exclusive, point, extreme)
+    }
+  }
+
+  terms = unapplied(combination.slots, figure.contributions)
+  prove every at, left in shown.left_out {
+    any each in written.loads {
+      left.is_justified(each, shown.contributions, exclusive, point, extreme)
+    }
+  } by {
+    term = terms[at]
+    prove terms.has(term)
+    if combination.slots.first_where(slot => slot.terms.has(term)) is some(slot)
+        and written.loads.first_where(each => stands_for(term, slot, each, loads)) is some(source) {
+      prove slot.is_optional
+      prove exact_at(point, source) == exact(term, forces)
+      if left.reason == :excluded_by_another {
+        prove toward(extreme, exact(term, forces)) > 0
+        prove envelope.is_served(slot, figure.contributions, forces, extreme)
+        if figure.contributions.find_where(
+          each => envelope.is_from(each, slot)
+            and toward(extreme, exact(term, forces) - each.amount.units * 10_000) <= 0
+        ) is some(rival) {
+          part = shown.contributions[rival]
+          prove are_rivals(part.load, left.load, exclusive)
+          prove toward(extreme, exact_at(point, source))
+            <= toward(extreme, part.amount.units * 10_000)
+        } else {
+          prove false
+        }
+      }
+
+      prove left.is_justified(source, shown.contributions, exclusive, point, extreme)
+    } else {
+      prove false
+    }
+  }
+}
