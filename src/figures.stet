@@ -7,11 +7,11 @@ import server/verbs { Verbs }
 import ./amounts { Capacity, Extreme, Force, Position, Total }
 import ./breakdown { Breakdown }
 import ./envelope
-import ./gather
+import ./gather { is_as_uploaded }
 import ./members { Assessed, Member }
 import ./names { Name }
-import ./plan { Plan }
-import ./points { Checked, Point }
+import ./plan { Plan, Written }
+import ./points { Checked, Point, Worst, are_forces_of }
 import ./revisions
 import ./summary { Inputs }
 import ./uploads
@@ -42,6 +42,26 @@ pub fn find_member(bridge: Int, number: Int, name: Str) -> MemberInputs? {
 pub data Reworked { plan: Plan, points: List<Point>, assessed: Assessed }
 
 pub fn MemberInputs.rework(self) -> Reworked {
+  claim if succeeds {
+    result.assessed.member == @result and result.plan.follows(@inputs.written)
+  }
+
+  claim if succeeds {
+    not result.points.is_empty()
+      and result.assessed == members.assess(@result.name, result.points, result.plan)
+  }
+
+  claim if succeeds {
+    gather.points_are_in_order(result.points) and every point in result.points {
+      is_as_uploaded(
+        point,
+        (@result.name, point.effect, point.position),
+        @inputs.capacities,
+        @inputs.forces,
+      )
+    }
+  }
+
   plan = Plan.new(@inputs.written)
   found = gather.by_member(@inputs.capacities, @inputs.forces)
   [only] = found else panic("a member has rows in its revision's uploads")
@@ -99,7 +119,59 @@ fn show_point(
   request.compute(() => point_detail(saved, effect.text, position, choice.combination))
 }
 
+// The breakdown for this extreme has that figure's force and combination.
+spec fn PointDetail.shows(self, extreme: Extreme, worst: Worst) -> Bool {
+  shown = if extreme is :high { @high } else { @low }
+  shown?.force == worst.force and shown?.combination == worst.combination
+}
+
+// If the summary has a figure at this point, it's the one that's broken down.
+spec fn PointDetail.agrees_with(self, member: Member) -> Bool {
+  (if member.governing is some(usage)
+      and usage.effect == @point.effect
+      and usage.worst.position == @point.position {
+    @shows(usage.extreme, usage.worst)
+  })
+    and every each in member.effects {
+      if each.effect == @point.effect and each.range is some(range) {
+        (range.high.position != @point.position or @shows(:high, range.high))
+          and (range.low.position != @point.position or @shows(:low, range.low))
+      }
+    }
+}
+
+spec fn is_explained(shown: Breakdown, written: Written, point: Point, extreme: Extreme) -> Bool {
+  any source in written.combinations { shown.explains(source, written.exclusive, point, extreme) }
+}
+
 fn point_detail(saved: MemberInputs, effect: Str, position: Position, chosen: Str?) -> PointDetail {
+  claim if succeeds {
+    result.point.effect == effect and result.point.position == position
+  }
+
+  claim if succeeds and chosen is none { result.agrees_with(saved.result) }
+  claim if succeeds {
+    match (result.point.range, chosen) {
+      (none, _) => result.high is none and result.low is none
+      (some(range), none) => result.shows(:high, range.high) and result.shows(:low, range.low)
+      (some(_), some(name)) => result.high?.combination == name and result.low?.combination == name
+    }
+  }
+
+  // The breakdowns are of the forces that were uploaded for this point.
+  claim if succeeds and result.high is some(high) and result.low is some(low) {
+    any point: Point {
+      is_as_uploaded(
+        point,
+        (saved.result.name, result.point.effect, position),
+        saved.inputs.capacities,
+        saved.inputs.forces,
+      )
+        and is_explained(high, saved.inputs.written, point, :high)
+        and is_explained(low, saved.inputs.written, point, :low)
+    }
+  }
+
   reworked = saved.rework()
   at = error.found(
     reworked.points.find_where(point => point.effect == effect and point.position == position)
@@ -126,6 +198,12 @@ fn point_detail(saved: MemberInputs, effect: Str, position: Position, chosen: St
     missing_loads: plan.loads.filter(load => not point.forces.has(load)),
   }
 
+  prove detail.point == point.check(plan)
+  prove every other in reworked.assessed.points {
+    if other.effect == effect and other.position == position { other == detail.point }
+  }
+
+  prove members.has_figures_of(saved.result, reworked.assessed.points)
   forces = point.forces_for(plan) else return detail
   detail.high = break_down(plan, forces, :high, chosen)
   detail.low = break_down(plan, forces, :low, chosen)
@@ -141,11 +219,51 @@ fn point_detail(saved: MemberInputs, effect: Str, position: Position, chosen: St
 }
 
 fn break_down(plan: Plan, forces: [Force], extreme: Extreme, chosen: Str?) -> Breakdown {
+  claim every written: Written {
+    every point: Point {
+      if succeeds and plan.follows(written) and are_forces_of(forces, point, plan.loads) {
+        is_explained(result, written, point, extreme)
+      }
+    }
+  }
+
+  claim if chosen is some(name) {
+    if succeeds {
+      result.combination == name
+    } else {
+      every each in plan.combinations { each.name != name }
+    }
+  } else {
+    peak = envelope.governing(plan.combinations, forces, extreme)
+    succeeds
+      and result.force == peak.force
+      and result.combination == plan.combinations[peak.combination].name
+  }
+
   at = if chosen is some(name) {
     error.found(plan.combinations.find_where(each => each.name == name))
   } else {
     envelope.governing(plan.combinations, forces, extreme).combination
   }
 
-  breakdown.of(plan.combinations[at], plan.loads, forces, extreme)
+  shown = breakdown.of(plan.combinations[at], plan.loads, forces, extreme)
+  prove every written: Written {
+    every point: Point {
+      if plan.follows(written) and are_forces_of(forces, point, plan.loads) {
+        shown.explains(written.combinations[at], written.exclusive, point, extreme)
+      }
+    }
+  } by {
+    breakdown.explains_what_was_written(
+      plan.combinations[at],
+      plan.loads,
+      forces,
+      extreme,
+      written.combinations[at],
+      written.exclusive,
+      point,
+    )
+  }
+
+  shown
 }

@@ -118,7 +118,7 @@ pub spec fn is_in_order(members: [Gathered]) -> Bool {
     }
 }
 
-spec fn points_are_in_order(points: [Point]) -> Bool {
+pub spec fn points_are_in_order(points: [Point]) -> Bool {
   every later in 0..points.size {
     every earlier in 0..later {
       (a, b) = (points[earlier], points[later])

@@ -1,5 +1,6 @@
 // Gives each member its verdict, and ranks them.
 import json { Json }
+import ./amounts { Extreme }
 import ./names { Name }
 import ./plan { Plan }
 import ./points { Checked, Point, Range, Usage, Worst, is_complete, is_safe }
@@ -42,9 +43,37 @@ pub fn assess(name: Name, points: [Point], plan: Plan) -> Assessed {
 
   claim result.points == points.map(point => point.check(plan))
   claim result.member == Member.of(name, result.points)
+  claim has_figures_of(result.member, result.points)
 
   checked = points.map(point => point.check(plan))
   Assessed { member: Member.of(name, checked), points: checked }
+}
+
+// Each figure in the member's line is a figure of the point that it names.
+pub spec fn has_figures_of(member: Member, points: [Checked]) -> Bool {
+  (if member.governing is some(usage) {
+    any point in points {
+      point.usage == usage
+        and point.effect == usage.effect
+        and has_extreme(point, usage.extreme, usage.worst)
+    }
+  })
+    and every each in member.effects {
+      if each.range is some(range) {
+        (any point in points {
+          point.effect == each.effect and has_extreme(point, :high, range.high)
+        })
+          and any point in points {
+            point.effect == each.effect and has_extreme(point, :low, range.low)
+          }
+      }
+    }
+}
+
+spec fn has_extreme(point: Checked, extreme: Extreme, worst: Worst) -> Bool {
+  point.position == worst.position
+    and point.range is some(range)
+    and worst == if extreme is :high { range.high } else { range.low }
 }
 
 spec fn is_overloaded(point: Checked) -> Bool { point.usage is some(usage) and usage.is_over() }
