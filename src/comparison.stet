@@ -4,9 +4,10 @@ import json { Json }
 import server/db { Tx }
 import server/http { SignedIn, WithSlashes }
 import server/verbs { Verbs }
+import ./differences { Differences }
 import ./figures { MemberInputs }
 import ./members { Member }
-import ./points { Checked, Share }
+import ./points { Checked }
 import ./revisions { Revision }
 
 pub fn add_routes(edit router: http.Router<Text>) {
@@ -15,45 +16,6 @@ pub fn add_routes(edit router: http.Router<Text>) {
     large.query("GET /bridges/:bridge/comparison", compare_revisions)
     large.read("GET /bridges/:bridge/comparison/:member*", compare_member)
   })
-}
-
-// `before` is none for something that was added, and `after` for something that was removed.
-data Change<T> { before: T?, after: T?, share_change: Share? }
-Change<T: Json> is Json { writes_null = true }
-
-data Differences<T> { changes: List<Change<T>>, unchanged: Int }
-
-// Lists the changes in the order of `after`, and then whatever was removed.
-fn differences<T: Equal + Copy + Owned, K: Key + Copy + Owned>(
-  before: [T],
-  after: [T],
-  key_of: fn(T) -> K,
-  share_of: fn(T) -> Share?,
-) -> Differences<T> {
-  var unmatched = Map.of(before, item => (key_of(item), item))
-  var found = Differences<T> { changes: [], unchanged: 0 }
-  for item in after {
-    earlier = unmatched.swap_remove(key_of(item))
-    if earlier == some(item) {
-      found.unchanged += 1
-      continue
-    }
-
-    var share_change: Share? = none
-    if earlier is some(was) and share_of(was) is some(from) and share_of(item) is some(to) {
-      share_change = to - from
-    }
-
-    found.changes.push(Change { before: earlier, after: item, share_change })
-  }
-
-  for item in before {
-    if unmatched.has(key_of(item)) {
-      found.changes.push(Change { before: item, after: none, share_change: none })
-    }
-  }
-
-  found
 }
 
 // The numbers of the two revisions.
@@ -65,11 +27,9 @@ fn compare_revisions(_: SignedIn<Text>, edit tx: Tx, bridge: Int, between: Betwe
   Comparison {
     before: revisions.find(edit tx, bridge, between.before),
     after: revisions.find(edit tx, bridge, between.after),
-    members: differences(
+    members: differences.of_members(
       revisions.ranked_members(edit tx, bridge, between.before),
       revisions.ranked_members(edit tx, bridge, between.after),
-      member => member.name,
-      member => member.governing?.share,
     ),
   }
 }
@@ -88,12 +48,7 @@ fn compare_member(
   if before is none and after is none { fail error.not_found() }
 
   request.compute(() => MemberComparison {
-    points: differences(
-      points_of(before),
-      points_of(after),
-      point => (point.effect, point.position),
-      point => point.usage?.share,
-    ),
+    points: differences.of_points(points_of(before), points_of(after)),
   })
 }
 
