@@ -143,5 +143,89 @@ pub Migrations is db.Schema {
     db_rules.on_delete("member_result_is_kept", "member_result", "false"),
     db_rules.on_update("sign_off_never_changes", "sign_off", "false"),
     db_rules.on_delete("sign_off_is_kept", "sign_off", "false"),
+
+    // Nor can they be added to. An upload has as many rows as it says when it's committed, and rows
+    // may only come in that same transaction, whose id is the upload's `xmin`. Saying so by
+    // db_rules runs a trigger for each row, which makes the largest upload take two thirds longer.
+    db.step(
+      "upload_is_saved_whole",
+      """
+        create function refuse_wrong_size() returns trigger language plpgsql as $$
+        begin
+          if (select count(*) from force where upload_id = new.id)
+              <> (case when new.kind = 'forces' then new.size else 0 end)
+            or (select count(*) from capacity where upload_id = new.id)
+              <> (case when new.kind = 'capacities' then new.size else 0 end)
+          then
+            raise check_violation using constraint = tg_name;
+          end if;
+          return null;
+        end $$;
+        create constraint trigger upload_has_its_rows after insert on upload
+          initially deferred for each row execute function refuse_wrong_size();
+
+        create function refuse_later_rows() returns trigger language plpgsql as $$
+        begin
+          if exists (
+            select 1 from (select distinct upload_id from added) a
+            where (select xmin from upload where id = a.upload_id)
+              is distinct from pg_current_xact_id()::xid)
+          then
+            raise check_violation using constraint = tg_name;
+          end if;
+          return null;
+        end $$;
+        create trigger upload_takes_no_later_rows after insert on force
+          referencing new table as added for each statement execute function refuse_later_rows();
+        create trigger upload_takes_no_later_rows after insert on capacity
+          referencing new table as added for each statement execute function refuse_later_rows()
+        """,
+    ),
+    db_rules.always(
+      "upload_has_its_combinations",
+      "upload",
+      """
+        (select count(*) from combination_set where upload_id = upload.id)
+          = case when kind = 'combinations' then 1 else 0 end
+        """,
+    ),
+
+    // A revision's counts never change, so this also keeps a member from being added to it later.
+    db_rules.always(
+      "revision_counts_its_members",
+      "revision",
+      """
+        (select count(*) = revision.failing + revision.incomplete + revision.passing
+            and count(*) filter (where m.result ->> 'status' = 'failing') = revision.failing
+            and count(*) filter (where m.result ->> 'status' = 'incomplete') = revision.incomplete
+            and count(*) filter (where m.result ->> 'status' = 'passing') = revision.passing
+            and sum((m.result ->> 'incomplete_points')::bigint) = revision.incomplete_points
+          from member_result m
+          where m.bridge_id = revision.bridge_id and m.revision = revision.number)
+        """,
+    ),
+
+    // A list can't have a foreign key, and without this a revision could name a future upload. As
+    // one of db_rules, it would make all uploads and revisions take turns.
+    db.step(
+      "revision_names_its_uploads",
+      """
+        create function refuse_wrong_uploads() returns trigger language plpgsql as $$
+        begin
+          if (select kind from upload where id = new.combinations) = 'combinations'
+            and (select kind from upload where id = new.capacities) = 'capacities'
+            and cardinality(new.forces) > 0
+            and cardinality(new.forces) = (
+              select count(*) from upload
+              where id = any(new.forces) and bridge_id = new.bridge_id and kind = 'forces')
+          then
+            return null;
+          end if;
+          raise check_violation using constraint = tg_name;
+        end $$;
+        create trigger revision_names_its_uploads after insert on revision
+          for each row execute function refuse_wrong_uploads()
+        """,
+    ),
   ]
 }

@@ -7,6 +7,7 @@ import server/access_test { Customer }
 import server/db { Schema }
 import server/scenarios { Reply, TestClient, anonymous, as_user, kill, start, wait }
 import server/test_db
+import ./uploads { Sources }
 
 with scenarios
 
@@ -166,6 +167,13 @@ fn after_any_hold(send: fn() -> Reply) -> Reply {
   expect reply.header("retry-after") == "1"
   wait(30s)
   send()
+}
+
+test "files that are uploaded at once are each saved whole" {
+  with_bridge((ann, _) => {
+    ids = tasks.map_index(3, _ => upload(ann, "forces", forces).int_at("id"))
+    expect Set.of(ids).size == 3 and test_db.rows("select line from force").size == 36
+  })
 }
 
 test "a retried upload is saved once and whole, whatever fails" {
@@ -455,9 +463,9 @@ test "later work and a restart leave a signed summary as it was, and the next on
 // ## What the database refuses, whichever route asks
 
 // Returns why the statement failed, which names the rule that it broke, or "saved".
-fn refusal(statement: Sql) -> Text {
+fn refusal(statement: sql.Statement) -> Text {
   with db.Pool = db.new_pool(), db.Db = test_db.of_scene() {
-    _ = db.execute(db.unchecked(statement)) catch e { return "{e}" }
+    _ = db.execute(statement) catch e { return "{e.detail()}" }
   }
 
   "saved"
@@ -481,6 +489,95 @@ test "the database refuses to change or remove what was signed" {
     expect refusal("delete from force").contains("force_is_kept")
     expect refusal("delete from member_result").contains("member_result_is_kept")
     expect refusal("delete from sign_off").contains("sign_off_is_kept")
+  })
+}
+
+test "the database refuses to add to an old upload or revision" {
+  with_bridge((ann, cy) => {
+    _ = revise(ann)
+    _ = sign(cy, 1)
+    signed = cy.get("/bridges/1/revisions/1").body
+
+    // Uploads 1, 2 and 3 are the combinations, the capacities and the forces.
+    for id in 1..=3 {
+      expect refusal("insert into force values ({id}, 99, 'G9', 0, 'shear', 'weight', 1)")
+        .contains("upload_takes_no_later_rows")
+      expect refusal("insert into capacity values ({id}, 99, 'G9', 0, 'shear', 1, 1)")
+        .contains("upload_takes_no_later_rows")
+    }
+
+    expect refusal("insert into combination_set select 3, written from combination_set")
+      .contains("upload_has_its_combinations")
+    expect refusal(
+      "insert into member_result select 1, 1, 'G9', 3, result from member_result limit 1"
+    ).contains("revision_counts_its_members")
+    expect refusal("insert into member_result values (1, 1, 'G9', 3, 'null')")
+      .contains("revision_counts_its_members")
+    expect cy.get("/bridges/1/revisions/1").body == signed
+  })
+}
+
+// Adds an upload of this kind and size, with one force and perhaps a capacity.
+fn upload_rows(kind: Str, size: Int, has_capacity: Bool = false) -> Text {
+  refusal("""
+    with added as (
+        insert into upload (bridge_id, kind, size, uploaded_by) values (1, {kind}, {size}, 2) returning id),
+      limits as (insert into capacity select id, 2, 'G1', 0, 'shear', 1, 1 from added where {has_capacity})
+    insert into force select id, 2, 'G1', 0, 'shear', 'weight', 1 from added
+    """)
+}
+
+test "the database refuses an upload that doesn't have just the rows that it says" {
+  with_bridge((_, _) => {
+    for (kind, size) in [("forces", 0), ("forces", 2), ("capacities", 1)] {
+      expect upload_rows(kind, size).contains("upload_has_its_rows")
+    }
+
+    expect upload_rows("forces", 1, has_capacity: true).contains("upload_has_its_rows")
+    expect refusal(
+      "insert into upload (bridge_id, kind, size, uploaded_by) values (1, 'capacities', 1, 2)"
+    ).contains("upload_has_its_rows")
+    expect refusal(
+      "insert into upload (bridge_id, kind, size, uploaded_by) values (1, 'combinations', 1, 2)"
+    ).contains("upload_has_its_combinations")
+    expect upload_rows("forces", 1) == "saved"
+  })
+}
+
+// Copies revision 1 and its members, with these counts and these uploads.
+fn copy_revision(counts: [Int; 4], sources: Sources) -> Text {
+  refusal("""
+    with members as (
+      insert into member_result select 1, 9, name, rank, result from member_result where revision = 1)
+    insert into revision values (
+      1, 9, '', {sources.combinations}, {sources.capacities}, {sources.forces}::bigint[], array[]::text[],
+      {counts[0]}, {counts[1]}, {counts[2]}, {counts[3]}, 2)
+    """)
+}
+
+test "the database refuses a revision whose counts aren't its members', or that names no real upload" {
+  with_bridge((ann, _) => {
+    _ = revise(ann, [forces_where(line => not line.ends_with("800"))])
+    _ = add_bridge(ann, "Quay Street")
+    expect ann.call_with_bytes("POST", "/bridges/2/forces", forces).int_at("id") == 4
+    sources = Sources { combinations: 1, capacities: 2, forces: [3] }
+    for counts in [[1, 1, 0, 0], [1, 0, 1, 1], [0, 1, 1, 1], [2, 0, 0, 1], [1, 1, 1, 1]] {
+      expect copy_revision(counts, sources).contains("revision_counts_its_members")
+    }
+
+    // Upload 5 doesn't exist yet, so it would join the revision later.
+    for wrong in [
+      Sources { ..sources, forces: [3, 5] },
+      Sources { ..sources, forces: [4] },
+      Sources { ..sources, forces: [2] },
+      Sources { ..sources, forces: [] },
+      Sources { ..sources, capacities: 3 },
+      Sources { ..sources, combinations: 2 },
+    ] {
+      expect copy_revision([1, 1, 0, 1], wrong).contains("revision_names_its_uploads")
+    }
+
+    expect copy_revision([1, 1, 0, 1], sources) == "saved"
   })
 }
 
