@@ -227,5 +227,18 @@ pub Migrations is db.Schema {
           for each row execute function refuse_wrong_uploads()
         """,
     ),
+
+    // A signature shows its checker's name. Only analysts upload, so with one role for good a
+    // checker can't have made any part of what they sign.
+    db_rules.on_update(
+      "account_keeps_its_name_and_role",
+      "account",
+      "new.name = old.name and new.role = old.role",
+    ),
+    db_rules.on_insert(
+      "sign_off_is_by_a_checker",
+      "sign_off",
+      "exists (select 1 from account a where a.id = new.signed_by and a.role = 'checker')",
+    ),
   ]
 }

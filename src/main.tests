@@ -489,6 +489,8 @@ test "the database refuses to change or remove what was signed" {
     expect refusal("delete from force").contains("force_is_kept")
     expect refusal("delete from member_result").contains("member_result_is_kept")
     expect refusal("delete from sign_off").contains("sign_off_is_kept")
+    expect refusal("truncate force") == "it failed"  // This refusal doesn't name its rule.
+    expect test_db.rows("select line from force").size == 12
   })
 }
 
@@ -590,6 +592,22 @@ test "the database refuses a sign-off by the author, or of missing results" {
     expect refusal("insert into sign_off values (1, 2, 3, '')")
       .contains("sign_off_is_independent_and_complete")
     expect refusal("insert into sign_off values (1, 1, 3, '')") == "saved"
+  })
+}
+
+test "the database refuses a sign-off by anyone but a checker, and a new name or role" {
+  with_bridge((ann, _) => {
+    _ = revise(ann)
+    _ = hire("bo", :analyst)
+    for account in [1, 4] {
+      expect refusal("insert into sign_off values (1, 1, {account}, '')")
+        .contains("sign_off_is_by_a_checker")
+    }
+
+    expect refusal("update account set role = 'checker' where id = 2")
+      .contains("account_keeps_its_name_and_role")
+    expect refusal("update account set name = 'di' where id = 3")
+      .contains("account_keeps_its_name_and_role")
   })
 }
 
