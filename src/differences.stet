@@ -8,6 +8,7 @@ pub data Change<T> { before: T?, after: T?, share_change: Share? }
 pub Change<T: Json> is Json { writes_null = true }
 
 pub data Differences<T> { changes: List<Change<T>>, unchanged: Int }
+pub Differences<T: Json> is Json
 
 pub fn of_members(before: [Member], after: [Member]) -> Differences<Member> {
   claim compares(result, before, after, member => member.name, member => member.governing?.share)

@@ -1,13 +1,24 @@
 // These tests run the real server beside an empty database, on a simulated network and clock.
 import json
 import keys { FakeKeys }
+import sim
 import sql
 import tasks
 import server/access_test { Customer }
 import server/db { Schema }
 import server/scenarios { Reply, TestClient, anonymous, as_user, kill, start, wait }
 import server/test_db
+import ./amounts { Capacity, Extreme, Force }
+import ./names { Name }
+import ./plan { Plan, Written }
+import ./sheets { CapacityRow, ForceRow, SavedCapacity, SavedForce }
+import ./summary { Inputs }
 import ./uploads { Sources }
+import ./gather
+import ./members
+import ./envelope
+import ./breakdown
+import ./differences
 
 with scenarios
 
@@ -623,23 +634,157 @@ test "a retried revision is saved once and whole, whatever fails" {
   })
 }
 
+test "a drill-down is refused if the uploads don't give the saved result" {
+  sim.allow_panics(1)  // That's how it's refused, since only a bug could cause it.
+  with_bridge((ann, cy) => {
+    _ = revise(ann)
+    _ = revise(ann, [forces.replace("240", "241")])
+
+    // Revision 9 has revision 1's members, and revision 2's forces.
+    expect copy_revision([1, 0, 1, 0], Sources { combinations: 1, capacities: 2, forces: [6] })
+      == "saved"
+    path = "/bridges/1/revisions/9/members"
+    expect cy.get("{path}/G1").status() == 200
+    expect cy.get(each("{path}/Pier%201%2FA", "{path}/Pier%201%2FA/axial/0")).status() == 500
+  })
+}
+
+// ## Against the proved calculation
+// The proofs start at rows and end at records. This checks all that's around them: reading the
+// files, saving the rows and reading them back, and the replies.
+
+type Gap = no_capacity | no_traffic | no_forces | nothing_uploaded
+data DrawnPoint { forces: [Force; 4], positive: Capacity, negative: Capacity, gap: Gap? }
+
+// Each of the others differs from the first in just one part.
+const drawn_places: List<gather.Place> = [
+  ("G1", "shear", 0),
+  ("G1", "shear", 0.001),
+  ("G1", "moment", 0),
+  ("g1", "shear", 0),
+]
+
+data Drawn { inputs: Inputs, capacity_file: Text, force_files: List<Text> }
+
+// The forces go in two files, and each point has some in both.
+fn draw(points: [DrawnPoint; 4]) -> Drawn {
+  loads: List<Name> = ["weight", "traffic", "wind left", "wind right"]
+  var drawn = Drawn {
+    inputs: Inputs { written: json.decode<Written>(combinations), capacities: [], forces: [] },
+    capacity_file: "member,position,effect,positive,negative",
+    force_files: List.filled(2, Text("member,position,effect,load,force")),
+  }
+
+  for at, (member, effect, position) in drawn_places {
+    point = points[at]
+
+    // No file may be empty, so the first point has no gap.
+    gap = if at == 0 { none } else { point.gap }
+    if gap == :nothing_uploaded { continue }
+    if gap != :no_capacity {
+      row = CapacityRow {
+        member,
+        position,
+        effect,
+        positive: point.positive,
+        negative: point.negative,
+      }
+
+      drawn.capacity_file.add("\n{member},{position},{effect},{row.positive},{row.negative}")
+      drawn.inputs.capacities.push(SavedCapacity { upload_id: 0, line: 0, row })
+    }
+
+    for number, load in loads {
+      if gap == :no_forces or (gap == :no_traffic and load == "traffic") { continue }
+      row = ForceRow { member, position, effect, load, force: point.forces[number] }
+      drawn.force_files[number % 2].add("\n{member},{position},{effect},{load},{row.force}")
+      drawn.inputs.forces.push(SavedForce { upload_id: 0, line: 0, row })
+    }
+  }
+
+  drawn
+}
+
+// Checks the revision's summary, each member's points and each point's breakdowns.
+fn expect_served(client: TestClient, number: Int, inputs: Inputs) {
+  (path, made) = ("/bridges/1/revisions/{number}", summary.of(inputs))
+  served = client.get(path)
+  expect served.json_at("members") == json.encode(made.ranked)
+  expect served.int_at("revision.counts.failing") == made.counts.failing
+  expect served.int_at("revision.counts.incomplete") == made.counts.incomplete
+  expect served.int_at("revision.counts.passing") == made.counts.passing
+  expect served.int_at("revision.counts.incomplete_points") == made.counts.incomplete_points
+
+  planned = Plan.new(inputs.written)
+  for member in gather.by_member(inputs.capacities, inputs.forces) {
+    expect client.get("{path}/members/{member.name}").body
+      == json.encode(members.assess(member.name, member.points, planned))
+    for point in member.points {
+      detail = client.get("{path}/members/{member.name}/{point.effect}/{point.position}")
+      expect detail.json_at("point") == json.encode(point.check(planned))
+      expect detail.int_at("forces.size") == point.forces.size
+      expect detail.int_at("missing_loads.size") == 4 - point.forces.size
+      expect (detail.json_at("capacity") == "null") == (point.capacities is none)
+      given = point.forces_for(planned) else continue
+      for extreme in Extreme.all {
+        at = envelope.governing(planned.combinations, given, extreme).combination
+        expect detail.json_at(extreme.name)
+          == json.encode(breakdown.of(planned.combinations[at], planned.loads, given, extreme))
+      }
+    }
+  }
+}
+
+test "what's served is what the calculation gives for the rows that were sent" (
+  first: [DrawnPoint; 4],
+  second: [DrawnPoint; 4],
+) {
+  set_time_limit(5m)
+  with_bridge((ann, cy) => {
+    (before, after) = (draw(first), draw(second))
+    for drawn in [before, after] {
+      expect revise(ann, drawn.force_files.map(file => file[..]), drawn.capacity_file).status()
+        == 201
+    }
+
+    expect_served(cy, 1, before.inputs)
+    expect_served(cy, 2, after.inputs)
+    expect cy.get("/bridges/1/comparison?before=1&after=2").json_at("members") == json.encode(
+      differences.of_members(summary.of(before.inputs).ranked, summary.of(after.inputs).ranked)
+    )
+
+    has_gap = second[1..].any(point => point.gap is some(gap) and gap != :nothing_uploaded)
+    expect sign(cy, 2).status() == if has_gap { 409 } else { 201 }
+  })
+}
+
 // ## Roles
 
 // Each name gets a bridge with a signed revision and an unsigned one.
 fn set_up_team(name: Str) -> Customer {
   (analyst, checker) = (hire("{name} analyst", :analyst), hire("{name} checker", :checker))
   bridge = "/bridges/{add_bridge(analyst, name).int_at("id")}"
-  set = analyst.post("{bridge}/combinations", combinations).int_at("id")
+  two_groups = combinations
+    .replace(`"exclusive": [`, `"exclusive": [["weight", "snow"], `)
+    .replace(
+      `"combinations": [`,
+      `"combinations": [{"name": "Winter", "loads": [{"load": "snow", "factor": 1}]},`,
+    )
+  set = analyst.post("{bridge}/combinations", two_groups).int_at("id")
+  snow = forces_where(line => line.contains("weight")).replace("weight", "snow")
+  force_ids = [forces, snow].map(
+    file => analyst.call_with_bytes("POST", "{bridge}/forces", file).int_at("id")
+  )
   sources = json.object()
     .put("combinations", set)
     .put(
       "capacities",
       analyst.call_with_bytes("POST", "{bridge}/capacities", capacities).int_at("id"),
     )
-    .put("forces", [analyst.call_with_bytes("POST", "{bridge}/forces", forces).int_at("id")])
+    .put("forces", force_ids)
   body = json.object().object("uploads", sources).finish()
   for _ in 0..2 { _ = analyst.post("{bridge}/revisions", body) }
-  _ = checker.post("{bridge}/revisions/1/sign-off", `{}`)
+  expect checker.post("{bridge}/revisions/1/sign-off", `{}`).status() == 201
   for path in [
     "combinations/{set}",
     "revisions/1/members/G1",
