@@ -1,6 +1,6 @@
 #!/usr/bin/env python3
 """Runs the built program on the largest revisions that it takes, and checks its answers against a
-model that tries every subset of a combination's loads."""
+model that tries every subset of a combination's loads. slow/largest_member.py has the rest."""
 import itertools
 import json
 import math
@@ -140,18 +140,8 @@ def the_most_members(analyst, checker):
     call(analyst, "/bridges/1/forces", FORCES + "".join(f"X,{at},M,weight,1\n" for at in range(200_001)), 413)
 
 
-def one_member(analyst, checker, number, points, load_count):
-    loads = [f"L{load}" for load in range(load_count)]
-    capacities, forces = draw_points([("Deck", position, "M") for position in range(points)], loads)
-    revise(analyst, draw_plan(loads, 500, [loads[1:3]]), capacities, forces)
-    deck = f"/bridges/1/revisions/{number}/members/Deck"
-    assert len(call(checker, deck)["points"]) == points
-    high = call(checker, f"{deck}/M/7")["high"]
-    assert sum(part["amount"] for part in high["contributions"]) == high["force"]
-
-
-def main():
-    server = subprocess.Popen([os.environ["PROGRAM"]], env={**os.environ, "ADMIN_TOKEN": ADMIN})
+def run(command, *trials):
+    server = subprocess.Popen(command, env={**os.environ, "ADMIN_TOKEN": ADMIN})
     try:
         for _ in range(300):
             try:
@@ -161,14 +151,12 @@ def main():
                 time.sleep(0.1)
         analyst, checker = hire("analyst"), hire("checker")
         call(analyst, "/bridges", {"name": "Mill Road", "units": "kN, m"})
-        a_usual_bridge(analyst, checker)
-        the_most_members(analyst, checker)
-        one_member(analyst, checker, 4, points=50_000, load_count=4)
-        one_member(analyst, checker, 5, points=1_000, load_count=200)
-        assert len(call(checker, "/bridges/1/comparison/Deck?before=5&after=4")["points"]["changes"]) == 50_000
+        for trial in trials:
+            trial(analyst, checker)
     finally:
         server.terminate()
         server.wait()
 
 
-main()
+if __name__ == "__main__":
+    run([os.environ["PROGRAM"]], a_usual_bridge, the_most_members)
