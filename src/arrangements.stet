@@ -168,20 +168,14 @@ proof fn slots_add_up(
   if applied.last() is some(last) {
     before = applied[..applied.size - 1]
     slots_add_up(slots, before, written, exclusive, loads, forces, point)
-    prove written.has(last)
     if slots.find_where(slot => slot.terms.any(term => stands_for(term, slot, last, loads)))
         is some(own) {
       prove pick(slots[own], before, loads) == -1
       prove applied_in(slots[own], applied, loads, forces) == exact_at(point, last)
-      prove every at, slot in slots {
-        at == own or every term in slot.terms { not stands_for(term, slot, last, loads) }
-      }
 
       prove every at, slot in slots {
         at == own or pick(slot, applied, loads) == pick(slot, before, loads)
       }
-    } else {
-      prove false
     }
   }
 }

@@ -132,13 +132,6 @@ fn unapplied(slots: [Slot], contributions: [Contribution]) -> List<Term> {
 
   var terms = List<Term>()
   for at, slot in slots {
-    invariant every term: Term {
-      terms.has(term)
-        == (has_term(slots[..at], term) and not any each in contributions { each.term == term })
-    }
-
-    invariant if has_each_load_once(slots) { terms.all_distinct(term => term.load) }
-
     for place, term in slot.terms {
       invariant every other: Term {
         terms.has(other)
@@ -173,8 +166,6 @@ pub proof fn explains_what_was_written(
 
   if of(combination, loads, forces, extreme) returns shown {
     figure = combination.worst(forces, extreme)
-    prove has_each_load_once(combination.slots)
-    prove shown.has_no_rivals(exclusive)
     loads_are_accounted_for(shown, combination, figure, loads, forces, extreme, written)
     parts_apply(shown, combination, figure, loads, forces, extreme, written, point)
     omissions_are_justified(

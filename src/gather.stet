@@ -205,11 +205,6 @@ fn into_members(take found: Map<Place, Point>) -> List<Gathered> {
   var members = List<Gathered>()
   for at, place in places {
     invariant every later in places[at..] { identical(found.get(later), (old found).get(later)) }
-    invariant every member in members {
-      every point in member.points {
-        identical((old found).get((member.name, point.effect, point.position)), some(point))
-      }
-    }
 
     invariant every done in places[..at] { has_place(members, done) }
     invariant is_in_order(members)

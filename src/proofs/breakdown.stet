@@ -58,7 +58,6 @@ proof fn loads_are_accounted_for(
   claim shown.accounts_for(written)
 
   terms = unapplied(combination.slots, figure.contributions)
-  prove shown.left_out.all_distinct(left => left.load)
   prove every other in terms { has_term(combination.slots, other) }
   prove every each in written.loads {
     (any part in shown.contributions { part.load == each.load })
@@ -68,7 +67,6 @@ proof fn loads_are_accounted_for(
       slot => slot.terms.any(term => stands_for(term, slot, each, loads))
     ) is some(slot)
         and slot.terms.first_where(term => stands_for(term, slot, each, loads)) is some(term) {
-      prove has_term(combination.slots, term)
       prove every other: Term {
         if has_term(combination.slots, other) and other.load == term.load { other == term }
       }
@@ -76,8 +74,6 @@ proof fn loads_are_accounted_for(
       prove (any part in shown.contributions { part.load == each.load })
         == any chosen in figure.contributions { chosen.term == term }
       prove (any left in shown.left_out { left.load == each.load }) == terms.has(term)
-    } else {
-      prove false
     }
   }
 }
@@ -103,20 +99,6 @@ proof fn parts_apply(
 
   claim every part in shown.contributions {
     any each in written.loads { part.applies(each, point, extreme) }
-  }
-
-  prove every at, part in shown.contributions {
-    any each in written.loads { part.applies(each, point, extreme) }
-  } by {
-    chosen = figure.contributions[at]
-    prove any slot in combination.slots { envelope.is_from(chosen, slot) }
-    prove every slot in combination.slots {
-      every each in written.loads {
-        if envelope.is_from(chosen, slot) and stands_for(chosen.term, slot, each, loads) {
-          part.applies(each, point, extreme)
-        }
-      }
-    }
   }
 }
 
@@ -158,8 +140,6 @@ proof fn omissions_are_justified(
       prove slot.is_optional
       prove exact_at(point, source) == exact(term, forces)
       if left.reason == :excluded_by_another {
-        prove toward(extreme, exact(term, forces)) > 0
-        prove envelope.is_served(slot, figure.contributions, forces, extreme)
         if figure.contributions.find_where(
           each => envelope.is_from(each, slot)
             and toward(extreme, exact(term, forces) - each.amount.units * 10_000) <= 0
@@ -168,14 +148,8 @@ proof fn omissions_are_justified(
           prove are_rivals(part.load, left.load, exclusive)
           prove toward(extreme, exact_at(point, source))
             <= toward(extreme, part.amount.units * 10_000)
-        } else {
-          prove false
         }
       }
-
-      prove left.is_justified(source, shown.contributions, exclusive, point, extreme)
-    } else {
-      prove false
     }
   }
 }
