@@ -43,6 +43,13 @@ test "each effect has its own high and low, unless one of its forces is missing"
   ]
 }
 
+test "of two points with the same force, the first is named" {
+  girder =
+    member([point(0, 1, 0), point(2, 5, 0), point(4, -5, 0), point(6, 5, 0), point(8, -5, 0)])
+  expect girder.effects[0].range?.high.position == 2 and girder.effects[0].range?.low.position == 4
+  expect girder.governing?.worst.position == 2
+}
+
 test "failing members come first, then incomplete ones, and each kind goes by share" {
   all = [
     member([point(0, 10, 0)], "A"),
