@@ -22,8 +22,8 @@
 7. What a checker signed never changes, and nobody signs off their own work.
 
 ## Other rules
-- An account has one role for good. An admin manages accounts, and can't upload or sign, but can
-  issue anyone's token, so admins are trusted.
+- An account has one name and one role for good. An admin manages accounts, and can't upload or
+  sign, but can issue anyone's token, so admins are trusted.
 - Nothing is ever edited or deleted, and there's no quota on how much an analyst uploads.
 - A revision is signed at most once. An older revision can still be signed, and a signature doesn't
   carry over to a newer one.

@@ -64,28 +64,66 @@ A refusal is JSON with an `error`, which names the field or line at fault.
   the largest takes about 5 seconds.
 
 ## What's proved
-These hold for every input on which the calculation returns, from a member's points and the checked
-combinations onward.
-- No arrangement of loads that a combination allows, worked out exactly, is worse than a point's
-  reported high or low, and the combination that's named gives that figure.
-- Each contribution is its force times its factor, rounded as above. Every load that isn't optional
-  is included, and an optional one only if it worsens the extreme.
-- No two contributions are from one exclusive group. This rests on a check of each combination as
-  it's built. Putting the loads into the groups that the analyst wrote is only tested.
-- The listed contributions add up exactly to the force that they're listed with.
-- A member passes only if each of its points has a capacity and every force, and no arrangement of
-  loads goes past that capacity. If they're all complete and within capacity, it does pass. Finding
-  a member's points in the uploads is only tested.
-- A point's share is the least that holds both of its extremes, and no point of a member uses more
-  of its capacity than the one that governs.
-- Ranking loses no member, and orders them by status and then by share.
+The proofs start at a revision's rows and the combinations as the analyst wrote them, and end at the
+records that are saved or sent. They hold for every input on which the calculation returns, so they
+don't rule out a 500.
 
-## What's checked at run time, or only tested
-The database refuses to change or remove an upload, a revision or a sign-off, and refuses a sign-off
-by the revision's author or of missing results. Each drill-down works its member out again, and
-fails with 500 if that differs from the saved summary.
+**The inputs**
+- The combinations that are searched have the loads, factors, optional flags and exclusive groups
+  that were written. They're refused just if they break a limit or a rule in NOTES.md.
+- Every row reaches its own member and point, and a point has nothing else. No member or point is
+  lost or listed twice. Rows are refused only for an overlap, or for too many points.
 
-Only tested: reading files, collecting each effect's high and low along a member, the labels on
-contributions, comparisons, roles, saving and JSON, races, and retries after crashes. The
-calculation is also compared with models that try every subset of loads, and test/full_size.py runs
-the largest revisions through the built program.
+**A point**
+- No set of loads that a combination allows, worked out exactly, is worse than the reported high or
+  low. The combination that's named gives that figure, and is the first that does.
+- Its usage is its own high or low, whichever takes more of the capacity in that direction, with
+  that extreme's force and combination. The share is their ratio, rounded up.
+
+**The summary**
+- A member passes only if each point that a row names has a capacity and every force, and no allowed
+  set of loads goes past that capacity. If all of its points are complete, and their highs and lows
+  are within capacity, it does pass.
+- Its governing figure is one of its points' own, and no point uses more of its capacity.
+- Its high and low for each effect are the worst of that effect's points, and are missing just if
+  one of those lacks a force.
+- Members are in order of status, then share, then name.
+- The counts are those of the listed members. `incomplete_points`, on which the refusal to sign
+  rests, is 0 just if no point lacks a capacity or a force.
+
+**The drill-down**
+- Unless `?combination=` picks another, it has the point's own force and combination, and so the
+  summary's wherever that names this point. That rests on a check, below, on every call.
+- Each listed load has its uploaded force and its written factor, and their product is rounded as
+  above. The contributions add up exactly to the force.
+- An optional load is listed only if it worsens the extreme, and no two listed loads are in one of
+  the analyst's exclusive groups.
+- Each of the combination's other loads is left out once, and is optional. Either it doesn't worsen
+  the extreme, or it does and a load that excludes it is listed, and is at least as bad once rounded.
+
+**A comparison** of two lists, neither of which has a member or a point twice, has just those that
+changed, came or went, each beside its old self, with the difference in share. It counts the rest.
+
+## What's checked at run time
+The database refuses these, whichever route or program asks, unless that drops its triggers:
+- Changing or removing a bridge, an upload, a revision or a sign-off, or an account's name or role.
+- Adding a row to an earlier upload, or a member to an earlier revision.
+- An upload of forces or capacities that lacks some of its rows, and a revision whose counts aren't
+  those of its members, or that names anything but its own bridge's uploads of the right kinds.
+- A sign-off by anyone but a checker, by the revision's author, or of missing results.
+
+Each drill-down works its member out again, and fails with 500 if that differs from the saved
+summary.
+
+## What's only tested
+- Reading files, saving rows and results and reading them back, which revisions a route compares,
+  and JSON. A test sends generated rows through all of that, and compares the replies with the
+  proved calculation.
+- A drill-down's source lines, `missing_loads` and every combination's totals.
+- Which of two equally bad loads is listed, and which of two equal points has an effect's high or
+  low.
+- Roles, races, and retries after crashes.
+
+The calculation is also compared with models that try every subset of loads. test/full_size.py runs
+the largest revision through the built program. slow/largest_member.py does that for the largest
+member, and has to be run by hand.
