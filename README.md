@@ -72,7 +72,7 @@ don't rule out a 500.
 - The combinations that are searched have the loads, factors, optional flags and exclusive groups
   that were written. They're refused just if they break a limit or a rule in NOTES.md.
 - Every row reaches its own member and point, and a point has nothing else. No member or point is
-  lost or listed twice. Rows are refused only for an overlap, or for too many points.
+  lost or listed twice. Sorting them fails only for an overlap, or for too many points.
 
 **A point**
 - No set of loads that a combination allows, worked out exactly, is worse than the reported high or
@@ -106,7 +106,8 @@ changed, came or went, each beside its old self, with the difference in share. I
 
 ## What's checked at run time
 The database refuses these, whichever route or program asks, unless that drops its triggers:
-- Changing or removing a bridge, an upload, a revision or a sign-off, or an account's name or role.
+- Changing or removing a bridge, an upload, a revision or a sign-off.
+- Changing an account's name or role.
 - Adding a row to an earlier upload, or a member to an earlier revision.
 - An upload of forces or capacities that lacks some of its rows, and a revision whose counts aren't
   those of its members, or that names anything but its own bridge's uploads of the right kinds.
