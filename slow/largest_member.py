@@ -1,12 +1,10 @@
 #!/usr/bin/env python3
 """Runs the built program on revisions whose forces are all in one member. With test/full_size.py it
 takes over a minute, so the gate leaves it out. Run it from the project's top, after `stet build`."""
-import os
 import sys
-import tempfile
 
 sys.path.insert(0, "test")
-from full_size import call, draw_plan, draw_points, revise, run
+from full_size import call, draw_plan, draw_points, revise, run_by_hand
 
 
 def one_member(analyst, checker, number, points, load_count):
@@ -25,7 +23,4 @@ def the_largest_members(analyst, checker):
     assert len(call(checker, "/bridges/1/comparison/Deck?before=2&after=1")["points"]["changes"]) == 50_000
 
 
-with tempfile.TemporaryDirectory(ignore_cleanup_errors=True) as data:
-    port = os.environ.setdefault("PORT", "8080")
-    os.environ.update(DATA=data, URL=f"http://127.0.0.1:{port}")
-    run(["kit/bin/with-database", "tmp/main"], the_largest_members)
+run_by_hand(the_largest_members)

@@ -1,12 +1,13 @@
 #!/usr/bin/env python3
 """Runs the built program on the largest revisions that it takes, and checks its answers against a
-model that tries every subset of a combination's loads. slow/largest_member.py has the rest."""
+model that tries every subset of a combination's loads. slow/ has the rest."""
 import itertools
 import json
 import math
 import os
 import random
 import subprocess
+import tempfile
 import time
 import urllib.error
 import urllib.request
@@ -156,6 +157,14 @@ def run(command, *trials):
     finally:
         server.terminate()
         server.wait()
+
+
+def run_by_hand(*trials):
+    """For the scripts in slow/, which nothing gives a database or a port."""
+    with tempfile.TemporaryDirectory(ignore_cleanup_errors=True) as data:
+        port = os.environ.setdefault("PORT", "8080")
+        os.environ.update(DATA=data, URL=f"http://127.0.0.1:{port}")
+        run(["kit/bin/with-database", "tmp/main"], *trials)
 
 
 if __name__ == "__main__":
