@@ -471,6 +471,42 @@ test "later work and a restart leave a signed summary as it was, and the next on
   })
 }
 
+// ## Writes that arrive together
+
+type Write = bridge | combinations | capacities | forces | revision | sign_off
+
+// Each has a number of its own, from 1, and nothing about it clashes with another.
+fn Write.send(self, number: Int, analyst: TestClient, checker: TestClient) -> Reply {
+  match self {
+    :bridge => add_bridge(analyst, "Bridge {number}")
+    :combinations => analyst.post("/bridges/1/combinations", combinations)
+    :capacities => upload(analyst, "capacities", capacities)
+    :forces => upload(analyst, "forces", forces)
+    :revision => post_revision(analyst, 1, 2, [3])
+    :sign_off => sign(checker, number)
+  }
+}
+
+test "writes that arrive together are all saved, and none is thrown away and done again" (
+  writes: [Write; 4],
+) {
+  set_time_limit(5m)
+  with_bridge((ann, cy) => {
+    _ = revise(ann)
+    for _ in 1..writes.size { _ = post_revision(ann, 1, 2, [3]) }
+
+    // Postgres does this by itself in time, and then scans a small table in place of its index.
+    expect refusal("analyze") == "saved"
+
+    statuses = tasks.map_index(writes.size, at => writes[at].send(at + 1, ann, cy).status())
+    expect statuses.all(status => status == 201)
+
+    // An id is drawn for each try, so a gap shows that one was thrown away.
+    expect test_db.rows("select id from upload where id > (select count(*) from upload)").is_empty()
+    expect test_db.rows("select id from bridge where id > (select count(*) from bridge)").is_empty()
+  })
+}
+
 // ## What the database refuses, whichever route asks
 
 // Returns why the statement failed, which names the rule that it broke, or "saved".
