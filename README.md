@@ -126,5 +126,5 @@ summary.
 - Roles, races, and retries after crashes.
 
 The calculation is also compared with models that try every subset of loads. test/full_size.py runs
-the largest revision through the built program. slow/largest_member.py does that for the largest
-member, and has to be run by hand.
+the largest revision through the built program. The scripts in slow/ do that for the largest member
+and for many large writes at once, and have to be run by hand.

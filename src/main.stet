@@ -45,9 +45,10 @@ fn main() {
   // Check the settings first, since a migration can't be undone.
   http_config.validate(host)
 
-  // Transactions behave as if they ran one at a time, across all copies of the server. So what a
-  // handler has checked is still true when it commits.
-  var opened = db.open_from_settings(db.all_serializable())
+  // Serializable uploads conflict with each other, and a large one is too costly to run again. What
+  // a handler reads is never changed or removed, so it's still true at the commit. One that relies
+  // on a row not being there needs a unique key or a lock.
+  var opened = db.open_from_settings(db.all_read_committed())
   opened.migrate<database.Migrations>()
 
   // Up to four cores serve requests. They share what's created above, and the database's

@@ -77,6 +77,9 @@ data Numbered is Json { number: Int }
 
 fn add_revision(analyst: Analyst, edit tx: Tx, made: Assessment) -> Created<Numbered> {
   (bridge, sources) = (made.bridge, made.new.uploads)
+
+  // A bridge's revisions take turns from here, so that each gets the next number.
+  _ = row.required(tx.find_for_update<Bridge>(access.bridges_to_add(analyst), bridge))
   number = row.required(
     tx.one<Int>(
       "select coalesce(max(number), 0) + 1 from {access.revisions()} where bridge_id = {bridge}"
