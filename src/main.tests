@@ -58,6 +58,13 @@ test "only an admin hands out tokens, and a new token ends the last one" {
   })
 }
 
+test "the first admin gets no token that would outlast a change of ADMIN_TOKEN" {
+  with_server(() => {
+    refused = admin().post("/accounts/1/token", "")
+    expect refused.status() == 409 and refused.text_at("code") == "token_is_a_setting"
+  })
+}
+
 test "only an analyst adds a bridge, and everyone sees it" {
   with_server(() => {
     (ann, cy) = (hire("ann", :analyst), hire("cy", :checker))
