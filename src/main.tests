@@ -65,6 +65,27 @@ test "the first admin gets no token that would outlast a change of ADMIN_TOKEN" 
   })
 }
 
+type AccountId = Int where 1 <= it <= 4
+
+test "each account has just one token that works, however many are asked for" (
+  asked: [AccountId; 3],
+) {
+  with_server(() => {
+    // Account 1 is the first admin, and the others have one role each.
+    var issued: List<(Int, TestClient)> = [(1, admin())]
+    for at, role in Role.all { issued.push((at + 2, hire(role.name, role))) }
+    for account in asked {
+      reply = admin().post("/accounts/{account}/token", "")
+      if reply.status() == 201 {
+        issued.push((account, with_token("new", reply.text_at("token"))))
+      }
+    }
+
+    working = issued.filter(((_, client)) => client.get("/bridges").status() == 200)
+    expect working.map(each => each.0).sorted() == [1, 2, 3, 4]
+  })
+}
+
 test "only an analyst adds a bridge, and everyone sees it" {
   with_server(() => {
     (ann, cy) = (hire("ann", :analyst), hire("cy", :checker))
