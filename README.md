@@ -36,7 +36,7 @@ Anyone with an account may read. Below, B stands for `/bridges/:bridge`, and R f
 
 | Route | Who | What |
 |-|-|-|
-| `POST /accounts`, `POST /accounts/:id/token` | admin | Adds an analyst, checker or admin. A new token ends their last |
+| `POST /accounts`, `POST /accounts/:id/token` | admin | Adds an analyst, checker or admin. A new token ends their last. Account 1's is `ADMIN_TOKEN`, and it can't have another |
 | `POST /bridges` | analyst | Adds a bridge |
 | `POST B/combinations`, `B/capacities`, `B/forces` | analyst | Saves an upload, in the form of its file in example/ |
 | `POST B/revisions` | analyst | Works out a revision from `uploads`, with an optional `note`. Earlier uploads can be used again |
@@ -107,7 +107,7 @@ changed, came or went, each beside its old self, with the difference in share. I
 ## What's checked at run time
 The database refuses these, whichever route or program asks, unless that drops its triggers:
 - Changing or removing a bridge, an upload, a revision or a sign-off.
-- Changing an account's name or role.
+- Changing an account's name or role, or storing a token for account 1.
 - Adding a row to an earlier upload, or a member to an earlier revision.
 - An upload of forces or capacities that lacks some of its rows, and a revision whose counts aren't
   those of its members, or that names anything but its own bridge's uploads of the right kinds.

@@ -240,5 +240,9 @@ pub Migrations is db.Schema {
       "sign_off",
       "exists (select 1 from account a where a.id = new.signed_by and a.role = 'checker')",
     ),
+
+    // The first admin's token is a setting, and changing that has to end their access.
+    db.step("end_first_admins_stored_token", "update account set token_hash = null where id = 1"),
+    db_rules.always("first_admin_has_no_stored_token", "account", "id <> 1 or token_hash is null"),
   ]
 }

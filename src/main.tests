@@ -65,6 +65,21 @@ test "the first admin gets no token that would outlast a change of ADMIN_TOKEN" 
   })
 }
 
+test "an upgrade ends a token that was stored for the first admin, and no other" {
+  earlier = database.Migrations.steps[..31]  // up to end_first_admins_stored_token
+  inserts: [Sql; 2] = [
+    "update account set token_hash = sha256('issued earlier')",
+    "insert into account (name, role, token_hash) values ('bo', 'admin', sha256('kept'))",
+  ]
+
+  test_db.run(main, earlier, inserts: inserts, () => {
+    expect with_token("earlier", "issued earlier").get("/bridges").status() == 401
+    expect with_token("bo", "kept").get("/bridges").status() == 200
+    expect refusal("update account set token_hash = 'x' where id = 1")
+      .contains("first_admin_has_no_stored_token")
+  })
+}
+
 type AccountId = Int where 1 <= it <= 4
 
 test "each account has just one token that works, however many are asked for" (
