@@ -213,6 +213,14 @@ test "a file with one bad line saves nothing, and the reply names the line" {
   })
 }
 
+test "a name with a no-break space after it doesn't become a second member" {
+  with_bridge((ann, _) => {
+    reply = upload(ann, "forces", "{forces}\nG1\u{a0},5,shear,weight,999")
+    expect reply.status() == 400 and reply.text_at("error").contains("line 14")
+    expect reply.text_at("field") == "member"
+  })
+}
+
 // A request that's cut off from the database can't free its idempotency key, so a repeat is told to
 // come back until the hold on that key runs out.
 fn after_any_hold(send: fn() -> Reply) -> Reply {
