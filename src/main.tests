@@ -221,6 +221,39 @@ test "a name with a no-break space after it doesn't become a second member" {
   })
 }
 
+// Sends the name in each place where an analyst writes one, and returns the places that took it.
+fn places_taking(name: Str, analyst: TestClient) -> List<Text> {
+  replies = [
+    ("bridge", add_bridge(analyst, name)),
+    ("combination", analyst.post("/bridges/1/combinations", combinations.replace("Storm", name))),
+    ("its load", analyst.post("/bridges/1/combinations", combinations.replace("traffic", name))),
+    ("capacity's member", upload(analyst, "capacities", capacities.replace("G1", name))),
+    ("capacity's effect", upload(analyst, "capacities", capacities.replace("axial", name))),
+    ("force's member", upload(analyst, "forces", forces.replace("G1", name))),
+    ("force's effect", upload(analyst, "forces", forces.replace("axial", name))),
+    ("force's load", upload(analyst, "forces", forces.replace("traffic", name))),
+  ]
+
+  expect replies.all(((_, reply)) => reply.status() is 201 | 400)
+  replies.filter(((_, reply)) => reply.status() == 201).map(((place, _)) => Text(place))
+}
+
+// Unicode's spaces, and then the marks that take no room.
+const unseen: Str = "\u{a0}\u{1680}\u{2000}\u{2003}\u{2007}\u{2009}\u{200a}\u{202f}\u{205f}\u{3000}"
+  + "\u{ad}\u{200b}\u{200c}\u{200d}\u{2060}\u{3164}\u{feff}"
+
+test "no name can begin or end with something unseen, though it may have that inside" {
+  with_bridge((ann, _) => {
+    for char in unseen.chars {
+      for name in ["{char}X", "X{char}", "{char}"] { expect places_taking(name, ann) == [] }
+      expect places_taking("X{char}Y", ann).size == 8
+    }
+
+    // These end with an accent, and with a mark that picks a character's shape.
+    for name in ["Cafe\u{301}", "葛\u{e0100}"] { expect places_taking(name, ann).size == 8 }
+  })
+}
+
 // A request that's cut off from the database can't free its idempotency key, so a repeat is told to
 // come back until the hold on that key runs out.
 fn after_any_hold(send: fn() -> Reply) -> Reply {
