@@ -48,4 +48,6 @@
   ignored, and cells are trimmed.
 - Names of members, effects, loads and combinations have up to 80 characters, and are matched
   exactly, including case. Positions are matched by value, and are from 0 to 100,000,000.
+- A new name of one of those, or of a bridge, can't begin or end with any kind of space or an
+  invisible character. Names that are already saved are still read.
 - A bridge's name is unique. Its `units` are only a label, so all of its uploads have to use them.

@@ -7,6 +7,7 @@ import server/http { Created, SignedIn }
 import server/owned
 import server/verbs { Verbs }
 import ./access { Analyst }
+import ./names
 
 pub fn add_routes(edit router: http.Router<Text>) {
   router.read("GET /bridges", list_bridges)
@@ -27,7 +28,12 @@ fn list_bridges(_: SignedIn<Text>, paging: Paging) -> Page<Bridge> {
 pub fn find(edit tx: Tx, id: Int) -> Bridge { error.found(tx.find<Bridge>(access.bridges(), id)) }
 
 type Label = Text where 1 <= it.char_count() <= 200
-data NewBridge is Json { name: Label, units: Label }
+
+// Otherwise a second bridge could have what looks like the first one's name.
+type BridgeName = Label
+  where names.has_visible_ends(it), "can't begin or end with a space or an invisible character"
+
+data NewBridge is Json { name: BridgeName, units: Label }
 pub data Added is Json, Row { id: Int }
 
 fn add_bridge(analyst: Analyst, edit tx: Tx, new: NewBridge) -> Created<Added> {

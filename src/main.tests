@@ -437,6 +437,20 @@ test "a point shows each contribution, what was left out, and where each number 
   })
 }
 
+test "a saved name that a new upload couldn't have is still read" {
+  with_bridge((ann, cy) => {
+    _ = revise(ann)
+    expect refusal("""
+      with added as (
+        insert into upload (bridge_id, kind, size, uploaded_by) values (1, 'forces', 1, 2) returning id)
+      insert into force select id, 2, 'G1' || chr(160), 0, 'shear', 'weight', 1 from added
+      """)
+      == "saved"
+    expect post_revision(ann, 1, 2, [3, 4]).int_at("number") == 2
+    expect cy.get("/bridges/1/revisions/2/members/G1%C2%A0/shear/0").int_at("forces.size") == 1
+  })
+}
+
 test "a combination that doesn't govern can be broken down too" {
   with_bridge((ann, cy) => {
     _ = revise(ann)

@@ -1,5 +1,9 @@
 // The name of a member, an effect, a load or a combination. Names are matched exactly, so one with
 // a stray space is refused, and doesn't become a second member that looks like the first.
+import error
+import unicode
+
+// This is what may be saved, so it can't be made stricter. New names are also checked by `flaw`.
 pub type Name = Text
   where is_name(it), "must be 1 to 80 printable characters, with no space at either end"
 
@@ -14,3 +18,17 @@ fn is_name(text: Str) -> Bool {
 
 expect is_name("Girder 1/2") and is_name("Träger")
 expect not is_name(each("", " G1", "G1 ", "G\n1", "G\u{0}1", ".."))
+
+// Returns why a new upload can't have this name.
+pub fn flaw(name: Name) -> error.Sentence? {
+  if has_visible_ends(name) { return none }
+  "can't begin or end with a space or an invisible character, such as a no-break space"
+}
+
+pub fn has_visible_ends(text: Str) -> Bool { unicode.trim_where(text, is_unseen) == text }
+
+// A mark that picks the shape of the character before it is part of that character.
+fn is_unseen(char: Char) -> Bool {
+  char.is_space()
+    or (unicode.is_default_ignorable(char) and unicode.category(char) != :nonspacing_mark)
+}

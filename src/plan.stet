@@ -150,6 +150,18 @@ fn refusal(field: Str, reason: error.Sentence) -> error.Error {
   error.with_field(error.bad_request(reason), field)
 }
 
+// For a new upload. A name in `exclusive` has to be one of these loads, so it's covered too.
+pub fn Written.refuse_flawed_names(self) {
+  for at, combination in @combinations {
+    if names.flaw(combination.name) is some(flaw) { fail refusal("combinations[{at}].name", flaw) }
+    for place, each in combination.loads {
+      if names.flaw(each.load) is some(flaw) {
+        fail refusal("combinations[{at}].loads[{place}].load", flaw)
+      }
+    }
+  }
+}
+
 pub fn Plan.new(written: Written) -> Plan {
   claim if succeeds { result.follows(written) }
   claim if succeeds { is_sound(written) and result.loads.size <= 200 }

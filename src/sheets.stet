@@ -34,12 +34,17 @@ pub data SavedForce is Row { upload_id: Int, line: Int, row: ForceRow }
 
 pub fn read_forces(file: [u8]) -> List<Line<ForceRow>> {
   lines = read_lines<ForceRow>(file)
+  refuse_flaws(lines, "member", row => names.flaw(row.member))
+  refuse_flaws(lines, "effect", row => names.flaw(row.effect))
+  refuse_flaws(lines, "load", row => names.flaw(row.load))
   refuse_repeats(lines, row => (row.member, row.position, row.effect, row.load))
   lines
 }
 
 pub fn read_capacities(file: [u8]) -> List<Line<CapacityRow>> {
   lines = read_lines<CapacityRow>(file)
+  refuse_flaws(lines, "member", row => names.flaw(row.member))
+  refuse_flaws(lines, "effect", row => names.flaw(row.effect))
   refuse_repeats(lines, row => (row.member, row.position, row.effect))
   lines
 }
@@ -67,6 +72,14 @@ fn read_lines<T: Csv + Owned>(file: [u8]) -> List<Line<T>> {
 
   if lines.is_empty() { fail error.bad_request("the file has no rows") }
   lines
+}
+
+fn refuse_flaws<T>(lines: [Line<T>], column: Str, flaw_of: fn(T) -> error.Sentence?) {
+  for line in lines {
+    if flaw_of(line.row) is some(message) {
+      fail csv.RecordError { column, line: line.number, message }.error()
+    }
+  }
 }
 
 // Neither of two values for the same thing can be trusted.

@@ -50,6 +50,7 @@ fn add_combinations(
   bridge: Int,
   written: Written,
 ) -> Created<Added> {
+  written.refuse_flawed_names()
   size = Plan.new(written).combinations.size
   upload = add_upload(analyst, edit tx, bridge, :combinations, size)
   tx.execute("""
