@@ -437,6 +437,15 @@ test "a point shows each contribution, what was left out, and where each number 
   })
 }
 
+test "a member that no drill-down could reach is refused" {
+  with_bridge((ann, cy) => {
+    expect cy.get("/bridges/1/revisions/1/members/Pier%201%2F%2FA/axial/0").status() == 400
+    reply = upload(ann, "forces", forces.replace("Pier 1/A", "Pier 1//A"))
+    expect reply.status() == 400 and reply.text_at("error").contains("line 10")
+    expect reply.text_at("field") == "member"
+  })
+}
+
 test "a saved name that a new upload couldn't have is still read" {
   with_bridge((ann, cy) => {
     _ = revise(ann)
