@@ -1,4 +1,5 @@
 // These tests run the real server beside an empty database, on a simulated network and clock.
+import error
 import json
 import keys { FakeKeys }
 import sim
@@ -444,6 +445,55 @@ test "a member that no drill-down could reach is refused" {
     expect reply.status() == 400 and reply.text_at("error").contains("line 10")
     expect reply.text_at("field") == "member"
   })
+}
+
+// Every name of up to four characters that are a letter or mean something in a path.
+fn path_like_names() -> List<Text> {
+  var all = List<Text>(), longest: List<Text> = [""]
+  for _ in 0..4 {
+    longest = longest.flat_map(name => `a/\.;`.char_list().map(char => "{name}{char}"))
+    all.extend(longest)
+  }
+
+  all
+}
+
+test "a file may name a member or an effect just if a checker can drill into it" {
+  set_time_limit(5m)
+  with_bridge((ann, cy) => {
+    var force_file: Text = "member,position,effect,load,force", taken = List<Text>()
+    for name in path_like_names() {
+      part = name.percent_encode()
+      fits = cy.get("/bridges/1/revisions/1/members/{part}/{part}/0").status() == 404
+      for point in ["{name},0,M", "G,0,{name}"] {
+        expect is_read(
+          () => sheets.read_forces("member,position,effect,load,force\n{point},weight,1")
+        ) == fits
+        expect is_read(
+          () => sheets.read_capacities("member,position,effect,positive,negative\n{point},1,1")
+        ) == fits
+      }
+
+      if fits {
+        force_file.add("\n{name},0,{name},weight,1")
+        taken.push(name)
+      }
+    }
+
+    expect taken.has("a/a") and revise(ann, [force_file]).status() == 201
+    for name in taken {
+      part = name.percent_encode()
+      expect cy.get("/bridges/1/revisions/1/members/{part}").text_at("member.name") == name
+      expect cy.get("/bridges/1/revisions/1/members/{part}/{part}/0").text_at("point.effect")
+        == name
+      expect cy.get("/bridges/1/comparison/{part}?before=1&after=1").int_at("points.unchanged") == 1
+    }
+  })
+}
+
+fn is_read<T>(attempt: fn() -> T fails error.Error) -> Bool {
+  _ = attempt() catch error.Error { status: 400, .. } { return false }
+  true
 }
 
 test "a saved name that a new upload couldn't have is still read" {
