@@ -50,4 +50,6 @@
   exactly, including case. Positions are matched by value, and are from 0 to 100,000,000.
 - A new name of one of those, or of a bridge, can't begin or end with any kind of space or an
   invisible character. Names that are already saved are still read.
+- A member's or an effect's name has to fit in a drill-down's path. So a new one can't have a `/` at
+  either end or two together, nor `.` or `..` on its own beside a `/`, `\` or `;`.
 - A bridge's name is unique. Its `units` are only a label, so all of its uploads have to use them.

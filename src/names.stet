@@ -7,7 +7,6 @@ import unicode
 pub type Name = Text
   where is_name(it), "must be 1 to 80 printable characters, with no space at either end"
 
-// A member's name goes in a path, where "." and ".." mean something else.
 fn is_name(text: Str) -> Bool {
   1 <= text.char_count() <= 80
     and text.trim() == text
@@ -24,6 +23,19 @@ pub fn flaw(name: Name) -> error.Sentence? {
   if has_visible_ends(name) { return none }
   "can't begin or end with a space or an invisible character, such as a no-break space"
 }
+
+// The same for a member or an effect. A drill-down has those in its path, where the server refuses
+// what a proxy might read as another path, even if it's escaped.
+pub fn flaw_in_path(name: Name) -> error.Sentence? {
+  if name.split('/').has("") { return "can't have a / at either end, or two together" }
+  if name.split_in(path_marks).any(part => part is "." | "..") {
+    return "can't have . or .. on its own beside a slash or a semicolon"
+  }
+
+  flaw(name)
+}
+
+const path_marks = ascii_set(`/\;`)
 
 pub fn has_visible_ends(text: Str) -> Bool { unicode.trim_where(text, is_unseen) == text }
 

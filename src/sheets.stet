@@ -34,8 +34,8 @@ pub data SavedForce is Row { upload_id: Int, line: Int, row: ForceRow }
 
 pub fn read_forces(file: [u8]) -> List<Line<ForceRow>> {
   lines = read_lines<ForceRow>(file)
-  refuse_flaws(lines, "member", row => names.flaw(row.member))
-  refuse_flaws(lines, "effect", row => names.flaw(row.effect))
+  refuse_flaws(lines, "member", row => names.flaw_in_path(row.member))
+  refuse_flaws(lines, "effect", row => names.flaw_in_path(row.effect))
   refuse_flaws(lines, "load", row => names.flaw(row.load))
   refuse_repeats(lines, row => (row.member, row.position, row.effect, row.load))
   lines
@@ -43,8 +43,8 @@ pub fn read_forces(file: [u8]) -> List<Line<ForceRow>> {
 
 pub fn read_capacities(file: [u8]) -> List<Line<CapacityRow>> {
   lines = read_lines<CapacityRow>(file)
-  refuse_flaws(lines, "member", row => names.flaw(row.member))
-  refuse_flaws(lines, "effect", row => names.flaw(row.effect))
+  refuse_flaws(lines, "member", row => names.flaw_in_path(row.member))
+  refuse_flaws(lines, "effect", row => names.flaw_in_path(row.effect))
   refuse_repeats(lines, row => (row.member, row.position, row.effect))
   lines
 }
