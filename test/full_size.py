@@ -43,12 +43,13 @@ def hire(role):
 
 def revise(analyst, plan, capacities, forces, status=201):
     """`capacities` and `forces` are keyed by (member, position, effect). Returns the uploads."""
-    rows = "".join(f"{m},{p},{e},{load},{force}\n" for (m, p, e), loads in forces.items() for load, force in loads.items())
+    rows = [f"{m},{p},{e},{load},{force}\n" for (m, p, e), loads in forces.items() for load, force in loads.items()]
+    files = len("".join(rows).encode()) // 16_000_000 + 1
     limits = "".join(f"{m},{p},{e},{up},{down}\n" for (m, p, e), (up, down) in capacities.items())
     uploads = {
         "combinations": call(analyst, "/bridges/1/combinations", plan)["id"],
         "capacities": call(analyst, "/bridges/1/capacities", CAPACITIES + limits)["id"],
-        "forces": [call(analyst, "/bridges/1/forces", FORCES + rows)["id"]],
+        "forces": [call(analyst, "/bridges/1/forces", FORCES + "".join(rows[at::files]))["id"] for at in range(files)],
     }
     call(analyst, "/bridges/1/revisions", {"uploads": uploads}, status)
     return uploads
@@ -141,6 +142,13 @@ def the_most_members(analyst, checker):
     call(analyst, "/bridges/1/forces", FORCES + "".join(f"X,{at},M,weight,1\n" for at in range(200_001)), 413)
 
 
+def long_names(analyst, checker):
+    loads = [f"{load:荷>50}" for load in range(4)]
+    capacities, forces = draw_points([(f"{member:橋>50}", 0, "曲" * 50) for member in range(50_000)], loads)
+    revise(analyst, draw_plan(loads, 2, []), capacities, forces)
+    assert len(call(checker, "/bridges/1/revisions/4")["members"]) == 50_000
+
+
 def run(command, *trials):
     server = subprocess.Popen(command, env={**os.environ, "ADMIN_TOKEN": ADMIN})
     try:
@@ -168,4 +176,4 @@ def run_by_hand(*trials):
 
 
 if __name__ == "__main__":
-    run([os.environ["PROGRAM"]], a_usual_bridge, the_most_members)
+    run([os.environ["PROGRAM"]], a_usual_bridge, the_most_members, long_names)
