@@ -61,7 +61,7 @@ A refusal is JSON with an `error`, which names the field or line at fault.
   Each contribution is rounded to 0.001 toward the extreme that's sought, and a share is rounded up.
 - **Limits:** forces and capacities up to 100,000,000, factors from -100 to 100, and 16 MiB for an
   upload. A revision has up to 200,000 forces, 50,000 points, 200 loads and 500 combinations, and
-  the largest takes about 5 seconds.
+  the largest takes about 5 seconds. A request that makes, reads or compares one may use up to 1 GiB.
 
 ## What's proved
 The proofs start at a revision's rows and the combinations as the analyst wrote them, and end at the
@@ -126,5 +126,5 @@ summary.
 - Roles, races, and retries after crashes.
 
 The calculation is also compared with models that try every subset of loads. test/full_size.py runs
-the largest revision through the built program. The scripts in slow/ do that for the largest member
-and for many large writes at once, and have to be run by hand.
+the largest revision through the built program. The scripts in slow/ do that for the largest member,
+the longest names and many large writes at once, and have to be run by hand.

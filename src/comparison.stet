@@ -11,8 +11,7 @@ import ./points { Checked }
 import ./revisions { Revision }
 
 pub fn add_routes(edit router: http.Router<Text>) {
-  // Two of the largest revisions, with long names, don't fit in the usual 256 MiB.
-  router.with(http.Options { time_limit: 2m, cpu: 2s, memory: 1 << 30 }, large => {
+  router.with(revisions.large_options, large => {
     large.query("GET /bridges/:bridge/comparison", compare_revisions)
     large.read("GET /bridges/:bridge/comparison/:member*", compare_member)
   })

@@ -17,7 +17,7 @@ import ./summary { Inputs }
 import ./uploads
 
 pub fn add_routes(edit router: http.Router<Text>) {
-  router.with(http.Options { time_limit: 2m, cpu: 2s }, large => {
+  router.with(revisions.large_options, large => {
     large.read("GET /bridges/:bridge/revisions/:number/members/:member*", show_member)
     large.read(
       "GET /bridges/:bridge/revisions/:number/members/:member*/:effect*/:position",

@@ -15,9 +15,13 @@ import ./sign_offs { SignOff }
 import ./summary { Counts, Summary }
 import ./uploads { Sources }
 
+// For each route that holds a whole revision or member. With long names, the largest of those don't
+// fit in the usual 256 MiB.
+pub const large_options = http.Options { time_limit: 2m, cpu: 2s, memory: 1 << 30 }
+
 pub fn add_routes(edit router: http.Router<Text>) {
   router.query("GET /bridges/:bridge/revisions", list_revisions)
-  router.with(http.Options { time_limit: 2m, cpu: 2s }, large => {
+  router.with(large_options, large => {
     large.change_after("POST /bridges/:bridge/revisions", assess, add_revision)
     large.query("GET /bridges/:bridge/revisions/:number", show_summary)
   })
