@@ -10,6 +10,17 @@
    is in at most one exclusive group, and an overlap is refused. Separate combinations can say it.
 4. **Does a permanent load need a second factor for when it helps?** Today a load has one factor in
    a combination, so 1.25 and 0.9 of the weight are two combinations.
+5. **Should a load that no combination uses stop a sign-off?** If traffic is uploaded but left out
+   of the combinations, a member that it would overload passes. Today `unused_loads` is the only
+   warning, and the summary can be signed.
+6. **Should a bridge have its own list of members and points?** Today one that's left out of both
+   files isn't missing, so the rest can pass and be signed.
+7. **Should names that only look alike be refused?** Today "Pier 1" with a no-break space in the
+   middle is another member than with a plain one, and two accounts may have the same name.
+8. **Should a comparison flag any change to a member's inputs?** Today a member counts as unchanged
+   if its line in the summary is, even if a point that doesn't govern has lost most of its capacity.
+9. **Must the signer be shown to be another person?** Today only the accounts differ. One person may
+   hold two, and an admin can take anyone's token, and so both make a revision and sign it.
 
 ## Rules that must always hold
 1. The high and the low at a point are the worst that my combinations allow, and the combination
@@ -33,8 +44,9 @@
   high or low, and nor has that effect for the whole member.
 - An incomplete member has no share. A failing member that also has gaps shows the share of its
   complete points, so the true one may be higher.
-- Using exactly all of the capacity passes. A capacity of zero is refused, so a member that can bear
-  nothing in one direction is given 0.001.
+- Using exactly all of the capacity passes. That goes by the rounded contributions, each of which
+  may add up to 0.001. A capacity of zero is refused, so a member that can bear nothing in one
+  direction is given 0.001.
 - Ties go to the first combination or load as written, to the first point by effect and position,
   and to the high before the low. Members whose status and rounded share are equal go by name.
 - Loads that exclude each other may share a combination only if all of them are optional. A load
@@ -45,7 +57,7 @@
   number with too many places, and one with an exponent. Two files of forces in one revision can't
   overlap.
 - Files are UTF-8 CSV with a header, and at most 200,000 rows and 100 columns. Other columns are
-  ignored, and cells are trimmed.
+  ignored, though no two may have the same name, and cells are trimmed.
 - Names of members, effects, loads and combinations have up to 80 characters, and are matched
   exactly, including case. Positions are matched by value, and are from 0 to 100,000,000.
 - A new name of one of those, or of a bridge, can't begin or end with any kind of space or an

@@ -70,7 +70,8 @@ don't rule out a 500.
 
 **The inputs**
 - The combinations that are searched have the loads, factors, optional flags and exclusive groups
-  that were written. They're refused just if they break a limit or a rule in NOTES.md.
+  that were written. If their names and numbers are well formed, they're refused just if they break
+  a limit or a rule in NOTES.md.
 - Every row reaches its own member and point, and a point has nothing else. No member or point is
   lost or listed twice. Sorting them fails only for an overlap, or for too many points.
 
@@ -120,7 +121,9 @@ summary.
 - Reading files, saving rows and results and reading them back, which revisions a route compares,
   and JSON. A test sends generated rows through all of that, and compares the replies with the
   proved calculation.
-- A drill-down's source lines, `missing_loads` and every combination's totals.
+- Which names and numbers are well formed.
+- A drill-down's `forces` and `capacity` with their source lines, its `missing_loads`, and every
+  combination's totals.
 - Which of two equally bad loads is listed, and which of two equal points has an effect's high or
   low.
 - Roles, races, and retries after crashes.
