@@ -47,7 +47,7 @@ Anyone with an account may read. Below, B stands for `/bridges/:bridge`, and R f
 | `GET R/members/:member/:effect/:position` | | The contributions, the loads left out, every combination's totals, and the line that each input came from. `?combination=` breaks down one that doesn't govern |
 | `GET B/comparison?before=1&after=2` | | The members whose line in the summary changed, came or went |
 | `GET B/comparison/:member?before=1&after=2` | | The same for one member's points |
-| `POST R/sign-off` | checker | Signs the summary, with an optional `comment` |
+| `POST R/sign-off` | checker | Signs the summary, with an optional `comment`. `accept_unused_loads` has to name just its `unused_loads`, in any order, or the answer is 409 `unused_loads`. The summary's `sign_off` then has them as `accepted_unused_loads` |
 
 A write that's repeated with the same `Idempotency-Key` header is done once, apart from a new token.
 A refusal is JSON with an `error`, which names the field or line at fault.
@@ -60,7 +60,7 @@ A refusal is JSON with an `error`, which names the field or line at fault.
 - **Numbers** are fixed-point: 3 places, or 4 for a factor. Read them as decimals and not floats.
   Each contribution is rounded to 0.001 toward the extreme that's sought, and a share is rounded up.
 - **Limits:** forces and capacities up to 100,000,000, factors from -100 to 100, and 16 MiB for an
-  upload. A revision has up to 200,000 forces, 50,000 points, 200 loads and 500 combinations, and
+  upload or a sign-off. A revision has up to 200,000 forces, 50,000 points, 200 loads and 500 combinations, and
   the largest takes about 5 seconds. A request that makes, reads or compares one may use up to 1 GiB.
 
 ## What's proved
@@ -113,6 +113,7 @@ The database refuses these, whichever route or program asks, unless that drops i
 - An upload of forces or capacities that lacks some of its rows, and a revision whose counts aren't
   those of its members, or that names anything but its own bridge's uploads of the right kinds.
 - A sign-off by anyone but a checker, by the revision's author, or of missing results.
+- A new sign-off whose accepted loads aren't the revision's unused loads.
 
 Each drill-down works its member out again, and fails with 500 if that differs from the saved
 summary.

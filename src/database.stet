@@ -244,5 +244,23 @@ pub Migrations is db.Schema {
     // The first admin's token is a setting, and changing that has to end their access.
     db.step("end_first_admins_stored_token", "update account set token_hash = null where id = 1"),
     db_rules.always("first_admin_has_no_stored_token", "account", "id <> 1 or token_hash is null"),
+
+    // It's null in a signature from before checkers had to name the unused loads.
+    db.step(
+      "add_accepted_unused_loads",
+      "alter table sign_off add column accepted_unused_loads text[]",
+    ),
+
+    // An older build leaves it null, and so can only sign a summary that ignores nothing.
+    db_rules.on_insert(
+      "sign_off_accepts_the_unused_loads",
+      "sign_off",
+      """
+        exists (
+          select 1 from revision r
+          where r.bridge_id = new.bridge_id and r.number = new.revision
+            and r.unused_loads = coalesce(new.accepted_unused_loads, array[]::text[]))
+        """,
+    ),
   ]
 }

@@ -587,6 +587,7 @@ test "only a checker signs off, and the summary then says who did" {
 
     summary = ann.get("/bridges/1/revisions/1")
     expect summary.text_at("sign_off.checker") == "cy"
+    expect summary.json_at("sign_off.accepted_unused_loads") == "[]"
     expect summary.text_at("sign_off.comment") == "The pier needs tying down."
     expect cy.get("/accounts").json_at("items.1") == `{"id":2,"name":"ann"}`
     expect summary.int_at("revision.created_by") == 2
@@ -625,6 +626,139 @@ test "later work and a restart leave a signed summary as it was, and the next on
     expect cy.get("/bridges/1/revisions/1").body == signed
     expect cy.get("{pier}/axial/0").json_at("high.force") == "66.000"
     expect cy.get("/bridges/1/revisions/2").json_at("sign_off") == "null"
+  })
+}
+
+// ## Unused loads
+
+// Makes a revision from these combinations and rows. Each row lacks only its file's header.
+fn revise_rows(analyst: TestClient, written: Str, capacity_rows: Str, force_files: [Str]) {
+  combinations_id = analyst.post("/bridges/1/combinations", written).int_at("id")
+  capacity_file = "member,position,effect,positive,negative\n{capacity_rows}"
+  capacities_id = upload(analyst, "capacities", capacity_file).int_at("id")
+  force_ids = force_files.map(
+    rows => upload(analyst, "forces", "member,position,effect,load,force\n{rows}").int_at("id")
+  )
+  expect post_revision(analyst, combinations_id, capacities_id, force_ids).status() == 201
+}
+
+const weight_alone: Str =
+  `{"combinations": [{"name": "Dead", "loads": [{"load": "weight", "factor": 1}]}]}`
+
+fn leave_out_crowd_and_traffic(analyst: TestClient, capacity_rows: Str = "G1,0,moment,200,200") {
+  rows = "G1,0,moment,weight,100\nG1,0,moment,traffic,80\nG1,0,moment,crowd,10"
+  revise_rows(analyst, weight_alone.replace("1", "1.25"), capacity_rows, [rows])
+}
+
+fn accept(checker: TestClient, number: Int, loads: List<Text>) -> Reply {
+  body = json.object().put("accept_unused_loads", loads).finish()
+  checker.post("/bridges/1/revisions/{number}/sign-off", body)
+}
+
+fn refuses_over(reply: Reply, load: Str) -> Bool {
+  reply.status() == 409
+    and reply.text_at("code") == "unused_loads"
+    and reply.text_at("error").starts_with("\"{load}\" ")
+}
+
+test "a summary isn't signed unless the checker names just its unused loads" {
+  with_bridge((ann, cy) => {
+    leave_out_crowd_and_traffic(ann)
+    summary = cy.get("/bridges/1/revisions/1")
+    expect summary.text_at("members.0.status") == "passing"
+    expect summary.json_at("members.0.governing.share") == "0.625"
+    expect summary.json_at("unused_loads") == `["crowd","traffic"]`
+
+    expect refuses_over(cy.post("/bridges/1/revisions/1/sign-off", `{}`), "crowd")
+    expect refuses_over(accept(cy, 1, ["crowd", "Traffic"]), "traffic")
+    expect refuses_over(accept(cy, 1, ["crowd", "traffic", "weight"]), "weight")
+    for odd in ["", "crowd ", "a\u{0}\n", `{load}`, "x".repeat(70_000)] {
+      expect refuses_over(accept(cy, 1, ["traffic", odd, "crowd", "a"]), odd)
+    }
+
+    expect cy.get("/bridges/1/revisions/1").json_at("sign_off") == "null"
+    expect accept(cy, 1, ["traffic", "crowd", "traffic"]).status() == 201
+    signed = cy.get("/bridges/1/revisions/1")
+    expect signed.json_at("sign_off.accepted_unused_loads") == `["crowd","traffic"]`
+    expect signed.json_at("members") == summary.json_at("members")
+  })
+}
+
+test "the other refusals to sign come first, whichever loads are named" {
+  with_bridge((ann, cy) => {
+    leave_out_crowd_and_traffic(ann)
+    leave_out_crowd_and_traffic(ann, "G1,0,moment,200,200\nG1,5,moment,200,200")
+    expect accept(cy, 1, ["crowd", "traffic"]).status() == 201
+    for (number, code) in [(1, "already_signed"), (2, "incomplete")] {
+      reply = cy.post("/bridges/1/revisions/{number}/sign-off", `{}`)
+      expect reply.status() == 409 and reply.text_at("code") == code
+      expect accept(cy, number, ["crowd", "traffic"]).text_at("code") == code
+      expect accept(cy, number, [" "]).text_at("code") == code
+    }
+
+    expect accept(cy, 3, [" "]).status() == 404 and accept(ann, 1, [" "]).status() == 403
+  })
+}
+
+test "any name that a load can have is named in the refusal, and can be accepted" {
+  with_bridge((ann, cy) => {
+    loads: List<Text> = ["NULL", `a "b", {c}\`, "z", "🌉".repeat(80)]
+    rows = loads.map(load => "G1,0,moment,\"{load.replace(`"`, `""`)}\",1").join("\n")
+    revise_rows(ann, weight_alone, "G1,0,moment,9,9", ["G1,0,moment,weight,1", rows])
+    for at, load in loads { expect refuses_over(accept(cy, 1, loads[..at]), load) }
+    expect accept(cy, 1, loads.reversed()).status() == 201
+    expect cy.get("/bridges/1/revisions/1").json_at("sign_off.accepted_unused_loads")
+      == json.encode(loads)
+  })
+}
+
+test "of checkers who sign at once, the one who signs has named the unused loads" {
+  with_bridge((ann, cy) => {
+    leave_out_crowd_and_traffic(ann)
+    checkers = [cy, hire("di", :checker), hire("ed", :checker)]
+    named: List<List<Text>> = [["crowd"], ["crowd", "traffic"], ["traffic", "crowd"]]
+    statuses = tasks.map_index(3, at => accept(checkers[at], 1, named[at]).status())
+    expect statuses[0] == 409 and statuses.sorted() == [201, 409, 409]
+    winner = if statuses[1] == 201 { "di" } else { "ed" }
+    expect ann.get("/bridges/1/revisions/1").text_at("sign_off.checker") == winner
+  })
+}
+
+test "a signature from before unused loads had to be accepted stands" {
+  earlier = database.Migrations.steps[..33]  // up to add_accepted_unused_loads
+  inserts: [Sql; 4] = [
+    "insert into account (name, role, token_hash) values ('ann', 'analyst', null), ('cy', 'checker', sha256('cy'))",
+    "insert into bridge (name, units) values ('Mill Road', 'kN, m')",
+    `
+      with uploads as (
+          insert into upload (bridge_id, kind, size, uploaded_by)
+          values (1, 'combinations', 1, 2), (1, 'capacities', 1, 2), (1, 'forces', 2, 2)),
+        written as (
+          insert into combination_set values (1,
+            '{"combinations": [{"name": "Dead", "loads": [{"load": "weight", "factor": 1}]}]}')),
+        limits as (insert into capacity values (2, 2, 'G1', 0, 'moment', 100, 100)),
+        forces as (
+          insert into force
+          values (3, 2, 'G1', 0, 'moment', 'weight', 1), (3, 3, 'G1', 0, 'moment', 'crowd', 7)),
+        made as (insert into revision values (1, 1, '', 1, 2, array[3], array['crowd'], 0, 0, 1, 0, 2))
+      insert into member_result values (1, 1, 'G1', 1,
+        '{"name": "G1", "status": "passing", "points": 1, "incomplete_points": 0,
+          "governing": {"share": 0.010, "capacity": 100.000, "effect": "moment", "extreme": "high",
+            "worst": {"force": 1.000, "position": 0.000, "combination": "Dead"}},
+          "effects": [{"effect": "moment", "range": {
+            "high": {"force": 1.000, "position": 0.000, "combination": "Dead"},
+            "low": {"force": 1.000, "position": 0.000, "combination": "Dead"}}}]}')
+      `,
+    "insert into sign_off values (1, 1, 3, '')",
+  ]
+
+  test_db.run(main, earlier, inserts: inserts, () => {
+    cy = with_token("cy", "cy")
+    summary = cy.get("/bridges/1/revisions/1")
+    expect summary.json_at("unused_loads") == `["crowd"]`
+    expect summary.text_at("sign_off.checker") == "cy"
+    expect summary.json_at("sign_off.accepted_unused_loads") == "null"
+    expect accept(cy, 1, ["crowd"]).text_at("code") == "already_signed"
   })
 }
 
@@ -799,6 +933,22 @@ test "the database refuses a sign-off by the author, or of missing results" {
   })
 }
 
+test "the database refuses a sign-off that doesn't accept just the unused loads" {
+  with_bridge((ann, _) => {
+    leave_out_crowd_and_traffic(ann)
+    expect refusal("insert into sign_off values (1, 1, 3, '')")
+      .contains("sign_off_accepts_the_unused_loads")
+    wrong: List<List<Text>> = [[], ["crowd"], ["crowd", "traffic", "weight"]]
+    for loads in wrong {
+      expect refusal("insert into sign_off values (1, 1, 3, '', now(), {loads}::text[])")
+        .contains("sign_off_accepts_the_unused_loads")
+    }
+
+    expect refusal("insert into sign_off values (1, 1, 3, '', now(), array['crowd', 'traffic'])")
+      == "saved"
+  })
+}
+
 test "the database refuses a sign-off by anyone but a checker, and a new name or role" {
   with_bridge((ann, _) => {
     _ = revise(ann)
@@ -965,7 +1115,7 @@ fn set_up_team(name: Str) -> Customer {
     )
   set = analyst.post("{bridge}/combinations", two_groups).int_at("id")
   snow = forces_where(line => line.contains("weight")).replace("weight", "snow")
-  force_ids = [forces, snow].map(
+  force_ids = ["{forces}\nG1,0,shear,crowd,9", snow].map(
     file => analyst.call_with_bytes("POST", "{bridge}/forces", file).int_at("id")
   )
   sources = json.object()
@@ -977,7 +1127,8 @@ fn set_up_team(name: Str) -> Customer {
     .put("forces", force_ids)
   body = json.object().object("uploads", sources).finish()
   for _ in 0..2 { _ = analyst.post("{bridge}/revisions", body) }
-  expect checker.post("{bridge}/revisions/1/sign-off", `{}`).status() == 201
+  accepted = `{"accept_unused_loads": ["crowd"]}`
+  expect checker.post("{bridge}/revisions/1/sign-off", accepted).status() == 201
   for path in [
     "combinations/{set}",
     "revisions/1/members/G1",

@@ -133,13 +133,17 @@ fn show_summary(_: SignedIn<Text>, edit tx: Tx, bridge: Int, number: Int) -> Sum
     bridge: bridges.find(edit tx, bridge),
     revision: find(edit tx, bridge, number),
     sign_off: sign_offs.find(edit tx, bridge, number),
-    unused_loads: row.required(
-      tx.one<List<Text>>(
-        "select unused_loads from {access.revisions()} where bridge_id = {bridge} and number = {number}"
-      )
-    ),
+    unused_loads: unused_loads(edit tx, bridge, number),
     members: ranked_members(edit tx, bridge, number),
   }
+}
+
+pub fn unused_loads(edit tx: Tx, bridge: Int, number: Int) -> List<Text> {
+  row.required(
+    tx.one<List<Text>>(
+      "select unused_loads from {access.revisions()} where bridge_id = {bridge} and number = {number}"
+    )
+  )
 }
 
 pub fn ranked_members(edit tx: Tx, bridge: Int, number: Int) -> List<Member> {

@@ -12,10 +12,12 @@ import ./plan { Plan, Written }
 import ./sheets { CapacityRow, ForceRow, Line, SavedCapacity, SavedForce, max_rows }
 import ./summary { Inputs }
 
+pub const max_bytes = 16 << 20
+
 pub fn add_routes(edit router: http.Router<Text>) {
   router.query("GET /bridges/:bridge/uploads", list_uploads)
   router.query("GET /bridges/:bridge/combinations/:id", show_combinations)
-  router.with(http.Options { max_body: 16 << 20, time_limit: 2m, cpu: 2s }, large => {
+  router.with(http.Options { max_body: max_bytes, time_limit: 2m, cpu: 2s }, large => {
     large.change("POST /bridges/:bridge/combinations", add_combinations)
     large.change_after("POST /bridges/:bridge/capacities", read_capacities, add_capacities)
     large.change_after("POST /bridges/:bridge/forces", read_forces, add_forces)
