@@ -1,6 +1,7 @@
 // A small plan, and points for it, which several modules' tests share.
 import json
 import ./amounts { Capacity, Force, Position }
+import ./aspects { Basis }
 import ./names { Name }
 import ./plan { Plan, Written }
 import ./points { Capacities, Point }
@@ -31,4 +32,9 @@ pub fn point(
   made.forces.put("weight", weight)
   if wind is some(force) { made.forces.put("wind", force) }
   made
+}
+
+// A revision that has these points of one member, G1.
+pub fn basis(given: [Point]) -> Basis {
+  Basis { plan: plan(), points: Map.of(given, each => ((Name("G1"), each.effect, each.position), each)) }
 }
