@@ -45,7 +45,7 @@ Anyone with an account may read. Below, B stands for `/bridges/:bridge`, and R f
 | `GET R` | | The summary: members in rank order, each with its status, governing point, and high and low for each effect |
 | `GET R/members/:member` | | The high, low and share at each of its points |
 | `GET R/members/:member/:effect/:position` | | The contributions, the loads left out, every combination's totals, and the line that each input came from. `?combination=` breaks down one that doesn't govern |
-| `GET B/comparison?before=1&after=2` | | The members whose line in the summary changed, came or went |
+| `GET B/comparison?before=1&after=2` | | The members that changed, came or went, and a count of the rest |
 | `GET B/comparison/:member?before=1&after=2` | | The same for one member's points |
 | `POST R/sign-off` | checker | Signs the summary, with an optional `comment`. `accept_unused_loads` has to name just its `unused_loads`, in any order, or the answer is 409 `unused_loads`. The summary's `sign_off` then has them as `accepted_unused_loads` |
 
@@ -57,8 +57,16 @@ A refusal is JSON with an `error`, which names the field or line at fault.
   combination uses.
 - **A member** is `failing` if a complete point is over capacity, `incomplete` if not but a point
   lacks something, and otherwise `passing`. They're ranked in that order, and then by `share`.
+- **A comparison** gives each entry a list, `changed`, which is null if it came or went. That has
+  `capacities` if a capacity changed, came or went, and `forces` if any load's force did, used or
+  not. It has `figures` if a point's high, low or usage differs, or a member gained or lost a point.
 - **Numbers** are fixed-point: 3 places, or 4 for a factor. Read them as decimals and not floats.
   Each contribution is rounded to 0.001 toward the extreme that's sought, and a share is rounded up.
+- **Members and points** are only those in a revision's files. One that's left out of both isn't
+  missing, so the rest can pass and be signed.
+- **Names** that only look alike are different, and two accounts may share one, so go by their ids.
+- **Admins** are trusted to give each person one account. Someone who has two, or an admin, can sign
+  their own work.
 - **Limits:** forces and capacities up to 100,000,000, factors from -100 to 100, and 16 MiB for an
   upload or a sign-off. A revision has up to 200,000 forces, 50,000 points, 200 loads and 500 combinations, and
   the largest takes about 5 seconds. A request that makes, reads or compares one may use up to 1 GiB.

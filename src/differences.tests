@@ -1,7 +1,11 @@
-import ./points { Point }
 import ./samples { point }
 
-fn checked(given: [Point]) -> List<Checked> { given.map(each => each.check(samples.plan())) }
+fn checked(given: [Point]) -> MemberPoints {
+  MemberPoints {
+    checked: given.map(each => each.check(samples.plan())),
+    uploaded: samples.basis(given).points,
+  }
+}
 
 test "points are matched by effect and position, and one with a gap has no change of share" {
   before =
@@ -14,12 +18,14 @@ test "points are matched by effect and position, and one with a gap has no chang
     point(9, 40, 0, effect: "torsion"),
   ])
 
-  found = of_points(before, after)
+  found = of_points("G1", before, after)
+  (was, now) = (before.checked, after.checked)
+  changed: List<Aspect> = [:forces, :figures]
   expect found.unchanged == 1
   expect found.changes == [
-    Change { before: before[1], after: after[1], share_change: 0.05 },
-    Change { before: before[2], after: after[2], share_change: none },
-    Change { before: none, after: after[3], share_change: none },
-    Change { before: before[3], after: none, share_change: none },
+    Change { before: was[1], after: now[1], share_change: 0.05, changed },
+    Change { before: was[2], after: now[2], share_change: none, changed },
+    Change { before: none, after: now[3], share_change: none, changed: none },
+    Change { before: was[3], after: none, share_change: none, changed: none },
   ]
 }

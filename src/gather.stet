@@ -127,7 +127,7 @@ pub spec fn points_are_in_order(points: [Point]) -> Bool {
   }
 }
 
-fn by_place(capacities: [SavedCapacity], forces: [SavedForce]) -> Map<Place, Point> {
+pub fn by_place(capacities: [SavedCapacity], forces: [SavedForce]) -> Map<Place, Point> {
   claim fails == has_overlap(forces)
   claim every place: Place {
     if succeeds { result.has(place) == is_named(place, capacities, forces) }

@@ -10,6 +10,7 @@ import server/db { Schema }
 import server/scenarios { Reply, TestClient, anonymous, as_user, kill, start, wait }
 import server/test_db
 import ./amounts { Capacity, Extreme, Force }
+import ./aspects { Basis }
 import ./names { Name }
 import ./plan { Plan, Written }
 import ./sheets { CapacityRow, ForceRow, SavedCapacity, SavedForce }
@@ -572,6 +573,120 @@ test "a member's comparison shows a point that changed, even if it doesn't gover
   })
 }
 
+// Each entry as its name or position, `changed` and `share_change`, and then the count of the rest.
+fn changes_in(reply: Reply, list: Str, key: Str) -> Text {
+  var entries = List<Text>()
+  for at in 0..reply.int_at("{list}.changes.size") {
+    entry = "{list}.changes.{at}"
+    side = if reply.json_at("{entry}.after") == "null" { "before" } else { "after" }
+    entries.push(
+      ["{side}.{key}", "changed", "share_change"]
+        .map(field => reply.json_at("{entry}.{field}"))
+        .join(" ")
+    )
+  }
+
+  entries.push("{reply.int_at("{list}.unchanged")} unchanged")
+  entries.join("; ").replace(`"`, "")
+}
+
+// These compare a revision with the first.
+fn member_changes(client: TestClient, number: Int) -> Text {
+  changes_in(client.get("/bridges/1/comparison?before=1&after={number}"), "members", "name")
+}
+
+fn g1_changes(client: TestClient, number: Int) -> Text {
+  changes_in(client.get("/bridges/1/comparison/G1?before=1&after={number}"), "points", "position")
+}
+
+const two_capacities: Str = "G1,0,moment,100,100\nG1,5,moment,100,100"
+const two_weights: Str = "G1,0,moment,weight,1\nG1,5,moment,weight,80"
+
+fn with_two_points(scene: fn(TestClient, TestClient)) {
+  with_bridge((ann, cy) => {
+    revise_rows(ann, weight_alone, two_capacities, [two_weights])
+    scene(ann, cy)
+  })
+}
+
+test "a member is listed if a point that doesn't govern loses its capacity" {
+  with_two_points((ann, cy) => {
+    revise_rows(ann, weight_alone, "G1,0,moment,2,100\nG1,5,moment,100,100", [two_weights])
+    expect member_changes(cy, 2) == "G1 [capacities,figures] 0.000; 0 unchanged"
+    expect g1_changes(cy, 2) == "0.000 [capacities,figures] 0.490; 1 unchanged"
+  })
+}
+
+test "a changed input is listed even if it changes no figure" {
+  with_two_points((ann, cy) => {
+    revise_rows(ann, weight_alone, "G1,0,moment,100,100\nG1,5,moment,100,2", [two_weights])
+    expect member_changes(cy, 2) == "G1 [capacities] 0.000; 0 unchanged"
+    expect g1_changes(cy, 2) == "5.000 [capacities] 0.000; 1 unchanged"
+
+    revise_rows(ann, weight_alone, two_capacities, ["{two_weights}\nG1,0,moment,crowd,7"])
+    expect member_changes(cy, 3) == "G1 [forces] 0.000; 0 unchanged"
+    expect g1_changes(cy, 3) == "0.000 [forces] 0.000; 1 unchanged"
+  })
+}
+
+test "the same values are unchanged, however they're uploaded" {
+  with_two_points((ann, cy) => {
+    files = ["G1,5,moment,weight,80.000", "G1,0,moment,weight,1"]
+    revise_rows(ann, weight_alone, two_capacities.lines().reversed().join("\n"), files)
+    expect member_changes(cy, 2) == "1 unchanged" and g1_changes(cy, 2) == "2 unchanged"
+  })
+}
+
+test "what came or went has null for `changed`, and a point that went changes its member" {
+  with_two_points((ann, cy) => {
+    rows = "G1,5,moment,weight,80\nG2,0,moment,weight,10"
+    revise_rows(ann, weight_alone, "G1,5,moment,100,100\nG2,0,moment,100,100", [rows])
+    expect member_changes(cy, 2)
+      == "G1 [capacities,forces,figures] 0.000; G2 null null; 0 unchanged"
+    expect g1_changes(cy, 2) == "0.000 null null; 1 unchanged"
+    expect cy.get("/bridges/1/comparison/G1?before=1&after=2").json_at("points.changes.0.after")
+      == "null"
+  })
+}
+
+test "a member is listed if the combinations change a figure that its line doesn't show" {
+  with_bridge((ann, cy) => {
+    rows = """
+      G1,0,moment,weight,-10
+      G1,0,moment,traffic,0
+      G1,5,moment,weight,1
+      G1,5,moment,traffic,20
+      G1,10,moment,weight,80
+      G1,10,moment,traffic,0
+      """
+    for factor in ["1", "2"] {
+      traffic = `, {"load": "traffic", "factor": F, "optional": true}]}]`.replace("F", factor)
+      revise_rows(
+        ann,
+        weight_alone.replace("]}]", traffic),
+        "{two_capacities}\nG1,10,moment,100,100",
+        [rows],
+      )
+    }
+
+    expect cy.get("/bridges/1/revisions/1").json_at("members")
+      == cy.get("/bridges/1/revisions/2").json_at("members")
+    expect member_changes(cy, 2) == "G1 [figures] 0.000; 0 unchanged"
+    expect g1_changes(cy, 2) == "5.000 [figures] 0.200; 2 unchanged"
+    compared = cy.get("/bridges/1/comparison/G1?before=1&after=2")
+    expect compared.json_at("points.changes.0.before.range.high.force") == "21.000"
+    expect compared.json_at("points.changes.0.after.range.high.force") == "41.000"
+  })
+}
+
+test "a combination's new name is a change of figures" {
+  with_two_points((ann, cy) => {
+    revise_rows(ann, weight_alone.replace("Dead", "Own"), two_capacities, [two_weights])
+    expect g1_changes(cy, 2) == "0.000 [figures] 0.000; 5.000 [figures] 0.000; 0 unchanged"
+    expect member_changes(cy, 2) == "G1 [figures] 0.000; 0 unchanged"
+  })
+}
+
 // ## Signing off
 
 fn sign(client: TestClient, number: Int) -> Reply {
@@ -759,6 +874,10 @@ test "a signature from before unused loads had to be accepted stands" {
     expect summary.text_at("sign_off.checker") == "cy"
     expect summary.json_at("sign_off.accepted_unused_loads") == "null"
     expect accept(cy, 1, ["crowd"]).text_at("code") == "already_signed"
+
+    // And its revision can be compared with a new one.
+    revise_rows(hire("bo", :analyst), weight_alone, "G1,0,moment,100,100", ["G1,0,moment,weight,1"])
+    expect member_changes(cy, 2) == "G1 [forces] 0.000; 0 unchanged"
   })
 }
 
@@ -977,6 +1096,17 @@ test "a retried revision is saved once and whole, whatever fails" {
   })
 }
 
+test "a member whose saved line differs isn't counted as unchanged, even if its uploads are" {
+  sim.allow_panics(1)  // Only a bug could cause it.
+  with_bridge((ann, cy) => {
+    _ = revise(ann)
+    _ = revise(ann, [forces.replace("240", "241")])
+    expect copy_revision([1, 0, 1, 0], Sources { combinations: 1, capacities: 2, forces: [6] })
+      == "saved"
+    expect cy.get("/bridges/1/comparison?before=2&after=9").status() == 500
+  })
+}
+
 test "a drill-down is refused if the uploads don't give the saved result" {
   sim.allow_panics(1)  // That's how it's refused, since only a bug could cause it.
   with_bridge((ann, cy) => {
@@ -1078,6 +1208,12 @@ fn expect_served(client: TestClient, number: Int, inputs: Inputs) {
   }
 }
 
+fn all_members(inputs: Inputs) -> differences.AllMembers {
+  points = gather.by_place(inputs.capacities, inputs.forces)
+  basis = Basis { plan: Plan.new(inputs.written), points }
+  differences.AllMembers { ranked: summary.of(inputs).ranked, basis }
+}
+
 test "what's served is what the calculation gives for the rows that were sent" (
   first: [DrawnPoint; 4],
   second: [DrawnPoint; 4],
@@ -1092,9 +1228,8 @@ test "what's served is what the calculation gives for the rows that were sent" (
 
     expect_served(cy, 1, before.inputs)
     expect_served(cy, 2, after.inputs)
-    expect cy.get("/bridges/1/comparison?before=1&after=2").json_at("members") == json.encode(
-      differences.of_members(summary.of(before.inputs).ranked, summary.of(after.inputs).ranked)
-    )
+    expect cy.get("/bridges/1/comparison?before=1&after=2").json_at("members")
+      == json.encode(differences.of_members(all_members(before.inputs), all_members(after.inputs)))
 
     has_gap = second[1..].any(point => point.gap is some(gap) and gap != :nothing_uploaded)
     expect sign(cy, 2).status() == if has_gap { 409 } else { 201 }

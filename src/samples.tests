@@ -36,5 +36,8 @@ pub fn point(
 
 // A revision that has these points of one member, G1.
 pub fn basis(given: [Point]) -> Basis {
-  Basis { plan: plan(), points: Map.of(given, each => ((Name("G1"), each.effect, each.position), each)) }
+  Basis {
+    plan: plan(),
+    points: Map.of(given, each => ((Name("G1"), each.effect, each.position), each)),
+  }
 }
