@@ -21,6 +21,10 @@ def the_largest_members(analyst, checker):
     one_member(analyst, checker, 1, points=50_000, load_count=4)
     one_member(analyst, checker, 2, points=1_000, load_count=200)
     assert len(call(checker, "/bridges/1/comparison/Deck?before=2&after=1")["points"]["changes"]) == 50_000
+    for number, points in [(1, 50_000), (2, 1_000)]:
+        between = f"?before={number}&after={number}"
+        assert call(checker, f"/bridges/1/comparison{between}")["members"]["unchanged"] == 1
+        assert call(checker, f"/bridges/1/comparison/Deck{between}")["points"]["unchanged"] == points
 
 
 run_by_hand(the_largest_members)
