@@ -304,8 +304,9 @@ fn revise(
   analyst: TestClient,
   force_files: [Str] = [forces],
   capacity_file: Str = capacities,
+  written: Str = combinations,
 ) -> Reply {
-  combinations_id = analyst.post("/bridges/1/combinations", combinations).int_at("id")
+  combinations_id = analyst.post("/bridges/1/combinations", written).int_at("id")
   capacities_id = upload(analyst, "capacities", capacity_file).int_at("id")
   force_ids = force_files.map(file => upload(analyst, "forces", file).int_at("id"))
   post_revision(analyst, combinations_id, capacities_id, force_ids)
@@ -1233,6 +1234,111 @@ test "what's served is what the calculation gives for the rows that were sent" (
 
     has_gap = second[1..].any(point => point.gap is some(gap) and gap != :nothing_uploaded)
     expect sign(cy, 2).status() == if has_gap { 409 } else { 201 }
+  })
+}
+
+// ## Comparisons, against a plain model
+// The model goes by the rows that were sent, and by each member's list of points as it's served.
+
+type Slot = Int where 0 <= it < 4
+type Tweak = positive(Capacity) | negative(Capacity) | force(Slot, Force) | gap(Gap?)
+type Rewrite = same | other_factor | traffic_unused
+
+fn tweaked(take points: [DrawnPoint; 4], tweaks: [(Slot, Tweak)?]) -> [DrawnPoint; 4] {
+  for each in tweaks {
+    (at, tweak) = each else continue
+    match tweak {
+      :positive(size) => points[at].positive = size
+      :negative(size) => points[at].negative = size
+      :force(load, force) => points[at].forces[load] = force
+      :gap(gap) => points[at].gap = gap
+    }
+  }
+
+  points
+}
+
+// A member's capacities, forces and figures, as facts about its points: "effect position: value".
+fn facts_of(client: TestClient, number: Int, member: Str, inputs: Inputs) -> List<List<Text>> {
+  var shown = List<Text>()
+  listed = client.get("/bridges/1/revisions/{number}/members/{member}")
+  for at in 0..(if listed.status() == 404 { 0 } else { listed.int_at("points.size") }) {
+    shown.push("{spot_at(listed, "points.{at}")}: {listed.json_at("points.{at}")}")
+  }
+
+  limits = inputs.capacities.map(each => each.row).filter(row => row.member == member)
+  loads = inputs.forces.map(each => each.row).filter(row => row.member == member)
+  [
+    limits.map(row => "{row.effect} {row.position}: {row.positive} {row.negative}"),
+    loads.map(row => "{row.effect} {row.position}: {row.load} {row.force}"),
+    shown,
+  ]
+}
+
+fn spot_at(reply: Reply, path: Str) -> Text {
+  "{reply.text_at("{path}.effect")} {reply.json_at("{path}.position")}"
+}
+
+// Returns `changed` as JSON, for the facts that start with the prefix.
+fn model_changed(before: [List<Text>], after: [List<Text>], prefix: Str) -> Text {
+  was = before.map(facts => facts.filter(fact => fact.starts_with(prefix)).sorted())
+  now = after.map(facts => facts.filter(fact => fact.starts_with(prefix)).sorted())
+  if was[2].is_empty() != now[2].is_empty() { return "null" }
+  var named = List<Text>()
+  for at, name in ["capacities", "forces", "figures"] {
+    if was[at] != now[at] { named.push(name) }
+  }
+
+  json.encode(named)
+}
+
+// Returns each entry's `changed`, under the key that's read from its `after` or else its `before`.
+fn served_changed(reply: Reply, list: Str, key_at: fn(Str) -> Text) -> Map<Text, Text> {
+  var served = Map<Text, Text>()
+  for at in 0..reply.int_at("{list}.changes.size") {
+    entry = "{list}.changes.{at}"
+    side = if reply.json_at("{entry}.after") == "null" { "before" } else { "after" }
+    served.put(key_at("{entry}.{side}"), reply.json_at("{entry}.changed"))
+  }
+
+  served
+}
+
+test "both comparisons list just what differs, and agree with each other" (
+  points: [DrawnPoint; 4],
+  tweaks: [(Slot, Tweak)?; 3],
+  rewrite: Rewrite,
+) {
+  set_time_limit(5m)
+  with_bridge((ann, cy) => {
+    (before, after) = (draw(points), draw(tweaked(points, tweaks)))
+    written: Text = match rewrite {
+      :same => combinations
+      :other_factor => combinations.replace("1.75", "1.5")
+      :traffic_unused => combinations.replace("traffic", "wind left")
+    }
+
+    _ = revise(ann, before.force_files.map(file => file[..]), before.capacity_file)
+    _ = revise(ann, after.force_files.map(file => file[..]), after.capacity_file, written)
+    whole = cy.get("/bridges/1/comparison?before=1&after=2")
+    listed = served_changed(whole, "members", path => whole.text_at("{path}.name"))
+    var unchanged = 0
+    for member in ["G1", "g1"] {
+      (was, now) = (facts_of(cy, 1, member, before.inputs), facts_of(cy, 2, member, after.inputs))
+      expect (listed.get(member) else "[]") == model_changed(was, now, "")
+      spots = Set.of((was[2] + now[2]).map(fact => Text(fact.cut(':').0))).keys()
+      if spots.is_empty() { continue }
+
+      var expected = Map.of(spots, spot => (spot, model_changed(was, now, "{spot}:")))
+      expected.retain((_, changed) => changed != "[]")
+      own = cy.get("/bridges/1/comparison/{member}?before=1&after=2")
+      expect served_changed(own, "points", path => spot_at(own, path)) == expected
+      expect own.int_at("points.unchanged") == spots.size - expected.size
+      expect listed.has(member) == (own.int_at("points.changes.size") > 0)
+      if not listed.has(member) { unchanged += 1 }
+    }
+
+    expect whole.int_at("members.unchanged") == unchanged
   })
 }
 
