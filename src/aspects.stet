@@ -74,10 +74,24 @@ pub fn Aspect.members_differing(self, before: Basis, after: Basis) -> Set<Name> 
 
   var found = Set<Name>()
   for place, _ in after.points {
+    invariant every member in found { differs_in(member, self, before, after) }
+    invariant every done: Place {
+      if after.points.has(done) and not _rest.has(done) and differs_at(done, self, before, after) {
+        found.has(done.0)
+      }
+    }
+
     if not found.has(place.0) and @differs_at(place, before, after) { found.add(place.0) }
   }
 
   for place, _ in before.points {
+    invariant every member in found { differs_in(member, self, before, after) }
+    invariant every done: Place {
+      if (after.points.has(done) or not _rest.has(done)) and differs_at(done, self, before, after) {
+        found.has(done.0)
+      }
+    }
+
     if not after.points.has(place) and @differs_at(place, before, after) { found.add(place.0) }
   }
 

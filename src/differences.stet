@@ -1,4 +1,5 @@
 // Finds what changed between two lists of members, or two of a member's points.
+import arrays
 import json { Json }
 import ./aspects { Aspect, Basis, differs_at, differs_in, figures_at }
 import ./gather { Place }
@@ -27,14 +28,39 @@ pub fn of_members(before: AllMembers, after: AllMembers) -> Differences<Member> 
     (aspect, _, member) => differs_in(member.name, aspect, before.basis, after.basis),
   )
 
-  differing = Aspect.all.map(aspect => aspect.members_differing(before.basis, after.basis))
-  differences(
+  // A member that's in both is left out just if nothing differs at any of its points.
+  claim if has_distinct_names(before.ranked) and has_distinct_names(after.ranked) {
+    every now in after.ranked {
+      if before.ranked.any(was => was.name == now.name) {
+        lists(result, now) == not is_same_throughout(now.name, before.basis, after.basis)
+      }
+    }
+  }
+
+  differing = arrays.map(Aspect.all, aspect => aspect.members_differing(before.basis, after.basis))
+  prove every aspect: Aspect {
+    every name: Name {
+      differing[Int(aspect)].has(name) == differs_in(name, aspect, before.basis, after.basis)
+    }
+  }
+
+  found = differences(
     before.ranked,
     after.ranked,
     member => member.name,
     member => member.governing?.share,
     (aspect, _, member) => differing[Int(aspect)].has(member.name),
   )
+  proof compares_alike(
+    found,
+    before.ranked,
+    after.ranked,
+    member => member.name,
+    member => member.governing?.share,
+    (aspect, _, member) => differing[Int(aspect)].has(member.name),
+    (aspect, _, member) => differs_in(member.name, aspect, before.basis, after.basis),
+  )
+  found
 }
 
 // One member's list of points in a revision, and what was uploaded for them.
@@ -49,6 +75,34 @@ pub fn of_points(member: Name, before: MemberPoints, after: MemberPoints) -> Dif
     point => point.usage?.share,
     (aspect, was, now) => point_differs(aspect, member, was, now, before, after),
   )
+
+  // It lists nothing just if the bridge's comparison leaves the member out.
+  claim every from: Basis {
+    every to: Basis {
+      if before.are_those_of(member, from) and after.are_those_of(member, to) {
+        result.changes.is_empty() == is_same_throughout(member, from, to)
+      }
+    }
+  }
+
+  prove every from: Basis {
+    every to: Basis {
+      if before.are_those_of(member, from)
+          and after.are_those_of(member, to)
+          and is_same_throughout(member, from, to) {
+        every now in after.checked {
+          is_unchanged(
+            now,
+            before.checked,
+            point => (point.effect, point.position),
+            (aspect, was, each) => point_differs(aspect, member, was, each, before, after),
+          )
+        }
+      }
+    }
+  } by {
+    same_points_are_unchanged(member, before, after, from, to)
+  }
 
   differences(
     before.checked,
@@ -90,6 +144,9 @@ spec fn compares<T: Equal + Copy, K: Key>(
   changed = after.filter(item => not is_unchanged(item, before, key_of, differs))
   removed = before.filter(item => not after.any(other => key_of(other) == key_of(item)))
   found.unchanged == after.size - changed.size
+    and (every item in after {
+      before.has(item) or not is_unchanged(item, before, key_of, differs)
+    })
     and found.changes.size == changed.size + removed.size
     and (every at, item in changed {
       is_change_to(found.changes[at], item, before, key_of, share_of, differs)
@@ -104,9 +161,7 @@ spec fn is_unchanged<T: Equal + Copy, K: Key>(
   differs: fn(Aspect, T, T) -> Bool,
 ) -> Bool {
   any was in before {
-    was == item
-      and key_of(was) == key_of(item)
-      and every aspect: Aspect { not differs(aspect, was, item) }
+    key_of(was) == key_of(item) and every aspect: Aspect { not differs(aspect, was, item) }
   }
 }
 
@@ -142,6 +197,97 @@ spec fn is_removal_of<T: Equal + Copy>(change: Change<T>, item: T) -> Bool {
     and change.changed is none
 }
 
+spec fn lists<T: Equal + Copy>(found: Differences<T>, item: T) -> Bool {
+  any change in found.changes { change.after == some(item) }
+}
+
+spec fn has_distinct_names(ranked: [Member]) -> Bool { ranked.all_distinct(member => member.name) }
+
+spec fn is_same_throughout(member: Name, before: Basis, after: Basis) -> Bool {
+  every place: Place {
+    every aspect: Aspect {
+      place.0 != member or not differs_at(place, aspect, before, after)
+    }
+  }
+}
+
+// It has each of the member's points in that revision once, with its uploads and its figures.
+spec fn MemberPoints.are_those_of(self, member: Name, basis: Basis) -> Bool {
+  @checked.all_distinct(point => (point.effect, point.position))
+    and (every point in @checked {
+      figures_at((member, point.effect, point.position), basis) == point
+    })
+    and every place: Place {
+      if place.0 == member {
+        identical(@uploaded.get(place), basis.points.get(place))
+          and basis.points.has(place)
+            == any point in @checked { point.effect == place.1 and point.position == place.2 }
+      }
+    }
+}
+
+proof fn same_points_are_unchanged(
+  member: Name,
+  before: MemberPoints,
+  after: MemberPoints,
+  from: Basis,
+  to: Basis,
+) {
+  require before.are_those_of(member, from),
+    after.are_those_of(member, to),
+    is_same_throughout(member, from, to)
+  claim every now in after.checked {
+    before.checked.has(now)
+      and every aspect: Aspect { not point_differs(aspect, member, now, now, before, after) }
+  }
+
+  prove every now in after.checked {
+    place = (member, now.effect, now.position)
+    not differs_at(place, :figures, from, to)
+      and not differs_at(place, :forces, from, to)
+      and not differs_at(place, :capacities, from, to)
+  }
+
+  prove every now in after.checked { figures_at((member, now.effect, now.position), from) == now }
+}
+
+// Two ways of telling what differs make the same comparison, if they always agree.
+proof fn compares_alike<T: Equal + Copy, K: Key>(
+  found: Differences<T>,
+  before: [T],
+  after: [T],
+  key_of: fn(T) -> K,
+  share_of: fn(T) -> Share?,
+  one: fn(Aspect, T, T) -> Bool,
+  other: fn(Aspect, T, T) -> Bool,
+) {
+  require compares(found, before, after, key_of, share_of, one)
+  require every aspect: Aspect {
+    every was: T {
+      every now: T { one(aspect, was, now) == other(aspect, was, now) }
+    }
+  }
+
+  claim compares(found, before, after, key_of, share_of, other)
+
+  prove every was in before {
+    every now in after {
+      identical(
+        Aspect.all.filter(aspect => one(aspect, was, now)),
+        Aspect.all.filter(aspect => other(aspect, was, now)),
+      )
+    }
+  } by {
+    filter_same(Aspect.all, aspect => one(aspect, was, now), aspect => other(aspect, was, now))
+  }
+
+  filter_same(
+    after,
+    item => not is_unchanged(item, before, key_of, one),
+    item => not is_unchanged(item, before, key_of, other),
+  )
+}
+
 // ## Finding them
 
 fn differences<T: Equal + Copy + Owned, K: Key + Copy + Owned>(
@@ -152,6 +298,19 @@ fn differences<T: Equal + Copy + Owned, K: Key + Copy + Owned>(
   differs: fn(Aspect, T, T) -> Bool,
 ) -> Differences<T> {
   claim compares(result, before, after, key_of, share_of, differs)
+  claim if before.all_distinct(key_of) and after.all_distinct(key_of) {
+    every item in after {
+      lists(result, item) == not is_unchanged(item, before, key_of, differs)
+    }
+  }
+
+  claim if before.all_distinct(key_of) and after.all_distinct(key_of) {
+    result.changes.is_empty()
+      == ((every item in after { is_unchanged(item, before, key_of, differs) })
+        and every was in before {
+          any item in after { key_of(item) == key_of(was) }
+        })
+  }
 
   var unmatched = Map.of(before, item => (key_of(item), item))
   var found = Differences<T> { changes: [], unchanged: 0 }
@@ -168,6 +327,9 @@ fn differences<T: Equal + Copy + Owned, K: Key + Copy + Owned>(
     invariant if before.all_distinct(key_of) and after.all_distinct(key_of) {
       listed = after[..at].filter(each => not is_unchanged(each, before, key_of, differs))
       found.unchanged == at - listed.size
+        and (every each in after[..at] {
+          before.has(each) or not is_unchanged(each, before, key_of, differs)
+        })
         and found.changes.size == listed.size
         and every place, each in listed {
           is_change_to(found.changes[place], each, before, key_of, share_of, differs)
