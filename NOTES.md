@@ -24,6 +24,7 @@
 - A sign-off has to accept exactly the summary's unused loads, in any order, and a repeat counts
   once. Its refusal names the first that's lacking, in the summary's order, or else the first name
   given that doesn't belong. Every other refusal comes before that one.
+- A sign-off is at most 16 MiB, so a revision whose unused loads' names take more can't be signed.
 - A signature from before loads had to be accepted stands, with null for `accepted_unused_loads`.
 - A revision's files are its only list of members and points. One exists if either the capacities or
   the forces name it. One that's in neither is unknown, and shows only as removed in a comparison.

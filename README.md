@@ -69,7 +69,8 @@ A refusal is JSON with an `error`, which names the field or line at fault.
   their own work.
 - **Limits:** forces and capacities up to 100,000,000, factors from -100 to 100, and 16 MiB for an
   upload or a sign-off. A revision has up to 200,000 forces, 50,000 points, 200 loads and 500 combinations, and
-  the largest takes about 5 seconds. A request that makes, reads or compares one may use up to 1 GiB.
+  the largest takes about 5 seconds. A comparison works out both revisions again, so it can take as
+  long as making them. A request that makes, reads, compares or signs one may use up to 1 GiB.
 
 ## What's proved
 The proofs start at a revision's rows and the combinations as the analyst wrote them, and end at the
@@ -110,8 +111,17 @@ don't rule out a 500.
 - Each of the combination's other loads is left out once, and is optional. Either it doesn't worsen
   the extreme, or it does and a load that excludes it is listed, and is at least as bad once rounded.
 
-**A comparison** of two lists, neither of which has a member or a point twice, has just those that
-changed, came or went, each beside its old self, with the difference in share. It counts the rest.
+**A comparison** of two lists, neither of which has a member or a point twice
+- It has just those that came or went, or whose capacities, forces or figures differ, in order. Each
+  is beside its old self, with the difference in share, and `changed` names just what differs. It
+  counts the rest.
+- A member that's in both is left out just if each of its points has the same capacities, forces and
+  figures in both revisions. Its own comparison is empty in just that case, provided that it's given
+  that member's points from the same revisions. That the route does give it those is only tested.
+
+**A sign-off's loads** are found to match just if they're the unused loads, in any order and with any
+repeats. Otherwise the one that's picked is the first that's lacking, or else the first that doesn't
+belong. That nothing is signed without a match is checked by the database, below.
 
 ## What's checked at run time
 The database refuses these, whichever route or program asks, unless that drops its triggers:
@@ -124,7 +134,8 @@ The database refuses these, whichever route or program asks, unless that drops i
 - A new sign-off whose accepted loads aren't the revision's unused loads.
 
 Each drill-down works its member out again, and fails with 500 if that differs from the saved
-summary.
+summary. The bridge's comparison fails in the same way if a member's saved lines differ and its
+points don't.
 
 ## What's only tested
 - Reading files, saving rows and results and reading them back, which revisions a route compares,
@@ -135,8 +146,11 @@ summary.
   combination's totals.
 - Which of two equally bad loads is listed, and which of two equal points has an effect's high or
   low.
+- The order of a sign-off's refusals, and their words.
 - Roles, races, and retries after crashes.
 
-The calculation is also compared with models that try every subset of loads. test/full_size.py runs
-the largest revision through the built program. The scripts in slow/ do that for the largest member,
-the longest names and many large writes at once, and have to be run by hand.
+The calculation is also compared with models that try every subset of loads, and both
+comparisons with one that goes by the rows and the served lists of points. test/full_size.py runs
+the largest revision, comparison and sign-off through the built program. The scripts in slow/ do
+that for the largest member, the longest names and many large writes at once, and have to be run by
+hand.
