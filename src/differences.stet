@@ -270,17 +270,6 @@ proof fn compares_alike<T: Equal + Copy, K: Key>(
 
   claim compares(found, before, after, key_of, share_of, other)
 
-  prove every was in before {
-    every now in after {
-      identical(
-        Aspect.all.filter(aspect => one(aspect, was, now)),
-        Aspect.all.filter(aspect => other(aspect, was, now)),
-      )
-    }
-  } by {
-    filter_same(Aspect.all, aspect => one(aspect, was, now), aspect => other(aspect, was, now))
-  }
-
   filter_same(
     after,
     item => not is_unchanged(item, before, key_of, one),
