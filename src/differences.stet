@@ -1,5 +1,4 @@
 // Finds what changed between two lists of members, or two of a member's points.
-import arrays
 import json { Json }
 import ./aspects { Aspect, Basis, differs_at, differs_in, figures_at }
 import ./gather { Place }
@@ -37,7 +36,12 @@ pub fn of_members(before: AllMembers, after: AllMembers) -> Differences<Member> 
     }
   }
 
-  differing = arrays.map(Aspect.all, aspect => aspect.members_differing(before.basis, after.basis))
+  differing = [
+    Aspect.capacities.members_differing(before.basis, after.basis),
+    Aspect.forces.members_differing(before.basis, after.basis),
+    Aspect.figures.members_differing(before.basis, after.basis),
+  ]
+
   prove every aspect: Aspect {
     every name: Name {
       differing[Int(aspect)].has(name) == differs_in(name, aspect, before.basis, after.basis)
