@@ -151,6 +151,6 @@ points don't.
 
 The calculation is also compared with models that try every subset of loads, and both
 comparisons with one that goes by the rows and the served lists of points. test/full_size.py runs
-the largest revision, comparison and sign-off through the built program. The scripts in slow/ do
-that for the largest member, the longest names and many large writes at once, and have to be run by
-hand.
+the largest revision through the built program. The scripts in slow/ do that for the largest member,
+the slowest comparison, the largest sign-off, the longest names and many large writes at once, and
+have to be run by hand.
