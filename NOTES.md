@@ -12,6 +12,10 @@
 8. No summary is newly signed unless its checker has named every load that it ignores.
 9. A member that's counted as unchanged has the same capacities, forces and figures at every point.
 10. A member is listed in the bridge's comparison just when its own comparison lists a point.
+11. A combination's high and low are exactly what they'd be if I wrote out each of its choices as a
+    separate combination.
+12. In a breakdown, each load appears at most once, with a factor and a direction that I allowed,
+    and only the named action leads.
 
 ## Other rules
 - An account has one name and one role for good. An admin manages accounts, and can't upload or
@@ -42,17 +46,31 @@
   and to the high before the low. Members whose status and rounded share are equal go by name.
 - Loads that exclude each other may share a combination only if all of them are optional. Exclusive
   groups don't overlap, and may name only loads that are used.
-- A load appears once in a combination, with one factor, so 1.25 and 0.9 of the weight are two
-  combinations.
-- An optional load is applied with the sign of its factor, and is never reversed automatically.
+- A load appears once in a combination, and its fields there apply to that combination alone.
+- A load that isn't optional may have a `min_factor`, from 0 to its `factor`, and takes either.
+- A load acts with the sign of its factor, and the opposite way too only if it's `reversible`. A
+  negative factor that's applied as written isn't `reversed`.
+- An optional load whose `factor` isn't negative may have a `leading_factor` that's no less, which it
+  takes while its action leads. Only such a load may name an `action`, and the default is its own
+  name. So a load that names another as its action leads with it, unless that names a different one.
+- Those four fields may be left out, but not null. An upload reads back with just those it was given.
+- If a combination has actions, exactly one leads at a time. Its loads are still optional, and
+  exclusive groups still hold. All else is chosen for each load, point and extreme separately.
+- Choices are compared once rounded. Of actions that tie, the first in the combination leads, even
+  if none of its loads is listed. Then `factor` wins a tie with `min_factor`, and the uploaded
+  direction wins one with its reverse. Of rivals that tie, the first is listed even if it's reversed.
+- A load that's left out is `excluded_by_another` if it would worsen the extreme, with its factor
+  under that leader and in a direction that it may take, and otherwise `does_not_worsen`.
+- Toward the limit of 500, a combination with actions counts once for each. An upload's `size` is
+  the number of combinations as written.
 - Forces for a load that no combination uses are kept, and the summary lists it in `unused_loads`.
 - A file with any bad line is refused whole. That includes a second value for the same thing, a
   number with too many places, and one with an exponent. Two files of forces in one revision can't
   overlap.
 - Files are UTF-8 CSV with a header, and at most 200,000 rows and 100 columns. Other columns are
   ignored, though no two may have the same name, and cells are trimmed.
-- Names of members, effects, loads and combinations have up to 80 characters, and are matched
-  exactly, including case. Positions are matched by value, and are from 0 to 100,000,000.
+- Names of members, effects, loads, actions and combinations have up to 80 characters, and are
+  matched exactly, including case. Positions are matched by value, and are from 0 to 100,000,000.
 - A new name of one of those, or of a bridge, can't begin or end with any kind of space or an
   invisible character. Names that are already saved are still read.
 - Names that only look alike are different, as with a no-break space in the middle of one. Two
