@@ -106,7 +106,7 @@ pub fn of(combination: Combination, loads: [Name], forces: [Force], extreme: Ext
     Part {
       load: loads[each.term.load],
       force: forces[each.term.load],
-      factor: each.term.factor,
+      factor: each.factor,
       amount: each.amount,
     }
   })

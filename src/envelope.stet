@@ -5,7 +5,8 @@ import ./amounts {
 }
 
 // Loads that exclude each other have the same `group`. Any other load has one to itself.
-pub data Term { load: Size, group: Size, factor: Factor }
+pub data Term { load: Size, group: Size, factor: Factor, min_factor: Factor? = none }
+  where if min_factor is some(least) { 0 <= least <= factor } else { true }
 
 // A combination's terms from one group, of which at most one is applied.
 pub data Slot { terms: List<Term>, is_optional: Bool } where is_optional or terms.size == 1
@@ -21,7 +22,8 @@ fn keeps_groups_apart(slots: [Slot]) -> Bool {
   }
 }
 
-pub data Contribution { term: Term, is_optional: Bool, amount: Factored }
+// `factor` is the one that's applied.
+pub data Contribution { term: Term, is_optional: Bool, factor: Factor, amount: Factored }
 
 // What one combination gives for one extreme.
 pub type Figure { pub readonly force: Total, pub readonly contributions: List<Contribution> }
@@ -85,6 +87,22 @@ pub spec fn is_served(
 
 // ## The search
 
+// Applies the term in the worst way that it allows. Its full factor wins a tie.
+pub fn Term.worst(self, forces: [Force], extreme: Extreme, is_optional: Bool) -> Contribution {
+  force = forces[@load]
+  full = Contribution {
+    term: self,
+    is_optional,
+    factor: @factor,
+    amount: factored(force, @factor, extreme),
+  }
+
+  factor = @min_factor else return full
+  amount = factored(force, factor, extreme)
+  if extreme.severity(amount) <= extreme.severity(full.amount) { return full }
+  Contribution { ..full, factor, amount }
+}
+
 // Of two terms that are equally bad, the first is chosen.
 fn Slot.worst(self, forces: [Force], extreme: Extreme) -> Contribution? {
   claim @is_optional or result is not none
@@ -97,11 +115,7 @@ fn Slot.worst(self, forces: [Force], extreme: Extreme) -> Contribution? {
       <= toward(extreme, if result is some(chosen) { chosen.amount.units * 10_000 } else { 0 })
   }
 
-  if not @is_optional {
-    term = @terms[0]
-    amount = factored(forces[term.load], term.factor, extreme)
-    return Contribution { term, is_optional: false, amount }
-  }
+  if not @is_optional { return @terms[0].worst(forces, extreme, is_optional: false) }
 
   var worst: Contribution? = none, to_beat = 0
   for at, term in @terms {
@@ -117,10 +131,10 @@ fn Slot.worst(self, forces: [Force], extreme: Extreme) -> Contribution? {
       toward(extreme, exact(done, forces)) <= to_beat * 10_000
     }
 
-    amount = factored(forces[term.load], term.factor, extreme)
-    if extreme.severity(amount) > to_beat {
-      worst = Contribution { term, is_optional: true, amount }
-      to_beat = extreme.severity(amount)
+    applied = term.worst(forces, extreme, is_optional: true)
+    if extreme.severity(applied.amount) > to_beat {
+      worst = applied
+      to_beat = extreme.severity(applied.amount)
     }
   }
 

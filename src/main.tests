@@ -882,6 +882,99 @@ test "a signature from before unused loads had to be accepted stands" {
   })
 }
 
+// ## A combination's choices
+
+// One combination, ULS, with these loads and exclusive groups.
+fn uls(loads: Str, exclusive: Str = "") -> Text {
+  "\{\"exclusive\":[{exclusive}],\"combinations\":[\{\"name\":\"ULS\",\"loads\":[{loads}]}]}"
+}
+
+// Rows for G1's moment, from forces such as "deck,100 wind,-5".
+fn moments(given: Str, position: Int = 0) -> Text {
+  given.words().map(force => "G1,{position},moment,{force}").join("\n")
+}
+
+const ample: Str = "G1,0,moment,1000,1000"
+
+fn moment_in(client: TestClient, number: Int, rest: Str = "0") -> Reply {
+  client.get("/bridges/1/revisions/{number}/members/G1/moment/{rest}")
+}
+
+// These fields of each item in a list.
+fn columns(reply: Reply, list: Str, fields: [Str]) -> Text {
+  List
+    .filled_by(reply.int_at("{list}.size"), at => {
+      fields.map(field => reply.json_at("{list}.{at}.{field}")).join(" ")
+    })
+    .join(", ")
+    .replace(`"`, "")
+}
+
+// A breakdown's force, and each contribution's load, factor and amount.
+fn sum_in(point: Reply, extreme: Extreme) -> Text {
+  parts = columns(point, "{extreme.name}.contributions", ["load", "factor", "amount"])
+  "{point.json_at("{extreme.name}.force")} = {parts}"
+}
+
+fn left_out_of(point: Reply, extreme: Extreme) -> Text {
+  columns(point, "{extreme.name}.left_out", ["load", "reason"])
+}
+
+test "a permanent load takes whichever of its two factors is worse" {
+  with_bridge((ann, cy) => {
+    written = uls(`
+      {"load": "deck", "factor": 1.25, "min_factor": 0.9},
+      {"load": "surfacing", "factor": 1.5, "min_factor": 0.65},
+      {"load": "traffic", "factor": 1.75, "optional": true}
+      `)
+    rows = moments("deck,100 surfacing,-40 traffic,60")
+    revise_rows(ann, written, ample, [rows])
+    point = moment_in(cy, 1)
+    expect sum_in(point, :high)
+      == "204.000 = deck 1.2500 125.000, surfacing 0.6500 -26.000, traffic 1.7500 105.000"
+    expect sum_in(point, :low) == "30.000 = deck 0.9000 90.000, surfacing 1.5000 -60.000"
+    expect left_out_of(point, :low) == "traffic does_not_worsen"
+
+    revise_rows(ann, written.replace("0.9", "0.8"), ample, [rows])
+    expect moment_in(cy, 2).json_at("low.force") == "20.000"
+    expect member_changes(cy, 2) == "G1 [figures] 0.000; 0 unchanged"
+  })
+}
+
+// Uploads one load, whose factor is 1, with these fields too.
+fn post_load(analyst: TestClient, fields: Str) -> Reply {
+  analyst.post("/bridges/1/combinations", uls("\{\"load\":\"deck\",\"factor\":1,{fields}}"))
+}
+
+test "a load's choices are refused unless they fit together, with the field that's at fault" {
+  with_bridge((ann, _) => {
+    for (fields, field) in [
+      (`"min_factor": 1.1`, "min_factor"),
+      (`"min_factor": -0.1`, "min_factor"),
+      (`"min_factor": 0.9, "optional": true`, "min_factor"),
+      (`"min_factor": 0.00001`, "min_factor"),
+      (`"min_factor": null`, "min_factor"),
+    ] {
+      reply = post_load(ann, fields)
+      expect reply.status() == 400 and reply.text_at("field") == "combinations[0].loads[0].{field}"
+    }
+
+    expect ann.get("/bridges/1/uploads").int_at("items.size") == 0
+  })
+}
+
+test "a load's choices may be at their limits, and read back as they were given" {
+  with_bridge((ann, cy) => {
+    for fields in [`"optional":false,"min_factor":0.0000`, `"optional":false,"min_factor":1.0000`] {
+      id = post_load(ann, fields).int_at("id")
+      saved = cy.get("/bridges/1/combinations/{id}")
+      expect saved.json_at("combinations.0.loads.0")
+        == "\{\"load\":\"deck\",\"factor\":1.0000,{fields}}"
+      expect ann.post("/bridges/1/combinations", saved.body).status() == 201
+    }
+  })
+}
+
 // ## Writes that arrive together
 
 type Write = bridge | combinations | capacities | forces | revision | sign_off

@@ -7,7 +7,17 @@ import ./names { Name }
 
 const max_combinations = 500
 
-pub data WrittenLoad { load: Name, factor: Factor, optional: Bool = false }
+// A field that's none wasn't given, and is left out when the upload is read back.
+pub data WrittenLoad {
+  load: Name,
+  factor: Factor,
+  optional: Bool = false,
+  min_factor: Factor? = none,
+}
+
+// A null may be a factor that the analyst's own tool lost, so it isn't taken for one left out.
+pub WrittenLoad is Json { null_is_none = false }
+
 pub data WrittenCombination { name: Name, loads: List<WrittenLoad> }
 
 // Each list in `exclusive` is a group of loads that never act together, in any combination.
@@ -34,6 +44,7 @@ pub spec fn are_rivals(a: Name, b: Name, exclusive: [List<Name>]) -> Bool {
 pub spec fn stands_for(term: Term, slot: Slot, written: WrittenLoad, loads: [Name]) -> Bool {
   loads.get(term.load) == written.load
     and term.factor == written.factor
+    and term.min_factor == written.min_factor
     and slot.is_optional == written.optional
 }
 
@@ -88,9 +99,13 @@ pub spec fn Plan.follows(self, written: Written) -> Bool {
     }
 }
 
-// No load is there twice, and rivals are there together only if both are optional.
+spec fn WrittenLoad.is_sound(self) -> Bool {
+  if @min_factor is some(least) { not @optional and 0 <= least <= @factor }
+}
+
+// Each load is sound and there once, and rivals are there together only if both are optional.
 spec fn is_consistent(loads: [WrittenLoad], exclusive: [List<Name>]) -> Bool {
-  every later in 0..loads.size {
+  (every each in loads { each.is_sound() }) and every later in 0..loads.size {
     every earlier in 0..later {
       (a, b) = (loads[earlier], loads[later])
       a.load != b.load
@@ -322,6 +337,21 @@ fn group_loads(loads: Map<Name, Size>, exclusive: [List<Name>]) -> List<Size> {
   groups
 }
 
+// Returns a field that doesn't fit with the load's others, and why.
+fn WrittenLoad.flaw(self) -> (Text, error.Sentence)? {
+  claim (result is none) == @is_sound()
+
+  if @min_factor is some(least) {
+    if @optional {
+      return ("min_factor", "is only for a load that isn't optional")
+    }
+
+    if not (0 <= least <= @factor) { return ("min_factor", "must be from 0 to the load's factor") }
+  }
+
+  none
+}
+
 fn slots_of(
   written: WrittenCombination,
   field: Str,
@@ -347,8 +377,9 @@ fn slots_of(
 
     invariant is_consistent(written.loads[..at], exclusive)
 
+    if each.flaw() is some((name, reason)) { fail refusal("{field}.loads[{at}].{name}", reason) }
     load = loads.get(each.load) else panic("every load was numbered")
-    term = Term { load, group: groups[load], factor: each.factor }
+    term = Term { load, group: groups[load], factor: each.factor, min_factor: each.min_factor }
     if not slots.has(term.group) {
       slots.put(term.group, Slot { terms: [term], is_optional: each.optional })
       continue

@@ -31,7 +31,7 @@ spec fn lists(
       part = shown.contributions[at]
       loads.get(each.term.load) == part.load
         and forces.get(each.term.load) == part.force
-        and part.factor == each.term.factor
+        and part.factor == each.factor
         and part.amount == each.amount
     })
     and every at, term in terms {
