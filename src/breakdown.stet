@@ -9,8 +9,8 @@ import ./names { Name }
 import ./plan { WrittenCombination, WrittenLoad, are_rivals, is_as_written, stands_for }
 import ./points { Point, are_forces_of }
 
-// `amount` is `force` times `factor`.
-pub data Part { load: Name, force: Force, factor: Factor, amount: Factored }
+// `amount` is `force` times `factor`, which is negated if the load is reversed.
+pub data Part { load: Name, force: Force, factor: Factor, reversed: Bool, amount: Factored }
 
 pub type Reason = does_not_worsen | excluded_by_another
 pub data LeftOut { load: Name, reason: Reason }
@@ -107,12 +107,13 @@ pub fn of(combination: Combination, loads: [Name], forces: [Force], extreme: Ext
       load: loads[each.term.load],
       force: forces[each.term.load],
       factor: each.factor,
+      reversed: each.is_reversed,
       amount: each.amount,
     }
   })
 
   left_out = unapplied(combination.slots, figure.contributions).map(term => {
-    worsens = extreme.severity(factored(forces[term.load], term.factor, extreme)) > 0
+    worsens = extreme.severity(term.worst(forces, extreme, is_optional: true).amount) > 0
     LeftOut {
       load: loads[term.load],
       reason: if worsens { :excluded_by_another } else { :does_not_worsen },

@@ -5,8 +5,13 @@ import ./amounts {
 }
 
 // Loads that exclude each other have the same `group`. Any other load has one to itself.
-pub data Term { load: Size, group: Size, factor: Factor, min_factor: Factor? = none }
-  where if min_factor is some(least) { 0 <= least <= factor } else { true }
+pub data Term {
+  load: Size,
+  group: Size,
+  factor: Factor,
+  min_factor: Factor? = none,
+  is_reversible: Bool = false,
+} where if min_factor is some(least) { 0 <= least <= factor } else { true }
 
 // A combination's terms from one group, of which at most one is applied.
 pub data Slot { terms: List<Term>, is_optional: Bool } where is_optional or terms.size == 1
@@ -22,8 +27,14 @@ fn keeps_groups_apart(slots: [Slot]) -> Bool {
   }
 }
 
-// `factor` is the one that's applied.
-pub data Contribution { term: Term, is_optional: Bool, factor: Factor, amount: Factored }
+// `factor` is the one that's applied, so it's negated if the load is reversed.
+pub data Contribution {
+  term: Term,
+  is_optional: Bool,
+  factor: Factor,
+  is_reversed: Bool,
+  amount: Factored,
+}
 
 // What one combination gives for one extreme.
 pub type Figure { pub readonly force: Total, pub readonly contributions: List<Contribution> }
@@ -87,20 +98,23 @@ pub spec fn is_served(
 
 // ## The search
 
-// Applies the term in the worst way that it allows. Its full factor wins a tie.
+// Applies the term in the worst way that it allows. Its full factor and its own direction win a
+// tie.
 pub fn Term.worst(self, forces: [Force], extreme: Extreme, is_optional: Bool) -> Contribution {
   force = forces[@load]
   full = Contribution {
     term: self,
     is_optional,
     factor: @factor,
+    is_reversed: false,
     amount: factored(force, @factor, extreme),
   }
 
-  factor = @min_factor else return full
+  // A load that may be reversed never needs its minimum, since it's at least as bad in full.
+  factor: Factor = if @is_reversible { -@factor } else { @min_factor else return full }
   amount = factored(force, factor, extreme)
   if extreme.severity(amount) <= extreme.severity(full.amount) { return full }
-  Contribution { ..full, factor, amount }
+  Contribution { ..full, factor, is_reversed: @is_reversible, amount }
 }
 
 // Of two terms that are equally bad, the first is chosen.

@@ -427,7 +427,7 @@ test "a point shows each contribution, what was left out, and where each number 
     point = cy.get("{pier}/axial/0")
     expect point.json_at("high.force") == "66.000" and point.text_at("high.combination") == "Storm"
     expect point.json_at("high.contributions")
-      == `[{"load":"weight","force":-300.000,"factor":0.9000,"amount":-270.000},{"load":"wind right","force":240.000,"factor":1.4000,"amount":336.000}]`
+      == `[{"load":"weight","force":-300.000,"factor":0.9000,"reversed":false,"amount":-270.000},{"load":"wind right","force":240.000,"factor":1.4000,"reversed":false,"amount":336.000}]`
     expect point.json_at("high.left_out") == `[{"load":"wind left","reason":"excluded_by_another"}]`
     expect point.json_at("low.force") == "-550.000"
       and point.text_at("low.combination") == "Strength"
@@ -941,6 +941,62 @@ test "a permanent load takes whichever of its two factors is worse" {
   })
 }
 
+test "a reversible load acts whichever way is worse, and still needs its force" {
+  with_bridge((ann, cy) => {
+    loads = `
+      {"load": "weight", "factor": 1},
+      {"load": "wind", "factor": 1.4, "optional": true, "reversible": true},
+      {"load": "braking", "factor": 1, "optional": true}
+      `
+    (written, capacity) = (uls(loads, `["wind", "braking"]`), "G1,0,moment,75,1000")
+    revise_rows(ann, written, capacity, [moments("weight,10 wind,-50 braking,60")])
+    point = moment_in(cy, 1)
+    expect sum_in(point, :high) == "80.000 = weight 1.0000 10.000, wind -1.4000 70.000"
+    expect point.json_at("high.contributions.1")
+      == `{"load":"wind","force":-50.000,"factor":-1.4000,"reversed":true,"amount":70.000}`
+    expect left_out_of(point, :high) == "braking excluded_by_another"
+    expect sum_in(point, :low) == "-60.000 = weight 1.0000 10.000, wind 1.4000 -70.000"
+    expect point.json_at("low.contributions.1.reversed") == "false"
+    expect left_out_of(point, :low) == "braking does_not_worsen"
+    expect columns(cy.get("/bridges/1/revisions/1"), "members", ["status", "governing.share"])
+      == "failing 1.067"
+
+    revise_rows(ann, written, capacity, [moments("weight,10 braking,60")])
+    expect cy.get("/bridges/1/revisions/2").text_at("members.0.status") == "incomplete"
+
+    // Wind would worsen the high only if it were reversed.
+    revise_rows(ann, written, capacity, [moments("weight,10 wind,-5 braking,60")])
+    expect left_out_of(moment_in(cy, 3), :high) == "wind excluded_by_another"
+  })
+}
+
+test "choices are compared once rounded, and the full factor and the uploaded direction win ties" {
+  with_bridge((ann, cy) => {
+    written = uls(`
+      {"load": "weight", "factor": 1.35, "min_factor": 1},
+      {"load": "creep", "factor": 1.35, "reversible": true},
+      {"load": "settlement", "factor": 1.2, "min_factor": 0.5, "reversible": true}
+      `)
+    revise_rows(ann, written, ample, [moments("weight,-0.001 creep,0.001 settlement,0")])
+    point = moment_in(cy, 1)
+    expect sum_in(point, :high)
+      == "0.001 = weight 1.3500 -0.001, creep 1.3500 0.002, settlement 1.2000 0.000"
+    expect sum_in(point, :low)
+      == "-0.004 = weight 1.3500 -0.002, creep -1.3500 -0.002, settlement 1.2000 0.000"
+    expect columns(point, "high.contributions", ["reversed"]) == "false, false, false"
+    expect columns(point, "low.contributions", ["reversed"]) == "false, true, false"
+  })
+}
+
+test "a combination may have two factors and both directions for each of 200 loads" {
+  with_bridge((ann, cy) => {
+    load = `{"load": "L#", "factor": 1.35, "min_factor": 1, "reversible": true}`
+    loads = List.filled_by(200, at => load.replace("#", "{at}")).join(",")
+    revise_rows(ann, uls(loads), ample, [moments(List.filled_by(200, at => "L{at},1").join(" "))])
+    expect columns(moment_in(cy, 1), "combinations", ["high", "low"]) == "270.000 -270.000"
+  })
+}
+
 // Uploads one load, whose factor is 1, with these fields too.
 fn post_load(analyst: TestClient, fields: Str) -> Reply {
   analyst.post("/bridges/1/combinations", uls("\{\"load\":\"deck\",\"factor\":1,{fields}}"))
@@ -954,6 +1010,8 @@ test "a load's choices are refused unless they fit together, with the field that
       (`"min_factor": 0.9, "optional": true`, "min_factor"),
       (`"min_factor": 0.00001`, "min_factor"),
       (`"min_factor": null`, "min_factor"),
+      (`"reversible": "yes"`, "reversible"),
+      (`"reversible": null`, "reversible"),
     ] {
       reply = post_load(ann, fields)
       expect reply.status() == 400 and reply.text_at("field") == "combinations[0].loads[0].{field}"
@@ -965,7 +1023,12 @@ test "a load's choices are refused unless they fit together, with the field that
 
 test "a load's choices may be at their limits, and read back as they were given" {
   with_bridge((ann, cy) => {
-    for fields in [`"optional":false,"min_factor":0.0000`, `"optional":false,"min_factor":1.0000`] {
+    for fields in [
+      `"optional":false,"min_factor":0.0000`,
+      `"optional":false,"min_factor":1.0000`,
+      `"optional":false,"reversible":false`,
+      `"optional":true,"reversible":true`,
+    ] {
       id = post_load(ann, fields).int_at("id")
       saved = cy.get("/bridges/1/combinations/{id}")
       expect saved.json_at("combinations.0.loads.0")

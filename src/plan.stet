@@ -13,6 +13,7 @@ pub data WrittenLoad {
   factor: Factor,
   optional: Bool = false,
   min_factor: Factor? = none,
+  reversible: Bool? = none,
 }
 
 // A null may be a factor that the analyst's own tool lost, so it isn't taken for one left out.
@@ -45,6 +46,7 @@ pub spec fn stands_for(term: Term, slot: Slot, written: WrittenLoad, loads: [Nam
   loads.get(term.load) == written.load
     and term.factor == written.factor
     and term.min_factor == written.min_factor
+    and term.is_reversible == (written.reversible == true)
     and slot.is_optional == written.optional
 }
 
@@ -379,7 +381,14 @@ fn slots_of(
 
     if each.flaw() is some((name, reason)) { fail refusal("{field}.loads[{at}].{name}", reason) }
     load = loads.get(each.load) else panic("every load was numbered")
-    term = Term { load, group: groups[load], factor: each.factor, min_factor: each.min_factor }
+    term = Term {
+      load,
+      group: groups[load],
+      factor: each.factor,
+      min_factor: each.min_factor,
+      is_reversible: each.reversible else false,
+    }
+
     if not slots.has(term.group) {
       slots.put(term.group, Slot { terms: [term], is_optional: each.optional })
       continue
