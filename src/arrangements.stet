@@ -104,7 +104,7 @@ proof fn plan_covers_written(
       }
     }
   } by {
-    slots = plan.combinations[at].slots
+    slots = plan.combinations[at].cases[0].slots
     picks = slots.map(slot => pick(slot, applied, plan.loads))
     slots_add_up(slots, applied, source.loads, written.exclusive, plan.loads, forces, point)
     picks_add_up(slots, picks, applied, plan.loads, forces)

@@ -4,7 +4,7 @@ part proofs/breakdown
 import json { Json }
 import ./amounts { Extreme, Factor, Factored, Force, Total, factored, is_rounded_toward, toward }
 import ./arrangements { exact_at }
-import ./envelope { Combination, Contribution, Figure, Slot, Term, exact }
+import ./envelope { Case, Combination, Contribution, Figure, Slot, Term, exact }
 import ./names { Name }
 import ./plan { WrittenCombination, WrittenLoad, are_rivals, is_as_written, stands_for }
 import ./points { Point, are_forces_of }
@@ -15,12 +15,15 @@ pub data Part { load: Name, force: Force, factor: Factor, reversed: Bool, amount
 pub type Reason = does_not_worsen | excluded_by_another
 pub data LeftOut { load: Name, reason: Reason }
 
-pub data Breakdown is Json {
+pub data Breakdown {
   combination: Text,
+  leading: Name?,
   force: Total,
   contributions: List<Part>,
   left_out: List<LeftOut>,
 }
+
+pub Breakdown is Json { writes_null = true }
 
 // ## What the claims mean
 
@@ -99,9 +102,12 @@ pub fn of(combination: Combination, loads: [Name], forces: [Force], extreme: Ext
   claim result.combination == combination.name
   claim result.force == combination.worst(forces, extreme).force
   claim result.force.units == result.contributions.sum(part => part.amount.units)
-  claim lists(result, combination, combination.worst(forces, extreme), loads, forces, extreme)
+  claim combination.cases.get(combination.worst(forces, extreme).case) is some(worst)
+    and result.leading == worst.leading
+    and lists(result, worst, worst.worst(forces, extreme), loads, forces, extreme)
 
-  figure = combination.worst(forces, extreme)
+  case = combination.cases[combination.worst(forces, extreme).case]
+  figure = case.worst(forces, extreme)
   contributions = figure.contributions.map(each => {
     Part {
       load: loads[each.term.load],
@@ -112,7 +118,7 @@ pub fn of(combination: Combination, loads: [Name], forces: [Force], extreme: Ext
     }
   })
 
-  left_out = unapplied(combination.slots, figure.contributions).map(term => {
+  left_out = unapplied(case.slots, figure.contributions).map(term => {
     worsens = extreme.severity(term.worst(forces, extreme, is_optional: true).amount) > 0
     LeftOut {
       load: loads[term.load],
@@ -120,7 +126,13 @@ pub fn of(combination: Combination, loads: [Name], forces: [Force], extreme: Ext
     }
   })
 
-  Breakdown { combination: combination.name, force: figure.force, contributions, left_out }
+  Breakdown {
+    combination: combination.name,
+    leading: case.leading,
+    force: figure.force,
+    contributions,
+    left_out,
+  }
 }
 
 fn unapplied(slots: [Slot], contributions: [Contribution]) -> List<Term> {
@@ -166,11 +178,10 @@ pub proof fn explains_what_was_written(
   }
 
   if of(combination, loads, forces, extreme) returns shown {
-    figure = combination.worst(forces, extreme)
-    loads_are_accounted_for(shown, combination, figure, loads, forces, extreme, written)
-    parts_apply(shown, combination, figure, loads, forces, extreme, written, point)
-    omissions_are_justified(
-      shown, combination, figure, loads, forces, extreme, written, exclusive, point,
-    )
+    case = combination.cases[combination.worst(forces, extreme).case]
+    figure = case.worst(forces, extreme)
+    loads_are_accounted_for(shown, case, figure, loads, forces, extreme, written)
+    parts_apply(shown, case, figure, loads, forces, extreme, written, point)
+    omissions_are_justified(shown, case, figure, loads, forces, extreme, written, exclusive, point)
   }
 }

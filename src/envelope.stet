@@ -3,6 +3,7 @@
 import ./amounts {
   Amount, Extreme, Factor, Factored, Force, Total, factored, is_rounded_toward, max_loads, toward,
 }
+import ./names { Name }
 
 // Loads that exclude each other have the same `group`. Any other load has one to itself.
 pub data Term {
@@ -16,8 +17,12 @@ pub data Term {
 // A combination's terms from one group, of which at most one is applied.
 pub data Slot { terms: List<Term>, is_optional: Bool } where is_optional or terms.size == 1
 
-pub data Combination { name: Text, slots: List<Slot> }
+// A combination's terms, with the factors that they have while one of its actions leads.
+pub data Case { leading: Name? = none, slots: List<Slot> }
   where slots.size <= max_loads and keeps_groups_apart(slots)
+
+// It has a case for each of its actions, or else just one, in which nothing leads.
+pub data Combination { name: Text, cases: List<Case> } where not cases.is_empty()
 
 fn keeps_groups_apart(slots: [Slot]) -> Bool {
   every later in 0..slots.size {
@@ -36,7 +41,7 @@ pub data Contribution {
   amount: Factored,
 }
 
-// What one combination gives for one extreme.
+// What one case gives for one extreme.
 pub type Figure { pub readonly force: Total, pub readonly contributions: List<Contribution> }
   claim @force.units == @contributions.sum(each => each.amount.units)
 
@@ -60,17 +65,20 @@ pub spec fn exact_total(slots: [Slot], picks: [Int], forces: [Force]) -> Int {
   exact_total(slots[..slots.size - 1], picks, forces) + exact_pick(last, pick, forces)
 }
 
-// No arrangement of the combination's loads, worked out exactly, is worse than `force`.
+// No arrangement of the case's loads, worked out exactly, is worse than `force`.
+pub spec fn covers_case(force: Total, case: Case, forces: [Force], extreme: Extreme) -> Bool {
+  every picks: List<Int> {
+    toward(extreme, exact_total(case.slots, picks, forces)) <= toward(extreme, force.units * 10_000)
+  }
+}
+
 pub spec fn covers(
   force: Total,
   combination: Combination,
   forces: [Force],
   extreme: Extreme,
 ) -> Bool {
-  every picks: List<Int> {
-    toward(extreme, exact_total(combination.slots, picks, forces))
-      <= toward(extreme, force.units * 10_000)
-  }
+  every case in combination.cases { covers_case(force, case, forces, extreme) }
 }
 
 pub spec fn is_from(contribution: Contribution, slot: Slot) -> Bool {
@@ -156,8 +164,8 @@ fn Slot.worst(self, forces: [Force], extreme: Extreme) -> Contribution? {
 }
 
 // The slots don't affect each other, so the worst of each makes the worst of the whole.
-pub fn Combination.worst(self, forces: [Force], extreme: Extreme) -> Figure {
-  claim covers(result.force, self, forces, extreme)
+pub fn Case.worst(self, forces: [Force], extreme: Extreme) -> Figure {
+  claim covers_case(result.force, self, forces, extreme)
   claim every each in result.contributions { is_warranted(each, forces, extreme) }
   claim every each in result.contributions {
     any slot in @slots { is_from(each, slot) }
@@ -209,6 +217,20 @@ pub fn Combination.worst(self, forces: [Force], extreme: Extreme) -> Figure {
   }
 
   Figure { force, contributions }
+}
+
+// A combination's extreme, and the position of the case that gives it.
+pub data Lead { case: Size, force: Total }
+
+// Of two actions that are equally bad, the first leads.
+pub fn Combination.worst(self, forces: [Force], extreme: Extreme) -> Lead {
+  var lead = Lead { case: 0, force: @cases[0].worst(forces, extreme).force }
+  for at in 1..@cases.size {
+    force = @cases[at].worst(forces, extreme).force
+    if extreme.severity(force) > extreme.severity(lead.force) { lead = Lead { case: at, force } }
+  }
+
+  lead
 }
 
 // An extreme, and the position of the combination that's responsible for it.

@@ -934,6 +934,7 @@ test "a permanent load takes whichever of its two factors is worse" {
       == "204.000 = deck 1.2500 125.000, surfacing 0.6500 -26.000, traffic 1.7500 105.000"
     expect sum_in(point, :low) == "30.000 = deck 0.9000 90.000, surfacing 1.5000 -60.000"
     expect left_out_of(point, :low) == "traffic does_not_worsen"
+    expect point.json_at("high.leading") == "null" and point.json_at("low.leading") == "null"
 
     revise_rows(ann, written.replace("0.9", "0.8"), ample, [rows])
     expect moment_in(cy, 2).json_at("low.force") == "20.000"
@@ -997,6 +998,69 @@ test "a combination may have two factors and both directions for each of 200 loa
   })
 }
 
+const road_loads: Str = `
+  {"load": "weight", "factor": 1.35, "min_factor": 1},
+  {"load": "tandem", "factor": 1.0125, "optional": true, "leading_factor": 1.35, "action": "traffic"},
+  {"load": "lane", "factor": 0.54, "optional": true, "leading_factor": 1.35, "action": "traffic"},
+  {"load": "wind", "factor": 0.9, "optional": true, "leading_factor": 1.5, "reversible": true}
+  `
+
+test "each action leads in turn, with all of its loads, under the combination's one name" {
+  with_bridge((ann, cy) => {
+    rows = moments("weight,100 tandem,80 lane,50 wind,-100")
+    revise_rows(ann, uls(road_loads), ample, [rows])
+    revise_rows(ann, cy.get("/bridges/1/combinations/1").body, ample, [rows])
+    for point in [moment_in(cy, 1), moment_in(cy, 1, "0?combination=ULS"), moment_in(cy, 2)] {
+      expect sum_in(point, :high)
+        == "400.500 = weight 1.3500 135.000, tandem 1.3500 108.000, lane 1.3500 67.500, wind -0.9000 90.000"
+      expect sum_in(point, :low) == "-50.000 = weight 1.0000 100.000, wind 1.5000 -150.000"
+      expect point.text_at("high.leading") == "traffic" and point.text_at("low.leading") == "wind"
+      expect columns(point, "combinations", ["combination", "high", "low"]) == "ULS 400.500 -50.000"
+    }
+
+    summary = cy.get("/bridges/1/revisions/1")
+    expect columns(summary, "members.0.effects", [
+      "range.high.combination", "range.low.combination",
+    ]) == "ULS ULS"
+    expect member_changes(cy, 2) == "1 unchanged"
+  })
+}
+
+test "a leading load is still optional and exclusive, and the first action leads a tie" {
+  with_bridge((ann, cy) => {
+    loads = `
+      {"load": "wind", "factor": 0.5, "optional": true, "leading_factor": 1.5},
+      {"load": "heat", "factor": 1, "optional": true},
+      {"load": "crowd", "factor": 1, "optional": true, "leading_factor": 1.5},
+      {"load": "snow", "factor": 0, "optional": true, "leading_factor": 1.5}
+      `
+    given = "wind,100 heat,140 crowd,60 snow,4"
+    rows = "{moments(given)}\n{moments(given.replace("60", "10"), 5)}"
+    revise_rows(ann, uls(loads, `["wind", "heat"]`), "{ample}\nG1,5,moment,1000,1000", [rows])
+    (first, second) = (moment_in(cy, 1), moment_in(cy, 1, "5"))
+    expect sum_in(first, :high) == "230.000 = heat 1.0000 140.000, crowd 1.5000 90.000"
+    expect first.text_at("high.leading") == "crowd"
+    expect left_out_of(first, :high) == "wind excluded_by_another, snow does_not_worsen"
+    expect sum_in(second, :high) == "160.000 = wind 1.5000 150.000, crowd 1.0000 10.000"
+    expect second.text_at("high.leading") == "wind"
+    expect left_out_of(second, :high) == "heat excluded_by_another, snow does_not_worsen"
+    for point in [first, second] {
+      expect sum_in(point, :low) == "0.000 = " and point.text_at("low.leading") == "wind"
+    }
+  })
+}
+
+test "a combination counts toward the limit once for each action" {
+  with_bridge((ann, _) => {
+    most = List.filled_by(250, at => "\{\"name\":\"C{at}\",\"loads\":[{road_loads}]}").join(",")
+    expect ann.post("/bridges/1/combinations", "\{\"combinations\":[{most}]}").status() == 201
+
+    reply = ann.post("/bridges/1/combinations", weight_alone.replace("]}]", "]},{most}]"))
+    expect reply.status() == 400 and reply.text_at("field") == "combinations"
+    expect columns(ann.get("/bridges/1/uploads"), "items", ["size"]) == "250"
+  })
+}
+
 // Uploads one load, whose factor is 1, with these fields too.
 fn post_load(analyst: TestClient, fields: Str) -> Reply {
   analyst.post("/bridges/1/combinations", uls("\{\"load\":\"deck\",\"factor\":1,{fields}}"))
@@ -1012,6 +1076,13 @@ test "a load's choices are refused unless they fit together, with the field that
       (`"min_factor": null`, "min_factor"),
       (`"reversible": "yes"`, "reversible"),
       (`"reversible": null`, "reversible"),
+      (`"leading_factor": 1.5`, "leading_factor"),
+      (`"optional": true, "leading_factor": 0.9`, "leading_factor"),
+      (`"optional": true, "leading_factor": 101`, "leading_factor"),
+      (`"optional": true, "leading_factor": null`, "leading_factor"),
+      (`"optional": true, "action": "traffic"`, "action"),
+      (`"optional": true, "leading_factor": 1.5, "action": "traffic "`, "action"),
+      (`"optional": true, "leading_factor": 1.5, "action": "traffic\u00a0"`, "action"),
     ] {
       reply = post_load(ann, fields)
       expect reply.status() == 400 and reply.text_at("field") == "combinations[0].loads[0].{field}"
@@ -1028,6 +1099,8 @@ test "a load's choices may be at their limits, and read back as they were given"
       `"optional":false,"min_factor":1.0000`,
       `"optional":false,"reversible":false`,
       `"optional":true,"reversible":true`,
+      `"optional":true,"leading_factor":1.0000`,
+      `"optional":true,"leading_factor":100.0000,"action":"traffic"`,
     ] {
       id = post_load(ann, fields).int_at("id")
       saved = cy.get("/bridges/1/combinations/{id}")
@@ -1504,12 +1577,14 @@ test "both comparisons list just what differs, and agree with each other" (
 fn set_up_team(name: Str) -> Customer {
   (analyst, checker) = (hire("{name} analyst", :analyst), hire("{name} checker", :checker))
   bridge = "/bridges/{add_bridge(analyst, name).int_at("id")}"
+  winter = `
+    {"name": "Winter", "loads": [
+      {"load": "snow", "factor": 1, "min_factor": 0.5, "reversible": true},
+      {"load": "traffic", "factor": 1, "optional": true, "leading_factor": 1.5, "action": "road"}]}
+    `
   two_groups = combinations
     .replace(`"exclusive": [`, `"exclusive": [["weight", "snow"], `)
-    .replace(
-      `"combinations": [`,
-      `"combinations": [{"name": "Winter", "loads": [{"load": "snow", "factor": 1}]},`,
-    )
+    .replace(`"combinations": [`, "\"combinations\": [{winter},")
   set = analyst.post("{bridge}/combinations", two_groups).int_at("id")
   snow = forces_where(line => line.contains("weight")).replace("weight", "snow")
   force_ids = ["{forces}\nG1,0,shear,crowd,9", snow].map(

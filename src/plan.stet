@@ -2,7 +2,7 @@
 import error
 import json { Json }
 import ./amounts { Factor, max_loads }
-import ./envelope { Combination, Slot, Term }
+import ./envelope { Case, Combination, Slot, Term }
 import ./names { Name }
 
 const max_combinations = 500
@@ -14,6 +14,8 @@ pub data WrittenLoad {
   optional: Bool = false,
   min_factor: Factor? = none,
   reversible: Bool? = none,
+  leading_factor: Factor? = none,
+  action: Name? = none,
 }
 
 // A null may be a factor that the analyst's own tool lost, so it isn't taken for one left out.
@@ -86,9 +88,9 @@ pub spec fn is_as_written(
   exclusive: [List<Name>],
   loads: [Name],
 ) -> Bool {
-  combination.name == written.name
-    and has_loads_of(combination.slots, written.loads, loads)
-    and has_groups_of(combination.slots, exclusive, loads)
+  combination.name == written.name and every case in combination.cases {
+    has_loads_of(case.slots, written.loads, loads) and has_groups_of(case.slots, exclusive, loads)
+  }
 }
 
 // The plan has the loads that the analyst used, and their combinations in the order written.
@@ -102,7 +104,12 @@ pub spec fn Plan.follows(self, written: Written) -> Bool {
 }
 
 spec fn WrittenLoad.is_sound(self) -> Bool {
-  if @min_factor is some(least) { not @optional and 0 <= least <= @factor }
+  (if @min_factor is some(least) { not @optional and 0 <= least <= @factor })
+    and if @leading_factor is some(most) {
+      @optional and 0 <= @factor <= most
+    } else {
+      @action is none
+    }
 }
 
 // Each load is sound and there once, and rivals are there together only if both are optional.
@@ -175,6 +182,10 @@ pub fn Written.refuse_flawed_names(self) {
       if names.flaw(each.load) is some(flaw) {
         fail refusal("combinations[{at}].loads[{place}].load", flaw)
       }
+
+      if each.action is some(action) and names.flaw(action) is some(flaw) {
+        fail refusal("combinations[{at}].loads[{place}].action", flaw)
+      }
     }
   }
 }
@@ -188,6 +199,13 @@ pub fn Plan.new(written: Written) -> Plan {
 
   if not (1 <= written.combinations.size <= max_combinations) {
     fail refusal("combinations", "there must be 1 to {max_combinations} combinations")
+  }
+
+  if written.combinations.sum(each => each.leaders().size) > max_combinations {
+    fail refusal(
+      "combinations",
+      "there may be {max_combinations} combinations at most, and one with actions counts once for each",
+    )
   }
 
   loads = number_loads(written.combinations)
@@ -217,7 +235,7 @@ pub fn Plan.new(written: Written) -> Plan {
     names.add(each.name)
     combinations.push(Combination {
       name: each.name,
-      slots: slots_of(each, field, loads, groups, proof_only(written.exclusive)),
+      cases: cases_of(each, field, loads, groups, proof_only(written.exclusive)),
     })
   }
 
@@ -351,11 +369,55 @@ fn WrittenLoad.flaw(self) -> (Text, error.Sentence)? {
     if not (0 <= least <= @factor) { return ("min_factor", "must be from 0 to the load's factor") }
   }
 
+  if @leading_factor is some(most) {
+    if not @optional { return ("leading_factor", "is only for an optional load") }
+    if not (0 <= @factor <= most) {
+      return ("leading_factor", "must be at least the load's factor, which can't be negative")
+    }
+  } else if @action is not none {
+    return ("action", "is only for a load that has a leading_factor")
+  }
+
   none
+}
+
+// The action that the load leads with, or none if it never leads.
+fn WrittenLoad.own_action(self) -> Name? {
+  if @leading_factor is none { none } else { @action else @load }
+}
+
+fn WrittenLoad.factor_under(self, leading: Name?) -> Factor {
+  if @leading_factor is some(factor) and @own_action() == leading { factor } else { @factor }
+}
+
+// Returns the actions in the order that they first appear, or just a none if there aren't any.
+fn WrittenCombination.leaders(self) -> List<Name?> {
+  var actions = Set<Name>()
+  for each in @loads {
+    if each.own_action() is some(action) { actions.add(action) }
+  }
+
+  if actions.is_empty() { [none] } else { actions.keys().map(action => some(action)) }
+}
+
+fn cases_of(
+  written: WrittenCombination,
+  field: Str,
+  loads: Map<Name, Size>,
+  groups: [Size],
+  exclusive: ProofOnly<List<List<Name>>>,
+) -> List<Case> {
+  var cases = List<Case>()
+  for leading in written.leaders() {
+    cases.push(Case { leading, slots: slots_of(written, leading, field, loads, groups, exclusive) })
+  }
+
+  cases
 }
 
 fn slots_of(
   written: WrittenCombination,
+  leading: Name?,
   field: Str,
   loads: Map<Name, Size>,
   groups: [Size],
@@ -384,7 +446,7 @@ fn slots_of(
     term = Term {
       load,
       group: groups[load],
-      factor: each.factor,
+      factor: each.factor_under(leading),
       min_factor: each.min_factor,
       is_reversible: each.reversible else false,
     }

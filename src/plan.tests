@@ -29,6 +29,14 @@ test "a load that's always applied can't share a combination with one that it ex
     == "combinations[0].loads[1]"
 }
 
+test "a load whose factor is negative can't have a minimum or lead" {
+  (field, rest) =
+    each(("min_factor", "-2"), ("min_factor", "0"), ("leading_factor", `1,"optional":true`))
+  load = "\{\"load\":\"wind\",\"factor\":-1,\"{field}\":{rest}}"
+  expect refused_field("\{\"name\":\"A\",\"loads\":[{load}]}", "")
+    == "combinations[0].loads[0].{field}"
+}
+
 test "of rivals that are equally bad, the one that's first in the combination is applied" {
   loads = each(["left", "right"], ["right", "left"])
     .map(load => WrittenLoad { load: Name(load), factor: 1, optional: true })
@@ -37,7 +45,7 @@ test "of rivals that are equally bad, the one that's first in the combination is
     exclusive: [["left", "right"]],
   })
 
-  applied = made.combinations[0].worst([5, 5], :high).contributions
+  applied = made.combinations[0].cases[0].worst([5, 5], :high).contributions
   expect applied.map(each => made.loads[each.term.load]) == [loads[0].load]
 }
 
@@ -53,6 +61,18 @@ test "there's a limit on loads and on combinations" {
   expect Plan.new(Written {
     combinations: [WrittenCombination { name: "C", loads }],
   }) fails error.Error { status: 400, .. }
+}
+
+test "a load that names another as its action leads with it" {
+  loads: List<WrittenLoad> = [
+    WrittenLoad { load: "lane", factor: 1, optional: true, leading_factor: 2, action: "tandem" },
+    WrittenLoad { load: "wind", factor: 1, optional: true, leading_factor: 2 },
+    WrittenLoad { load: "tandem", factor: 1, optional: true, leading_factor: 2 },
+  ]
+
+  made = Plan.new(Written { combinations: [WrittenCombination { name: "A", loads }] })
+  expect made.combinations[0].cases.filter_map(case => case.leading) == ["tandem", "wind"]
+  expect made.combinations[0].worst([2, 3, 2], :high).force == 11
 }
 
 // ## Against a model that tries every subset of the loads, as they were written

@@ -18,13 +18,13 @@ spec fn has_each_load_once(slots: [Slot]) -> Bool {
 // The breakdown has a part for each of the figure's contributions, and leaves out the other terms.
 spec fn lists(
   shown: Breakdown,
-  combination: Combination,
+  case: Case,
   figure: Figure,
   loads: [Name],
   forces: [Force],
   extreme: Extreme,
 ) -> Bool {
-  terms = unapplied(combination.slots, figure.contributions)
+  terms = unapplied(case.slots, figure.contributions)
   shown.contributions.size == figure.contributions.size
     and shown.left_out.size == terms.size
     and (every at, each in figure.contributions {
@@ -43,32 +43,31 @@ spec fn lists(
 
 proof fn loads_are_accounted_for(
   shown: Breakdown,
-  combination: Combination,
+  case: Case,
   figure: Figure,
   loads: [Name],
   forces: [Force],
   extreme: Extreme,
   written: WrittenCombination,
 ) {
-  require unapplied(combination.slots, figure.contributions) returns _
-  require lists(shown, combination, figure, loads, forces, extreme)
-  require has_each_load_once(combination.slots), loads.all_distinct(load => load)
-  require plan.has_loads_of(combination.slots, written.loads, loads)
-  require every each in figure.contributions { has_term(combination.slots, each.term) }
+  require unapplied(case.slots, figure.contributions) returns _
+  require lists(shown, case, figure, loads, forces, extreme)
+  require has_each_load_once(case.slots), loads.all_distinct(load => load)
+  require plan.has_loads_of(case.slots, written.loads, loads)
+  require every each in figure.contributions { has_term(case.slots, each.term) }
   claim shown.accounts_for(written)
 
-  terms = unapplied(combination.slots, figure.contributions)
-  prove every other in terms { has_term(combination.slots, other) }
+  terms = unapplied(case.slots, figure.contributions)
+  prove every other in terms { has_term(case.slots, other) }
   prove every each in written.loads {
     (any part in shown.contributions { part.load == each.load })
       != (any left in shown.left_out { left.load == each.load })
   } by {
-    if combination.slots.first_where(
-      slot => slot.terms.any(term => stands_for(term, slot, each, loads))
-    ) is some(slot)
+    if case.slots.first_where(slot => slot.terms.any(term => stands_for(term, slot, each, loads)))
+          is some(slot)
         and slot.terms.first_where(term => stands_for(term, slot, each, loads)) is some(term) {
       prove every other: Term {
-        if has_term(combination.slots, other) and other.load == term.load { other == term }
+        if has_term(case.slots, other) and other.load == term.load { other == term }
       }
 
       prove (any part in shown.contributions { part.load == each.load })
@@ -80,7 +79,7 @@ proof fn loads_are_accounted_for(
 
 proof fn parts_apply(
   shown: Breakdown,
-  combination: Combination,
+  case: Case,
   figure: Figure,
   loads: [Name],
   forces: [Force],
@@ -88,13 +87,12 @@ proof fn parts_apply(
   written: WrittenCombination,
   point: Point,
 ) {
-  require unapplied(combination.slots, figure.contributions) returns _
-  require lists(shown, combination, figure, loads, forces, extreme)
-  require plan.has_loads_of(combination.slots, written.loads, loads),
-    are_forces_of(forces, point, loads)
+  require unapplied(case.slots, figure.contributions) returns _
+  require lists(shown, case, figure, loads, forces, extreme)
+  require plan.has_loads_of(case.slots, written.loads, loads), are_forces_of(forces, point, loads)
   require every each in figure.contributions {
     envelope.is_warranted(each, forces, extreme)
-      and any slot in combination.slots { envelope.is_from(each, slot) }
+      and any slot in case.slots { envelope.is_from(each, slot) }
   }
 
   claim every part in shown.contributions {
@@ -104,7 +102,7 @@ proof fn parts_apply(
 
 proof fn omissions_are_justified(
   shown: Breakdown,
-  combination: Combination,
+  case: Case,
   figure: Figure,
   loads: [Name],
   forces: [Force],
@@ -113,10 +111,11 @@ proof fn omissions_are_justified(
   exclusive: [List<Name>],
   point: Point,
 ) {
-  require unapplied(combination.slots, figure.contributions) returns _
-  require lists(shown, combination, figure, loads, forces, extreme)
-  require is_as_written(combination, written, exclusive, loads), are_forces_of(forces, point, loads)
-  require every slot in combination.slots {
+  require unapplied(case.slots, figure.contributions) returns _
+  require lists(shown, case, figure, loads, forces, extreme)
+  require plan.has_loads_of(case.slots, written.loads, loads)
+  require plan.has_groups_of(case.slots, exclusive, loads), are_forces_of(forces, point, loads)
+  require every slot in case.slots {
     envelope.is_served(slot, figure.contributions, forces, extreme)
       and (slot.is_optional or any each in figure.contributions { envelope.is_from(each, slot) })
   }
@@ -127,7 +126,7 @@ proof fn omissions_are_justified(
     }
   }
 
-  terms = unapplied(combination.slots, figure.contributions)
+  terms = unapplied(case.slots, figure.contributions)
   prove every at, left in shown.left_out {
     any each in written.loads {
       left.is_justified(each, shown.contributions, exclusive, point, extreme)
@@ -135,7 +134,7 @@ proof fn omissions_are_justified(
   } by {
     term = terms[at]
     prove terms.has(term)
-    if combination.slots.first_where(slot => slot.terms.has(term)) is some(slot)
+    if case.slots.first_where(slot => slot.terms.has(term)) is some(slot)
         and written.loads.first_where(each => stands_for(term, slot, each, loads)) is some(source) {
       prove slot.is_optional
       prove exact_at(point, source) == exact(term, forces)
