@@ -1111,6 +1111,84 @@ test "a load's choices may be at their limits, and read back as they were given"
   })
 }
 
+// README.md's example, as the build from before combinations had choices saved it.
+const earlier_example: Sql = `
+  with uploads as (
+      insert into upload (bridge_id, kind, size, uploaded_by)
+      values (1, 'combinations', 2, 2), (1, 'capacities', 3, 2), (1, 'forces', 12, 2)),
+    written as (
+      insert into combination_set values (1,
+        '{"exclusive": [["wind left", "wind right"]], "combinations": [
+          {"name": "Strength", "loads": [
+            {"load": "weight", "factor": 1.2500, "optional": false},
+            {"load": "traffic", "factor": 1.7500, "optional": true}]},
+          {"name": "Storm", "loads": [
+            {"load": "weight", "factor": 0.9000, "optional": false},
+            {"load": "wind left", "factor": 1.4000, "optional": true},
+            {"load": "wind right", "factor": 1.4000, "optional": true}]}]}')),
+    limits as (
+      insert into capacity values
+        (2, 2, 'G1', 0, 'shear', 400, 400), (2, 3, 'G1', 10, 'moment', 2000, 500),
+        (2, 4, 'Pier 1/A', 0, 'axial', 50, 1000)),
+    forces as (
+      insert into force values
+        (3, 2, 'G1', 0, 'shear', 'weight', 100), (3, 3, 'G1', 0, 'shear', 'traffic', 60),
+        (3, 4, 'G1', 0, 'shear', 'wind left', 5), (3, 5, 'G1', 0, 'shear', 'wind right', -5),
+        (3, 6, 'G1', 10, 'moment', 'weight', 800), (3, 7, 'G1', 10, 'moment', 'traffic', 400),
+        (3, 8, 'G1', 10, 'moment', 'wind left', 30), (3, 9, 'G1', 10, 'moment', 'wind right', -20),
+        (3, 10, 'Pier 1/A', 0, 'axial', 'weight', -300),
+        (3, 11, 'Pier 1/A', 0, 'axial', 'traffic', -100),
+        (3, 12, 'Pier 1/A', 0, 'axial', 'wind left', 200),
+        (3, 13, 'Pier 1/A', 0, 'axial', 'wind right', 240)),
+    made as (insert into revision values (1, 1, '', 1, 2, array[3], array[]::text[], 1, 0, 1, 0, 2))
+  insert into member_result values
+    (1, 1, 'Pier 1/A', 1,
+      '{"name": "Pier 1/A", "status": "failing", "points": 1, "incomplete_points": 0,
+        "governing": {"share": 1.320, "capacity": 50.000, "effect": "axial", "extreme": "high",
+          "worst": {"force": 66.000, "position": 0.000, "combination": "Storm"}},
+        "effects": [{"effect": "axial", "range": {
+          "high": {"force": 66.000, "position": 0.000, "combination": "Storm"},
+          "low": {"force": -550.000, "position": 0.000, "combination": "Strength"}}}]}'),
+    (1, 1, 'G1', 2,
+      '{"name": "G1", "status": "passing", "points": 2, "incomplete_points": 0,
+        "governing": {"share": 0.850, "capacity": 2000.000, "effect": "moment", "extreme": "high",
+          "worst": {"force": 1700.000, "position": 10.000, "combination": "Strength"}},
+        "effects": [
+          {"effect": "moment", "range": {
+            "high": {"force": 1700.000, "position": 10.000, "combination": "Strength"},
+            "low": {"force": 692.000, "position": 10.000, "combination": "Storm"}}},
+          {"effect": "shear", "range": {
+            "high": {"force": 230.000, "position": 0.000, "combination": "Strength"},
+            "low": {"force": 83.000, "position": 0.000, "combination": "Storm"}}}]}')
+  `
+
+test "a revision that was signed before combinations had choices reads as it did" {
+  inserts: [Sql; 4] = [
+    "insert into account (name, role, token_hash) values ('ann', 'analyst', sha256('ann')), ('cy', 'checker', null)",
+    "insert into bridge (name, units) values ('Mill Road', 'kN, m')",
+    earlier_example,
+    "insert into sign_off values (1, 1, 3, '', now(), array[]::text[])",
+  ]
+
+  test_db.run(main, database.Migrations.steps, inserts: inserts, () => {
+    ann = with_token("ann", "ann")
+    summary = ann.get("/bridges/1/revisions/1")
+    expect summary.text_at("sign_off.checker") == "cy"
+    expect columns(summary, "members", ["name", "governing.share"]) == "Pier 1/A 1.320, G1 0.850"
+    expect ann.get("{pier}/axial/0").json_at("high")
+      == `{"combination":"Storm","leading":null,"force":66.000,"contributions":[`
+        + `{"load":"weight","force":-300.000,"factor":0.9000,"reversed":false,"amount":-270.000},`
+        + `{"load":"wind right","force":240.000,"factor":1.4000,"reversed":false,"amount":336.000}],`
+        + `"left_out":[{"load":"wind left","reason":"excluded_by_another"}]}`
+    expect sum_in(moment_in(ann, 1, "10"), :low)
+      == "692.000 = weight 0.9000 720.000, wind right 1.4000 -28.000"
+
+    expect post_revision(ann, 1, 2, [3]).int_at("number") == 2
+    expect ann.get("/bridges/1/revisions/2").json_at("members") == summary.json_at("members")
+    expect member_changes(ann, 2) == "2 unchanged"
+  })
+}
+
 // ## Writes that arrive together
 
 type Write = bridge | combinations | capacities | forces | revision | sign_off
