@@ -119,7 +119,7 @@ pub fn of(combination: Combination, loads: [Name], forces: [Force], extreme: Ext
   })
 
   left_out = unapplied(case.slots, figure.contributions).map(term => {
-    worsens = extreme.severity(term.worst(forces, extreme, is_optional: true).amount) > 0
+    worsens = term.exact_severity(forces, extreme) > 0
     LeftOut {
       load: loads[term.load],
       reason: if worsens { :excluded_by_another } else { :does_not_worsen },

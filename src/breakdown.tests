@@ -115,7 +115,9 @@ fn break_down(
     exclusive: if rivals.size > 1 { [rivals] } else { [] },
   })
 
-  of(made.combinations[0], made.loads, forces, extreme)
+  shown = of(made.combinations[0], made.loads, forces, extreme)
+  expect shown.force == made.combinations[0].worst(forces, extreme).force
+  shown
 }
 
 fn first_worst(totals: [Total], extreme: Extreme) -> Size {

@@ -1,7 +1,8 @@
 // Finds the worst high or low that a set of combinations gives at one point. A load is known by its
 // position in `forces`, which has every load's unfactored force at that point.
 import ./amounts {
-  Amount, Extreme, Factor, Factored, Force, Total, factored, is_rounded_toward, max_loads, toward,
+  Amount, Extreme, Factor, Factored, Force, Total, factor_scale, factored, is_rounded_toward,
+  max_loads, toward,
 }
 import ./names { Name }
 
@@ -104,11 +105,11 @@ pub spec fn is_served(
   }
 }
 
-// ## The search
+// ## A case's contributions
 
 // Applies the term in the worst way that it allows. Its full factor and its own direction win a
 // tie.
-pub fn Term.worst(self, forces: [Force], extreme: Extreme, is_optional: Bool) -> Contribution {
+fn Term.worst(self, forces: [Force], extreme: Extreme, is_optional: Bool) -> Contribution {
   force = forces[@load]
   full = Contribution {
     term: self,
@@ -219,14 +220,42 @@ pub fn Case.worst(self, forces: [Force], extreme: Extreme) -> Figure {
   Figure { force, contributions }
 }
 
+// ## The search
+// It needs only each case's force, and finds that much faster without choosing the contributions.
+
+// How bad the term is at its worst, with nothing rounded, in ten-millionths.
+pub fn Term.exact_severity(self, forces: [Force], extreme: Extreme) -> Int {
+  force = extreme.severity(forces[@load])
+  full = force * @factor.units
+  other = if @is_reversible { -full } else { force * (@min_factor else @factor).units }
+  max(full, other)
+}
+
+// Rounding never makes a lesser product the worse one, so only the worst is rounded.
+fn Slot.severity(self, forces: [Force], extreme: Extreme) -> Int {
+  if not @is_optional {
+    return @terms[0].exact_severity(forces, extreme).ceil_div(factor_scale)
+  }
+
+  var worst = 0
+  for term in @terms { worst = max(worst, term.exact_severity(forces, extreme)) }
+  worst.ceil_div(factor_scale)
+}
+
+fn Case.total(self, forces: [Force], extreme: Extreme) -> Total {
+  var severity = 0
+  for slot in @slots { severity += slot.severity(forces, extreme) }
+  Amount.units(if extreme == :high { severity } else { -severity })
+}
+
 // A combination's extreme, and the position of the case that gives it.
 pub data Lead { case: Size, force: Total }
 
 // Of two actions that are equally bad, the first leads.
 pub fn Combination.worst(self, forces: [Force], extreme: Extreme) -> Lead {
-  var lead = Lead { case: 0, force: @cases[0].worst(forces, extreme).force }
+  var lead = Lead { case: 0, force: @cases[0].total(forces, extreme) }
   for at in 1..@cases.size {
-    force = @cases[at].worst(forces, extreme).force
+    force = @cases[at].total(forces, extreme)
     if extreme.severity(force) > extreme.severity(lead.force) { lead = Lead { case: at, force } }
   }
 
