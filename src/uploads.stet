@@ -16,7 +16,12 @@ pub const max_bytes = 16 << 20
 
 pub fn add_routes(edit router: http.Router<Text>) {
   router.query("GET /bridges/:bridge/uploads", list_uploads)
-  router.query("GET /bridges/:bridge/combinations/:id", show_combinations)
+
+  // Reading the largest upload takes nearly all of the usual 250 ms.
+  router.with(http.Options { cpu: 2s }, slow => {
+    slow.query("GET /bridges/:bridge/combinations/:id", show_combinations)
+  })
+
   router.with(http.Options { max_body: max_bytes, time_limit: 2m, cpu: 2s }, large => {
     large.change("POST /bridges/:bridge/combinations", add_combinations)
     large.change_after("POST /bridges/:bridge/capacities", read_capacities, add_capacities)
