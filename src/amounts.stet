@@ -52,6 +52,9 @@ pub spec fn is_rounded_toward(extreme: Extreme, units: Int, exact: Int) -> Bool 
   0 <= toward(extreme, units * 10_000 - exact) < 10_000
 }
 
+// A severity in ten-millionths, as it counts once it's rounded to thousandths.
+pub spec fn rounded(exact: Int) -> Int { exact.ceil_div(10_000) }
+
 expect factored(100, 1.35, :high) == 135 and factored(100, 1.35, :low) == 135
 expect factored(0.001, 1.35, :high) == 0.002 and factored(0.001, 1.35, :low) == 0.001
 expect factored(0.001, -1.35, :high) == -0.001 and factored(0.001, -1.35, :low) == -0.002

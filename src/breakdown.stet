@@ -3,8 +3,8 @@ part proofs/breakdown
 
 import json { Json }
 import ./amounts { Extreme, Factor, Factored, Force, Total, factored, is_rounded_toward, toward }
-import ./arrangements { exact_at }
-import ./envelope { Case, Combination, Contribution, Figure, Slot, Term, exact }
+import ./arrangements { bounds_choices, exact_at }
+import ./envelope { Case, Combination, Contribution, Figure, Slot, Term, reach }
 import ./names { Name }
 import ./plan { WrittenCombination, WrittenLoad, are_rivals, is_as_written, stands_for }
 import ./points { Point, are_forces_of }
@@ -27,27 +27,36 @@ pub Breakdown is Json { writes_null = true }
 
 // ## What the claims mean
 
-// The part is this load, with its factor and its force at the point. If the load is optional, it
-// makes the extreme worse.
-spec fn Part.applies(self, written: WrittenLoad, point: Point, extreme: Extreme) -> Bool {
+// The part is this load, with its force at the point, and a factor and a direction that it may have
+// under this leader. If the load is optional, it makes the extreme worse.
+spec fn Part.applies(
+  self,
+  written: WrittenLoad,
+  leading: Name?,
+  point: Point,
+  extreme: Extreme,
+) -> Bool {
   @load == written.load
-    and @factor == written.factor
+    and written.allows(@factor, @reversed, leading)
     and point.forces.get(@load) == @force
     and is_rounded_toward(extreme, @amount.units, @force.units * @factor.units)
-    and (not written.optional or toward(extreme, exact_at(point, written)) > 0)
+    and (not written.optional or toward(extreme, exact_at(point, @load, @factor)) > 0)
 }
 
 // Only an optional load is left out. Either it doesn't make the extreme worse, or it does and a
-// rival that's at least as bad is listed.
+// rival that's at least as bad is listed. That goes by its factor under this leader, and by the
+// worst direction that it may take.
 spec fn LeftOut.is_justified(
   self,
   written: WrittenLoad,
+  leading: Name?,
   parts: [Part],
   exclusive: [List<Name>],
   point: Point,
   extreme: Extreme,
 ) -> Bool {
-  severity = toward(extreme, exact_at(point, written))
+  as_uploaded = toward(extreme, exact_at(point, written.load, written.full_factor(leading)))
+  severity = if written.reversible == true { as_uploaded.abs() } else { as_uploaded }
   @load == written.load and written.optional and match @reason {
     :does_not_worsen => severity <= 0
     :excluded_by_another => severity > 0 and any part in parts {
@@ -82,15 +91,17 @@ pub spec fn Breakdown.explains(
   extreme: Extreme,
 ) -> Bool {
   @combination == written.name
+    and written.may_lead(@leading)
+    and bounds_choices(@force, point, written, exclusive, extreme)
     and @force.units == @contributions.sum(part => part.amount.units)
     and @has_no_rivals(exclusive)
     and @accounts_for(written)
     and (every part in @contributions {
-      any each in written.loads { part.applies(each, point, extreme) }
+      any each in written.loads { part.applies(each, @leading, point, extreme) }
     })
     and every left in @left_out {
       any each in written.loads {
-        left.is_justified(each, @contributions, exclusive, point, extreme)
+        left.is_justified(each, @leading, @contributions, exclusive, point, extreme)
       }
     }
 }
@@ -180,6 +191,9 @@ pub proof fn explains_what_was_written(
   if of(combination, loads, forces, extreme) returns shown {
     case = combination.cases[combination.worst(forces, extreme).case]
     figure = case.worst(forces, extreme)
+    arrangements.covers_choices(
+      shown.force, point, forces, combination, loads, written, exclusive, extreme,
+    )
     loads_are_accounted_for(shown, case, figure, loads, forces, extreme, written)
     parts_apply(shown, case, figure, loads, forces, extreme, written, point)
     omissions_are_justified(shown, case, figure, loads, forces, extreme, written, exclusive, point)

@@ -2,7 +2,7 @@
 // position in `forces`, which has every load's unfactored force at that point.
 import ./amounts {
   Amount, Extreme, Factor, Factored, Force, Total, factor_scale, factored, is_rounded_toward,
-  max_loads, toward,
+  max_loads, rounded, toward,
 }
 import ./names { Name }
 
@@ -48,28 +48,53 @@ pub type Figure { pub readonly force: Total, pub readonly contributions: List<Co
 
 // ## What the claims mean
 
-// A load's force times its factor, with nothing rounded, in ten-millionths.
-pub spec fn exact(term: Term, forces: [Force]) -> Int {
-  if term.load < forces.size { forces[term.load].units * term.factor.units } else { 0 }
+// A load's force times a factor, with nothing rounded, in ten-millionths.
+spec fn exact(term: Term, factor: Int, forces: [Force]) -> Int {
+  if term.load < forces.size { forces[term.load].units * factor } else { 0 }
+}
+
+// How bad the term can be, with either of its factors and in any direction that it may take.
+pub spec fn reach(term: Term, forces: [Force], extreme: Extreme) -> Int {
+  full = toward(extreme, exact(term, term.factor.units, forces))
+  least = toward(extreme, exact(term, (term.min_factor else term.factor).units, forces))
+  if term.is_reversible { max(full.abs(), least.abs()) } else { max(full, least) }
 }
 
 // An arrangement says which term of each slot is applied. A number that isn't a term's position
 // leaves an optional slot out.
-pub spec fn exact_pick(slot: Slot, pick: Int, forces: [Force]) -> Int {
-  if not slot.is_optional { return exact(slot.terms[0], forces) }
-  if 0 <= pick < slot.terms.size { exact(slot.terms[pick], forces) } else { 0 }
+pub spec fn reach_of_pick(slot: Slot, pick: Int, forces: [Force], extreme: Extreme) -> Int {
+  if not slot.is_optional { return rounded(reach(slot.terms[0], forces, extreme)) }
+  if 0 <= pick < slot.terms.size { rounded(reach(slot.terms[pick], forces, extreme)) } else { 0 }
 }
 
-pub spec fn exact_total(slots: [Slot], picks: [Int], forces: [Force]) -> Int {
+pub spec fn reach_of_picks(slots: [Slot], picks: [Int], forces: [Force], extreme: Extreme) -> Int {
   last = slots.last() else return 0
   pick = picks.get(slots.size - 1) else -1
-  exact_total(slots[..slots.size - 1], picks, forces) + exact_pick(last, pick, forces)
+  reach_of_picks(slots[..slots.size - 1], picks, forces, extreme)
+    + reach_of_pick(last, pick, forces, extreme)
 }
 
-// No arrangement of the case's loads, worked out exactly, is worse than `force`.
-pub spec fn covers_case(force: Total, case: Case, forces: [Force], extreme: Extreme) -> Bool {
+// The furthest that any of the terms reaches, or 0 if none makes the extreme worse.
+spec fn furthest(terms: [Term], forces: [Force], extreme: Extreme) -> Int {
+  claim result >= 0 and every term in terms { reach(term, forces, extreme) <= result }
+
+  last = terms.last() else return 0
+  max(furthest(terms[..terms.size - 1], forces, extreme), reach(last, forces, extreme))
+}
+
+spec fn reach_of_slot(slot: Slot, forces: [Force], extreme: Extreme) -> Int {
+  if not slot.is_optional { return rounded(reach(slot.terms[0], forces, extreme)) }
+  rounded(furthest(slot.terms, forces, extreme))
+}
+
+spec fn reach_of_slots(slots: [Slot], forces: [Force], extreme: Extreme) -> Int {
+  slots.sum(slot => reach_of_slot(slot, forces, extreme))
+}
+
+// No arrangement of the case's loads, with each one rounded, is worse than `force`.
+spec fn covers_case(force: Total, case: Case, forces: [Force], extreme: Extreme) -> Bool {
   every picks: List<Int> {
-    toward(extreme, exact_total(case.slots, picks, forces)) <= toward(extreme, force.units * 10_000)
+    reach_of_picks(case.slots, picks, forces, extreme) <= toward(extreme, force.units)
   }
 }
 
@@ -86,10 +111,18 @@ pub spec fn is_from(contribution: Contribution, slot: Slot) -> Bool {
   slot.terms.has(contribution.term) and slot.is_optional == contribution.is_optional
 }
 
-// It's the load's factored force, and if the load is optional then it makes the extreme worse.
+// It's the load's factored force, with a factor and a direction that its term allows.
+spec fn is_allowed(each: Contribution, forces: [Force], extreme: Extreme) -> Bool {
+  factor = if each.is_reversed { -each.factor.units } else { each.factor.units }
+  (factor == each.term.factor.units or each.term.min_factor?.units == factor)
+    and (each.term.is_reversible or not each.is_reversed)
+    and is_rounded_toward(extreme, each.amount.units, exact(each.term, each.factor.units, forces))
+}
+
+// It's allowed, and if the load is optional then it makes the extreme worse.
 pub spec fn is_warranted(contribution: Contribution, forces: [Force], extreme: Extreme) -> Bool {
-  is_rounded_toward(extreme, contribution.amount.units, exact(contribution.term, forces))
-    and (not contribution.is_optional or toward(extreme, exact(contribution.term, forces)) > 0)
+  is_allowed(contribution, forces, extreme)
+    and (not contribution.is_optional or toward(extreme, contribution.amount.units) > 0)
 }
 
 pub spec fn is_served(
@@ -99,8 +132,9 @@ pub spec fn is_served(
   extreme: Extreme,
 ) -> Bool {
   every term in slot.terms {
-    toward(extreme, exact(term, forces)) <= 0 or any each in contributions {
-      is_from(each, slot) and toward(extreme, exact(term, forces) - each.amount.units * 10_000) <= 0
+    reach(term, forces, extreme) <= 0 or any each in contributions {
+      is_from(each, slot)
+        and reach(term, forces, extreme) <= toward(extreme, each.amount.units * 10_000)
     }
   }
 }
@@ -110,6 +144,10 @@ pub spec fn is_served(
 // Applies the term in the worst way that it allows. Its full factor and its own direction win a
 // tie.
 fn Term.worst(self, forces: [Force], extreme: Extreme, is_optional: Bool) -> Contribution {
+  claim result.term == self and result.is_optional == is_optional
+  claim is_allowed(result, forces, extreme)
+  claim toward(extreme, result.amount.units) == rounded(reach(self, forces, extreme))
+
   force = forces[@load]
   full = Contribution {
     term: self,
@@ -133,10 +171,7 @@ fn Slot.worst(self, forces: [Force], extreme: Extreme) -> Contribution? {
     is_from(chosen, self) and is_warranted(chosen, forces, extreme)
   }
 
-  claim every pick: Int {
-    toward(extreme, exact_pick(self, pick, forces))
-      <= toward(extreme, if result is some(chosen) { chosen.amount.units * 10_000 } else { 0 })
-  }
+  claim toward(extreme, result?.amount.units else 0) == reach_of_slot(self, forces, extreme)
 
   if not @is_optional { return @terms[0].worst(forces, extreme, is_optional: false) }
 
@@ -150,9 +185,7 @@ fn Slot.worst(self, forces: [Force], extreme: Extreme) -> Contribution? {
       to_beat == 0
     }
 
-    invariant every done in @terms[..at] {
-      toward(extreme, exact(done, forces)) <= to_beat * 10_000
-    }
+    invariant to_beat == rounded(furthest(@terms[..at], forces, extreme))
 
     applied = term.worst(forces, extreme, is_optional: true)
     if extreme.severity(applied.amount) > to_beat {
@@ -166,7 +199,7 @@ fn Slot.worst(self, forces: [Force], extreme: Extreme) -> Contribution? {
 
 // The slots don't affect each other, so the worst of each makes the worst of the whole.
 pub fn Case.worst(self, forces: [Force], extreme: Extreme) -> Figure {
-  claim covers_case(result.force, self, forces, extreme)
+  claim toward(extreme, result.force.units) == reach_of_slots(@slots, forces, extreme)
   claim every each in result.contributions { is_warranted(each, forces, extreme) }
   claim every each in result.contributions {
     any slot in @slots { is_from(each, slot) }
@@ -191,11 +224,7 @@ pub fn Case.worst(self, forces: [Force], extreme: Extreme) -> Figure {
   contributions.reserve(@slots.size)
   for at, slot in @slots {
     invariant force.units == contributions.sum(each => each.amount.units)
-    invariant every picks: List<Int> {
-      toward(extreme, exact_total(@slots[..at], picks, forces))
-        <= toward(extreme, force.units * 10_000)
-    }
-
+    invariant toward(extreme, force.units) == reach_of_slots(@slots[..at], forces, extreme)
     invariant every each in contributions { is_warranted(each, forces, extreme) }
     invariant every each in contributions {
       any done in 0..at { is_from(each, @slots[done]) }
@@ -225,6 +254,8 @@ pub fn Case.worst(self, forces: [Force], extreme: Extreme) -> Figure {
 
 // How bad the term is at its worst, with nothing rounded, in ten-millionths.
 pub fn Term.exact_severity(self, forces: [Force], extreme: Extreme) -> Int {
+  claim result == reach(self, forces, extreme)
+
   force = extreme.severity(forces[@load])
   full = force * @factor.units
   other = if @is_reversible { -full } else { force * (@min_factor else @factor).units }
@@ -233,18 +264,36 @@ pub fn Term.exact_severity(self, forces: [Force], extreme: Extreme) -> Int {
 
 // Rounding never makes a lesser product the worse one, so only the worst is rounded.
 fn Slot.severity(self, forces: [Force], extreme: Extreme) -> Int {
+  claim result == reach_of_slot(self, forces, extreme)
+
   if not @is_optional {
     return @terms[0].exact_severity(forces, extreme).ceil_div(factor_scale)
   }
 
   var worst = 0
-  for term in @terms { worst = max(worst, term.exact_severity(forces, extreme)) }
+  for at, term in @terms {
+    invariant worst == furthest(@terms[..at], forces, extreme)
+
+    worst = max(worst, term.exact_severity(forces, extreme))
+  }
+
   worst.ceil_div(factor_scale)
 }
 
 fn Case.total(self, forces: [Force], extreme: Extreme) -> Total {
+  claim toward(extreme, result.units) == reach_of_slots(@slots, forces, extreme)
+  claim covers_case(result, self, forces, extreme)
+
   var severity = 0
-  for slot in @slots { severity += slot.severity(forces, extreme) }
+  for at, slot in @slots {
+    invariant severity == reach_of_slots(@slots[..at], forces, extreme)
+    invariant every picks: List<Int> {
+      reach_of_picks(@slots[..at], picks, forces, extreme) <= severity
+    }
+
+    severity += slot.severity(forces, extreme)
+  }
+
   Amount.units(if extreme == :high { severity } else { -severity })
 }
 
@@ -253,6 +302,15 @@ pub data Lead { case: Size, force: Total }
 
 // Of two actions that are equally bad, the first leads.
 pub fn Combination.worst(self, forces: [Force], extreme: Extreme) -> Lead {
+  claim result.case < @cases.size
+  claim toward(extreme, result.force.units)
+    == reach_of_slots(@cases[result.case].slots, forces, extreme)
+  claim covers(result.force, self, forces, extreme)
+  claim every at, case in @cases {
+    margin = toward(extreme, result.force.units) - reach_of_slots(case.slots, forces, extreme)
+    if at < result.case { margin > 0 } else { margin >= 0 }
+  }
+
   var lead = Lead { case: 0, force: @cases[0].total(forces, extreme) }
   for at in 1..@cases.size {
     force = @cases[at].total(forces, extreme)

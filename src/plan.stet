@@ -44,24 +44,77 @@ pub spec fn are_rivals(a: Name, b: Name, exclusive: [List<Name>]) -> Bool {
   a == b or any group in exclusive { group.has(a) and group.has(b) }
 }
 
-pub spec fn stands_for(term: Term, slot: Slot, written: WrittenLoad, loads: [Name]) -> Bool {
+// The load leads just when this action does.
+pub spec fn WrittenLoad.is_in(self, action: Name) -> Bool {
+  @leading_factor is not none and (@action == action or (@action is none and @load == action))
+}
+
+pub spec fn WrittenLoad.full_factor(self, leading: Name?) -> Factor {
+  if leading is some(action) and @is_in(action) and @leading_factor is some(factor) {
+    factor
+  } else {
+    @factor
+  }
+}
+
+// The analyst allowed this factor and direction under this leader. A reversed factor is negated.
+pub spec fn WrittenLoad.allows(self, factor: Factor, is_reversed: Bool, leading: Name?) -> Bool {
+  units = if is_reversed { -factor.units } else { factor.units }
+  (units == @full_factor(leading).units or @min_factor?.units == units)
+    and (@reversible == true or not is_reversed)
+}
+
+// One of the combination's actions leads, unless it has none.
+pub spec fn WrittenCombination.may_lead(self, leading: Name?) -> Bool {
+  match leading {
+    some(action) => any each in @loads { each.is_in(action) }
+    none => every each in @loads { each.leading_factor is none }
+  }
+}
+
+// Each action once, in the order that they first appear.
+spec fn actions_in(loads: [WrittenLoad]) -> [Name] {
+  claim every action: Name {
+    result.has(action) == any each in loads { each.is_in(action) }
+  }
+
+  claim result.is_empty() == every each in loads { each.leading_factor is none }
+
+  last = loads.last() else return []
+  before = actions_in(loads[..loads.size - 1])
+  action = last.action else last.load
+  if last.is_in(action) and not before.has(action) { before + [action] } else { before }
+}
+
+pub spec fn stands_for(
+  term: Term,
+  slot: Slot,
+  written: WrittenLoad,
+  leading: Name?,
+  loads: [Name],
+) -> Bool {
   loads.get(term.load) == written.load
-    and term.factor == written.factor
+    and term.factor == written.full_factor(leading)
     and term.min_factor == written.min_factor
     and term.is_reversible == (written.reversible == true)
     and slot.is_optional == written.optional
 }
 
 // The terms are the written loads, with their factors and optional flags, each once.
-pub spec fn has_loads_of(slots: [Slot], written: [WrittenLoad], loads: [Name]) -> Bool {
+pub spec fn has_loads_of(
+  slots: [Slot],
+  written: [WrittenLoad],
+  leading: Name?,
+  loads: [Name],
+) -> Bool {
   (every each in written {
     any slot in slots {
-      any term in slot.terms { stands_for(term, slot, each, loads) }
+      any term in slot.terms { stands_for(term, slot, each, leading, loads) }
     }
   })
     and every slot in slots {
       slot.terms.all_distinct(term => term.load) and every term in slot.terms {
-        any each in written { stands_for(term, slot, each, loads) }
+        any each in written { stands_for(term, slot, each, leading, loads) }
       }
     }
 }
@@ -82,15 +135,32 @@ pub spec fn has_groups_of(slots: [Slot], exclusive: [List<Name>], loads: [Name])
   }
 }
 
+// There's a case for each leader that the combination may have, and for no other.
+spec fn are_cases_of(
+  cases: [Case],
+  written: WrittenCombination,
+  exclusive: [List<Name>],
+  loads: [Name],
+) -> Bool {
+  (every leading: Name? {
+    if written.may_lead(leading) {
+      any case in cases { case.leading == leading }
+    }
+  })
+    and every case in cases {
+      written.may_lead(case.leading)
+        and has_loads_of(case.slots, written.loads, case.leading, loads)
+        and has_groups_of(case.slots, exclusive, loads)
+    }
+}
+
 pub spec fn is_as_written(
   combination: Combination,
   written: WrittenCombination,
   exclusive: [List<Name>],
   loads: [Name],
 ) -> Bool {
-  combination.name == written.name and every case in combination.cases {
-    has_loads_of(case.slots, written.loads, loads) and has_groups_of(case.slots, exclusive, loads)
-  }
+  combination.name == written.name and are_cases_of(combination.cases, written, exclusive, loads)
 }
 
 // The plan has the loads that the analyst used, and their combinations in the order written.
@@ -135,6 +205,7 @@ spec fn are_separate(exclusive: [List<Name>]) -> Bool {
 // All that's asked of an analyst, apart from the limit on loads.
 spec fn is_sound(written: Written) -> Bool {
   1 <= written.combinations.size <= 500
+    and written.combinations.sum(each => max(actions_in(each.loads).size, 1)) <= 500
     and (every at, each in written.combinations {
       not each.loads.is_empty()
         and is_consistent(each.loads, written.exclusive)
@@ -392,8 +463,14 @@ fn WrittenLoad.factor_under(self, leading: Name?) -> Factor {
 
 // Returns the actions in the order that they first appear, or just a none if there aren't any.
 fn WrittenCombination.leaders(self) -> List<Name?> {
+  claim every leading: Name? { result.has(leading) == @may_lead(leading) }
+  claim result.size == max(actions_in(@loads).size, 1)
+  claim every at, action in actions_in(@loads) { result[at] == action }
+
   var actions = Set<Name>()
-  for each in @loads {
+  for at, each in @loads {
+    invariant actions.keys() == actions_in(@loads[..at])
+
     if each.own_action() is some(action) { actions.add(action) }
   }
 
@@ -407,8 +484,22 @@ fn cases_of(
   groups: [Size],
   exclusive: ProofOnly<List<List<Name>>>,
 ) -> List<Case> {
+  proved require is_numbered(loads) and is_grouped(groups, loads, exclusive)
+  proved require every each in written.loads { loads.has(each.load) }
+  claim if succeeds { are_cases_of(result, written, exclusive, loads.keys()) }
+  claim succeeds == (not written.loads.is_empty() and is_consistent(written.loads, exclusive))
+
+  leaders = written.leaders()
   var cases = List<Case>()
-  for leading in written.leaders() {
+  for at, leading in leaders {
+    invariant cases.size == at
+    invariant at == 0 or (not written.loads.is_empty() and is_consistent(written.loads, exclusive))
+    invariant every done, case in cases {
+      case.leading == leaders[done]
+        and has_loads_of(case.slots, written.loads, case.leading, loads.keys())
+        and has_groups_of(case.slots, exclusive, loads.keys())
+    }
+
     cases.push(Case { leading, slots: slots_of(written, leading, field, loads, groups, exclusive) })
   }
 
@@ -425,7 +516,7 @@ fn slots_of(
 ) -> List<Slot> {
   proved require is_numbered(loads) and is_grouped(groups, loads, exclusive)
   proved require every each in written.loads { loads.has(each.load) }
-  claim if succeeds { has_loads_of(result, written.loads, loads.keys()) }
+  claim if succeeds { has_loads_of(result, written.loads, leading, loads.keys()) }
   claim if succeeds { has_groups_of(result, exclusive, loads.keys()) }
   claim succeeds == (not written.loads.is_empty() and is_consistent(written.loads, exclusive))
 
@@ -433,7 +524,7 @@ fn slots_of(
 
   var slots = Map<Size, Slot>()
   for at, each in written.loads {
-    invariant has_loads_of(slots.values(), written.loads[..at], loads.keys())
+    invariant has_loads_of(slots.values(), written.loads[..at], leading, loads.keys())
     invariant every group, slot in slots {
       not slot.terms.is_empty()
         and every term in slot.terms { term.group == group and groups.get(term.load) == group }

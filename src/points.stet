@@ -117,8 +117,8 @@ pub fn Usage.exceeds(self, other: Usage) -> Bool {
 pub data Checked { position: Position, effect: Name, range: Range?, usage: Usage? }
 pub Checked is Json { writes_null = true }
 
-// The point has all of its results, and no arrangement of any combination's loads, worked out
-// exactly, goes past its capacity in either direction.
+// The point has all of its results, and no arrangement of any combination's loads, with each one
+// rounded, goes past its capacity in either direction.
 pub spec fn is_safe(point: Point, plan: Plan) -> Bool {
   point.capacities is some(capacities)
     and point.forces_for(plan) is some(forces)

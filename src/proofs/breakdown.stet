@@ -32,12 +32,13 @@ spec fn lists(
       loads.get(each.term.load) == part.load
         and forces.get(each.term.load) == part.force
         and part.factor == each.factor
+        and part.reversed == each.is_reversed
         and part.amount == each.amount
     })
     and every at, term in terms {
       left = shown.left_out[at]
       loads.get(term.load) == left.load
-        and (left.reason == :does_not_worsen) == (toward(extreme, exact(term, forces)) <= 0)
+        and (left.reason == :does_not_worsen) == (reach(term, forces, extreme) <= 0)
     }
 }
 
@@ -53,7 +54,7 @@ proof fn loads_are_accounted_for(
   require unapplied(case.slots, figure.contributions) returns _
   require lists(shown, case, figure, loads, forces, extreme)
   require has_each_load_once(case.slots), loads.all_distinct(load => load)
-  require plan.has_loads_of(case.slots, written.loads, loads)
+  require plan.has_loads_of(case.slots, written.loads, case.leading, loads)
   require every each in figure.contributions { has_term(case.slots, each.term) }
   claim shown.accounts_for(written)
 
@@ -63,9 +64,11 @@ proof fn loads_are_accounted_for(
     (any part in shown.contributions { part.load == each.load })
       != (any left in shown.left_out { left.load == each.load })
   } by {
-    if case.slots.first_where(slot => slot.terms.any(term => stands_for(term, slot, each, loads)))
-          is some(slot)
-        and slot.terms.first_where(term => stands_for(term, slot, each, loads)) is some(term) {
+    if case.slots.first_where(
+      slot => slot.terms.any(term => stands_for(term, slot, each, case.leading, loads))
+    ) is some(slot)
+        and slot.terms.first_where(term => stands_for(term, slot, each, case.leading, loads))
+          is some(term) {
       prove every other: Term {
         if has_term(case.slots, other) and other.load == term.load { other == term }
       }
@@ -89,14 +92,15 @@ proof fn parts_apply(
 ) {
   require unapplied(case.slots, figure.contributions) returns _
   require lists(shown, case, figure, loads, forces, extreme)
-  require plan.has_loads_of(case.slots, written.loads, loads), are_forces_of(forces, point, loads)
+  require plan.has_loads_of(case.slots, written.loads, case.leading, loads),
+    are_forces_of(forces, point, loads)
   require every each in figure.contributions {
     envelope.is_warranted(each, forces, extreme)
       and any slot in case.slots { envelope.is_from(each, slot) }
   }
 
   claim every part in shown.contributions {
-    any each in written.loads { part.applies(each, point, extreme) }
+    any each in written.loads { part.applies(each, case.leading, point, extreme) }
   }
 }
 
@@ -113,7 +117,7 @@ proof fn omissions_are_justified(
 ) {
   require unapplied(case.slots, figure.contributions) returns _
   require lists(shown, case, figure, loads, forces, extreme)
-  require plan.has_loads_of(case.slots, written.loads, loads)
+  require plan.has_loads_of(case.slots, written.loads, case.leading, loads)
   require plan.has_groups_of(case.slots, exclusive, loads), are_forces_of(forces, point, loads)
   require every slot in case.slots {
     envelope.is_served(slot, figure.contributions, forces, extreme)
@@ -122,31 +126,30 @@ proof fn omissions_are_justified(
 
   claim every left in shown.left_out {
     any each in written.loads {
-      left.is_justified(each, shown.contributions, exclusive, point, extreme)
+      left.is_justified(each, case.leading, shown.contributions, exclusive, point, extreme)
     }
   }
 
   terms = unapplied(case.slots, figure.contributions)
   prove every at, left in shown.left_out {
     any each in written.loads {
-      left.is_justified(each, shown.contributions, exclusive, point, extreme)
+      left.is_justified(each, case.leading, shown.contributions, exclusive, point, extreme)
     }
   } by {
     term = terms[at]
     prove terms.has(term)
     if case.slots.first_where(slot => slot.terms.has(term)) is some(slot)
-        and written.loads.first_where(each => stands_for(term, slot, each, loads)) is some(source) {
+        and written.loads.first_where(each => stands_for(term, slot, each, case.leading, loads))
+          is some(source) {
       prove slot.is_optional
-      prove exact_at(point, source) == exact(term, forces)
       if left.reason == :excluded_by_another {
         if figure.contributions.find_where(
           each => envelope.is_from(each, slot)
-            and toward(extreme, exact(term, forces) - each.amount.units * 10_000) <= 0
+            and reach(term, forces, extreme) <= toward(extreme, each.amount.units * 10_000)
         ) is some(rival) {
           part = shown.contributions[rival]
           prove are_rivals(part.load, left.load, exclusive)
-          prove toward(extreme, exact_at(point, source))
-            <= toward(extreme, part.amount.units * 10_000)
+          prove reach(term, forces, extreme) <= toward(extreme, part.amount.units * 10_000)
         }
       }
     }
