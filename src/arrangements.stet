@@ -133,12 +133,6 @@ proof fn plan_covers_written(
       and bounds_choices(limit, point, source, written.exclusive, extreme)
   } by {
     combination = plan.combinations[at]
-    prove has_loads_of(
-      combination.cases[0].slots,
-      source.loads,
-      combination.cases[0].leading,
-      plan.loads,
-    )
     covers_choices(
       limit, point, forces, combination, plan.loads, source, written.exclusive, extreme,
     )

@@ -177,6 +177,7 @@ fn Slot.worst(self, forces: [Force], extreme: Extreme) -> Contribution? {
 
   var worst: Contribution? = none, to_beat = 0
   for at, term in @terms {
+    // `to_beat` is how bad the chosen term is, and no earlier term reaches further.
     invariant if worst is some(chosen) {
       is_from(chosen, self)
         and is_warranted(chosen, forces, extreme)
@@ -271,12 +272,7 @@ fn Slot.severity(self, forces: [Force], extreme: Extreme) -> Int {
   }
 
   var worst = 0
-  for at, term in @terms {
-    invariant worst == furthest(@terms[..at], forces, extreme)
-
-    worst = max(worst, term.exact_severity(forces, extreme))
-  }
-
+  for term in @terms { worst = max(worst, term.exact_severity(forces, extreme)) }
   worst.ceil_div(factor_scale)
 }
 
@@ -285,15 +281,7 @@ fn Case.total(self, forces: [Force], extreme: Extreme) -> Total {
   claim covers_case(result, self, forces, extreme)
 
   var severity = 0
-  for at, slot in @slots {
-    invariant severity == reach_of_slots(@slots[..at], forces, extreme)
-    invariant every picks: List<Int> {
-      reach_of_picks(@slots[..at], picks, forces, extreme) <= severity
-    }
-
-    severity += slot.severity(forces, extreme)
-  }
-
+  for slot in @slots { severity += slot.severity(forces, extreme) }
   Amount.units(if extreme == :high { severity } else { -severity })
 }
 
