@@ -54,6 +54,7 @@
   takes while its action leads. Only such a load may name an `action`, and the default is its own
   name. So a load that names another as its action leads with it, unless that names a different one.
 - Those four fields may be left out, but not null. An upload reads back with just those it was given.
+  Its factors then have all four places, so one of nearly 16 MiB may be too long to send again as is.
 - If a combination has actions, exactly one leads at a time. Its loads are still optional, and
   exclusive groups still hold. All else is chosen for each load, point and extreme separately.
 - Choices are compared once rounded. Of actions that tie, the first in the combination leads, even

@@ -30,6 +30,31 @@ Once it's ready, this takes the files in example/ from upload to sign-off:
     as $CY /bridges/1/revisions/1/members/Pier%201%2FA/axial/0  # in "Storm", -270 + 336 = 66
     as $CY /bridges/1/revisions/1/sign-off --json '{"comment": "The pier needs tying down."}'
 
+## Writing a combination once
+A load can have choices, so that one combination stands for all that a design code asks of it:
+
+    {"combinations": [{"name": "ULS", "loads": [
+      {"load": "weight", "factor": 1.35, "min_factor": 1},
+      {"load": "tandem", "factor": 1.0125, "optional": true, "leading_factor": 1.35, "action": "traffic"},
+      {"load": "lane", "factor": 0.54, "optional": true, "leading_factor": 1.35, "action": "traffic"},
+      {"load": "wind", "factor": 0.9, "optional": true, "leading_factor": 1.5, "reversible": true}]}]}
+
+| Field | For | What |
+|-|-|-|
+| `min_factor` | a load that isn't optional | It takes either this or `factor`. 0 ≤ `min_factor` ≤ `factor` |
+| `reversible` | any load | If true, it may also act the opposite way |
+| `leading_factor` | an optional load | Replaces `factor` while its action leads. 0 ≤ `factor` ≤ `leading_factor` |
+| `action` | a load with a `leading_factor` | Loads with the same action lead together, and one action leads at a time. It's the load's own name if left out |
+
+Each point's high and low are the worst of all those choices. With forces of 100, 80, 50 and -100,
+the high is 135 + 108 + 67.5 + 90 = 400.5, with traffic leading and wind reversed, and the low is
+100 - 150 = -50, with wind leading. In a drill-down, a breakdown's `leading` names the action, or is
+null if there are none. A contribution has its `force` as uploaded and the `factor` that was applied,
+which is negated if `reversed` is true.
+
+**A build from before these fields ignores them,** and so would understate the extremes. Stop every
+older copy before anyone uploads them, and don't go back to one afterward.
+
 ## The API
 Anyone with an account may read. Below, B stands for `/bridges/:bridge`, and R for
 `B/revisions/:number`.
@@ -69,7 +94,8 @@ A refusal is JSON with an `error`, which names the field or line at fault.
   their own work.
 - **Limits:** forces and capacities up to 100,000,000, factors from -100 to 100, and 16 MiB for an
   upload or a sign-off. A revision has up to 200,000 forces, 50,000 points, 200 loads and 500 combinations, and
-  the largest takes about 5 seconds. A comparison works out both revisions again, so it can take as
+  the largest takes about 5 seconds. A combination with actions counts once for each.
+  A comparison works out both revisions again, so it can take as
   long as making them. A request that makes, reads, compares or signs one may use up to 1 GiB.
 
 ## What's proved
@@ -78,15 +104,16 @@ records that are saved or sent. They hold for every input on which the calculati
 don't rule out a 500.
 
 **The inputs**
-- The combinations that are searched have the loads, factors, optional flags and exclusive groups
-  that were written. If their names and numbers are well formed, they're refused just if they break
-  a limit or a rule in NOTES.md.
+- The combinations that are searched have the loads, factors, directions, actions, optional flags and
+  exclusive groups that were written. If their names and numbers are well formed, they're refused
+  just if they break a limit or a rule in NOTES.md.
 - Every row reaches its own member and point, and a point has nothing else. No member or point is
   lost or listed twice. Sorting them fails only for an overlap, or for too many points.
 
 **A point**
-- No set of loads that a combination allows, worked out exactly, is worse than the reported high or
-  low. The combination that's named gives that figure, and is the first that does.
+- No choice of leader, loads, factors and directions that a combination allows is worse than the
+  reported high or low, whether it's rounded or worked out exactly. The combination that's named
+  gives that figure, and is the first that does.
 - Its usage is its own high or low, whichever takes more of the capacity in that direction, with
   that extreme's force and combination. The share is their ratio, rounded up.
 
@@ -104,12 +131,16 @@ don't rule out a 500.
 **The drill-down**
 - Unless `?combination=` picks another, it has the point's own force and combination, and so the
   summary's wherever that names this point. That rests on a check, below, on every call.
-- Each listed load has its uploaded force and its written factor, and their product is rounded as
-  above. The contributions add up exactly to the force.
+- `leading` is one of the combination's actions, and is null just if it has none.
+- Each listed load is there once, with its uploaded force, and a factor and a direction that the
+  analyst allowed. It has its leading factor just if its action is the one named. The product is
+  rounded as above, and the contributions add up exactly to the force.
+- No other choice of that combination is worse, so the force is exactly the worst of its choices.
 - An optional load is listed only if it worsens the extreme, and no two listed loads are in one of
   the analyst's exclusive groups.
 - Each of the combination's other loads is left out once, and is optional. Either it doesn't worsen
   the extreme, or it does and a load that excludes it is listed, and is at least as bad once rounded.
+  That goes by its factor under that leader, in the worst direction that it may take.
 
 **A comparison** of two lists, neither of which has a member or a point twice
 - It has just those that came or went, or whose capacities, forces or figures differ, in order. Each
@@ -146,11 +177,13 @@ points don't.
   combination's totals.
 - Which of two equally bad loads is listed, and which of two equal points has an effect's high or
   low.
+- Which action, factor and direction win a tie.
 - The order of a sign-off's refusals, and their words.
 - Roles, races, and retries after crashes.
 
-The calculation is also compared with models that try every subset of loads, and both
-comparisons with one that goes by the rows and the served lists of points. test/full_size.py runs
-the largest revision through the built program. The scripts in slow/ do that for the largest member,
-the slowest comparison, the largest sign-off, the longest names and many large writes at once, and
-have to be run by hand.
+The calculation is also compared with models that try every subset of loads, and with writing out
+each choice as its own combination. Both comparisons are set against a model that goes by the rows
+and the served lists of points. test/full_size.py runs the largest revision through the built
+program. The scripts in slow/ do that for the largest member, the most choices, the slowest
+comparison, the largest sign-off, the longest names and many large writes at once, and have to be
+run by hand.
