@@ -55,6 +55,14 @@ pub spec fn is_rounded_toward(extreme: Extreme, units: Int, exact: Int) -> Bool 
 // A severity in ten-millionths, as it counts once it's rounded to thousandths.
 pub spec fn rounded(exact: Int) -> Int { exact.ceil_div(10_000) }
 
+// The search calls this for every load. `ceil_div` branches on the sign, which a processor can't
+// predict, and so is much slower there.
+pub fn round_severity(exact: Int) -> Int {
+  claim result == rounded(exact)
+
+  exact / factor_scale + if exact % factor_scale > 0 { 1 } else { 0 }
+}
+
 expect factored(100, 1.35, :high) == 135 and factored(100, 1.35, :low) == 135
 expect factored(0.001, 1.35, :high) == 0.002 and factored(0.001, 1.35, :low) == 0.001
 expect factored(0.001, -1.35, :high) == -0.001 and factored(0.001, -1.35, :low) == -0.002

@@ -1,15 +1,15 @@
 // Finds the worst high or low that a set of combinations gives at one point. A load is known by its
 // position in `forces`, which has every load's unfactored force at that point.
 import ./amounts {
-  Amount, Extreme, Factor, Factored, Force, Total, factor_scale, factored, is_rounded_toward,
-  max_loads, rounded, toward,
+  Amount, Extreme, Factor, Factored, Force, Total, factored, is_rounded_toward, max_loads,
+  round_severity, rounded, toward,
 }
 import ./names { Name }
 
 // Loads that exclude each other have the same `group`. Any other load has one to itself.
 pub data Term {
   load: Size,
-  group: Size,
+  group: u8,  // This keeps a term to 32 bytes, and a search may read 100,000 for each point.
   factor: Factor,
   min_factor: Factor? = none,
   is_reversible: Bool = false,
@@ -259,8 +259,9 @@ pub fn Term.exact_severity(self, forces: [Force], extreme: Extreme) -> Int {
 
   force = extreme.severity(forces[@load])
   full = force * @factor.units
-  other = if @is_reversible { -full } else { force * (@min_factor else @factor).units }
-  max(full, other)
+  if @is_reversible { return max(full, -full) }
+  least = @min_factor else return full
+  max(full, force * least.units)
 }
 
 // Rounding never makes a lesser product the worse one, so only the worst is rounded.
@@ -268,12 +269,12 @@ fn Slot.severity(self, forces: [Force], extreme: Extreme) -> Int {
   claim result == reach_of_slot(self, forces, extreme)
 
   if not @is_optional {
-    return @terms[0].exact_severity(forces, extreme).ceil_div(factor_scale)
+    return round_severity(@terms[0].exact_severity(forces, extreme))
   }
 
   var worst = 0
   for term in @terms { worst = max(worst, term.exact_severity(forces, extreme)) }
-  worst.ceil_div(factor_scale)
+  round_severity(worst)
 }
 
 fn Case.total(self, forces: [Force], extreme: Extreme) -> Total {

@@ -1,9 +1,9 @@
 fn applied(load: Size, factor: Factor) -> Slot {
-  Slot { terms: [Term { load, group: load, factor }], is_optional: false }
+  Slot { terms: [Term { load, group: u8(load), factor }], is_optional: false }
 }
 
 fn one_of(loads: [Size], factor: Factor) -> Slot {
-  Slot { terms: loads.map(load => Term { load, group: loads[0], factor }), is_optional: true }
+  Slot { terms: loads.map(load => Term { load, group: u8(loads[0]), factor }), is_optional: true }
 }
 
 fn Figure.loads(self) -> List<Size> { @contributions.map(each => each.term.load) }

@@ -536,7 +536,7 @@ fn slots_of(
     load = loads.get(each.load) else panic("every load was numbered")
     term = Term {
       load,
-      group: groups[load],
+      group: u8(groups[load]),
       factor: each.factor_under(leading),
       min_factor: each.min_factor,
       is_reversible: each.reversible else false,
