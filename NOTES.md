@@ -1,5 +1,12 @@
 # Notes
 
+## Open question
+Should a summary for one effect call a member passing, if it's overloaded or lacks results in
+another effect? The ticket works each line out from that effect's points alone, which would. Rule 5
+and SPEC.md forbid it, so such a member keeps the whole summary's `failing` or `incomplete`. Its
+figures and its rank are still the effect's. If checkers want a verdict on the effect alone, it could
+be a field of its own.
+
 ## Rules that must always hold
 1. The high and the low at a point are the worst that my combinations allow, and the combination
    that's named is one that gives that figure.
@@ -16,6 +23,9 @@
     separate combination.
 12. In a breakdown, each load appears at most once, with a factor and a direction that I allowed,
     and only the named action leads.
+13. A member's governing figure for an effect is one that its own list of points shows, and no
+    complete point with that effect uses more of its capacity.
+14. In a summary for one effect, every member that has the effect is listed once, and no other is.
 
 ## Other rules
 - An account has one name and one role for good. An admin manages accounts, and can't upload or
@@ -37,8 +47,13 @@
   compared by value, whichever upload or line holds them.
 - A missing force is never taken for zero, even for an optional load. A point that lacks one has no
   high or low, and nor has that effect for the whole member.
-- An incomplete member has no share. A failing member that also has gaps shows the share of its
-  complete points, so the true one may be higher.
+- An incomplete member has no share, except for an effect whose own points are all complete. A
+  failing member that also has gaps shows the share of its complete points, so the true one may be
+  higher.
+- In a summary for one effect, a member's counts of points, figures and rank come from its points
+  with that effect. So does its status, unless those pass, when it's that of the whole member. The
+  rest of the reply is the whole revision's.
+- An effect that no point has gets 404, even if it's empty or couldn't be a name.
 - Using exactly all of the capacity passes. That goes by the rounded contributions, each of which
   may add up to 0.001. A capacity of zero is refused, so a member that can bear nothing in one
   direction is given 0.001.
