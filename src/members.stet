@@ -12,8 +12,9 @@ pub type Status = failing | incomplete | passing
 // points, since the worst might be there.
 pub data EffectRange { effect: Name, range: Range? }
 
-// `governing` is the point that uses most of its capacity. An incomplete member has none, so that a
-// low share from its other points can't be taken for a pass.
+// A member's line in a summary, which covers all of its points or those with one effect.
+// `governing` is the one that uses most of its capacity. There's none if a gap among them makes the
+// member incomplete, so that a low share from the others can't be taken for a pass.
 pub type Member {
   pub readonly name: Name,
   pub readonly status: Status,
@@ -23,11 +24,18 @@ pub type Member {
   pub readonly effects: List<EffectRange>,
 }
   claim if @status == :passing { @incomplete_points == 0 }
-  claim (@governing is none) == (@status == :incomplete)
+  claim if @governing is none { @status == :incomplete }
+  claim if @status == :incomplete and @incomplete_points > 0 { @governing is none }
 
 pub Member is Json {
   is_saved = true
   writes_null = true
+}
+
+// The verdict on just the points that this line covers. In the whole summary, that's its status.
+pub fn Member.own_status(self) -> Status {
+  usage = @governing else return :incomplete
+  if usage.is_over() { :failing } else { :passing }
 }
 
 pub data Assessed { member: Member, points: List<Checked> }
@@ -47,6 +55,17 @@ pub fn assess(name: Name, points: [Point], plan: Plan) -> Assessed {
 
   checked = points.map(point => point.check(plan))
   Assessed { member: Member.of(name, checked), points: checked }
+}
+
+// Returns the member's line for one effect, or none if no point has it.
+pub fn Assessed.for_effect(self, effect: Str) -> Member? {
+  points = @points.filter(point => point.effect == effect)
+  if points.is_empty() { return none }
+
+  // Passing in this effect mustn't hide an overload or a gap in another.
+  var line = Member.of(@member.name, points)
+  if line.status == :passing { line.status = @member.status }
+  line
 }
 
 // Each figure in the member's line is a figure of the point that it names.
@@ -87,6 +106,7 @@ fn Member.of(name: Name, points: [Checked]) -> Member {
     == every point in points { point.usage is not none and not is_overloaded(point) }
   claim result.governing is none or result.governing == most_used(points)
   claim result.effects == effects_of(points)
+  claim result.own_status() == result.status
 
   incomplete_points = points.count(point => point.usage is none)
   most = most_used(points)
@@ -215,7 +235,7 @@ pub fn ranked(members: [Member]) -> List<Member> {
   claim if is_by_name(members) { ties_go_by_name(result) }
 
   members.sorted_by(
-    member => (Int(member.status), member.governing.map(usage => -usage.share) else 0)
+    member => (Int(member.own_status()), member.governing.map(usage => -usage.share) else 0)
   )
 }
 
@@ -229,13 +249,18 @@ pub spec fn ties_go_by_name(members: [Member]) -> Bool {
   every later in 0..members.size {
     every earlier in 0..later {
       (a, b) = (members[earlier], members[later])
-      if a.status == b.status and a.governing?.share == b.governing?.share { a.name < b.name }
+      if a.own_status() == b.own_status() and a.governing?.share == b.governing?.share {
+        a.name < b.name
+      }
     }
   }
 }
 
 spec fn may_precede(a: Member, b: Member) -> Bool {
-  if a.status != b.status { return a.status == :failing or b.status == :passing }
+  if a.own_status() != b.own_status() {
+    return a.own_status() == :failing or b.own_status() == :passing
+  }
+
   if a.governing is some(first) and b.governing is some(second) {
     first.share >= second.share
   } else {

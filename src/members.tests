@@ -1,3 +1,4 @@
+import ./amounts { Force }
 import ./samples { point }
 
 fn member(given: [Point], name: Name = "G1") -> Member {
@@ -61,4 +62,45 @@ test "failing members come first, then incomplete ones, and each kind goes by sh
   ]
 
   expect ranked(all).map(each => each.name).join("") == "EBCDAF"
+}
+
+// ## One effect
+
+fn in_shear(given: [Point], name: Name = "G1") -> Member {
+  assess(name, given, samples.plan()).for_effect("shear") else panic("it has shear")
+}
+
+fn moment(weight: Force, wind: Force?) -> Point { point(0, weight, wind, effect: "moment") }
+
+test "a line for one effect comes from just the points that have it" {
+  shear = [point(0, 10, 5), each(point(5, -20, -5), point(5, 1, none), point(5, 101, 0))]
+  expect in_shear([moment(90, 0), shear[0], shear[1]]) == member(shear)
+  expect assess("G1", shear, samples.plan()).for_effect(each("moment", "Shear", "")) is none
+}
+
+test "a member doesn't pass in one effect while it's overloaded or has a gap in another" {
+  (other, status) = each((moment(101, 0), Status.failing), (moment(1, none), Status.incomplete))
+  line = in_shear([other, point(0, 10, 5)])
+  expect line.status == status
+  expect line.governing?.share == 0.15 and line.points == 1 and line.incomplete_points == 0
+}
+
+test "an effect's own gap or overload gives its status, whatever the other effects have" {
+  gap = in_shear([moment(101, 0), point(0, 1, none), point(5, 1, 0)])
+  expect gap.status == :incomplete and gap.governing is none and gap.incomplete_points == 1
+  overload = in_shear([moment(1, none), point(0, 101, 0)])
+  expect overload.status == :failing and overload.incomplete_points == 0
+}
+
+test "lines for one effect are ranked by that effect alone" {
+  all = [
+    in_shear([moment(300, 0), point(0, 10, 0)], "A"),
+    in_shear([moment(1, none), point(0, 50, 0)], "B"),
+    in_shear([moment(1, 0), point(0, 90, 0)], "C"),
+    in_shear([moment(300, 0), point(0, 1, none)], "D"),
+    in_shear([moment(1, 0), point(0, 101, 0)], "E"),
+    in_shear([moment(300, 0), point(0, 50, 0)], "F"),
+  ]
+
+  expect ranked(all).map(each => each.name).join("") == "EDCBFA"
 }

@@ -19,6 +19,7 @@ pub type Summary {
   pub readonly counts: Counts,
   pub readonly unused_loads: List<Name>,
 }
+  claim every member in @ranked { member.own_status() == member.status }
   claim @counts.failing == @ranked.count(member => member.status == :failing)
   claim @counts.incomplete == @ranked.count(member => member.status == :incomplete)
   claim @counts.passing == @ranked.count(member => member.status == :passing)
