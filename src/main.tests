@@ -1162,7 +1162,8 @@ const earlier_example: Sql = `
             "low": {"force": 83.000, "position": 0.000, "combination": "Storm"}}}]}')
   `
 
-test "a revision that was signed before combinations had choices reads as it did" {
+// That example is there and signed, and the scene gets an analyst.
+fn with_earlier_example(scene: fn(TestClient)) {
   inserts: [Sql; 4] = [
     "insert into account (name, role, token_hash) values ('ann', 'analyst', sha256('ann')), ('cy', 'checker', null)",
     "insert into bridge (name, units) values ('Mill Road', 'kN, m')",
@@ -1171,7 +1172,12 @@ test "a revision that was signed before combinations had choices reads as it did
   ]
 
   test_db.run(main, database.Migrations.steps, inserts: inserts, () => {
-    ann = with_token("ann", "ann")
+    scene(with_token("ann", "ann"))
+  })
+}
+
+test "a revision that was signed before combinations had choices reads as it did" {
+  with_earlier_example(ann => {
     summary = ann.get("/bridges/1/revisions/1")
     expect summary.text_at("sign_off.checker") == "cy"
     expect columns(summary, "members", ["name", "governing.share"]) == "Pier 1/A 1.320, G1 0.850"
@@ -1186,6 +1192,157 @@ test "a revision that was signed before combinations had choices reads as it did
     expect post_revision(ann, 1, 2, [3]).int_at("number") == 2
     expect ann.get("/bridges/1/revisions/2").json_at("members") == summary.json_at("members")
     expect member_changes(ann, 2) == "2 unchanged"
+  })
+}
+
+// ## Ranking by one effect
+
+// Each point is a member, an effect, a position, and forces for weight and traffic.
+const three_members: Str = """
+  G1 moment 10 400 240
+  G1 shear 0 40 20
+  G1 shear 20 -40 -30
+  G2 moment 10 200 100
+  G2 shear 0 80 40
+  Pier N/z 0 -400 -100
+  """
+
+// Makes a revision of those points and these, which may lack traffic.
+fn revise_three_members(analyst: TestClient, more: [Str] = []) {
+  var capacity_rows = "", force_rows = ""
+  for line in three_members.lines() + more {
+    words = line.words().list()
+    place = "{words[0]},{words[2]},{words[1]}"
+    capacity = if words[1] == "shear" { 200 } else { 1000 }
+    capacity_rows.add("{place},{capacity},{capacity}\n")
+    force_rows.add("{place},weight,{words[3]}\n")
+    if words.get(4) is some(traffic) { force_rows.add("{place},traffic,{traffic}\n") }
+  }
+
+  written = uls(`
+    {"load": "weight", "factor": 1.35, "min_factor": 1},
+    {"load": "traffic", "factor": 1.5, "optional": true}
+    `)
+  revise_rows(analyst, written, capacity_rows, [force_rows])
+}
+
+fn by_effect(client: TestClient, number: Int, effect: Str) -> Reply {
+  client.get("/bridges/1/revisions/{number}?effect={effect}")
+}
+
+// Each member's name, status and share, in order.
+fn ranking(summary: Reply) -> Text {
+  json.decode<List<members.Member>>(summary.json_at("members"))
+    .map(member => {
+      share = member.governing.map(usage => "{usage.share}") else "null"
+      "{member.name} {member.status.name} {share}"
+    })
+    .join(", ")
+}
+
+fn expect_whole_revision(part: Reply, whole: Reply) {
+  for field in ["bridge", "revision", "sign_off", "unused_loads"] {
+    expect part.json_at(field) == whole.json_at(field)
+  }
+}
+
+test "the summary ranks the members by one effect, if it's asked to" {
+  with_bridge((ann, cy) => {
+    revise_three_members(ann)
+    whole = cy.get("/bridges/1/revisions/1")
+    expect whole.json_at("effect") == "null"
+    expect ranking(whole) == "G1 passing 0.900, G2 passing 0.840, Pier passing 0.690"
+
+    shear = by_effect(cy, 1, "shear")
+    expect shear.text_at("effect") == "shear" and shear.int_at("revision.counts.passing") == 3
+    expect ranking(shear) == "G2 passing 0.840, G1 passing 0.495"
+    expect columns(shear, "members", ["points", "governing.extreme", "governing.worst.force"])
+      == "1 high 168.000, 2 low -99.000"
+    expect shear.json_at("members.1.governing.worst.position") == "20.000"
+    expect shear.json_at("members.1.effects")
+      == `[{"effect":"shear","range":{"high":{"force":84.000,"position":0.000,"combination":"ULS"},`
+        + `"low":{"force":-99.000,"position":20.000,"combination":"ULS"}}}]`
+
+    expect ranking(by_effect(cy, 1, "moment")) == "G1 passing 0.900, G2 passing 0.420"
+    pier_alone = by_effect(cy, 1, "N%2Fz")
+    expect pier_alone.text_at("effect") == "N/z" and ranking(pier_alone) == "Pier passing 0.690"
+    expect columns(pier_alone, "members", ["governing.extreme", "governing.worst.force"])
+      == "low -690.000"
+  })
+}
+
+test "an effect's failing and incomplete members come first, and the counts are the revision's" {
+  with_bridge((ann, cy) => {
+    revise_three_members(ann, ["G3 shear 0 100 60", "G4 shear 0 10"])
+    (shear, moment) = (by_effect(cy, 1, "shear"), by_effect(cy, 1, "moment"))
+    expect ranking(shear)
+      == "G3 failing 1.125, G4 incomplete null, G2 passing 0.840, G1 passing 0.495"
+    expect shear.int_at("members.1.incomplete_points") == 1
+    expect ranking(moment) == "G1 passing 0.900, G2 passing 0.420"
+    for reply in [shear, moment] {
+      expect reply.json_at("revision.counts")
+        == `{"failing":1,"incomplete":1,"passing":3,"incomplete_points":1}`
+    }
+  })
+}
+
+test "ties in an effect go to the first name and the first point" {
+  with_bridge((ann, cy) => {
+    revise_three_members(ann, ["G0 shear 0 80 40", "G0 shear 20 -80 -40", "G0 moment 10 100 0"])
+    shear = by_effect(cy, 1, "shear")
+    expect ranking(shear) == "G0 passing 0.840, G2 passing 0.840, G1 passing 0.495"
+    expect shear.text_at("members.0.governing.extreme") == "high"
+    expect shear.json_at("members.0.governing.worst")
+      == `{"force":168.000,"position":0.000,"combination":"ULS"}`
+  })
+}
+
+test "no effect's summary shows a member as passing that's overloaded or has a gap in another" {
+  with_bridge((ann, cy) => {
+    revise_three_members(ann, ["G1 moment 5 1000 0", "G2 moment 5 1", "G3 shear 0 100 0"])
+    expect ranking(by_effect(cy, 1, "shear"))
+      == "G2 incomplete 0.840, G3 passing 0.675, G1 failing 0.495"
+    expect ranking(by_effect(cy, 1, "moment")) == "G1 failing 1.350, G2 incomplete null"
+  })
+}
+
+test "an effect that no point has isn't found, and a stranger isn't told which there are" {
+  with_bridge((ann, cy) => {
+    revise_three_members(ann)
+    for effect in ["Shear", "torsion", "", "shear%20", "%20", "%00", "..", "x".repeat(81)] {
+      expect by_effect(cy, 1, effect).status() == 404
+    }
+
+    expect cy.get("/bridges/1/revisions/1?effect").status() == 404
+    expect by_effect(cy, 2, "shear").status() == 404
+    expect cy.get("/bridges/2/revisions/1?effect=shear").status() == 404
+    expect by_effect(anonymous(), 1, each("shear", "torsion")).status() == 401
+  })
+}
+
+test "an effect counts even if only a capacity or an unused load names it" {
+  with_bridge((ann, cy) => {
+    rows = "G1,0,moment,weight,100\nG2,0,Mé +,crowd,10"
+    revise_rows(ann, weight_alone, "{ample}\nG1,0,torsion,5,5", [rows])
+    expect ranking(by_effect(cy, 1, "torsion")) == "G1 incomplete null"
+    expect ranking(by_effect(cy, 1, "M%C3%A9%20%2B")) == "G2 incomplete null"
+    for reader in [ann, cy, admin()] {
+      expect_whole_revision(by_effect(reader, 1, "moment"), cy.get("/bridges/1/revisions/1"))
+    }
+  })
+}
+
+test "a revision that was signed earlier can be ranked by one effect" {
+  with_earlier_example(ann => {
+    (shear, axial) = (by_effect(ann, 1, "shear"), by_effect(ann, 1, "axial"))
+    expect ranking(shear) == "G1 passing 0.575" and ranking(axial) == "Pier 1/A failing 1.320"
+    expect shear.text_at("members.0.governing.extreme") == "high"
+    expect shear.json_at("members.0.governing.worst")
+      == `{"force":230.000,"position":0.000,"combination":"Strength"}`
+    for reply in [shear, axial] {
+      expect reply.text_at("sign_off.checker") == "cy"
+      expect_whole_revision(reply, ann.get("/bridges/1/revisions/1"))
+    }
   })
 }
 
@@ -1427,6 +1584,17 @@ test "a drill-down is refused if the uploads don't give the saved result" {
     path = "/bridges/1/revisions/9/members"
     expect cy.get("{path}/G1").status() == 200
     expect cy.get(each("{path}/Pier%201%2FA", "{path}/Pier%201%2FA/axial/0")).status() == 500
+  })
+}
+
+test "an effect's summary is refused if the uploads don't give a listed member's saved result" {
+  sim.allow_panics(1)  // Only a bug could cause it.
+  with_bridge((ann, cy) => {
+    _ = revise(ann)
+    _ = revise(ann, [forces.replace("240", "241")])
+    expect copy_revision([1, 0, 1, 0], Sources { combinations: 1, capacities: 2, forces: [6] })
+      == "saved"
+    expect by_effect(cy, 9, "shear").status() == 200 and by_effect(cy, 9, "axial").status() == 500
   })
 }
 
@@ -1681,6 +1849,7 @@ fn set_up_team(name: Str) -> Customer {
   expect checker.post("{bridge}/revisions/1/sign-off", accepted).status() == 201
   for path in [
     "combinations/{set}",
+    "revisions/1?effect=shear",
     "revisions/1/members/G1",
     "revisions/1/members/G1/shear/0",
     "comparison?before=1&after=2",

@@ -160,3 +160,25 @@ fn member_of(found: Gathered, plan: Plan, inputs: Inputs) -> Member {
 
   members.assess(found.name, found.points, plan).member
 }
+
+// ## One effect
+
+// Ranks the members that have this effect. A revision doesn't keep each effect's share, so each is
+// worked out again, and has to give the line that's `saved` for it.
+pub fn of_effect(inputs: Inputs, effect: Str, saved: [Member]) -> List<Member> {
+  plan = Plan.new(inputs.written)
+  gathered = gather.by_member(inputs.capacities, inputs.forces)
+  saved_by_name = Map.of(saved, member => (member.name, member))
+  var lines = List<Member>()
+  for each in gathered {
+    if not each.points.any(point => point.effect == effect) { continue }
+    assessed = members.assess(each.name, each.points, plan)
+    if saved_by_name.get(each.name) != assessed.member {
+      panic("a member's uploads no longer give its saved result")
+    }
+
+    lines.push(assessed.for_effect(effect) else panic("one of its points has the effect"))
+  }
+
+  members.ranked(lines)
+}
