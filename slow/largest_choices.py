@@ -39,6 +39,7 @@ def one_member(analyst, checker, number, points, load_count, actions):
 
     deck = f"/bridges/1/revisions/{number}/members/Deck"
     assert len(call(checker, deck)["points"]) == points
+    assert call(checker, f"/bridges/1/revisions/{number}?effect=M")["members"][0]["points"] == points
     point = call(checker, f"{deck}/M/7")
     highs = [high_of(combination, forces["Deck", 7, "M"]) for combination in plan["combinations"]]
     assert highs == [high_of(combination, forces["Deck", 7, "M"]) for combination in saved["combinations"]]

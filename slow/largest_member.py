@@ -13,6 +13,7 @@ def one_member(analyst, checker, number, points, load_count):
     revise(analyst, draw_plan(loads, 500, [loads[1:3]]), capacities, forces)
     deck = f"/bridges/1/revisions/{number}/members/Deck"
     assert len(call(checker, deck)["points"]) == points
+    assert call(checker, f"/bridges/1/revisions/{number}?effect=M")["members"][0]["points"] == points
     high = call(checker, f"{deck}/M/7")["high"]
     assert sum(part["amount"] for part in high["contributions"]) == high["force"]
 

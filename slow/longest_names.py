@@ -28,6 +28,7 @@ def read_everything(analyst, checker, keys, complete):
     member, effect = quote(keys[0][0]), quote(keys[0][2])
     revision, between = f"/bridges/1/revisions/{number}", f"?before={number - 1}&after={number}"
     assert len(call(checker, revision)["members"]) == members
+    assert len(call(checker, f"{revision}?effect={effect}")["members"]) == members
     assert len(call(checker, f"{revision}/members/{member}")["points"]) == POINTS // members
     assert len(call(checker, f"{revision}/members/{member}/{effect}/0")["forces"]) == 4
     assert len(call(checker, f"/bridges/1/comparison{between}")["members"]["changes"]) == members

@@ -13,6 +13,7 @@ import ./amounts { Capacity, Extreme, Force }
 import ./aspects { Basis }
 import ./names { Name }
 import ./plan { Plan, Written }
+import ./points { Checked }
 import ./sheets { CapacityRow, ForceRow, SavedCapacity, SavedForce }
 import ./summary { Inputs }
 import ./uploads { Sources }
@@ -1709,6 +1710,65 @@ test "what's served is what the calculation gives for the rows that were sent" (
 
     has_gap = second[1..].any(point => point.gap is some(gap) and gap != :nothing_uploaded)
     expect sign(cy, 2).status() == if has_gap { 409 } else { 201 }
+  })
+}
+
+// ## One effect, against a plain model
+
+// Checks a member's line for an effect against its own list of points, as that's served.
+fn expect_line(line: members.Member, effect: Str, listed: Reply) {
+  all = json.decode<List<Checked>>(listed.json_at("points"))
+  own = all.filter(point => point.effect == effect)
+  usages = own.filter_map(point => point.usage)
+  expect line.points == own.size and line.incomplete_points == own.size - usages.size
+
+  whole = json.decode<members.Member>(listed.json_at("member"))
+  expect line.effects == whole.effects.filter(each => each.effect == effect)
+  if usages.any(usage => usage.share > 1) {
+    expect line.status == :failing
+  } else if usages.size < own.size {
+    expect line.status == :incomplete and line.governing is none
+    return
+  } else {
+    expect line.status == whole.status
+  }
+
+  expect line.governing == usages.first_where(usage => not usages.any(each => each.exceeds(usage)))
+  if line.status == :passing {
+    expect all.all(point => point.usage is some(usage) and usage.share <= 1)
+  }
+}
+
+// Those over capacity come first, then those with no share, and then the rest.
+fn model_rank(line: members.Member) -> (Int, Int, Text) {
+  usage = line.governing else return (1, 0, line.name)
+  (if usage.share > 1 { 0 } else { 2 }, -usage.share.units, line.name)
+}
+
+test "an effect's summary has just what its members' own lists of points give" (
+  points: [DrawnPoint; 4],
+) {
+  set_time_limit(5m)
+  with_bridge((ann, cy) => {
+    drawn = draw(points)
+    expect revise(ann, drawn.force_files.map(file => file[..]), drawn.capacity_file).status() == 201
+    for effect in ["shear", "moment"] {
+      having = drawn.inputs.capacities
+          .filter(each => each.row.effect == effect)
+          .map(each => each.row.member)
+        + drawn.inputs.forces.filter(each => each.row.effect == effect).map(each => each.row.member)
+      served = by_effect(cy, 1, effect)
+      expect served.status() == if having.is_empty() { 404 } else { 200 }
+      if having.is_empty() { continue }
+
+      expect_whole_revision(served, cy.get("/bridges/1/revisions/1"))
+      lines = json.decode<List<members.Member>>(served.json_at("members"))
+      expect lines.map(line => line.name).sorted() == Set.of(having).keys().sorted()
+      expect lines.map(line => model_rank(line)).is_sorted()
+      for line in lines {
+        expect_line(line, effect, cy.get("/bridges/1/revisions/1/members/{line.name}"))
+      }
+    }
   })
 }
 

@@ -81,8 +81,9 @@ def draw_plan(loads, combinations, exclusive):
         for number in range(combinations)]}
 
 
-def check_member(checker, number, shown, plan, capacities, forces):
-    """Compares a member in the summary, and the breakdown of each of its points, with the model."""
+def check_member(checker, number, shown, plan, capacities, forces, fails_elsewhere=False):
+    """Compares a member in the summary, and the breakdown of each of its points, with the model.
+    For one effect's summary, `capacities` has just that effect's points."""
     shares, peaks = [], {}
     for key in [key for key in capacities if key[0] == shown["name"]]:
         name, position, effect = key
@@ -95,7 +96,7 @@ def check_member(checker, number, shown, plan, capacities, forces):
             shares.append(sign * force / capacity)
             peaks.setdefault((effect, extreme), []).append((force, combination))
     assert shown["governing"]["share"] * 1000 == math.ceil(max(shares) * 1000), shown
-    assert shown["status"] == ("failing" if max(shares) > 1 else "passing"), shown
+    assert shown["status"] == ("failing" if max(shares) > 1 or fails_elsewhere else "passing"), shown
     for each in shown["effects"]:
         for extreme, worst in [("high", max), ("low", min)]:
             peak = each["range"][extreme]
@@ -118,6 +119,14 @@ def a_usual_bridge(analyst, checker):
     for member in members:
         check_member(checker, 1, member, plan, capacities, forces)
 
+    failing = {member["name"] for member in members if member["status"] == "failing"}
+    in_shear = call(checker, "/bridges/1/revisions/1?effect=V")["members"]
+    shares = [member["governing"]["share"] for member in in_shear]
+    assert len(in_shear) == 20 and shares == sorted(shares, reverse=True)
+    shear = {key: capacities[key] for key in keys if key[2] == "V"}
+    for member in in_shear:
+        check_member(checker, 1, member, plan, shear, forces, fails_elsewhere=member["name"] in failing)
+
 
 def the_most_members(analyst, checker):
     loads = ["weight", "truck", "left", "right"]
@@ -130,6 +139,7 @@ def the_most_members(analyst, checker):
     for member in members[::10_000]:
         check_member(checker, 2, member, plan, capacities, forces)
     call(checker, "/bridges/1/revisions/2/sign-off", {})
+    assert call(checker, "/bridges/1/revisions/2?effect=M")["members"] == members
 
     fewer = call(analyst, "/bridges/1/combinations", draw_plan(loads, 2, []))["id"]
     call(analyst, "/bridges/1/revisions", {"uploads": {**uploads, "combinations": fewer}})
