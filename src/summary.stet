@@ -168,15 +168,15 @@ fn member_of(found: Gathered, plan: Plan, inputs: Inputs) -> Member {
 pub fn of_effect(inputs: Inputs, effect: Str, saved: [Member]) -> List<Member> {
   plan = Plan.new(inputs.written)
   gathered = gather.by_member(inputs.capacities, inputs.forces)
-  saved_by_name = Map.of(saved, member => (member.name, member))
+  var saved_at = Map<Name, Int>()
+  for at, member in saved { saved_at.put(member.name, at) }
+
   var lines = List<Member>()
   for each in gathered {
     if not each.points.any(point => point.effect == effect) { continue }
     assessed = members.assess(each.name, each.points, plan)
-    if saved_by_name.get(each.name) != assessed.member {
-      panic("a member's uploads no longer give its saved result")
-    }
-
+    at = saved_at.get(each.name) else panic("each member has a saved result")
+    if assessed.member != saved[at] { panic("a member's uploads no longer give its saved result") }
     lines.push(assessed.for_effect(effect) else panic("one of its points has the effect"))
   }
 
