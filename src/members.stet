@@ -57,13 +57,50 @@ pub fn assess(name: Name, points: [Point], plan: Plan) -> Assessed {
   Assessed { member: Member.of(name, checked), points: checked }
 }
 
+// The line counts just the points that have this effect, and takes its figures from them.
+pub spec fn is_line_for(line: Member, effect: Str, points: [Checked]) -> Bool {
+  line.points == points.count(point => point.effect == effect)
+    and line.incomplete_points
+      == points.count(point => point.effect == effect and point.usage is none)
+    and line.effects.size == 1
+    and line.effects[0].effect == effect
+    and spans(line.effects[0], points)
+    and if line.governing is some(most) {
+      (any point in points { point.effect == effect and point.usage == most })
+        and (every point in points {
+          if point.effect == effect {
+            if point.usage is some(usage) { not usage.exceeds(most) } else { most.is_over() }
+          }
+        })
+    } else {
+      line.incomplete_points > 0
+        and every point in points { point.effect != effect or not is_overloaded(point) }
+    }
+}
+
+// It's the effect's own, unless that would show the member as passing.
+pub spec fn has_status_in(line: Member, whole: Member) -> Bool {
+  line.status == if line.own_status() == :passing { whole.status } else { line.own_status() }
+}
+
 // Returns the member's line for one effect, or none if no point has it.
 pub fn Assessed.for_effect(self, effect: Str) -> Member? {
+  claim (result is not none) == any point in @points { point.effect == effect }
+  claim if result is some(line) {
+    line.name == @member.name
+      and is_line_for(line, effect, @points)
+      and has_status_in(line, @member)
+  }
+
   points = @points.filter(point => point.effect == effect)
   if points.is_empty() { return none }
 
   // Passing in this effect mustn't hide an overload or a gap in another.
   var line = Member.of(@member.name, points)
+  prove every each in line.effects { each.effect == effect }
+  prove line.effects.size >= 1
+  prove if line.effects.size > 1 { line.effects[0].effect < line.effects[1].effect }
+  prove spans(line.effects[0], points)
   if line.status == :passing { line.status = @member.status }
   line
 }

@@ -3,7 +3,7 @@
 import sql { Row }
 import ./arrangements { is_within_capacity }
 import ./gather { Gathered, Place, capacity_is_at, force_is_at, is_as_uploaded, is_named }
-import ./members { Member }
+import ./members { Assessed, Member }
 import ./names { Name }
 import ./plan { Plan, Written, is_used }
 import ./points { Point, is_complete }
@@ -93,7 +93,7 @@ pub fn of(inputs: Inputs) -> Summary {
 
   plan = Plan.new(inputs.written)
   gathered = gather.by_member(inputs.capacities, inputs.forces)
-  all = gathered.map(each => member_of(each, plan, inputs))
+  all = gathered.map(each => assess(each, plan, inputs).member)
   ranked = members.ranked(all)
   prove every at, each in gathered { all[at].name == each.name }
   prove members.is_by_name(all)
@@ -125,7 +125,7 @@ pub fn of(inputs: Inputs) -> Summary {
   }
 }
 
-fn member_of(found: Gathered, plan: Plan, inputs: Inputs) -> Member {
+fn assess(found: Gathered, plan: Plan, inputs: Inputs) -> Assessed {
   proved require plan.follows(inputs.written)
   proved require every point in found.points {
     is_as_uploaded(
@@ -136,13 +136,13 @@ fn member_of(found: Gathered, plan: Plan, inputs: Inputs) -> Member {
     )
   }
 
-  claim result == members.assess(found.name, found.points, plan).member
-  claim result.name == found.name and result.incomplete_points >= 0
-  claim (result.incomplete_points == 0) == every point in found.points {
+  claim result == members.assess(found.name, found.points, plan)
+  claim result.member.name == found.name and result.member.incomplete_points >= 0
+  claim (result.member.incomplete_points == 0) == every point in found.points {
     inputs.has_results_at((found.name, point.effect, point.position))
   }
 
-  claim if result.status == :passing {
+  claim if result.member.status == :passing {
     every point in found.points {
       inputs.is_safe_at((found.name, point.effect, point.position))
     }
@@ -158,27 +158,133 @@ fn member_of(found: Gathered, plan: Plan, inputs: Inputs) -> Member {
     arrangements.safe_is_within_capacity(point, plan, inputs.written)
   }
 
-  members.assess(found.name, found.points, plan).member
+  members.assess(found.name, found.points, plan)
 }
 
 // ## One effect
 
+spec fn has_effect(found: Gathered, effect: Str) -> Bool {
+  any point in found.points { point.effect == effect }
+}
+
+// The member has all of its results, and is within capacity, in every effect.
+spec fn Inputs.passes(self, member: Name) -> Bool {
+  every place: Place {
+    if place.0 == member and @names(place) { @has_results_at(place) and @is_safe_at(place) }
+  }
+}
+
+spec fn is_line_of(line: Member, effect: Str, found: Gathered, plan: Plan) -> Bool {
+  assessed = members.assess(found.name, found.points, plan)
+  line.name == found.name
+    and members.is_line_for(line, effect, assessed.points)
+    and members.has_status_in(line, assessed.member)
+}
+
 // Ranks the members that have this effect. A revision doesn't keep each effect's share, so each is
 // worked out again, and has to give the line that's `saved` for it.
 pub fn of_effect(inputs: Inputs, effect: Str, saved: [Member]) -> List<Member> {
+  // Every member that has the effect is listed once, and no other is.
+  claim every name: Name {
+    if succeeds {
+      (any line in result { line.name == name }) == any place: Place {
+        place.0 == name and place.1 == effect and inputs.names(place)
+      }
+    }
+  }
+
+  claim if succeeds { result.all_distinct(line => line.name) }
+  claim if succeeds {
+    members.is_ranked(result) and members.ties_go_by_name(result)
+  }
+
+  // A member with missing results in any effect is never shown as passing, and nor is one that's
+  // over capacity in any.
+  claim if succeeds {
+    every line in result { line.status != :passing or inputs.passes(line.name) }
+  }
+
+  // It's refused only if the revision would be, and each line comes from its own list of points.
+  claim if Plan.new(inputs.written) returns plan
+      and gather.by_member(inputs.capacities, inputs.forces) returns gathered {
+    succeeds and every line in result {
+      any each in gathered { is_line_of(line, effect, each, plan) }
+    }
+  }
+
   plan = Plan.new(inputs.written)
   gathered = gather.by_member(inputs.capacities, inputs.forces)
   var saved_at = Map<Name, Int>()
   for at, member in saved { saved_at.put(member.name, at) }
 
   var lines = List<Member>()
-  for each in gathered {
+  for at, each in gathered {
+    invariant members.is_by_name(lines)
+    invariant every line in lines {
+      every later in gathered[at..] { line.name < later.name }
+    }
+
+    invariant every line in lines {
+      any done in gathered[..at] {
+        has_effect(done, effect) and is_line_of(line, effect, done, plan)
+      }
+    }
+
+    invariant every line in lines {
+      if line.status == :passing { inputs.passes(line.name) }
+    }
+
+    invariant every done in gathered[..at] {
+      if has_effect(done, effect) {
+        any line in lines { line.name == done.name }
+      }
+    }
+
     if not each.points.any(point => point.effect == effect) { continue }
-    assessed = members.assess(each.name, each.points, plan)
-    at = saved_at.get(each.name) else panic("each member has a saved result")
-    if assessed.member != saved[at] { panic("a member's uploads no longer give its saved result") }
-    lines.push(assessed.for_effect(effect) else panic("one of its points has the effect"))
+    whole = saved[saved_at.get(each.name) else panic("each member has a saved result")]
+    line = line_for(effect, each, plan, inputs, whole)
+    prove every place: Place {
+      if place.0 == each.name and inputs.names(place) {
+        any point in each.points { point.effect == place.1 and point.position == place.2 }
+      }
+    }
+
+    lines.push(line)
   }
 
-  members.ranked(lines)
+  ranked = members.ranked(lines)
+  prove lines.all_distinct(line => line.name)
+  prove every line in ranked { lines.has(line) }
+  prove every line in lines { ranked.has(line) }
+  prove every line in ranked {
+    any place: Place {
+      place.0 == line.name and place.1 == effect and inputs.names(place)
+    }
+  }
+
+  ranked
+}
+
+fn line_for(effect: Str, found: Gathered, plan: Plan, inputs: Inputs, saved: Member) -> Member {
+  proved require plan.follows(inputs.written) and has_effect(found, effect)
+  proved require every point in found.points {
+    is_as_uploaded(
+      point,
+      (found.name, point.effect, point.position),
+      inputs.capacities,
+      inputs.forces,
+    )
+  }
+
+  claim is_line_of(result, effect, found, plan)
+  claim if result.status == :passing {
+    every point in found.points {
+      place = (found.name, point.effect, point.position)
+      inputs.has_results_at(place) and inputs.is_safe_at(place)
+    }
+  }
+
+  assessed = assess(found, plan, inputs)
+  if assessed.member != saved { panic("a member's uploads no longer give its saved result") }
+  assessed.for_effect(effect) else panic("one of its points has the effect")
 }
