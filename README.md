@@ -27,6 +27,7 @@ Once it's ready, this takes the files in example/ from upload to sign-off:
     as $ANN /bridges/1/revisions --json '{"uploads": {"combinations": 1, "capacities": 2, "forces": [3]}}'
 
     as $CY /bridges/1/revisions/1                               # the pier fails, at 1.320
+    as $CY '/bridges/1/revisions/1?effect=shear'                # just G1, at 0.575
     as $CY /bridges/1/revisions/1/members/Pier%201%2FA/axial/0  # in "Storm", -270 + 336 = 66
     as $CY /bridges/1/revisions/1/sign-off --json '{"comment": "The pier needs tying down."}'
 
@@ -68,6 +69,7 @@ Anyone with an account may read. Below, B stands for `/bridges/:bridge`, and R f
 | `GET /accounts`, `/bridges`, `B/uploads`, `B/revisions` | | Lists them. Pass a page's `next` as `?after=` |
 | `GET B/combinations/:id` | | Those combinations, as uploaded |
 | `GET R` | | The summary: members in rank order, each with its status, governing point, and high and low for each effect |
+| `GET R?effect=shear` | | The same for just the members that have that effect, ranked by the share that it uses. The name is matched exactly, and gets 404 if no point has it. Escape it, as in `N%2Fz` or `M%2B` |
 | `GET R/members/:member` | | The high, low and share at each of its points |
 | `GET R/members/:member/:effect/:position` | | The contributions, the loads left out, every combination's totals, and the line that each input came from. `?combination=` breaks down one that doesn't govern |
 | `GET B/comparison?before=1&after=2` | | The members that changed, came or went, and a count of the rest |
@@ -82,6 +84,11 @@ A refusal is JSON with an `error`, which names the field or line at fault.
   combination uses.
 - **A member** is `failing` if a complete point is over capacity, `incomplete` if not but a point
   lacks something, and otherwise `passing`. They're ranked in that order, and then by `share`.
+- **A summary for one effect** names it in `effect`, which is otherwise null. Each member's counts,
+  figures and rank come from its points with that effect. So does its status, except that **it's
+  never `passing` unless the whole member is.** One that's fine in shear, and overloaded or
+  incomplete in moment, is `failing` or `incomplete`, with its shear's share and rank. The rest of
+  the reply is the whole revision's, including its `counts`.
 - **A comparison** gives each entry a list, `changed`, which is null if it came or went. That has
   `capacities` if a capacity changed, came or went, and `forces` if any load's force did, used or
   not. It has `figures` if a point's high, low or usage differs, or a member gained or lost a point.
@@ -95,8 +102,9 @@ A refusal is JSON with an `error`, which names the field or line at fault.
 - **Limits:** forces and capacities up to 100,000,000, factors from -100 to 100, and 16 MiB for an
   upload or a sign-off. A revision has up to 200,000 forces, 50,000 points, 200 loads and 500 combinations, and
   the largest takes about 5 seconds. A combination with actions counts once for each.
-  A comparison works out both revisions again, so it can take as
-  long as making them. A request that makes, reads, compares or signs one may use up to 1 GiB.
+  A comparison works out both revisions again, and a summary for one effect works out its own, so
+  each can take as long as making them. A request that makes, reads, compares or signs one may use
+  up to 1 GiB.
 
 ## What's proved
 The proofs start at a revision's rows and the combinations as the analyst wrote them, and end at the
@@ -127,6 +135,16 @@ don't rule out a 500.
 - Members are in order of status, then share, then name.
 - The counts are those of the listed members. `incomplete_points`, on which the refusal to sign
   rests, is 0 just if no point lacks a capacity or a force.
+
+**A summary for one effect**
+- Every member that a row names with that effect is listed once, and no other is.
+- A member's counts are of its points with that effect. Its governing figure is one of theirs, and
+  none that's complete uses more of its capacity. It has none just if one of them is incomplete and
+  none is over capacity. Its one high and low are the worst of them.
+- It's failing if one of those is over capacity, or else incomplete if one lacks something, and
+  otherwise has the whole member's status. So it passes only if it's complete and within capacity in
+  every effect.
+- Members are in order of what those points alone give for a status, then share, then name.
 
 **The drill-down**
 - Unless `?combination=` picks another, it has the point's own force and combination, and so the
@@ -165,14 +183,15 @@ The database refuses these, whichever route or program asks, unless that drops i
 - A new sign-off whose accepted loads aren't the revision's unused loads.
 
 Each drill-down works its member out again, and fails with 500 if that differs from the saved
-summary. The bridge's comparison fails in the same way if a member's saved lines differ and its
-points don't.
+summary. So does a summary for one effect, for each member that it lists. The bridge's comparison
+fails in the same way if a member's saved lines differ and its points don't.
 
 ## What's only tested
 - Reading files, saving rows and results and reading them back, which revisions a route compares,
   and JSON. A test sends generated rows through all of that, and compares the replies with the
   proved calculation.
 - Which names and numbers are well formed.
+- In a summary for one effect, the 404s, the rest of the reply, and which of two equal points governs.
 - A drill-down's `forces` and `capacity` with their source lines, its `missing_loads`, and every
   combination's totals.
 - Which of two equally bad loads is listed, and which of two equal points has an effect's high or
@@ -183,7 +202,8 @@ points don't.
 
 The calculation is also compared with models that try every subset of loads, and with writing out
 each choice as its own combination. Both comparisons are set against a model that goes by the rows
-and the served lists of points. test/full_size.py runs the largest revision through the built
-program. The scripts in slow/ do that for the largest member, the most choices, the slowest
-comparison, the largest sign-off, the longest names and many large writes at once, and have to be
-run by hand.
+and the served lists of points, and so is a summary for one effect.
+
+test/full_size.py runs the largest revision through the built program. The scripts in slow/ do that
+for the largest member, the most choices, the slowest comparison, the largest sign-off, the longest
+names and many large writes at once, and have to be run by hand.
