@@ -108,47 +108,51 @@ A refusal is JSON with an `error`, which names the field or line at fault.
 
 ## What's proved
 The proofs start at a revision's rows and the combinations as the analyst wrote them, and end at the
-records that are saved or sent. They hold for every input on which the calculation returns, so they
-don't rule out a 500.
+records that are saved or sent. They say that an answer is right, and not that you'll get one, so
+they don't rule out a 500, or a 404 for a figure that exists. Below, a point is *complete* if it has
+its capacities and a force for every load that the combinations use. Other loads are in no figure.
 
 **The inputs**
-- The combinations that are searched have the loads, factors, directions, actions, optional flags and
-  exclusive groups that were written. If their names and numbers are well formed, they're refused
-  just if they break a limit or a rule in NOTES.md.
+- The calculation uses the loads, factors, directions, actions, optional flags and exclusive groups
+  that the analyst wrote. If their names and numbers are well formed, combinations are refused just
+  if they break a limit or a rule in NOTES.md.
 - Every row reaches its own member and point, and a point has nothing else. No member or point is
-  lost or listed twice. Sorting them fails only for an overlap, or for too many points.
+  lost or listed twice. Grouping the rows fails only if a force is given twice, or there are too many
+  points.
 
 **A point**
 - No choice of leader, loads, factors and directions that a combination allows is worse than the
   reported high or low, whether it's rounded or worked out exactly. The combination that's named
   gives that figure, and is the first that does.
-- Its usage is its own high or low, whichever takes more of the capacity in that direction, with
-  that extreme's force and combination. The share is their ratio, rounded up.
+- Its `usage` shows its high or its low, whichever takes more of the capacity in that direction. The
+  share is that force over that capacity, rounded up.
 
 **The summary**
-- A member passes only if each point that a row names has a capacity and every force, and no allowed
-  set of loads goes past that capacity. If all of its points are complete, and their highs and lows
-  are within capacity, it does pass.
-- Its governing figure is one of its points' own, and no point uses more of its capacity.
+- A member passes only if all of its points are complete, and no allowed set of loads goes past the
+  capacity at any of them. If they're complete, and their highs and lows are within capacity, it does
+  pass.
+- Its governing figure is one of its points' own, and no complete point uses more of its capacity.
+  An incomplete point may be far worse.
 - Its high and low for each effect are the worst of that effect's points, and are missing just if
   one of those lacks a force.
 - Members are in order of status, then share, then name.
-- The counts are those of the listed members. `incomplete_points`, on which the refusal to sign
-  rests, is 0 just if no point lacks a capacity or a force.
+- The counts are those of the listed members. `incomplete_points`, which has to be 0 for a sign-off,
+  is 0 just if every point is complete.
+- `unused_loads` has just the loads that have a force and are in no combination.
 
 **A summary for one effect**
 - Every member that a row names with that effect is listed once, and no other is.
-- A member's counts are of its points with that effect. Its governing figure is one of theirs, and
-  none that's complete uses more of its capacity. It has none just if one of them is incomplete and
-  none is over capacity. Its one high and low are the worst of them.
-- It's failing if one of those is over capacity, or else incomplete if one lacks something, and
+- A member's counts, high, low and governing figure follow the summary's rules, for just its points
+  with that effect. `governing` is null just if one of those is incomplete and none is over capacity.
+- It's failing if one of those points is over capacity, or else incomplete if one of them is, and
   otherwise has the whole member's status. So it passes only if it's complete and within capacity in
   every effect.
-- Members are in order of what those points alone give for a status, then share, then name.
+- Members are in order of their status in that effect alone, then share, then name. Where a member
+  goes if it's fine in this effect, and failing or incomplete in another, is only tested.
 
 **The drill-down**
-- Unless `?combination=` picks another, it has the point's own force and combination, and so the
-  summary's wherever that names this point. That rests on a check, below, on every call.
+- It breaks down the point's own high and low, unless `?combination=` picks another combination.
+  That they match the saved summary is checked on every call, as below.
 - `leading` is one of the combination's actions, and is null just if it has none.
 - Each listed load is there once, with its uploaded force, and a factor and a direction that the
   analyst allowed. It has its leading factor just if its action is the one named. The product is
@@ -156,21 +160,22 @@ don't rule out a 500.
 - No other choice of that combination is worse, so the force is exactly the worst of its choices.
 - An optional load is listed only if it worsens the extreme, and no two listed loads are in one of
   the analyst's exclusive groups.
-- Each of the combination's other loads is left out once, and is optional. Either it doesn't worsen
-  the extreme, or it does and a load that excludes it is listed, and is at least as bad once rounded.
-  That goes by its factor under that leader, in the worst direction that it may take.
+- Each of the combination's other loads is optional, and is in `left_out` once, with a true reason.
+  Either it can't worsen the extreme while that action leads, or it can, but a listed load excludes
+  it and is at least as bad once rounded.
 
-**A comparison** of two lists, neither of which has a member or a point twice
-- It has just those that came or went, or whose capacities, forces or figures differ, in order. Each
-  is beside its old self, with the difference in share, and `changed` names just what differs. It
-  counts the rest.
-- A member that's in both is left out just if each of its points has the same capacities, forces and
-  figures in both revisions. Its own comparison is empty in just that case, provided that it's given
-  that member's points from the same revisions. That the route does give it those is only tested.
+**A comparison**
+- A comparison of two revisions lists just the members that came or went, or whose capacities, forces
+  or figures differ at any point, and counts the rest as unchanged. Each is beside its old self, with
+  the change in share, and `changed` names just what differs.
+- A member's own comparison is empty just if that member counts as unchanged. It lists each point
+  that came or went. Which other points it lists, and their `changed`, are only tested.
+- Both assume that they're given the right members and points, each once. Fetching those is only
+  tested.
 
-**A sign-off's loads** are found to match just if they're the unused loads, in any order and with any
-repeats. Otherwise the one that's picked is the first that's lacking, or else the first that doesn't
-belong. That nothing is signed without a match is checked by the database, below.
+**A sign-off's loads** match just if they're the unused loads, in any order and with any repeats.
+Otherwise the refusal is for the first that's lacking, or else the first that doesn't belong. That
+nothing is signed without a match is checked by the database, below.
 
 ## What's checked at run time
 The database refuses these, whichever route or program asks, unless that drops its triggers:
@@ -190,7 +195,7 @@ fails in the same way if a member's saved lines differ and its points don't.
 - Reading files, saving rows and results and reading them back, which revisions a route compares,
   and JSON. A test sends generated rows through all of that, and compares the replies with the
   proved calculation.
-- Which names and numbers are well formed.
+- Which names and numbers are well formed, and that each member and point can be drilled into.
 - In a summary for one effect, the 404s, the rest of the reply, and which of two equal points governs.
 - A drill-down's `forces` and `capacity` with their source lines, its `missing_loads`, and every
   combination's totals.
