@@ -216,6 +216,53 @@ test "a file with one bad line saves nothing, and the reply names the line" {
   })
 }
 
+fn refuses_line(reply: Reply, line: Int) -> Bool {
+  reply.status() == 400 and reply.text_at("error").ends_with("on line {line}")
+}
+
+// The capacities and the forces of three girders, with these notes for G2 and G3.
+fn noted_files(second: Str, third: Str) -> (Text, Text) {
+  limits = """
+    member,position,effect,positive,negative,note
+    G1,0,M,100,100,sheet 4
+    G2,0,M,100,100,{second}
+    G3,0,M,100,100,{third}
+    """
+  loads = """
+    member,position,effect,load,force,note
+    G1,0,M,weight,10,run 7
+    G2,0,M,weight,20,{second}
+    G3,0,M,weight,900,{third}
+    """
+  (limits, loads)
+}
+
+test "ditto marks in a column of notes don't lose a member" {
+  with_bridge((ann, cy) => {
+    (limits, loads) = noted_files(`"`, `"`)
+    for ending in ["\n", "\r\n"] {
+      expect refuses_line(upload(ann, "capacities", limits.replace("\n", ending)), 3)
+      expect refuses_line(upload(ann, "forces", loads.replace("\n", ending)), 3)
+    }
+
+    expect ann.get("/bridges/1/uploads").int_at("items.size") == 0
+
+    (quoted_limits, quoted_loads) = noted_files(`""""`, `"a, b"`)
+    expect revise(ann, [quoted_loads], quoted_limits, weight_alone).status() == 201
+    expect ranking(cy.get("/bridges/1/revisions/1"))
+      == "G3 failing 9.000, G2 passing 0.200, G1 passing 0.100"
+  })
+}
+
+test "a note or a header over two lines is refused, with the line where it starts" {
+  with_bridge((ann, _) => {
+    header = "member,position,effect,load,force"
+    expect refuses_line(upload(ann, "forces", "{header},note\nG,0,M,w,1,\"see\nsheet 4\"\n"), 2)
+    expect refuses_line(upload(ann, "forces", "{header},\"\nG,0,M,w,1,\"\nG,1,M,w,1,x\n"), 1)
+    expect ann.get("/bridges/1/uploads").int_at("items.size") == 0
+  })
+}
+
 test "a name with a no-break space after it doesn't become a second member" {
   with_bridge((ann, _) => {
     reply = upload(ann, "forces", "{forces}\nG1\u{a0},5,shear,weight,999")
