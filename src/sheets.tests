@@ -38,3 +38,51 @@ test "a capacity is above zero" {
     "member,position,effect,positive,negative\nG1,0,shear,{cells}"
   ) fails error.Error { status: 400, .. }
 }
+
+// ## Each line is a row
+
+// Each of these is a whole cell, on one line.
+const whole_notes: List<Text> = ["", "x", `"a, b"`, `""""`, `"5"" pipe"`]
+
+// Each of these leaves a quote open, closes one that it didn't open, or goes on to another line.
+const broken_notes: List<Text> = [`"`, `"see`, `4"`, "\"a\nb\"", "\"\r\n\"", "\"a\rb\""]
+
+// Returns the line and the member of each row, or the line that the refusal names.
+fn outcome(is_forces: Bool, file: Str) -> Text {
+  rows = {
+    if is_forces {
+      read_forces(file).map(line => "{line.number} {line.row.member}")
+    } else {
+      read_capacities(file).map(line => "{line.number} {line.row.member}")
+    }
+  } catch error.Error(e) {
+    return "{e.status}{e.public_message().cut_last(',').1 else ""}"
+  }
+
+  rows.join(", ")
+}
+
+test "each line of a file is one row, or else the first that isn't is named" {
+  (is_forces, is_note_first) = (each(true, false), each(true, false))
+  (start, ending) = (each("", "\u{feff}", "\n"), each("\n", "\r\n", "\n\r\n"))
+  columns = "member,position,effect,{if is_forces { "load,force" } else { "positive,negative" }}"
+  all = whole_notes + broken_notes
+  for notes in all.flat_map(a => all.flat_map(b => all.map(c => [copy a, copy b, copy c]))) {
+    var file = Text(start), rows = List<Text>(), broken: Int? = none
+    for at, note in notes {
+      line = file.count("\n") + 1
+      cells = if at == 0 { copy columns } else { "G{at},0,M,1,1" }
+      file.add(if is_note_first { "{note},{cells}{ending}" } else { "{cells},{note}{ending}" })
+      if at > 0 { rows.push("{line} G{at}") }
+      if broken is none and broken_notes.has(note) { broken = line }
+    }
+
+    expected = if broken is some(line) { "400 on line {line}" } else { rows.join(", ") }
+    expect (file, outcome(is_forces, file)) == (file, expected)
+  }
+}
+
+test "a row isn't lost in a note behind a line that ends with just a CR" {
+  expect refusal("member,position,effect,load,force,note\nG1,0,M,w,1,\"\rG2,0,M,w,900,\"\n")
+    .ends_with("on line 2")
+}
