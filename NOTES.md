@@ -26,6 +26,7 @@ be a field of its own.
 13. A member's governing figure for an effect is one that its own list of points shows, and no
     complete point with that effect uses more of its capacity.
 14. In a summary for one effect, every member that has the effect is listed once, and no other is.
+15. Each line of an accepted file, apart from the header and blank lines, is one row of that upload.
 
 ## Other rules
 - An account has one name and one role for good. An admin manages accounts, and can't upload or
@@ -85,6 +86,8 @@ be a field of its own.
   overlap.
 - Files are UTF-8 CSV with a header, and at most 200,000 rows and 100 columns. Other columns are
   ignored, though no two may have the same name, and cells are trimmed.
+- No cell of a new file has a line break, even in the header or an ignored column. That's an LF or a
+  CR, and the refusal names the line where the cell starts.
 - Names of members, effects, loads, actions and combinations have up to 80 characters, and are
   matched exactly, including case. Positions are matched by value, and are from 0 to 100,000,000.
 - A new name of one of those, or of a bridge, can't begin or end with any kind of space or an

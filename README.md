@@ -94,6 +94,8 @@ A refusal is JSON with an `error`, which names the field or line at fault.
   not. It has `figures` if a point's high, low or usage differs, or a member gained or lost a point.
 - **Numbers** are fixed-point: 3 places, or 4 for a factor. Read them as decimals and not floats.
   Each contribution is rounded to 0.001 toward the extreme that's sought, and a share is rounded up.
+- **Files** have one row on each line. A cell with a line break is refused, even in a column that's
+  ignored, and so is a ditto mark (`"`) on its own. As a CSV cell, that's written `""""`.
 - **Members and points** are only those in a revision's files. One that's left out of both isn't
   missing, so the rest can pass and be signed.
 - **Names** that only look alike are different, and two accounts may share one, so go by their ids.
@@ -194,7 +196,7 @@ fails in the same way if a member's saved lines differ and its points don't.
 ## What's only tested
 - Reading files, saving rows and results and reading them back, which revisions a route compares,
   and JSON. A test sends generated rows through all of that, and compares the replies with the
-  proved calculation.
+  proved calculation. Another checks that each line of a file is one row.
 - Which names and numbers are well formed, and that each member and point can be drilled into.
 - In a summary for one effect, the 404s, the rest of the reply, and which of two equal points governs.
 - A drill-down's `forces` and `capacity` with their source lines, its `missing_loads`, and every

@@ -2,6 +2,7 @@
 import csv { Csv }
 import error
 import sql { Row }
+import system
 import ./amounts { Capacity, Force, Position }
 import ./names { Name }
 
@@ -49,25 +50,30 @@ pub fn read_capacities(file: [u8]) -> List<Line<CapacityRow>> {
   lines
 }
 
+// CSV lets a quoted cell go on to later lines, so two stray quotes would swallow the rows between
+// them. This takes one line at a time, and each has to be whole.
 fn read_lines<T: Csv + Owned>(file: [u8]) -> List<Line<T>> {
-  text = file.utf8() else fail error.bad_request("the file isn't UTF-8")
-  var lines = List<Line<T>>()
-  {
-    var reader = csv.named_reader(text, ',', max_columns)
-    while reader.next() {
-      if lines.size == max_rows {
-        fail error.new(413, "a file may have at most {max_rows} rows")
-      }
+  var rest = file.utf8() else fail error.bad_request("the file isn't UTF-8")
+  var reader = csv.named_line_reader(','), lines = List<Line<T>>()
+  (reader.max_cells, reader.max_row_bytes) = (max_columns, system.no_limit)
+  while not rest.is_empty() {
+    line = rest[..min(rest.find_or_end('\n') + 1, rest.size)]
+    rest = rest[line.size..]
+    step = reader.add_line(line)
+    if step is :invalid(kind) { fail csv.ParseError { line: reader.line, kind }.error() }
+    if reader.is_mid_row() or line.trim_suffix("\r\n").has('\r') {
+      fail error.bad_request(
+        "a cell has a line break, or a quote that isn't closed, on line {reader.line}"
+      )
+    }
 
-      row = reader.decode<T>(csv.RecordOptions { trim_cells: true })
-      lines.push(Line { number: reader.line, row })
+    if step is :need_input { continue }  // It's the header, or blank.
+    if lines.size == max_rows {
+      fail error.new(413, "a file may have at most {max_rows} rows")
     }
-  } catch e {
-    fail match e {
-      csv.ParseError(bad) => bad.error()
-      csv.RecordError(bad) => bad.error()
-      error.Error(other) => other
-    }
+
+    row = reader.decode<T>(csv.RecordOptions { trim_cells: true }) catch e { fail e.error() }
+    lines.push(Line { number: reader.line, row })
   }
 
   if lines.is_empty() { fail error.bad_request("the file has no rows") }
