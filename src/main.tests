@@ -1243,6 +1243,86 @@ test "a revision that was signed before combinations had choices reads as it did
   })
 }
 
+// ## Mistyped actions
+
+// Each of these is a load of the combination U, and leaves its action out if that's empty.
+fn tandem(action: Str) -> Text { leading_load("tandem", "1.0125", action) }
+fn lane(action: Str) -> Text { leading_load("lane", "0.5400", action) }
+
+fn leading_load(load: Str, factor: Str, action: Str) -> Text {
+  named = if action.is_empty() { "" } else { ",\"action\":{json.quote(action)}" }
+  "\{\"load\":\"{load}\",\"factor\":{factor},\"optional\":true,\"leading_factor\":1.3500{named}}"
+}
+
+// The combination U, and V too if it has any loads.
+fn road(u: [Text], v: [Text] = []) -> Text {
+  second = if v.is_empty() { "" } else { ",\{\"name\":\"V\",\"loads\":[{v.join(",")}]}" }
+  "\{\"combinations\":[\{\"name\":\"U\",\"loads\":[{u.join(",")}]}{second}],\"exclusive\":[]}"
+}
+
+fn refused_field(analyst: TestClient, written: Str) -> Text {
+  reply = analyst.post("/bridges/1/combinations", written)
+  expect reply.status() == 400
+  reply.text_at("field")
+}
+
+// Makes a revision, and returns G1's status and share, its high, and the action that leads that.
+fn road_result(analyst: TestClient, number: Int, written: Str) -> Text {
+  revise_rows(analyst, written, "G1,0,moment,160,160", [moments("tandem,80 lane,50")])
+  point = moment_in(analyst, number)
+  ranked = ranking(analyst.get("/bridges/1/revisions/{number}"))
+  "{ranked} {point.json_at("high.force")} {point.text_at("high.leading")}"
+}
+
+test "a mistyped or forgotten action doesn't pass a failing member" {
+  with_bridge((ann, _) => {
+    for slip in ["Traffic", "trafic", ""] {
+      reply = ann.post("/bridges/1/combinations", road([tandem("traffic"), lane(slip)]))
+      expect reply.status() == 400 and reply.text_at("field") == "combinations[0].loads[0].action"
+      expect reply.text_at("error").contains("correct it or leave it out")
+    }
+
+    expect ann.get("/bridges/1/uploads").int_at("items.size") == 0
+    expect road_result(ann, 1, road([tandem("traffic"), lane("traffic")]))
+      == "G1 failing 1.097 175.500 traffic"
+  })
+}
+
+test "an action is its load's own name, or another load's action in any combination" {
+  with_bridge((ann, _) => {
+    (good, alone) = ([tandem("traffic"), lane("traffic")], [tandem("traffic")])
+    expect refused_field(ann, road(good, [tandem("traffic"), lane("Traffic")]))
+      == "combinations[1].loads[1].action"
+    expect refused_field(ann, road(alone, alone)) == "combinations[0].loads[0].action"
+    for written in [road(good, alone), road(alone, [lane("traffic")])] {
+      expect ann.post("/bridges/1/combinations", written).status() == 201
+    }
+
+    expect road_result(ann, 1, road([tandem(""), lane("tandem")]))
+      == "G1 failing 1.097 175.500 tandem"
+    expect road_result(ann, 2, road([tandem("tandem"), lane("")]))
+      == "G1 passing 0.929 148.500 lane"
+
+    // Here tandem has another action, or none at all.
+    expect refused_field(ann, road([tandem("lane"), lane("tandem")]))
+      == "combinations[0].loads[0].action"
+    expect refused_field(ann, road([`{"load":"tandem","factor":1}`, lane("tandem")]))
+      == "combinations[0].loads[1].action"
+  })
+}
+
+test "every other refusal comes before that of a lone action" {
+  with_bridge((ann, cy) => {
+    lone = [tandem("traffic")]
+    expect cy.post("/bridges/1/combinations", road(lone)).status() == 403
+    expect ann.post("/bridges/2/combinations", road(lone)).status() == 404
+    expect refused_field(ann, road(lone, [lane("road\u{200b}")]))
+      == "combinations[1].loads[0].action"
+    expect refused_field(ann, road(lone, [lane(""), lane("")])) == "combinations[1].loads[1]"
+    expect refused_field(ann, road(lone).replace("[]", `[["tandem"]]`)) == "exclusive[0]"
+  })
+}
+
 // ## Ranking by one effect
 
 // Each point is a member, an effect, a position, and forces for weight and traffic.
