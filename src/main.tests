@@ -1323,6 +1323,20 @@ test "every other refusal comes before that of a lone action" {
   })
 }
 
+type DrawnAction = left_out | traffic | tandem | lane
+
+test "no upload is taken with a slip in any one of its actions" (drawn: [DrawnAction; 5]) {
+  set_time_limit(5m)
+  with_bridge((ann, _) => {
+    for mistyped in 0..drawn.size {
+      var actions = drawn.map(action => Text(if action == :left_out { "" } else { action.name }))
+      actions[mistyped] = drawn[mistyped].name.upper_ascii()
+      u = [tandem(actions[0]), lane(actions[1]), leading_load("crowd", "1", actions[2])]
+      expect refused_field(ann, road(u, [lane(actions[3]), tandem(actions[4])])).ends_with("action")
+    }
+  })
+}
+
 // ## Ranking by one effect
 
 // Each point is a member, an effect, a position, and forces for weight and traffic.

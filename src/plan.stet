@@ -49,6 +49,19 @@ pub spec fn WrittenLoad.is_in(self, action: Name) -> Bool {
   @leading_factor is not none and (@action == action or (@action is none and @load == action))
 }
 
+// The load names an action that isn't its own name, and that no other load is in.
+spec fn WrittenLoad.is_alone(self, combinations: [WrittenCombination]) -> Bool {
+  @action is some(action) and action != @load and every combination in combinations {
+    every other in combination.loads { other.load == @load or not other.is_in(action) }
+  }
+}
+
+pub spec fn Written.has_lone_action(self) -> Bool {
+  any combination in @combinations {
+    any each in combination.loads { each.is_alone(@combinations) }
+  }
+}
+
 pub spec fn WrittenLoad.full_factor(self, leading: Name?) -> Factor {
   if leading is some(action) and @is_in(action) and @leading_factor is some(factor) {
     factor

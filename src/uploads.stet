@@ -57,6 +57,8 @@ fn add_combinations(
   bridge: Int,
   written: Written,
 ) -> Created<Added> {
+  claim if succeeds { not written.has_lone_action() }
+
   written.refuse_flawed_names()
   size = Plan.new(written).combinations.size
   upload = add_upload(analyst, edit tx, bridge, :combinations, size)
