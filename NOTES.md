@@ -69,6 +69,9 @@ be a field of its own.
 - An optional load whose `factor` isn't negative may have a `leading_factor` that's no less, which it
   takes while its action leads. Only such a load may name an `action`, and the default is its own
   name. So a load that names another as its action leads with it, unless that names a different one.
+- In a new upload, an `action` that isn't its load's own name has to be the action of a differently
+  named load too, in any combination. The first that isn't is refused, after every other refusal,
+  including the 404 for an unknown bridge.
 - Those four fields may be left out, but not null. An upload reads back with just those it was given.
   Its factors then have all four places, so one of nearly 16 MiB may be too long to send again as is.
 - If a combination has actions, exactly one leads at a time. Its loads are still optional, and

@@ -53,6 +53,16 @@ the high is 135 + 108 + 67.5 + 90 = 400.5, with traffic leading and wind reverse
 null if there are none. A contribution has its `force` as uploaded and the `factor` that was applied,
 which is negated if `reversed` is true.
 
+**An `action` needs a second load.** A mistyped one would lead on its own, and understate the
+extremes. So unless it's its load's own name, it has to be the action of a differently named load
+too, in any combination of that upload. A load with a `leading_factor` and no `action` counts under
+its own name. Otherwise the upload gets 400, with `field` at the first such `action`, and you correct
+it or leave it out. All other refusals come first. The rule can't catch these slips, so check for them:
+- The same mistake on two differently named loads.
+- A wrong action that's the load's own name, or that another load has.
+- A forgotten `action`, unless that leaves just one load naming it in the whole upload. So it can be
+  forgotten on all of its loads, on one of three, or in one combination if another has it right.
+
 **A build from before these fields ignores them,** and so would understate the extremes. Stop every
 older copy before anyone uploads them, and don't go back to one afterward.
 
@@ -118,6 +128,7 @@ its capacities and a force for every load that the combinations use. Other loads
 - The calculation uses the loads, factors, directions, actions, optional flags and exclusive groups
   that the analyst wrote. If their names and numbers are well formed, combinations are refused just
   if they break a limit or a rule in NOTES.md.
+- No new upload is saved with an `action` that lacks its second load, and that rule refuses no other.
 - Every row reaches its own member and point, and a point has nothing else. No member or point is
   lost or listed twice. Grouping the rows fails only if a force is given twice, or there are too many
   points.
@@ -204,7 +215,7 @@ fails in the same way if a member's saved lines differ and its points don't.
 - Which of two equally bad loads is listed, and which of two equal points has an effect's high or
   low.
 - Which action, factor and direction win a tie.
-- The order of a sign-off's refusals, and their words.
+- The order of refusals, their words, and which field or line they name.
 - Roles, races, and retries after crashes.
 
 The calculation is also compared with models that try every subset of loads, and with writing out

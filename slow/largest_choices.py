@@ -11,11 +11,12 @@ from full_size import call, draw_points, revise, rng, run_by_hand
 
 
 def draw_plan(loads, actions):
-    """Every load is reversible and in an action, and the combinations count as 500 in all."""
+    """Every load is reversible and in an action, and the combinations count as 500 in all.
+    Each combination moves the loads on by one action, so that no action has just one load."""
     return {"combinations": [
         {"name": f"C{number}", "loads": [
             {"load": load, "factor": rng.randint(0, 10000) / 10000, "optional": True, "reversible": True,
-             "leading_factor": rng.randint(10000, 20000) / 10000, "action": f"{at % actions:a>50}"}
+             "leading_factor": rng.randint(10000, 20000) / 10000, "action": f"{(at + number) % actions:a>50}"}
             for at, load in enumerate(loads)]}
         for number in range(500 // actions)]}
 

@@ -1148,7 +1148,7 @@ test "a load's choices may be at their limits, and read back as they were given"
       `"optional":false,"reversible":false`,
       `"optional":true,"reversible":true`,
       `"optional":true,"leading_factor":1.0000`,
-      `"optional":true,"leading_factor":100.0000,"action":"traffic"`,
+      `"optional":true,"leading_factor":100.0000,"action":"deck"`,
     ] {
       id = post_load(ann, fields).int_at("id")
       saved = cy.get("/bridges/1/combinations/{id}")
@@ -2027,7 +2027,8 @@ fn set_up_team(name: Str) -> Customer {
   winter = `
     {"name": "Winter", "loads": [
       {"load": "snow", "factor": 1, "min_factor": 0.5, "reversible": true},
-      {"load": "traffic", "factor": 1, "optional": true, "leading_factor": 1.5, "action": "road"}]}
+      {"load": "traffic", "factor": 1, "optional": true, "leading_factor": 1.5, "action": "road"},
+      {"load": "wind left", "factor": 1, "optional": true, "leading_factor": 1.5, "action": "road"}]}
     `
   two_groups = combinations
     .replace(`"exclusive": [`, `"exclusive": [["weight", "snow"], `)

@@ -243,6 +243,16 @@ spec fn is_numbered(loads: Map<Name, Size>) -> Bool {
   every at in 0..loads.size { loads.value_at(at) == at }
 }
 
+spec fn leads_with(load: Name, action: Name, combinations: [WrittenCombination]) -> Bool {
+  any combination in combinations {
+    any each in combination.loads { each.load == load and each.is_in(action) }
+  }
+}
+
+spec fn is_listed(load: Name, action: Name, by_action: Map<Name, Set<Name>>) -> Bool {
+  by_action.get(action) is some(loads) and loads.has(load)
+}
+
 // Two loads have the same group just if they're rivals.
 spec fn is_grouped(groups: [Size], loads: Map<Name, Size>, exclusive: [List<Name>]) -> Bool {
   groups.size == loads.size and every i in 0..loads.size {
@@ -272,6 +282,70 @@ pub fn Written.refuse_flawed_names(self) {
       }
     }
   }
+}
+
+// For a new upload too. A mistyped action would lead apart from the loads that it belongs with, and
+// so understate the extremes. What gives it away is that no other load has it.
+pub fn Written.refuse_lone_actions(self) {
+  claim fails == @has_lone_action()
+
+  by_action = loads_by_action(@combinations)
+  for at, combination in @combinations {
+    invariant every done in @combinations[..at] {
+      every each in done.loads { not each.is_alone(@combinations) }
+    }
+
+    for place, each in combination.loads {
+      invariant every done in combination.loads[..place] { not done.is_alone(@combinations) }
+
+      action = each.action else continue
+      if action == each.load { continue }
+      if by_action.get(action) is some(loads) and loads.any(load => load != each.load) { continue }
+      prove every load: Name { load == each.load or not is_listed(load, action, by_action) }
+      prove every load: Name {
+        load == each.load or not leads_with(load, action, @combinations)
+      }
+
+      prove each.is_alone(@combinations)
+      fail refusal(
+        "combinations[{at}].loads[{place}].action",
+        "no other load has this action, so correct it or leave it out",
+      )
+    }
+  }
+}
+
+fn loads_by_action(combinations: [WrittenCombination]) -> Map<Name, Set<Name>> {
+  claim every action: Name {
+    every load: Name {
+      is_listed(load, action, result) == leads_with(load, action, combinations)
+    }
+  }
+
+  var found = Map<Name, Set<Name>>()
+  for at, combination in combinations {
+    invariant every action: Name {
+      every load: Name {
+        is_listed(load, action, found) == leads_with(load, action, combinations[..at])
+      }
+    }
+
+    for place, each in combination.loads {
+      invariant every action: Name {
+        every load: Name {
+          is_listed(load, action, found)
+            == (leads_with(load, action, combinations[..at])
+              or any done in combination.loads[..place] {
+                done.load == load and done.is_in(action)
+              })
+        }
+      }
+
+      if each.own_action() is some(action) { found.get_or_insert(action, Set()).add(each.load) }
+    }
+  }
+
+  found
 }
 
 pub fn Plan.new(written: Written) -> Plan {

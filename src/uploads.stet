@@ -61,6 +61,11 @@ fn add_combinations(
 
   written.refuse_flawed_names()
   size = Plan.new(written).combinations.size
+
+  // Every other refusal comes before a lone action's, even that of a bridge that isn't there.
+  _ = bridges.find(edit tx, bridge)
+  written.refuse_lone_actions()
+
   upload = add_upload(analyst, edit tx, bridge, :combinations, size)
   tx.execute("""
     insert into {access.combination_sets_to_add(analyst)} (upload_id, written)
