@@ -272,20 +272,36 @@ test "a name with a no-break space after it doesn't become a second member" {
 }
 
 // Sends the name in each place where an analyst writes one, and returns the places that took it.
+// The others have to name the field, and in a file the line.
 fn places_taking(name: Str, analyst: TestClient) -> List<Text> {
-  replies = [
-    ("bridge", add_bridge(analyst, name)),
-    ("combination", analyst.post("/bridges/1/combinations", combinations.replace("Storm", name))),
-    ("its load", analyst.post("/bridges/1/combinations", combinations.replace("traffic", name))),
-    ("capacity's member", upload(analyst, "capacities", capacities.replace("G1", name))),
-    ("capacity's effect", upload(analyst, "capacities", capacities.replace("axial", name))),
-    ("force's member", upload(analyst, "forces", forces.replace("G1", name))),
-    ("force's effect", upload(analyst, "forces", forces.replace("axial", name))),
-    ("force's load", upload(analyst, "forces", forces.replace("traffic", name))),
+  (path, quoted) = ("/bridges/1/combinations", json.quote(name))
+  replies: List<(Text, Int?, Reply)> = [
+    ("name", none, add_bridge(analyst, name)),
+    ("combinations[1].name", none, analyst.post(path, combinations.replace(`"Storm"`, quoted))),
+    (
+      "combinations[0].loads[1].load",
+      none,
+      analyst.post(path, combinations.replace(`"traffic"`, quoted)),
+    ),
+    ("combinations[0].loads[0].action", none, analyst.post(path, road([tandem(name), lane(name)]))),
+    ("member", 2, upload(analyst, "capacities", capacities.replace("G1", name))),
+    ("effect", 4, upload(analyst, "capacities", capacities.replace("axial", name))),
+    ("member", 2, upload(analyst, "forces", forces.replace("G1", name))),
+    ("effect", 10, upload(analyst, "forces", forces.replace("axial", name))),
+    ("load", 3, upload(analyst, "forces", forces.replace("traffic", name))),
   ]
 
-  expect replies.all(((_, reply)) => reply.status() is 201 | 400)
-  replies.filter(((_, reply)) => reply.status() == 201).map(((place, _)) => Text(place))
+  var taking = List<Text>()
+  for (field, line, reply) in replies {
+    if reply.status() == 201 {
+      taking.push(field)
+    } else {
+      expect reply.status() == 400 and reply.text_at("field") == field
+      if line is some(number) { expect refuses_line(reply, number) }
+    }
+  }
+
+  taking
 }
 
 // Unicode's spaces, and then the marks that take no room.
@@ -296,11 +312,31 @@ test "no name can begin or end with something unseen, though it may have that in
   with_bridge((ann, _) => {
     for char in unseen.chars {
       for name in ["{char}X", "X{char}", "{char}"] { expect places_taking(name, ann) == [] }
-      expect places_taking("X{char}Y", ann).size == 8
+      expect places_taking("X{char}Y", ann).size == 9
     }
 
     // These end with an accent, and with a mark that picks a character's shape.
-    for name in ["Cafe\u{301}", "葛\u{e0100}"] { expect places_taking(name, ann).size == 8 }
+    for name in ["Cafe\u{301}", "葛\u{e0100}"] { expect places_taking(name, ann).size == 9 }
+  })
+}
+
+test "no name can begin or end with an invisible mark or a control character" {
+  with_bridge((ann, _) => {
+    for char in "\u{fe0f}\u{34f}\u{1}\u{7f}".chars {
+      for name in ["{char}X", "X{char}", "{char}", "{char}Mill Road", "Mill Road{char}"] {
+        expect places_taking(name, ann) == []
+      }
+    }
+
+    expect places_taking("葛\u{e0100}\u{e0100}", ann) == []
+    expect ann.get("/bridges/1/uploads").int_at("items.size") == 0
+    expect ann.get("/bridges").int_at("items.size") == 1
+
+    for name in ["G \u{26a0}\u{fe0f}", "X\u{fe0f}Y", "X\u{34f}Y"] {
+      expect places_taking(name, ann).size == 9
+    }
+
+    expect places_taking("X\u{1}Y", ann) == ["name"]
   })
 }
 
