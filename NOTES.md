@@ -94,9 +94,13 @@ be a field of its own.
 - Names of members, effects, loads, actions and combinations have up to 80 characters, and are
   matched exactly, including case. Positions are matched by value, and are from 0 to 100,000,000.
 - A new name of one of those, or of a bridge, can't begin or end with any kind of space or an
-  invisible character. Names that are already saved are still read.
+  invisible character. It may end with one variation selector, straight after a visible character
+  that isn't ASCII. Invisible means a control character, one that Unicode calls default ignorable,
+  or another that shows nothing: U+2800, U+FFF9 to U+FFFC, U+13430 to U+13442, U+16FE4 or U+1D159.
 - Names that only look alike are different, as with a no-break space in the middle of one. Two
   accounts may share a name, and are told apart by id.
 - A member's or an effect's name has to fit in a drill-down's path. So a new one can't have a `/` at
   either end or two together, nor `.` or `..` on its own beside a `/`, `\` or `;`.
 - A bridge's name is unique. Its `units` are only a label, so all of its uploads have to use them.
+- The rules for new names, files and actions don't apply to what's saved. That's still read, and
+  saved uploads can go into new revisions.

@@ -109,6 +109,9 @@ A refusal is JSON with an `error`, which names the field or line at fault.
 - **Members and points** are only those in a revision's files. One that's left out of both isn't
   missing, so the rest can pass and be signed.
 - **Names** that only look alike are different, and two accounts may share one, so go by their ids.
+  A new name of a member, effect, load, action, combination or bridge can't begin or end with a
+  space, a control character or any other invisible one. It may end with one variation selector,
+  straight after a visible character that isn't ASCII.
 - **Admins** are trusted to give each person one account. Someone who has two, or an admin, can sign
   their own work.
 - **Limits:** forces and capacities up to 100,000,000, factors from -100 to 100, and 16 MiB for an

@@ -37,10 +37,35 @@ pub fn flaw_in_path(name: Name) -> error.Sentence? {
 
 const path_marks = ascii_set(`/\;`)
 
-pub fn has_visible_ends(text: Str) -> Bool { unicode.trim_where(text, is_unseen) == text }
+pub fn has_visible_ends(text: Str) -> Bool {
+  shown = without_last_selector(text)
+  unicode.trim_where(shown, is_unseen) == shown
+}
 
-// A mark that picks the shape of the character before it is part of that character.
+// A variation selector picks the shape of the character before it, as in an emoji or a kanji. It
+// does nothing to an ASCII one on its own, so there it stays.
+fn without_last_selector(text: Str) -> Str {
+  var rest = text
+  last = rest.next_back() else return text
+  if is_selector(last) and not rest.bytes.last_items(1).is_ascii() { rest } else { text }
+}
+
+fn is_selector(char: Char) -> Bool {
+  char is '\u{180b}'..='\u{180d}' | '\u{180f}' | '\u{fe00}'..='\u{fe0f}' | '\u{e0100}'..='\u{e01ef}'
+}
+
 fn is_unseen(char: Char) -> Bool {
   char.is_space()
-    or (unicode.is_default_ignorable(char) and unicode.category(char) != :nonspacing_mark)
+    or unicode.category(char) == :control
+    or unicode.is_default_ignorable(char)
+    or is_other_blank(char)
+}
+
+// Unicode doesn't call these ignorable, but they show nothing.
+table is_other_blank(char: Char) -> Bool {
+  '\u{2800}'                 => true  // Braille's empty cell
+  '\u{fff9}'..='\u{fffc}'    => true  // where an annotation or a picture was
+  '\u{13430}'..='\u{13442}'  => true  // the layout of hieroglyphs
+  '\u{16fe4}' or '\u{1d159}' => true  // fillers in Khitan and in music
+  else                       => false
 }
