@@ -533,6 +533,26 @@ test "a member that no drill-down could reach is refused" {
   })
 }
 
+test "a member or an effect can't be named just U+FFFD, which no drill-down could reach" {
+  with_bridge((ann, cy) => {
+    for (point, field) in [("G,0,\u{fffd}", "effect"), ("\u{fffd},0,M", "member")] {
+      for reply in [
+        upload(ann, "capacities", "member,position,effect,positive,negative\n{point},10,10"),
+        upload(ann, "forces", "member,position,effect,load,force\n{point},weight,20"),
+      ] {
+        expect refuses_line(reply, 2) and reply.text_at("field") == field
+      }
+    }
+
+    // A load's name isn't in a path.
+    (member, point) = ("Tr\u{fffd}ger 1", "Tr\u{fffd}ger 1,0,σ")
+    revise_rows(ann, weight_alone, "{point},10,10", ["{point},weight,20\n{point},\u{fffd},1"])
+    expect cy.get("/bridges/1/revisions/1/members/{member.percent_encode()}/%CF%83/0")
+        .json_at("high.force")
+      == "20.000"
+  })
+}
+
 // Every name of up to four characters that are a letter or mean something in a path.
 fn path_like_names() -> List<Text> {
   var all = List<Text>(), longest: List<Text> = [""]
