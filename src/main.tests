@@ -597,6 +597,52 @@ test "a file may name a member or an effect just if a checker can drill into it"
   })
 }
 
+// Every character up to U+00FF, those that end Unicode's first plane, and one from each later
+// plane. Then every pair of pieces that a server might decode or replace.
+fn odd_names() -> List<Text> {
+  var all = List<Text>()
+  for (first, last, step) in [(0, 0xff, 1), (0xfff0, 0xffff, 1), (0x1_ffff, 0x10_ffff, 0x1_0000)] {
+    for code in first..=last by step { all.push("{Char.of(u32(code)) else continue}") }
+  }
+
+  pieces = "a / . % %2F %2e %FF %00 + ? # \u{fffd} \u{ff0f} \u{ff0e}".words().list()
+  all + pieces.flat_map(first => pieces.map(second => "{first}{second}"))
+}
+
+test "every point that a new file can name can be drilled into" {
+  set_time_limit(5m)
+  with_bridge((ann, cy) => {
+    var rows = "", points = List<(Text, Text)>()
+    for name in odd_names() {
+      cell = "\"{name.replace(`"`, `""`)}\""
+      for (point, member, effect) in [
+        ("{cell},0,Mz", copy name, Text("Mz")),
+        ("G1,0,{cell}", Text("G1"), copy name),
+      ] {
+        is_taken =
+          is_read(() => sheets.read_forces("member,position,effect,load,force\n{point},weight,1"))
+        expect is_read(
+          () => sheets.read_capacities("member,position,effect,positive,negative\n{point},1,1")
+        ) == is_taken
+        if not is_taken { continue }
+        rows.add("{point},weight,20\n")
+        points.push((member, effect))
+      }
+    }
+
+    revise_rows(ann, weight_alone, ample, [rows])
+    lost = points.filter(((member, effect)) => {
+      path = "/bridges/1/revisions/1/members/{member.percent_encode()}/{effect.percent_encode()}/0"
+      reply = cy.get(path)
+      reply.status() != 200
+        or reply.text_at("point.effect") != effect
+        or reply.json_at("high.force") != "20.000"
+    })
+
+    expect lost == [] and points.size > 600
+  })
+}
+
 fn is_read<T>(attempt: fn() -> T fails error.Error) -> Bool {
   _ = attempt() catch error.Error { status: 400, .. } { return false }
   true
