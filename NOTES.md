@@ -27,6 +27,7 @@ be a field of its own.
     complete point with that effect uses more of its capacity.
 14. In a summary for one effect, every member that has the effect is listed once, and no other is.
 15. Each line of an accepted file, apart from the header and blank lines, is one row of that upload.
+16. Every point in newly uploaded files can be drilled into.
 
 ## Other rules
 - An account has one name and one role for good. An admin manages accounts, and can't upload or
@@ -100,7 +101,8 @@ be a field of its own.
 - Names that only look alike are different, as with a no-break space in the middle of one. Two
   accounts may share a name, and are told apart by id.
 - A member's or an effect's name has to fit in a drill-down's path. So a new one can't have a `/` at
-  either end or two together, nor `.` or `..` on its own beside a `/`, `\` or `;`.
+  either end or two together, nor `.` or `..` on its own beside a `/`, `\` or `;`. Nor can it be
+  just U+FFFD, though a longer name may contain that.
 - A bridge's name is unique. Its `units` are only a label, so all of its uploads have to use them.
 - The rules for new names, files and actions don't apply to what's saved. That's still read, and
   saved uploads can go into new revisions.

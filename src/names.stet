@@ -32,6 +32,11 @@ pub fn flaw_in_path(name: Name) -> error.Sentence? {
     return "can't have . or .. on its own beside a slash or a semicolon"
   }
 
+  // The server takes this for a part of a path that it couldn't decode.
+  if name == "\u{fffd}" {
+    return "can't be just U+FFFD, which stands for a character that was read in the wrong encoding"
+  }
+
   flaw(name)
 }
 
