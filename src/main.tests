@@ -1590,6 +1590,37 @@ test "a revision that was signed earlier can be ranked by one effect" {
   })
 }
 
+// ## A missing range
+
+const c_capacities: Str = "C,0,moment,100,100\nC,0,shear,100,100"
+
+// Revision 1 has C with a moment of 300, and no force for its shear. This adds one that has both.
+fn expect_null_range(analyst: TestClient) {
+  rows = "C,0,moment,weight,300\nC,0,shear,weight,1"
+  revise_rows(analyst, weight_alone, c_capacities, [rows])
+  last = analyst.get("/bridges/1/revisions").int_at("items.size")
+  for (path, entry) in [
+    ("revisions/1", "members.0.effects.1"),
+    ("revisions/1?effect=shear", "members.0.effects.0"),
+    ("revisions/1/members/C", "member.effects.1"),
+    ("comparison?before=1&after={last}", "members.changes.0.before.effects.1"),
+    ("comparison?before={last}&after=1", "members.changes.0.after.effects.1"),
+  ] {
+    expect analyst.get("/bridges/1/{path}").json_at(entry) == `{"effect":"shear","range":null}`
+  }
+
+  expect analyst.get("/bridges/1/revisions/1").json_at("members.0.effects.0")
+    == `{"effect":"moment","range":{"high":{"force":300.000,"position":0.000,"combination":"Dead"},`
+      + `"low":{"force":300.000,"position":0.000,"combination":"Dead"}}}`
+}
+
+test "an effect that lacks a force has null for its range, wherever it's shown" {
+  with_bridge((ann, _) => {
+    revise_rows(ann, weight_alone, c_capacities, ["C,0,moment,weight,300"])
+    expect_null_range(ann)
+  })
+}
+
 // ## Writes that arrive together
 
 type Write = bridge | combinations | capacities | forces | revision | sign_off
