@@ -1,4 +1,5 @@
 // These tests run the real server beside an empty database, on a simulated network and clock.
+import arrays
 import error
 import json
 import keys { FakeKeys }
@@ -1984,6 +1985,55 @@ test "what's served is what the calculation gives for the rows that were sent" (
 
     has_gap = second[1..].any(point => point.gap is some(gap) and gap != :nothing_uploaded)
     expect sign(cy, 2).status() == if has_gap { 409 } else { 201 }
+  })
+}
+
+// Expects each object to have the keys of the first that was seen at its place in a reply.
+fn expect_same_keys(edit seen: Map<Text, Text>, place: Str, value: json.Tree) {
+  match value {
+    :list(items) => for item in items { expect_same_keys(edit seen, place, item) }
+    :object(fields) => {
+      keys = "{place}: {fields.names.join(" ")}"
+      expect keys == seen.get_or_insert(place, keys)
+      for at, name in fields.names {
+        expect_same_keys(edit seen, "{place}.{name}", fields.values[at])
+      }
+    }
+    else => {}
+  }
+}
+
+test "whatever a revision lacks, its replies have the keys of a complete one's" (
+  points: [DrawnPoint; 4],
+) {
+  set_time_limit(5m)
+  with_bridge((ann, cy) => {
+    var seen = Map<Text, Text>()
+    for at, drawn in [
+      draw(arrays.map(points, point => DrawnPoint { ..point, gap: none })),
+      draw(points),
+    ] {
+      number =
+        revise(ann, drawn.force_files.map(file => file[..]), drawn.capacity_file).int_at("number")
+      if at == 0 { expect sign(cy, number).status() == 201 }
+      path = "revisions/{number}"
+      var asked: List<(Text, Text)> = [
+        ("summary", path),
+        ("summary", "{path}?effect=shear"),
+        ("comparison", "comparison?before=1&after={number}"),
+      ]
+      for member in gather.by_member(drawn.inputs.capacities, drawn.inputs.forces) {
+        asked.push(("member", "{path}/members/{member.name}"))
+        asked.push(("member's comparison", "comparison/{member.name}?before=1&after={number}"))
+        for point in member.points {
+          asked.push(("point", "{path}/members/{member.name}/{point.effect}/{point.position}"))
+        }
+      }
+
+      for (route, rest) in asked {
+        expect_same_keys(edit seen, route, json.parse(cy.get("/bridges/1/{rest}").body).tree())
+      }
+    }
   })
 }
 
