@@ -48,7 +48,8 @@ be a field of its own.
   forces or its figures differ. That counts unused loads, and points that don't govern. Inputs are
   compared by value, whichever upload or line holds them.
 - A missing force is never taken for zero, even for an optional load. A point that lacks one has no
-  high or low, and nor has that effect for the whole member.
+  high or low, and nor has that effect for the whole member. The `range` of each is null, even in a
+  revision that was saved without that key.
 - An incomplete member has no share, except for an effect whose own points are all complete. A
   failing member that also has gaps shows the share of its complete points, so the true one may be
   higher.

@@ -11,6 +11,7 @@ pub type Status = failing | incomplete | passing
 // An effect's worst high and low along the member. It has none if a force is missing at any of its
 // points, since the worst might be there.
 pub data EffectRange { effect: Name, range: Range? }
+pub EffectRange is Json { writes_null = true }
 
 // A member's line in a summary, which covers all of its points or those with one effect.
 // `governing` is the one that uses most of its capacity. There's none if a gap among them makes the
