@@ -28,6 +28,7 @@ be a field of its own.
 14. In a summary for one effect, every member that has the effect is listed once, and no other is.
 15. Each line of an accepted file, apart from the header and blank lines, is one row of that upload.
 16. Every point in newly uploaded files can be drilled into.
+17. What's already saved keeps its figures and signatures.
 
 ## Other rules
 - An account has one name and one role for good. An admin manages accounts, and can't upload or

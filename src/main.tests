@@ -1622,6 +1622,79 @@ test "an effect that lacks a force has null for its range, wherever it's shown" 
   })
 }
 
+// ## What was saved under the earlier rules
+
+// Revision 1 has C, whose shear has no range. Revision 2 has a mistyped action, and a member whose
+// name begins with U+FE0F.
+const earlier_slips: Sql = `
+  with uploads as (
+      insert into upload (bridge_id, kind, size, uploaded_by) values
+        (1, 'combinations', 1, 2), (1, 'capacities', 2, 2), (1, 'forces', 1, 2),
+        (1, 'combinations', 1, 2), (1, 'capacities', 1, 2), (1, 'forces', 2, 2)),
+    written as (
+      insert into combination_set values
+        (1, '{"exclusive": [], "combinations": [{"name": "Dead", "loads": [
+          {"load": "weight", "factor": 1.0000, "optional": false}]}]}'),
+        (4, '{"exclusive": [], "combinations": [{"name": "U", "loads": [
+          {"load": "tandem", "factor": 1.0125, "optional": true, "leading_factor": 1.3500, "action": "traffic"},
+          {"load": "lane", "factor": 0.5400, "optional": true, "leading_factor": 1.3500, "action": "Traffic"}]}]}')),
+    limits as (
+      insert into capacity values
+        (2, 2, 'C', 0, 'moment', 100, 100), (2, 3, 'C', 0, 'shear', 100, 100),
+        (5, 2, chr(65039) || 'G', 0, 'M', 160, 160)),
+    forces as (
+      insert into force values
+        (3, 2, 'C', 0, 'moment', 'weight', 300),
+        (6, 2, chr(65039) || 'G', 0, 'M', 'tandem', 80), (6, 3, chr(65039) || 'G', 0, 'M', 'lane', 50)),
+    made as (
+      insert into revision values
+        (1, 1, '', 1, 2, array[3], array[]::text[], 1, 0, 0, 1, 2),
+        (1, 2, '', 4, 5, array[6], array[]::text[], 0, 0, 1, 0, 2))
+  insert into member_result values
+    (1, 1, 'C', 1,
+      '{"name": "C", "status": "failing", "points": 2, "incomplete_points": 1,
+        "governing": {"share": 3.000, "capacity": 100.000, "effect": "moment", "extreme": "high",
+          "worst": {"force": 300.000, "position": 0.000, "combination": "Dead"}},
+        "effects": [
+          {"effect": "moment", "range": {
+            "high": {"force": 300.000, "position": 0.000, "combination": "Dead"},
+            "low": {"force": 300.000, "position": 0.000, "combination": "Dead"}}},
+          {"effect": "shear"}]}'),
+    (1, 2, chr(65039) || 'G', 1,
+      '{"name": "\ufe0fG", "status": "passing", "points": 1, "incomplete_points": 0,
+        "governing": {"share": 0.929, "capacity": 160.000, "effect": "M", "extreme": "high",
+          "worst": {"force": 148.500, "position": 0.000, "combination": "U"}},
+        "effects": [{"effect": "M", "range": {
+          "high": {"force": 148.500, "position": 0.000, "combination": "U"},
+          "low": {"force": 0.000, "position": 0.000, "combination": "U"}}}]}')
+  `
+
+test "what a new upload couldn't have keeps its figures and its signature, and can be used again" {
+  inserts: [Sql; 4] = [
+    "insert into account (name, role, token_hash) values ('ann', 'analyst', sha256('ann')), ('cy', 'checker', null)",
+    "insert into bridge (name, units) values ('Mill Road' || chr(1), 'kN, m')",
+    earlier_slips,
+    "insert into sign_off values (1, 2, 3, '', now(), array[]::text[])",
+  ]
+
+  test_db.run(main, database.Migrations.steps, inserts: inserts, () => {
+    ann = with_token("ann", "ann")
+    expect_null_range(ann)
+
+    signed = ann.get("/bridges/1/revisions/2")
+    expect signed.text_at("bridge.name") == "Mill Road\u{1}"
+    expect signed.text_at("sign_off.checker") == "cy"
+      and ranking(signed) == "\u{fe0f}G passing 0.929"
+    expect sum_in(ann.get("/bridges/1/revisions/2/members/%EF%B8%8FG/M/0"), :high)
+      == "148.500 = tandem 1.0125 81.000, lane 1.3500 67.500"
+    expect ann.get("/bridges/1/combinations/4").body == road([tandem("traffic"), lane("Traffic")])
+
+    expect post_revision(ann, 4, 5, [6]).int_at("number") == 4
+    expect ann.get("/bridges/1/comparison?before=2&after=4").json_at("members")
+      == `{"changes":[],"unchanged":1}`
+  })
+}
+
 // ## Writes that arrive together
 
 type Write = bridge | combinations | capacities | forces | revision | sign_off
