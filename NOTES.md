@@ -1,12 +1,5 @@
 # Notes
 
-## Open question
-Should a summary for one effect call a member passing, if it's overloaded or lacks results in
-another effect? The ticket works each line out from that effect's points alone, which would. Rule 5
-and SPEC.md forbid it, so such a member keeps the whole summary's `failing` or `incomplete`. Its
-figures and its rank are still the effect's. If checkers want a verdict on the effect alone, it could
-be a field of its own.
-
 ## Rules that must always hold
 1. The high and the low at a point are the worst that my combinations allow, and the combination
    that's named is one that gives that figure.

@@ -106,6 +106,8 @@ A refusal is JSON with an `error`, which names the field or line at fault.
   Each contribution is rounded to 0.001 toward the extreme that's sought, and a share is rounded up.
 - **Files** have one row on each line. A cell with a line break is refused, even in a column that's
   ignored, and so is a ditto mark (`"`) on its own. As a CSV cell, that's written `""""`.
+- **A file that was cut short before upload can be taken for a whole one.** A last force of 1200
+  may be read as 12, and a member may be lost. Check a file's end, and its upload's `size` in rows.
 - **Members and points** are only those in a revision's files. One that's left out of both isn't
   missing, so the rest can pass and be signed.
 - **Names** that only look alike are different, and two accounts may share one, so go by their ids.
