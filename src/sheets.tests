@@ -32,6 +32,12 @@ test "an empty or damaged file is refused" {
   expect read_forces([0xff]) fails error.Error { status: 400, .. }
 }
 
+test "a file may have 100 columns, and no more" {
+  (count, expected) = each((95, "accepted"), (96, "400 a row has too many cells, on line 1"))
+  more = ",".repeat(count)
+  expect refusal("{header.trim()}{more}\nG1,0,shear,wind,1{more}") == expected
+}
+
 test "a capacity is above zero" {
   cells = each("0,1", "1,0", "1,-1", "1,")
   expect read_capacities(
@@ -78,7 +84,7 @@ test "each line of a file is one row, or else the first that isn't is named" {
     }
 
     expected = if broken is some(line) { "400 on line {line}" } else { rows.join(", ") }
-    expect (file, outcome(is_forces, file)) == (file, expected)
+    expect outcome(is_forces, file) == expected
   }
 }
 
