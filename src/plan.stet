@@ -291,17 +291,12 @@ pub fn Written.refuse_lone_actions(self) {
 
   by_action = loads_by_action(@combinations)
   for at, combination in @combinations {
-    invariant every done in @combinations[..at] {
-      every each in done.loads { not each.is_alone(@combinations) }
-    }
-
     for place, each in combination.loads {
       invariant every done in combination.loads[..place] { not done.is_alone(@combinations) }
 
       action = each.action else continue
       if action == each.load { continue }
       if by_action.get(action) is some(loads) and loads.any(load => load != each.load) { continue }
-      prove every load: Name { load == each.load or not is_listed(load, action, by_action) }
       prove every load: Name {
         load == each.load or not leads_with(load, action, @combinations)
       }
