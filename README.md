@@ -133,7 +133,8 @@ its capacities and a force for every load that the combinations use. Other loads
 - The calculation uses the loads, factors, directions, actions, optional flags and exclusive groups
   that the analyst wrote. If their names and numbers are well formed, combinations are refused just
   if they break a limit or a rule in NOTES.md.
-- No new upload is saved with an `action` that lacks its second load, and that rule refuses no other.
+- No new upload is accepted with an `action` that needs a second load and lacks one, and that check
+  refuses no other upload.
 - Every row reaches its own member and point, and a point has nothing else. No member or point is
   lost or listed twice. Grouping the rows fails only if a force is given twice, or there are too many
   points.
