@@ -1,5 +1,4 @@
 // These tests run the real server beside an empty database, on a simulated network and clock.
-import arrays
 import error
 import json
 import keys { FakeKeys }
@@ -2081,11 +2080,9 @@ test "whatever a revision lacks, its replies have the keys of a complete one's" 
 ) {
   set_time_limit(5m)
   with_bridge((ann, cy) => {
+    no_gaps: List<(Slot, Tweak)?> = [(1, :gap(none)), (2, :gap(none)), (3, :gap(none))]
     var seen = Map<Text, Text>()
-    for at, drawn in [
-      draw(arrays.map(points, point => DrawnPoint { ..point, gap: none })),
-      draw(points),
-    ] {
+    for at, drawn in [draw(tweaked(points, no_gaps)), draw(points)] {
       number =
         revise(ann, drawn.force_files.map(file => file[..]), drawn.capacity_file).int_at("number")
       if at == 0 { expect sign(cy, number).status() == 201 }
