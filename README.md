@@ -228,6 +228,6 @@ The calculation is also compared with models that try every subset of loads, and
 each choice as its own combination. Both comparisons are set against a model that goes by the rows
 and the served lists of points, and so is a summary for one effect.
 
-test/full_size.py runs the largest revision through the built program. The scripts in slow/ do that
-for the largest member, the most choices, the slowest comparison, the largest sign-off, the longest
-names and many large writes at once, and have to be run by hand.
+The scripts in test/ run the largest revision and the longest files through the built program. Those
+in slow/ do that for the largest member, the most choices, the slowest comparison, the largest
+sign-off, the longest names and many large writes at once, and have to be run by hand.

@@ -159,16 +159,6 @@ def long_names(analyst, checker):
     assert len(call(checker, "/bridges/1/revisions/4")["members"]) == 50_000
 
 
-def the_longest_files(analyst, _checker):
-    """Each is 16 MiB, in one long line or in blank ones."""
-    start = FORCES.replace("\n", ",note\n") + "G,0,M,weight,1,"
-    room = (16 << 20) - len(start)
-    call(analyst, "/bridges/1/forces", start + '"' + "x" * (room - 2) + '"')
-    call(analyst, "/bridges/1/forces", start + "\n" * room)
-    refusal = call(analyst, "/bridges/1/forces", start + '"' + "\n" * (room - 2) + '"', 400)
-    assert refusal["error"].endswith("on line 2"), refusal
-
-
 def run(command, *trials):
     server = subprocess.Popen(command, env={**os.environ, "ADMIN_TOKEN": ADMIN})
     try:
@@ -196,4 +186,4 @@ def run_by_hand(*trials):
 
 
 if __name__ == "__main__":
-    run([os.environ["PROGRAM"]], a_usual_bridge, the_most_members, long_names, the_longest_files)
+    run([os.environ["PROGRAM"]], a_usual_bridge, the_most_members, long_names)
