@@ -1,7 +1,6 @@
 // These tests run the real server beside an empty database, on a simulated network and clock.
 import error
 import json
-import keys { FakeKeys }
 import sim
 import sql
 import tasks
@@ -22,32 +21,15 @@ import ./members
 import ./envelope
 import ./breakdown
 import ./differences
+import ./scenes/helpers {
+  accept, add_bridge, admin, ample, by_effect, c_capacities, capacities, changes_in, columns,
+  combinations, copy_revision, expect_null_range, expect_whole_revision, forces, forces_where, hire,
+  lane, leading_load, leave_out_crowd_and_traffic, member_changes, moment_in, moments, pier,
+  post_revision, ranking, refusal, refuses_line, revise, revise_rows, road, sign, sum_in, tandem,
+  uls, upload, weight_alone, with_bridge, with_database, with_server, with_token,
+}
 
 with scenarios
-
-const admin_token: Str = "the admin's token for tests"
-
-// The test database accepts any client, so its password is empty.
-with Keys, KeyChecks =
-  FakeKeys.with_keys([("DATABASE_URL", "".bytes), ("ADMIN_TOKEN", admin_token.bytes)])
-
-fn with_server(scene: fn()) { test_db.run(main, database.Migrations.steps, scene) }
-
-fn with_token(name: Str, token: Str) -> TestClient {
-  as_user(name).with_header("authorization", "Bearer {token}")
-}
-
-fn admin() -> TestClient { with_token("admin", admin_token) }
-
-fn hire(name: Str, role: Role) -> TestClient {
-  body = json.object().text("name", name).text("role", role.name).finish()
-  id = admin().post("/accounts", body).int_at("id")
-  with_token(name, admin().post("/accounts/{id}/token", "").text_at("token"))
-}
-
-fn add_bridge(client: TestClient, name: Str) -> Reply {
-  client.post("/bridges", json.object().text("name", name).text("units", "kN, m").finish())
-}
 
 // ## Accounts and bridges
 
@@ -75,7 +57,7 @@ test "an upgrade ends a token that was stored for the first admin, and no other"
     "insert into account (name, role, token_hash) values ('bo', 'admin', sha256('kept'))",
   ]
 
-  test_db.run(main, earlier, inserts: inserts, () => {
+  with_database(earlier, inserts, () => {
     expect with_token("earlier", "issued earlier").get("/bridges").status() == 401
     expect with_token("bo", "kept").get("/bridges").status() == 200
     expect refusal("update account set token_hash = 'x' where id = 1")
@@ -117,27 +99,6 @@ test "only an analyst adds a bridge, and everyone sees it" {
 
 // ## Uploads
 
-const combinations: Str = `
-  {"exclusive": [["wind left", "wind right"]],
-   "combinations": [
-    {"name": "Strength", "loads": [
-      {"load": "weight", "factor": 1.25},
-      {"load": "traffic", "factor": 1.75, "optional": true}]},
-    {"name": "Storm", "loads": [
-      {"load": "weight", "factor": 0.9},
-      {"load": "wind left", "factor": 1.4, "optional": true},
-      {"load": "wind right", "factor": 1.4, "optional": true}]}]}
-  `
-
-// Bridge 1 is there, and the scene gets an analyst and a checker.
-fn with_bridge(scene: fn(TestClient, TestClient)) {
-  with_server(() => {
-    (ann, cy) = (hire("ann", :analyst), hire("cy", :checker))
-    expect add_bridge(ann, "Mill Road").int_at("id") == 1
-    scene(ann, cy)
-  })
-}
-
 test "a checker reads the combinations that an analyst uploaded" {
   with_bridge((ann, cy) => {
     expect cy.post("/bridges/1/combinations", combinations).status() == 403
@@ -169,33 +130,6 @@ test "bad combinations are refused, with the field that's at fault" {
   })
 }
 
-const capacities: Str = """
-  member,position,effect,positive,negative
-  G1,0,shear,400,400
-  G1,10,moment,2000,500
-  Pier 1/A,0,axial,50,1000
-  """
-
-const forces: Str = """
-  member,position,effect,load,force
-  G1,0,shear,weight,100
-  G1,0,shear,traffic,60
-  G1,0,shear,wind left,5
-  G1,0,shear,wind right,-5
-  G1,10,moment,weight,800
-  G1,10,moment,traffic,400
-  G1,10,moment,wind left,30
-  G1,10,moment,wind right,-20
-  Pier 1/A,0,axial,weight,-300
-  Pier 1/A,0,axial,traffic,-100
-  Pier 1/A,0,axial,wind left,200
-  Pier 1/A,0,axial,wind right,240
-  """
-
-fn upload(client: TestClient, kind: Str, file: Str) -> Reply {
-  client.with_header("content-type", "text/csv").call_with_bytes("POST", "/bridges/1/{kind}", file)
-}
-
 test "only an analyst uploads forces and capacities" {
   with_bridge((ann, cy) => {
     expect upload(cy, "forces", forces).status() == 403
@@ -214,10 +148,6 @@ test "a file with one bad line saves nothing, and the reply names the line" {
     expect reply.text_at("field") == "force"
     expect ann.get("/bridges/1/uploads").int_at("items.size") == 0
   })
-}
-
-fn refuses_line(reply: Reply, line: Int) -> Bool {
-  reply.status() == 400 and reply.text_at("error").ends_with("on line {line}")
 }
 
 // The capacities and the forces of three girders, with these notes for G2 and G3.
@@ -370,37 +300,6 @@ test "a retried upload is saved once and whole, whatever fails" {
 
 // ## Revisions
 
-fn post_revision(
-  analyst: TestClient,
-  combinations_id: Int,
-  capacities_id: Int,
-  force_ids: List<Int>,
-) -> Reply {
-  sources = json.object()
-    .put("combinations", combinations_id)
-    .put("capacities", capacities_id)
-    .put("forces", force_ids)
-  analyst.post("/bridges/1/revisions", json.object().object("uploads", sources).finish())
-}
-
-// Uploads the combinations, the capacities and then each file of forces, and makes a revision.
-fn revise(
-  analyst: TestClient,
-  force_files: [Str] = [forces],
-  capacity_file: Str = capacities,
-  written: Str = combinations,
-) -> Reply {
-  combinations_id = analyst.post("/bridges/1/combinations", written).int_at("id")
-  capacities_id = upload(analyst, "capacities", capacity_file).int_at("id")
-  force_ids = force_files.map(file => upload(analyst, "forces", file).int_at("id"))
-  post_revision(analyst, combinations_id, capacities_id, force_ids)
-}
-
-// The sample's header, and its rows that pass the test.
-fn forces_where(keeps: fn(Str) -> Bool) -> Text {
-  forces.lines().filter(line => line.starts_with("member,") or keeps(line)).join("\n")
-}
-
 test "the summary ranks the members, and names the combination for each extreme" {
   with_bridge((ann, cy) => {
     expect revise(ann).int_at("number") == 1
@@ -489,8 +388,6 @@ test "revisions that are made at once each get their own number" {
 }
 
 // ## Drilling down
-
-const pier: Str = "/bridges/1/revisions/1/members/Pier%201%2FA"
 
 test "a member lists its points, and agrees with the summary" {
   with_bridge((ann, cy) => {
@@ -724,28 +621,6 @@ test "a member's comparison shows a point that changed, even if it doesn't gover
   })
 }
 
-// Each entry as its name or position, `changed` and `share_change`, and then the count of the rest.
-fn changes_in(reply: Reply, list: Str, key: Str) -> Text {
-  var entries = List<Text>()
-  for at in 0..reply.int_at("{list}.changes.size") {
-    entry = "{list}.changes.{at}"
-    side = if reply.json_at("{entry}.after") == "null" { "before" } else { "after" }
-    entries.push(
-      ["{side}.{key}", "changed", "share_change"]
-        .map(field => reply.json_at("{entry}.{field}"))
-        .join(" ")
-    )
-  }
-
-  entries.push("{reply.int_at("{list}.unchanged")} unchanged")
-  entries.join("; ").replace(`"`, "")
-}
-
-// These compare a revision with the first.
-fn member_changes(client: TestClient, number: Int) -> Text {
-  changes_in(client.get("/bridges/1/comparison?before=1&after={number}"), "members", "name")
-}
-
 fn g1_changes(client: TestClient, number: Int) -> Text {
   changes_in(client.get("/bridges/1/comparison/G1?before=1&after={number}"), "points", "position")
 }
@@ -840,10 +715,6 @@ test "a combination's new name is a change of figures" {
 
 // ## Signing off
 
-fn sign(client: TestClient, number: Int) -> Reply {
-  client.post("/bridges/1/revisions/{number}/sign-off", `{"comment":"The pier needs tying down."}`)
-}
-
 test "only a checker signs off, and the summary then says who did" {
   with_bridge((ann, cy) => {
     _ = revise(ann)
@@ -896,30 +767,6 @@ test "later work and a restart leave a signed summary as it was, and the next on
 }
 
 // ## Unused loads
-
-// Makes a revision from these combinations and rows. Each row lacks only its file's header.
-fn revise_rows(analyst: TestClient, written: Str, capacity_rows: Str, force_files: [Str]) {
-  combinations_id = analyst.post("/bridges/1/combinations", written).int_at("id")
-  capacity_file = "member,position,effect,positive,negative\n{capacity_rows}"
-  capacities_id = upload(analyst, "capacities", capacity_file).int_at("id")
-  force_ids = force_files.map(
-    rows => upload(analyst, "forces", "member,position,effect,load,force\n{rows}").int_at("id")
-  )
-  expect post_revision(analyst, combinations_id, capacities_id, force_ids).status() == 201
-}
-
-const weight_alone: Str =
-  `{"combinations": [{"name": "Dead", "loads": [{"load": "weight", "factor": 1}]}]}`
-
-fn leave_out_crowd_and_traffic(analyst: TestClient, capacity_rows: Str = "G1,0,moment,200,200") {
-  rows = "G1,0,moment,weight,100\nG1,0,moment,traffic,80\nG1,0,moment,crowd,10"
-  revise_rows(analyst, weight_alone.replace("1", "1.25"), capacity_rows, [rows])
-}
-
-fn accept(checker: TestClient, number: Int, loads: List<Text>) -> Reply {
-  body = json.object().put("accept_unused_loads", loads).finish()
-  checker.post("/bridges/1/revisions/{number}/sign-off", body)
-}
 
 fn refuses_over(reply: Reply, load: Str) -> Bool {
   reply.status() == 409
@@ -1018,7 +865,7 @@ test "a signature from before unused loads had to be accepted stands" {
     "insert into sign_off values (1, 1, 3, '')",
   ]
 
-  test_db.run(main, earlier, inserts: inserts, () => {
+  with_database(earlier, inserts, () => {
     cy = with_token("cy", "cy")
     summary = cy.get("/bridges/1/revisions/1")
     expect summary.json_at("unused_loads") == `["crowd"]`
@@ -1033,38 +880,6 @@ test "a signature from before unused loads had to be accepted stands" {
 }
 
 // ## A combination's choices
-
-// One combination, ULS, with these loads and exclusive groups.
-fn uls(loads: Str, exclusive: Str = "") -> Text {
-  "\{\"exclusive\":[{exclusive}],\"combinations\":[\{\"name\":\"ULS\",\"loads\":[{loads}]}]}"
-}
-
-// Rows for G1's moment, from forces such as "deck,100 wind,-5".
-fn moments(given: Str, position: Int = 0) -> Text {
-  given.words().map(force => "G1,{position},moment,{force}").join("\n")
-}
-
-const ample: Str = "G1,0,moment,1000,1000"
-
-fn moment_in(client: TestClient, number: Int, rest: Str = "0") -> Reply {
-  client.get("/bridges/1/revisions/{number}/members/G1/moment/{rest}")
-}
-
-// These fields of each item in a list.
-fn columns(reply: Reply, list: Str, fields: [Str]) -> Text {
-  List
-    .filled_by(reply.int_at("{list}.size"), at => {
-      fields.map(field => reply.json_at("{list}.{at}.{field}")).join(" ")
-    })
-    .join(", ")
-    .replace(`"`, "")
-}
-
-// A breakdown's force, and each contribution's load, factor and amount.
-fn sum_in(point: Reply, extreme: Extreme) -> Text {
-  parts = columns(point, "{extreme.name}.contributions", ["load", "factor", "amount"])
-  "{point.json_at("{extreme.name}.force")} = {parts}"
-}
 
 fn left_out_of(point: Reply, extreme: Extreme) -> Text {
   columns(point, "{extreme.name}.left_out", ["load", "reason"])
@@ -1321,9 +1136,7 @@ fn with_earlier_example(scene: fn(TestClient)) {
     "insert into sign_off values (1, 1, 3, '', now(), array[]::text[])",
   ]
 
-  test_db.run(main, database.Migrations.steps, inserts: inserts, () => {
-    scene(with_token("ann", "ann"))
-  })
+  with_database(database.Migrations.steps, inserts, () => { scene(with_token("ann", "ann")) })
 }
 
 test "a revision that was signed before combinations had choices reads as it did" {
@@ -1346,21 +1159,6 @@ test "a revision that was signed before combinations had choices reads as it did
 }
 
 // ## Mistyped actions
-
-// Each of these is a load of the combination U, and leaves its action out if that's empty.
-fn tandem(action: Str) -> Text { leading_load("tandem", "1.0125", action) }
-fn lane(action: Str) -> Text { leading_load("lane", "0.5400", action) }
-
-fn leading_load(load: Str, factor: Str, action: Str) -> Text {
-  named = if action.is_empty() { "" } else { ",\"action\":{json.quote(action)}" }
-  "\{\"load\":\"{load}\",\"factor\":{factor},\"optional\":true,\"leading_factor\":1.3500{named}}"
-}
-
-// The combination U, and V too if it has any loads.
-fn road(u: [Text], v: [Text] = []) -> Text {
-  second = if v.is_empty() { "" } else { ",\{\"name\":\"V\",\"loads\":[{v.join(",")}]}" }
-  "\{\"combinations\":[\{\"name\":\"U\",\"loads\":[{u.join(",")}]}{second}],\"exclusive\":[]}"
-}
 
 fn refused_field(analyst: TestClient, written: Str) -> Text {
   reply = analyst.post("/bridges/1/combinations", written)
@@ -1470,26 +1268,6 @@ fn revise_three_members(analyst: TestClient, more: [Str] = []) {
   revise_rows(analyst, written, capacity_rows, [force_rows])
 }
 
-fn by_effect(client: TestClient, number: Int, effect: Str) -> Reply {
-  client.get("/bridges/1/revisions/{number}?effect={effect}")
-}
-
-// Each member's name, status and share, in order.
-fn ranking(summary: Reply) -> Text {
-  json.decode<List<members.Member>>(summary.json_at("members"))
-    .map(member => {
-      share = member.governing.map(usage => "{usage.share}") else "null"
-      "{member.name} {member.status.name} {share}"
-    })
-    .join(", ")
-}
-
-fn expect_whole_revision(part: Reply, whole: Reply) {
-  for field in ["bridge", "revision", "sign_off", "unused_loads"] {
-    expect part.json_at(field) == whole.json_at(field)
-  }
-}
-
 test "the summary ranks the members by one effect, if it's asked to" {
   with_bridge((ann, cy) => {
     revise_three_members(ann)
@@ -1592,28 +1370,6 @@ test "a revision that was signed earlier can be ranked by one effect" {
 
 // ## A missing range
 
-const c_capacities: Str = "C,0,moment,100,100\nC,0,shear,100,100"
-
-// Revision 1 has C with a moment of 300, and no force for its shear. This adds one that has both.
-fn expect_null_range(analyst: TestClient) {
-  rows = "C,0,moment,weight,300\nC,0,shear,weight,1"
-  revise_rows(analyst, weight_alone, c_capacities, [rows])
-  last = analyst.get("/bridges/1/revisions").int_at("items.size")
-  for (path, entry) in [
-    ("revisions/1", "members.0.effects.1"),
-    ("revisions/1?effect=shear", "members.0.effects.0"),
-    ("revisions/1/members/C", "member.effects.1"),
-    ("comparison?before=1&after={last}", "members.changes.0.before.effects.1"),
-    ("comparison?before={last}&after=1", "members.changes.0.after.effects.1"),
-  ] {
-    expect analyst.get("/bridges/1/{path}").json_at(entry) == `{"effect":"shear","range":null}`
-  }
-
-  expect analyst.get("/bridges/1/revisions/1").json_at("members.0.effects.0")
-    == `{"effect":"moment","range":{"high":{"force":300.000,"position":0.000,"combination":"Dead"},`
-      + `"low":{"force":300.000,"position":0.000,"combination":"Dead"}}}`
-}
-
 test "an effect that lacks a force has null for its range, wherever it's shown" {
   with_bridge((ann, _) => {
     revise_rows(ann, weight_alone, c_capacities, ["C,0,moment,weight,300"])
@@ -1676,7 +1432,7 @@ test "what a new upload couldn't have keeps its figures and its signature, and c
     "insert into sign_off values (1, 2, 3, '', now(), array[]::text[])",
   ]
 
-  test_db.run(main, database.Migrations.steps, inserts: inserts, () => {
+  with_database(database.Migrations.steps, inserts, () => {
     ann = with_token("ann", "ann")
     expect_null_range(ann)
 
@@ -1731,15 +1487,6 @@ test "writes that arrive together are all saved, and none is thrown away and don
 }
 
 // ## What the database refuses, whichever route asks
-
-// Returns why the statement failed, which names the rule that it broke, or "saved".
-fn refusal(statement: sql.Statement) -> Text {
-  with db.Pool = db.new_pool(), db.Db = test_db.of_scene() {
-    _ = db.execute(statement) catch e { return "{e.detail()}" }
-  }
-
-  "saved"
-}
 
 test "the database refuses to change or remove what was signed" {
   with_bridge((ann, cy) => {
@@ -1814,17 +1561,6 @@ test "the database refuses an upload that doesn't have just the rows that it say
     ).contains("upload_has_its_combinations")
     expect upload_rows("forces", 1) == "saved"
   })
-}
-
-// Copies revision 1 and its members, with these counts and these uploads.
-fn copy_revision(counts: [Int; 4], sources: Sources) -> Text {
-  refusal("""
-    with members as (
-      insert into member_result select 1, 9, name, rank, result from member_result where revision = 1)
-    insert into revision values (
-      1, 9, '', {sources.combinations}, {sources.capacities}, {sources.forces}::bigint[], array[]::text[],
-      {counts[0]}, {counts[1]}, {counts[2]}, {counts[3]}, 2)
-    """)
 }
 
 test "the database refuses a revision whose counts aren't its members', or that names no real upload" {
