@@ -13,6 +13,7 @@ import ./aspects { Basis }
 import ./names { Name }
 import ./plan { Plan, Written }
 import ./points { Checked }
+import ./samples { capacity_file, capacity_header, force_file, force_header }
 import ./sheets { CapacityRow, ForceRow, SavedCapacity, SavedForce }
 import ./summary { Inputs }
 import ./uploads { Sources }
@@ -22,11 +23,12 @@ import ./envelope
 import ./breakdown
 import ./differences
 import ./scenes/helpers {
-  accept, add_bridge, admin, ample, by_effect, c_capacities, capacities, changes_in, columns,
-  combinations, copy_revision, expect_null_range, expect_whole_revision, forces, forces_where, hire,
-  lane, leading_load, leave_out_crowd_and_traffic, member_changes, moment_in, moments, pier,
-  post_revision, ranking, refusal, refuses_line, revise, revise_rows, road, sign, sum_in, tandem,
-  uls, upload, weight_alone, with_bridge, with_database, with_server, with_token,
+  accept, add_bridge, admin, ample, by_effect, c_capacities, changes_in, columns, copy_revision,
+  example_capacities, example_combinations, example_forces, expect_null_range,
+  expect_whole_revision, forces_where, hire, lane, leading_load, leave_out_crowd_and_traffic,
+  member_changes, moment_in, moments, pier, post_revision, ranking, refusal, refuses_line, revise,
+  road, sign, sum_in, tandem, uls, upload_capacities, upload_combinations, upload_file,
+  upload_forces, weight_alone, with_bridge, with_database, with_server, with_token,
 }
 
 with scenarios
@@ -101,9 +103,9 @@ test "only an analyst adds a bridge, and everyone sees it" {
 
 test "a checker reads the combinations that an analyst uploaded" {
   with_bridge((ann, cy) => {
-    expect cy.post("/bridges/1/combinations", combinations).status() == 403
-    expect ann.post("/bridges/2/combinations", combinations).status() == 404
-    expect ann.post("/bridges/1/combinations", combinations).int_at("id") == 1
+    expect upload_combinations(cy, example_combinations).status() == 403
+    expect ann.post("/bridges/2/combinations", example_combinations).status() == 404
+    expect upload_combinations(ann, example_combinations).int_at("id") == 1
     expect cy.get("/bridges/1/combinations/1").json_at("combinations.1.loads.2")
       == `{"load":"wind right","factor":1.4000,"optional":true}`
     expect cy.get("/bridges/2/combinations/1").status() == 404
@@ -122,7 +124,7 @@ test "bad combinations are refused, with the field that's at fault" {
       ("Storm", "Storm ", "combinations[1].name"),
       (`1.75, "optional"`, `1.75, "optinal"`, "combinations[0].loads[1].optinal"),
     ] {
-      reply = ann.post("/bridges/1/combinations", combinations.replace(before, after))
+      reply = upload_combinations(ann, example_combinations.replace(before, after))
       expect reply.status() == 400 and reply.text_at("field") == field
     }
 
@@ -132,10 +134,10 @@ test "bad combinations are refused, with the field that's at fault" {
 
 test "only an analyst uploads forces and capacities" {
   with_bridge((ann, cy) => {
-    expect upload(cy, "forces", forces).status() == 403
-    expect upload(cy, "capacities", capacities).status() == 403
-    expect upload(ann, "forces", forces).status() == 201
-    expect upload(ann, "capacities", capacities).status() == 201
+    expect upload_forces(cy, example_forces).status() == 403
+    expect upload_capacities(cy, example_capacities).status() == 403
+    expect upload_forces(ann, example_forces).status() == 201
+    expect upload_capacities(ann, example_capacities).status() == 201
     listed = cy.get("/bridges/1/uploads")
     expect listed.int_at("items.0.size") == 12 and listed.int_at("items.1.size") == 3
   })
@@ -143,7 +145,7 @@ test "only an analyst uploads forces and capacities" {
 
 test "a file with one bad line saves nothing, and the reply names the line" {
   with_bridge((ann, _) => {
-    reply = upload(ann, "forces", forces.replace("240", "24o"))
+    reply = upload_forces(ann, example_forces.replace("240", "24o"))
     expect reply.status() == 400 and reply.text_at("error").contains("line 13")
     expect reply.text_at("field") == "force"
     expect ann.get("/bridges/1/uploads").int_at("items.size") == 0
@@ -153,13 +155,13 @@ test "a file with one bad line saves nothing, and the reply names the line" {
 // The capacities and the forces of three girders, with these notes for G2 and G3.
 fn noted_files(second: Str, third: Str) -> (Text, Text) {
   limits = """
-    member,position,effect,positive,negative,note
+    {capacity_header},note
     G1,0,M,100,100,sheet 4
     G2,0,M,100,100,{second}
     G3,0,M,100,100,{third}
     """
   loads = """
-    member,position,effect,load,force,note
+    {force_header},note
     G1,0,M,weight,10,run 7
     G2,0,M,weight,20,{second}
     G3,0,M,weight,900,{third}
@@ -171,14 +173,17 @@ test "ditto marks in a column of notes don't lose a member" {
   with_bridge((ann, cy) => {
     (limits, loads) = noted_files(`"`, `"`)
     for ending in ["\n", "\r\n"] {
-      expect refuses_line(upload(ann, "capacities", limits.replace("\n", ending)), 3)
-      expect refuses_line(upload(ann, "forces", loads.replace("\n", ending)), 3)
+      expect refuses_line(upload_file(ann, "capacities", limits.replace("\n", ending)), 3)
+      expect refuses_line(upload_file(ann, "forces", loads.replace("\n", ending)), 3)
     }
 
     expect ann.get("/bridges/1/uploads").int_at("items.size") == 0
 
     (quoted_limits, quoted_loads) = noted_files(`""""`, `"a, b"`)
-    expect revise(ann, [quoted_loads], quoted_limits, weight_alone).status() == 201
+    expect upload_combinations(ann, weight_alone).status() == 201
+    expect upload_file(ann, "capacities", quoted_limits).status() == 201
+    expect upload_file(ann, "forces", quoted_loads).status() == 201
+    expect post_revision(ann, 1, 2, [3]).status() == 201
     expect ranking(cy.get("/bridges/1/revisions/1"))
       == "G3 failing 9.000, G2 passing 0.200, G1 passing 0.100"
   })
@@ -186,16 +191,20 @@ test "ditto marks in a column of notes don't lose a member" {
 
 test "a note or a header over two lines is refused, with the line where it starts" {
   with_bridge((ann, _) => {
-    header = "member,position,effect,load,force"
-    expect refuses_line(upload(ann, "forces", "{header},note\nG,0,M,w,1,\"see\nsheet 4\"\n"), 2)
-    expect refuses_line(upload(ann, "forces", "{header},\"\nG,0,M,w,1,\"\nG,1,M,w,1,x\n"), 1)
+    for (rest, line) in [
+      (",note\nG,0,M,w,1,\"see\nsheet 4\"\n", 2),
+      (",\"\nG,0,M,w,1,\"\nG,1,M,w,1,x\n", 1),
+    ] {
+      expect refuses_line(upload_file(ann, "forces", "{force_header}{rest}"), line)
+    }
+
     expect ann.get("/bridges/1/uploads").int_at("items.size") == 0
   })
 }
 
 test "a name with a no-break space after it doesn't become a second member" {
   with_bridge((ann, _) => {
-    reply = upload(ann, "forces", "{forces}\nG1\u{a0},5,shear,weight,999")
+    reply = upload_forces(ann, "{example_forces}\nG1\u{a0},5,shear,weight,999")
     expect reply.status() == 400 and reply.text_at("error").contains("line 14")
     expect reply.text_at("field") == "member"
   })
@@ -204,21 +213,29 @@ test "a name with a no-break space after it doesn't become a second member" {
 // Sends the name in each place where an analyst writes one, and returns the places that took it.
 // The others have to name the field, and in a file the line.
 fn places_taking(name: Str, analyst: TestClient) -> List<Text> {
-  (path, quoted) = ("/bridges/1/combinations", json.quote(name))
+  quoted = json.quote(name)
   replies: List<(Text, Int?, Reply)> = [
     ("name", none, add_bridge(analyst, name)),
-    ("combinations[1].name", none, analyst.post(path, combinations.replace(`"Storm"`, quoted))),
+    (
+      "combinations[1].name",
+      none,
+      upload_combinations(analyst, example_combinations.replace(`"Storm"`, quoted)),
+    ),
     (
       "combinations[0].loads[1].load",
       none,
-      analyst.post(path, combinations.replace(`"traffic"`, quoted)),
+      upload_combinations(analyst, example_combinations.replace(`"traffic"`, quoted)),
     ),
-    ("combinations[0].loads[0].action", none, analyst.post(path, road([tandem(name), lane(name)]))),
-    ("member", 2, upload(analyst, "capacities", capacities.replace("G1", name))),
-    ("effect", 4, upload(analyst, "capacities", capacities.replace("axial", name))),
-    ("member", 2, upload(analyst, "forces", forces.replace("G1", name))),
-    ("effect", 10, upload(analyst, "forces", forces.replace("axial", name))),
-    ("load", 3, upload(analyst, "forces", forces.replace("traffic", name))),
+    (
+      "combinations[0].loads[0].action",
+      none,
+      upload_combinations(analyst, road([tandem(name), lane(name)])),
+    ),
+    ("member", 2, upload_capacities(analyst, example_capacities.replace("G1", name))),
+    ("effect", 4, upload_capacities(analyst, example_capacities.replace("axial", name))),
+    ("member", 2, upload_forces(analyst, example_forces.replace("G1", name))),
+    ("effect", 10, upload_forces(analyst, example_forces.replace("axial", name))),
+    ("load", 3, upload_forces(analyst, example_forces.replace("traffic", name))),
   ]
 
   var taking = List<Text>()
@@ -282,7 +299,7 @@ fn after_any_hold(send: fn() -> Reply) -> Reply {
 
 test "files that are uploaded at once are each saved whole" {
   with_bridge((ann, _) => {
-    ids = tasks.map_index(3, _ => upload(ann, "forces", forces).int_at("id"))
+    ids = tasks.map_index(3, _ => upload_forces(ann, example_forces).int_at("id"))
     expect Set.of(ids).size == 3 and test_db.rows("select line from force").size == 36
   })
 }
@@ -291,8 +308,8 @@ test "a retried upload is saved once and whole, whatever fails" {
   set_time_limit(5m)
   with_bridge((ann, _) => {
     retrying = ann.with_header("idempotency-key", "k")
-    _ = simulate(() => upload(retrying, "forces", forces))
-    expect after_any_hold(() => upload(retrying, "forces", forces)).status() == 201
+    _ = simulate(() => upload_forces(retrying, example_forces))
+    expect after_any_hold(() => upload_forces(retrying, example_forces)).status() == 201
     expect ann.get("/bridges/1/uploads").int_at("items.size") == 1
     expect test_db.rows("select line from force").size == 12
   })
@@ -302,7 +319,7 @@ test "a retried upload is saved once and whole, whatever fails" {
 
 test "the summary ranks the members, and names the combination for each extreme" {
   with_bridge((ann, cy) => {
-    expect revise(ann).int_at("number") == 1
+    expect revise(ann) == 1
     summary = cy.get("/bridges/1/revisions/1")
     expect summary.json_at("revision.counts")
       == `{"failing":1,"incomplete":0,"passing":1,"incomplete_points":0}`
@@ -322,13 +339,12 @@ test "the summary ranks the members, and names the combination for each extreme"
 
 test "a member is never shown as passing if any one of its rows is left out" {
   with_bridge((ann, cy) => {
-    for lost in forces.lines().filter(line => line.starts_with("G1")) {
-      number = revise(ann, [forces_where(line => line != lost)]).int_at("number")
+    for lost in example_forces.lines().filter(line => line.starts_with("G1")) {
+      number = revise(ann, forces: [forces_where(line => line != lost)])
       expect cy.get("/bridges/1/revisions/{number}").text_at("members.1.status") == "incomplete"
     }
 
-    number =
-      revise(ann, capacity_file: capacities.replace("G1,0,shear,400,400\n", "")).int_at("number")
+    number = revise(ann, capacities: example_capacities.replace("G1,0,shear,400,400\n", ""))
     summary = cy.get("/bridges/1/revisions/{number}")
     expect summary.text_at("members.1.status") == "incomplete"
     expect summary.json_at("members.1.governing") == "null"
@@ -337,7 +353,7 @@ test "a member is never shown as passing if any one of its rows is left out" {
 
 test "a point or a member that has no forces at all is still listed, as incomplete" {
   with_bridge((ann, cy) => {
-    _ = revise(ann, [forces_where(line => line.starts_with("G1,0"))])
+    _ = revise(ann, forces: [forces_where(line => line.starts_with("G1,0"))])
     expect cy.get("/bridges/1/revisions/1").json_at("revision.counts")
       == `{"failing":0,"incomplete":2,"passing":0,"incomplete_points":2}`
   })
@@ -347,16 +363,17 @@ test "forces may come in several files, which mustn't overlap" {
   with_bridge((ann, cy) => {
     wind = forces_where(line => line.contains("wind"))
     _ = revise(ann)
-    _ = revise(ann, [wind, forces_where(line => not line.contains("wind"))])
+    _ = revise(ann, forces: [wind, forces_where(line => not line.contains("wind"))])
     expect cy.get("/bridges/1/revisions/2").json_at("members")
       == cy.get("/bridges/1/revisions/1").json_at("members")
-    expect revise(ann, [forces, wind]).text_at("error").contains("line 2 of upload 11")
+    ids = [example_forces, wind].map(rows => upload_forces(ann, rows).int_at("id"))
+    expect post_revision(ann, 1, 2, ids).text_at("error").contains("line 2 of upload {ids[1]}")
   })
 }
 
 test "the summary lists loads that no combination uses" {
   with_bridge((ann, cy) => {
-    _ = revise(ann, ["{forces}\nG1,0,shear,snow,9"])
+    _ = revise(ann, forces: ["{example_forces}\nG1,0,shear,snow,9"])
     expect cy.get("/bridges/1/revisions/1").json_at("unused_loads") == `["snow"]`
   })
 }
@@ -365,7 +382,8 @@ test "a revision takes only its own bridge's uploads, of the right kinds" {
   with_bridge((ann, cy) => {
     _ = revise(ann)
     _ = add_bridge(ann, "Quay Street")
-    foreign = ann.call_with_bytes("POST", "/bridges/2/forces", forces).int_at("id")
+    foreign =
+      ann.call_with_bytes("POST", "/bridges/2/forces", force_file(example_forces)).int_at("id")
     expect post_revision(cy, 1, 2, [3]).status() == 403
     expect post_revision(ann, 2, 2, [3]).text_at("field") == "uploads.combinations"
     expect post_revision(ann, 1, 3, [3]).text_at("field") == "uploads.capacities"
@@ -424,7 +442,7 @@ test "a point shows each contribution, what was left out, and where each number 
 test "a member that no drill-down could reach is refused" {
   with_bridge((ann, cy) => {
     expect cy.get("/bridges/1/revisions/1/members/Pier%201%2F%2FA/axial/0").status() == 400
-    reply = upload(ann, "forces", forces.replace("Pier 1/A", "Pier 1//A"))
+    reply = upload_forces(ann, example_forces.replace("Pier 1/A", "Pier 1//A"))
     expect reply.status() == 400 and reply.text_at("error").contains("line 10")
     expect reply.text_at("field") == "member"
   })
@@ -434,8 +452,8 @@ test "a member or an effect can't be named just U+FFFD, which no drill-down coul
   with_bridge((ann, cy) => {
     for (point, field) in [("G,0,\u{fffd}", "effect"), ("\u{fffd},0,M", "member")] {
       for reply in [
-        upload(ann, "capacities", "member,position,effect,positive,negative\n{point},10,10"),
-        upload(ann, "forces", "member,position,effect,load,force\n{point},weight,20"),
+        upload_capacities(ann, "{point},10,10"),
+        upload_forces(ann, "{point},weight,20"),
       ] {
         expect refuses_line(reply, 2) and reply.text_at("field") == field
       }
@@ -443,7 +461,7 @@ test "a member or an effect can't be named just U+FFFD, which no drill-down coul
 
     // A load's name isn't in a path.
     (member, point) = ("Tr\u{fffd}ger 1", "Tr\u{fffd}ger 1,0,σ")
-    revise_rows(ann, weight_alone, "{point},10,10", ["{point},weight,20\n{point},\u{fffd},1"])
+    _ = revise(ann, weight_alone, "{point},10,10", ["{point},weight,20\n{point},\u{fffd},1"])
     expect cy.get("/bridges/1/revisions/1/members/{member.percent_encode()}/%CF%83/0")
         .json_at("high.force")
       == "20.000"
@@ -464,26 +482,22 @@ fn path_like_names() -> List<Text> {
 test "a file may name a member or an effect just if a checker can drill into it" {
   set_time_limit(5m)
   with_bridge((ann, cy) => {
-    var force_file: Text = "member,position,effect,load,force", taken = List<Text>()
+    var rows = "", taken = List<Text>()
     for name in path_like_names() {
       part = name.percent_encode()
       fits = cy.get("/bridges/1/revisions/1/members/{part}/{part}/0").status() == 404
       for point in ["{name},0,M", "G,0,{name}"] {
-        expect is_read(
-          () => sheets.read_forces("member,position,effect,load,force\n{point},weight,1")
-        ) == fits
-        expect is_read(
-          () => sheets.read_capacities("member,position,effect,positive,negative\n{point},1,1")
-        ) == fits
+        expect is_read(() => sheets.read_forces(force_file("{point},weight,1"))) == fits
+        expect is_read(() => sheets.read_capacities(capacity_file("{point},1,1"))) == fits
       }
 
       if fits {
-        force_file.add("\n{name},0,{name},weight,1")
+        rows.add("{name},0,{name},weight,1\n")
         taken.push(name)
       }
     }
 
-    expect taken.has("a/a") and revise(ann, [force_file]).status() == 201
+    expect taken.has("a/a") and revise(ann, forces: [rows]) == 1
     for name in taken {
       part = name.percent_encode()
       expect cy.get("/bridges/1/revisions/1/members/{part}").text_at("member.name") == name
@@ -516,18 +530,15 @@ test "every point that a new file can name can be drilled into" {
         ("{cell},0,Mz", copy name, Text("Mz")),
         ("G1,0,{cell}", Text("G1"), copy name),
       ] {
-        is_taken =
-          is_read(() => sheets.read_forces("member,position,effect,load,force\n{point},weight,1"))
-        expect is_read(
-          () => sheets.read_capacities("member,position,effect,positive,negative\n{point},1,1")
-        ) == is_taken
+        is_taken = is_read(() => sheets.read_forces(force_file("{point},weight,1")))
+        expect is_read(() => sheets.read_capacities(capacity_file("{point},1,1"))) == is_taken
         if not is_taken { continue }
         rows.add("{point},weight,20\n")
         points.push((member, effect))
       }
     }
 
-    revise_rows(ann, weight_alone, ample, [rows])
+    _ = revise(ann, weight_alone, ample, [rows])
     lost = points.filter(((member, effect)) => {
       path = "/bridges/1/revisions/1/members/{member.percent_encode()}/{effect.percent_encode()}/0"
       reply = cy.get(path)
@@ -571,7 +582,7 @@ test "a combination that doesn't govern can be broken down too" {
 
 test "an incomplete point says what it lacks, and shows no extreme" {
   with_bridge((ann, cy) => {
-    _ = revise(ann, [forces_where(line => not line.ends_with("240"))])
+    _ = revise(ann, forces: [forces_where(line => not line.ends_with("240"))])
     point = cy.get("{pier}/axial/0")
     expect point.json_at("missing_loads") == `["wind right"]`
     expect point.json_at("high") == "null" and point.json_at("point.usage") == "null"
@@ -583,7 +594,7 @@ test "an incomplete point says what it lacks, and shows no extreme" {
 test "a comparison shows the members that changed, and by how much" {
   with_bridge((ann, cy) => {
     _ = revise(ann)
-    _ = revise(ann, capacity_file: capacities.replace("axial,50", "axial,100"))
+    _ = revise(ann, capacities: example_capacities.replace("axial,50", "axial,100"))
     compared = cy.get("/bridges/1/comparison?before=1&after=2")
     expect compared.int_at("members.unchanged") == 1
       and compared.int_at("members.changes.size") == 1
@@ -599,7 +610,9 @@ test "a comparison shows the members that changed, and by how much" {
 test "a comparison shows members that were added or dropped" {
   with_bridge((ann, cy) => {
     _ = revise(ann)
-    _ = revise(ann, [forces.replace("G1", "G2")], capacities.replace("G1", "G2"))
+    _ = revise(ann, capacities: example_capacities.replace("G1", "G2"), forces: [
+      example_forces.replace("G1", "G2"),
+    ])
     compared = cy.get("/bridges/1/comparison?before=1&after=2")
     expect compared.json_at("members.changes.0.before") == "null"
     expect compared.text_at("members.changes.0.after.name") == "G2"
@@ -613,7 +626,7 @@ test "a comparison shows members that were added or dropped" {
 test "a member's comparison shows a point that changed, even if it doesn't govern" {
   with_bridge((ann, cy) => {
     _ = revise(ann)
-    _ = revise(ann, capacity_file: capacities.replace("shear,400", "shear,460"))
+    _ = revise(ann, capacities: example_capacities.replace("shear,400", "shear,460"))
     compared = cy.get("/bridges/1/comparison/G1?before=1&after=2")
     expect compared.int_at("points.unchanged") == 1
     expect compared.text_at("points.changes.0.after.effect") == "shear"
@@ -630,14 +643,14 @@ const two_weights: Str = "G1,0,moment,weight,1\nG1,5,moment,weight,80"
 
 fn with_two_points(scene: fn(TestClient, TestClient)) {
   with_bridge((ann, cy) => {
-    revise_rows(ann, weight_alone, two_capacities, [two_weights])
+    _ = revise(ann, weight_alone, two_capacities, [two_weights])
     scene(ann, cy)
   })
 }
 
 test "a member is listed if a point that doesn't govern loses its capacity" {
   with_two_points((ann, cy) => {
-    revise_rows(ann, weight_alone, "G1,0,moment,2,100\nG1,5,moment,100,100", [two_weights])
+    _ = revise(ann, weight_alone, "G1,0,moment,2,100\nG1,5,moment,100,100", [two_weights])
     expect member_changes(cy, 2) == "G1 [capacities,figures] 0.000; 0 unchanged"
     expect g1_changes(cy, 2) == "0.000 [capacities,figures] 0.490; 1 unchanged"
   })
@@ -645,11 +658,11 @@ test "a member is listed if a point that doesn't govern loses its capacity" {
 
 test "a changed input is listed even if it changes no figure" {
   with_two_points((ann, cy) => {
-    revise_rows(ann, weight_alone, "G1,0,moment,100,100\nG1,5,moment,100,2", [two_weights])
+    _ = revise(ann, weight_alone, "G1,0,moment,100,100\nG1,5,moment,100,2", [two_weights])
     expect member_changes(cy, 2) == "G1 [capacities] 0.000; 0 unchanged"
     expect g1_changes(cy, 2) == "5.000 [capacities] 0.000; 1 unchanged"
 
-    revise_rows(ann, weight_alone, two_capacities, ["{two_weights}\nG1,0,moment,crowd,7"])
+    _ = revise(ann, weight_alone, two_capacities, ["{two_weights}\nG1,0,moment,crowd,7"])
     expect member_changes(cy, 3) == "G1 [forces] 0.000; 0 unchanged"
     expect g1_changes(cy, 3) == "0.000 [forces] 0.000; 1 unchanged"
   })
@@ -658,7 +671,7 @@ test "a changed input is listed even if it changes no figure" {
 test "the same values are unchanged, however they're uploaded" {
   with_two_points((ann, cy) => {
     files = ["G1,5,moment,weight,80.000", "G1,0,moment,weight,1"]
-    revise_rows(ann, weight_alone, two_capacities.lines().reversed().join("\n"), files)
+    _ = revise(ann, weight_alone, two_capacities.lines().reversed().join("\n"), files)
     expect member_changes(cy, 2) == "1 unchanged" and g1_changes(cy, 2) == "2 unchanged"
   })
 }
@@ -666,7 +679,7 @@ test "the same values are unchanged, however they're uploaded" {
 test "what came or went has null for `changed`, and a point that went changes its member" {
   with_two_points((ann, cy) => {
     rows = "G1,5,moment,weight,80\nG2,0,moment,weight,10"
-    revise_rows(ann, weight_alone, "G1,5,moment,100,100\nG2,0,moment,100,100", [rows])
+    _ = revise(ann, weight_alone, "G1,5,moment,100,100\nG2,0,moment,100,100", [rows])
     expect member_changes(cy, 2)
       == "G1 [capacities,forces,figures] 0.000; G2 null null; 0 unchanged"
     expect g1_changes(cy, 2) == "0.000 null null; 1 unchanged"
@@ -687,7 +700,7 @@ test "a member is listed if the combinations change a figure that its line doesn
       """
     for factor in ["1", "2"] {
       traffic = `, {"load": "traffic", "factor": F, "optional": true}]}]`.replace("F", factor)
-      revise_rows(
+      _ = revise(
         ann,
         weight_alone.replace("]}]", traffic),
         "{two_capacities}\nG1,10,moment,100,100",
@@ -707,7 +720,7 @@ test "a member is listed if the combinations change a figure that its line doesn
 
 test "a combination's new name is a change of figures" {
   with_two_points((ann, cy) => {
-    revise_rows(ann, weight_alone.replace("Dead", "Own"), two_capacities, [two_weights])
+    _ = revise(ann, weight_alone.replace("Dead", "Own"), two_capacities, [two_weights])
     expect g1_changes(cy, 2) == "0.000 [figures] 0.000; 5.000 [figures] 0.000; 0 unchanged"
     expect member_changes(cy, 2) == "G1 [figures] 0.000; 0 unchanged"
   })
@@ -733,8 +746,8 @@ test "only a checker signs off, and the summary then says who did" {
 
 test "a summary with missing results can't be signed, even if the gap is in a failing member" {
   with_bridge((ann, cy) => {
-    _ = revise(ann, [forces_where(line => not line.ends_with("800"))])
-    _ = revise(ann, capacity_file: "{capacities}\nPier 1/A,4,axial,50,1000")
+    _ = revise(ann, forces: [forces_where(line => not line.ends_with("800"))])
+    _ = revise(ann, capacities: "{example_capacities}\nPier 1/A,4,axial,50,1000")
     expect cy.get("/bridges/1/revisions/2").int_at("revision.counts.incomplete") == 0
     expect sign(cy, 1).text_at("code") == "incomplete"
       and sign(cy, 2).text_at("code") == "incomplete"
@@ -757,7 +770,7 @@ test "later work and a restart leave a signed summary as it was, and the next on
     _ = revise(ann)
     _ = sign(cy, 1)
     signed = cy.get("/bridges/1/revisions/1").body
-    _ = revise(ann, [forces.replace("240", "999")])
+    _ = revise(ann, forces: [example_forces.replace("240", "999")])
     kill()
     start([])
     expect cy.get("/bridges/1/revisions/1").body == signed
@@ -817,7 +830,7 @@ test "any name that a load can have is named in the refusal, and can be accepted
   with_bridge((ann, cy) => {
     loads: List<Text> = ["NULL", `a "b", {c}\`, "z", "🌉".repeat(80)]
     rows = loads.map(load => "G1,0,moment,\"{load.replace(`"`, `""`)}\",1").join("\n")
-    revise_rows(ann, weight_alone, "G1,0,moment,9,9", ["G1,0,moment,weight,1", rows])
+    _ = revise(ann, weight_alone, "G1,0,moment,9,9", ["G1,0,moment,weight,1", rows])
     for at, load in loads { expect refuses_over(accept(cy, 1, loads[..at]), load) }
     expect accept(cy, 1, loads.reversed()).status() == 201
     expect cy.get("/bridges/1/revisions/1").json_at("sign_off.accepted_unused_loads")
@@ -874,7 +887,7 @@ test "a signature from before unused loads had to be accepted stands" {
     expect accept(cy, 1, ["crowd"]).text_at("code") == "already_signed"
 
     // And its revision can be compared with a new one.
-    revise_rows(hire("bo", :analyst), weight_alone, "G1,0,moment,100,100", ["G1,0,moment,weight,1"])
+    _ = revise(hire("bo", :analyst), weight_alone, "G1,0,moment,100,100", ["G1,0,moment,weight,1"])
     expect member_changes(cy, 2) == "G1 [forces] 0.000; 0 unchanged"
   })
 }
@@ -893,7 +906,7 @@ test "a permanent load takes whichever of its two factors is worse" {
       {"load": "traffic", "factor": 1.75, "optional": true}
       `)
     rows = moments("deck,100 surfacing,-40 traffic,60")
-    revise_rows(ann, written, ample, [rows])
+    _ = revise(ann, written, ample, [rows])
     point = moment_in(cy, 1)
     expect sum_in(point, :high)
       == "204.000 = deck 1.2500 125.000, surfacing 0.6500 -26.000, traffic 1.7500 105.000"
@@ -901,7 +914,7 @@ test "a permanent load takes whichever of its two factors is worse" {
     expect left_out_of(point, :low) == "traffic does_not_worsen"
     expect point.json_at("high.leading") == "null" and point.json_at("low.leading") == "null"
 
-    revise_rows(ann, written.replace("0.9", "0.8"), ample, [rows])
+    _ = revise(ann, written.replace("0.9", "0.8"), ample, [rows])
     expect moment_in(cy, 2).json_at("low.force") == "20.000"
     expect member_changes(cy, 2) == "G1 [figures] 0.000; 0 unchanged"
   })
@@ -915,7 +928,7 @@ test "a reversible load acts whichever way is worse, and still needs its force" 
       {"load": "braking", "factor": 1, "optional": true}
       `
     (written, capacity) = (uls(loads, `["wind", "braking"]`), "G1,0,moment,75,1000")
-    revise_rows(ann, written, capacity, [moments("weight,10 wind,-50 braking,60")])
+    _ = revise(ann, written, capacity, [moments("weight,10 wind,-50 braking,60")])
     point = moment_in(cy, 1)
     expect sum_in(point, :high) == "80.000 = weight 1.0000 10.000, wind -1.4000 70.000"
     expect point.json_at("high.contributions.1")
@@ -927,11 +940,11 @@ test "a reversible load acts whichever way is worse, and still needs its force" 
     expect columns(cy.get("/bridges/1/revisions/1"), "members", ["status", "governing.share"])
       == "failing 1.067"
 
-    revise_rows(ann, written, capacity, [moments("weight,10 braking,60")])
+    _ = revise(ann, written, capacity, [moments("weight,10 braking,60")])
     expect cy.get("/bridges/1/revisions/2").text_at("members.0.status") == "incomplete"
 
     // Wind would worsen the high only if it were reversed.
-    revise_rows(ann, written, capacity, [moments("weight,10 wind,-5 braking,60")])
+    _ = revise(ann, written, capacity, [moments("weight,10 wind,-5 braking,60")])
     expect left_out_of(moment_in(cy, 3), :high) == "wind excluded_by_another"
   })
 }
@@ -943,7 +956,7 @@ test "choices are compared once rounded, and the full factor and the uploaded di
       {"load": "creep", "factor": 1.35, "reversible": true},
       {"load": "settlement", "factor": 1.2, "min_factor": 0.5, "reversible": true}
       `)
-    revise_rows(ann, written, ample, [moments("weight,-0.001 creep,0.001 settlement,0")])
+    _ = revise(ann, written, ample, [moments("weight,-0.001 creep,0.001 settlement,0")])
     point = moment_in(cy, 1)
     expect sum_in(point, :high)
       == "0.001 = weight 1.3500 -0.001, creep 1.3500 0.002, settlement 1.2000 0.000"
@@ -958,7 +971,7 @@ test "a combination may have two factors and both directions for each of 200 loa
   with_bridge((ann, cy) => {
     load = `{"load": "L#", "factor": 1.35, "min_factor": 1, "reversible": true}`
     loads = List.filled_by(200, at => load.replace("#", "{at}")).join(",")
-    revise_rows(ann, uls(loads), ample, [moments(List.filled_by(200, at => "L{at},1").join(" "))])
+    _ = revise(ann, uls(loads), ample, [moments(List.filled_by(200, at => "L{at},1").join(" "))])
     expect columns(moment_in(cy, 1), "combinations", ["high", "low"]) == "270.000 -270.000"
   })
 }
@@ -973,8 +986,8 @@ const road_loads: Str = `
 test "each action leads in turn, with all of its loads, under the combination's one name" {
   with_bridge((ann, cy) => {
     rows = moments("weight,100 tandem,80 lane,50 wind,-100")
-    revise_rows(ann, uls(road_loads), ample, [rows])
-    revise_rows(ann, cy.get("/bridges/1/combinations/1").body, ample, [rows])
+    _ = revise(ann, uls(road_loads), ample, [rows])
+    _ = revise(ann, cy.get("/bridges/1/combinations/1").body, ample, [rows])
     for point in [moment_in(cy, 1), moment_in(cy, 1, "0?combination=ULS"), moment_in(cy, 2)] {
       expect sum_in(point, :high)
         == "400.500 = weight 1.3500 135.000, tandem 1.3500 108.000, lane 1.3500 67.500, wind -0.9000 90.000"
@@ -1001,7 +1014,7 @@ test "a leading load is still optional and exclusive, and the first action leads
       `
     given = "wind,100 heat,140 crowd,60 snow,4"
     rows = "{moments(given)}\n{moments(given.replace("60", "10"), 5)}"
-    revise_rows(ann, uls(loads, `["wind", "heat"]`), "{ample}\nG1,5,moment,1000,1000", [rows])
+    _ = revise(ann, uls(loads, `["wind", "heat"]`), "{ample}\nG1,5,moment,1000,1000", [rows])
     (first, second) = (moment_in(cy, 1), moment_in(cy, 1, "5"))
     expect sum_in(first, :high) == "230.000 = heat 1.0000 140.000, crowd 1.5000 90.000"
     expect first.text_at("high.leading") == "crowd"
@@ -1018,9 +1031,9 @@ test "a leading load is still optional and exclusive, and the first action leads
 test "a combination counts toward the limit once for each action" {
   with_bridge((ann, _) => {
     most = List.filled_by(250, at => "\{\"name\":\"C{at}\",\"loads\":[{road_loads}]}").join(",")
-    expect ann.post("/bridges/1/combinations", "\{\"combinations\":[{most}]}").status() == 201
+    expect upload_combinations(ann, "\{\"combinations\":[{most}]}").status() == 201
 
-    reply = ann.post("/bridges/1/combinations", weight_alone.replace("]}]", "]},{most}]"))
+    reply = upload_combinations(ann, weight_alone.replace("]}]", "]},{most}]"))
     expect reply.status() == 400 and reply.text_at("field") == "combinations"
     expect columns(ann.get("/bridges/1/uploads"), "items", ["size"]) == "250"
   })
@@ -1028,7 +1041,7 @@ test "a combination counts toward the limit once for each action" {
 
 // Uploads one load, whose factor is 1, with these fields too.
 fn post_load(analyst: TestClient, fields: Str) -> Reply {
-  analyst.post("/bridges/1/combinations", uls("\{\"load\":\"deck\",\"factor\":1,{fields}}"))
+  upload_combinations(analyst, uls("\{\"load\":\"deck\",\"factor\":1,{fields}}"))
 }
 
 test "a load's choices are refused unless they fit together, with the field that's at fault" {
@@ -1071,7 +1084,7 @@ test "a load's choices may be at their limits, and read back as they were given"
       saved = cy.get("/bridges/1/combinations/{id}")
       expect saved.json_at("combinations.0.loads.0")
         == "\{\"load\":\"deck\",\"factor\":1.0000,{fields}}"
-      expect ann.post("/bridges/1/combinations", saved.body).status() == 201
+      expect upload_combinations(ann, saved.body).status() == 201
     }
   })
 }
@@ -1161,14 +1174,14 @@ test "a revision that was signed before combinations had choices reads as it did
 // ## Mistyped actions
 
 fn refused_field(analyst: TestClient, written: Str) -> Text {
-  reply = analyst.post("/bridges/1/combinations", written)
+  reply = upload_combinations(analyst, written)
   expect reply.status() == 400
   reply.text_at("field")
 }
 
 // Makes a revision, and returns G1's status and share, its high, and the action that leads that.
 fn road_result(analyst: TestClient, number: Int, written: Str) -> Text {
-  revise_rows(analyst, written, "G1,0,moment,160,160", [moments("tandem,80 lane,50")])
+  _ = revise(analyst, written, "G1,0,moment,160,160", [moments("tandem,80 lane,50")])
   point = moment_in(analyst, number)
   ranked = ranking(analyst.get("/bridges/1/revisions/{number}"))
   "{ranked} {point.json_at("high.force")} {point.text_at("high.leading")}"
@@ -1177,7 +1190,7 @@ fn road_result(analyst: TestClient, number: Int, written: Str) -> Text {
 test "a mistyped or forgotten action doesn't pass a failing member" {
   with_bridge((ann, _) => {
     for slip in ["Traffic", "trafic", ""] {
-      reply = ann.post("/bridges/1/combinations", road([tandem("traffic"), lane(slip)]))
+      reply = upload_combinations(ann, road([tandem("traffic"), lane(slip)]))
       expect reply.status() == 400 and reply.text_at("field") == "combinations[0].loads[0].action"
       expect reply.text_at("error").contains("correct it or leave it out")
     }
@@ -1195,7 +1208,7 @@ test "an action is its load's own name, or another load's action in any combinat
       == "combinations[1].loads[1].action"
     expect refused_field(ann, road(alone, alone)) == "combinations[0].loads[0].action"
     for written in [road(good, alone), road(alone, [lane("traffic")])] {
-      expect ann.post("/bridges/1/combinations", written).status() == 201
+      expect upload_combinations(ann, written).status() == 201
     }
 
     expect road_result(ann, 1, road([tandem(""), lane("tandem")]))
@@ -1214,7 +1227,7 @@ test "an action is its load's own name, or another load's action in any combinat
 test "every other refusal comes before that of a lone action" {
   with_bridge((ann, cy) => {
     lone = [tandem("traffic")]
-    expect cy.post("/bridges/1/combinations", road(lone)).status() == 403
+    expect upload_combinations(cy, road(lone)).status() == 403
     expect ann.post("/bridges/2/combinations", road(lone)).status() == 404
     expect refused_field(ann, road(lone, [lane("road\u{200b}")]))
       == "combinations[1].loads[0].action"
@@ -1265,7 +1278,7 @@ fn revise_three_members(analyst: TestClient, more: [Str] = []) {
     {"load": "weight", "factor": 1.35, "min_factor": 1},
     {"load": "traffic", "factor": 1.5, "optional": true}
     `)
-  revise_rows(analyst, written, capacity_rows, [force_rows])
+  _ = revise(analyst, written, capacity_rows, [force_rows])
 }
 
 test "the summary ranks the members by one effect, if it's asked to" {
@@ -1345,7 +1358,7 @@ test "an effect that no point has isn't found, and a stranger isn't told which t
 test "an effect counts even if only a capacity or an unused load names it" {
   with_bridge((ann, cy) => {
     rows = "G1,0,moment,weight,100\nG2,0,Mé +,crowd,10"
-    revise_rows(ann, weight_alone, "{ample}\nG1,0,torsion,5,5", [rows])
+    _ = revise(ann, weight_alone, "{ample}\nG1,0,torsion,5,5", [rows])
     expect ranking(by_effect(cy, 1, "torsion")) == "G1 incomplete null"
     expect ranking(by_effect(cy, 1, "M%C3%A9%20%2B")) == "G2 incomplete null"
     for reader in [ann, cy, admin()] {
@@ -1372,7 +1385,7 @@ test "a revision that was signed earlier can be ranked by one effect" {
 
 test "an effect that lacks a force has null for its range, wherever it's shown" {
   with_bridge((ann, _) => {
-    revise_rows(ann, weight_alone, c_capacities, ["C,0,moment,weight,300"])
+    _ = revise(ann, weight_alone, c_capacities, ["C,0,moment,weight,300"])
     expect_null_range(ann)
   })
 }
@@ -1458,9 +1471,9 @@ type Write = bridge | combinations | capacities | forces | revision | sign_off
 fn Write.send(self, number: Int, analyst: TestClient, checker: TestClient) -> Reply {
   match self {
     :bridge => add_bridge(analyst, "Bridge {number}")
-    :combinations => analyst.post("/bridges/1/combinations", combinations)
-    :capacities => upload(analyst, "capacities", capacities)
-    :forces => upload(analyst, "forces", forces)
+    :combinations => upload_combinations(analyst, example_combinations)
+    :capacities => upload_capacities(analyst, example_capacities)
+    :forces => upload_forces(analyst, example_forces)
     :revision => post_revision(analyst, 1, 2, [3])
     :sign_off => sign(checker, number)
   }
@@ -1565,9 +1578,10 @@ test "the database refuses an upload that doesn't have just the rows that it say
 
 test "the database refuses a revision whose counts aren't its members', or that names no real upload" {
   with_bridge((ann, _) => {
-    _ = revise(ann, [forces_where(line => not line.ends_with("800"))])
+    _ = revise(ann, forces: [forces_where(line => not line.ends_with("800"))])
     _ = add_bridge(ann, "Quay Street")
-    expect ann.call_with_bytes("POST", "/bridges/2/forces", forces).int_at("id") == 4
+    expect ann.call_with_bytes("POST", "/bridges/2/forces", force_file(example_forces)).int_at("id")
+      == 4
     sources = Sources { combinations: 1, capacities: 2, forces: [3] }
     for counts in [[1, 1, 0, 0], [1, 0, 1, 1], [0, 1, 1, 1], [2, 0, 0, 1], [1, 1, 1, 1]] {
       expect copy_revision(counts, sources).contains("revision_counts_its_members")
@@ -1592,7 +1606,7 @@ test "the database refuses a revision whose counts aren't its members', or that 
 test "the database refuses a sign-off by the author, or of missing results" {
   with_bridge((ann, _) => {
     _ = revise(ann)
-    _ = revise(ann, [forces_where(line => not line.ends_with("800"))])
+    _ = revise(ann, forces: [forces_where(line => not line.ends_with("800"))])
     expect refusal("insert into sign_off values (1, 1, 2, '')")
       .contains("sign_off_is_independent_and_complete")
     expect refusal("insert into sign_off values (1, 2, 3, '')")
@@ -1649,7 +1663,7 @@ test "a member whose saved line differs isn't counted as unchanged, even if its 
   sim.allow_panics(1)  // Only a bug could cause it.
   with_bridge((ann, cy) => {
     _ = revise(ann)
-    _ = revise(ann, [forces.replace("240", "241")])
+    _ = revise(ann, forces: [example_forces.replace("240", "241")])
     expect copy_revision([1, 0, 1, 0], Sources { combinations: 1, capacities: 2, forces: [6] })
       == "saved"
     expect cy.get("/bridges/1/comparison?before=2&after=9").status() == 500
@@ -1660,7 +1674,7 @@ test "a drill-down is refused if the uploads don't give the saved result" {
   sim.allow_panics(1)  // That's how it's refused, since only a bug could cause it.
   with_bridge((ann, cy) => {
     _ = revise(ann)
-    _ = revise(ann, [forces.replace("240", "241")])
+    _ = revise(ann, forces: [example_forces.replace("240", "241")])
 
     // Revision 9 has revision 1's members, and revision 2's forces.
     expect copy_revision([1, 0, 1, 0], Sources { combinations: 1, capacities: 2, forces: [6] })
@@ -1675,7 +1689,7 @@ test "an effect's summary is refused if the uploads don't give a listed member's
   sim.allow_panics(1)  // Only a bug could cause it.
   with_bridge((ann, cy) => {
     _ = revise(ann)
-    _ = revise(ann, [forces.replace("240", "241")])
+    _ = revise(ann, forces: [example_forces.replace("240", "241")])
     expect copy_revision([1, 0, 1, 0], Sources { combinations: 1, capacities: 2, forces: [6] })
       == "saved"
     expect by_effect(cy, 9, "shear").status() == 200 and by_effect(cy, 9, "axial").status() == 500
@@ -1697,15 +1711,19 @@ const drawn_places: List<gather.Place> = [
   ("g1", "shear", 0),
 ]
 
-data Drawn { inputs: Inputs, capacity_file: Text, force_files: List<Text> }
+data Drawn { inputs: Inputs, capacities: Text, forces: List<Text> }
 
 // The forces go in two files, and each point has some in both.
 fn draw(points: [DrawnPoint; 4]) -> Drawn {
   loads: List<Name> = ["weight", "traffic", "wind left", "wind right"]
   var drawn = Drawn {
-    inputs: Inputs { written: json.decode<Written>(combinations), capacities: [], forces: [] },
-    capacity_file: "member,position,effect,positive,negative",
-    force_files: List.filled(2, Text("member,position,effect,load,force")),
+    inputs: Inputs {
+      written: json.decode<Written>(example_combinations),
+      capacities: [],
+      forces: [],
+    },
+    capacities: "",
+    forces: ["", ""],
   }
 
   for at, (member, effect, position) in drawn_places {
@@ -1723,19 +1741,23 @@ fn draw(points: [DrawnPoint; 4]) -> Drawn {
         negative: point.negative,
       }
 
-      drawn.capacity_file.add("\n{member},{position},{effect},{row.positive},{row.negative}")
+      drawn.capacities.add("{member},{position},{effect},{row.positive},{row.negative}\n")
       drawn.inputs.capacities.push(SavedCapacity { upload_id: 0, line: 0, row })
     }
 
     for number, load in loads {
       if gap == :no_forces or (gap == :no_traffic and load == "traffic") { continue }
       row = ForceRow { member, position, effect, load, force: point.forces[number] }
-      drawn.force_files[number % 2].add("\n{member},{position},{effect},{load},{row.force}")
+      drawn.forces[number % 2].add("{member},{position},{effect},{load},{row.force}\n")
       drawn.inputs.forces.push(SavedForce { upload_id: 0, line: 0, row })
     }
   }
 
   drawn
+}
+
+fn Drawn.revise(self, analyst: TestClient, written: Str = example_combinations) -> Int {
+  revise(analyst, written, @capacities, @forces.map(rows => rows[..]))
 }
 
 // Checks the revision's summary, each member's points and each point's breakdowns.
@@ -1781,11 +1803,7 @@ test "what's served is what the calculation gives for the rows that were sent" (
   set_time_limit(5m)
   with_bridge((ann, cy) => {
     (before, after) = (draw(first), draw(second))
-    for drawn in [before, after] {
-      expect revise(ann, drawn.force_files.map(file => file[..]), drawn.capacity_file).status()
-        == 201
-    }
-
+    expect before.revise(ann) == 1 and after.revise(ann) == 2
     expect_served(cy, 1, before.inputs)
     expect_served(cy, 2, after.inputs)
     expect cy.get("/bridges/1/comparison?before=1&after=2").json_at("members")
@@ -1819,8 +1837,7 @@ test "whatever a revision lacks, its replies have the keys of a complete one's" 
     no_gaps: List<(Slot, Tweak)?> = [(1, :gap(none)), (2, :gap(none)), (3, :gap(none))]
     var seen = Map<Text, Text>()
     for at, drawn in [draw(tweaked(points, no_gaps)), draw(points)] {
-      number =
-        revise(ann, drawn.force_files.map(file => file[..]), drawn.capacity_file).int_at("number")
+      number = drawn.revise(ann)
       if at == 0 { expect sign(cy, number).status() == 201 }
       path = "revisions/{number}"
       var asked: List<(Text, Text)> = [
@@ -1881,7 +1898,7 @@ test "an effect's summary has just what its members' own lists of points give" (
   set_time_limit(5m)
   with_bridge((ann, cy) => {
     drawn = draw(points)
-    expect revise(ann, drawn.force_files.map(file => file[..]), drawn.capacity_file).status() == 201
+    _ = drawn.revise(ann)
     for effect in ["shear", "moment"] {
       having = drawn.inputs.capacities
           .filter(each => each.row.effect == effect)
@@ -1978,13 +1995,13 @@ test "both comparisons list just what differs, and agree with each other" (
   with_bridge((ann, cy) => {
     (before, after) = (draw(points), draw(tweaked(points, tweaks)))
     written: Text = match rewrite {
-      :same => combinations
-      :other_factor => combinations.replace("1.75", "1.5")
-      :traffic_unused => combinations.replace("traffic", "wind left")
+      :same => example_combinations
+      :other_factor => example_combinations.replace("1.75", "1.5")
+      :traffic_unused => example_combinations.replace("traffic", "wind left")
     }
 
-    _ = revise(ann, before.force_files.map(file => file[..]), before.capacity_file)
-    _ = revise(ann, after.force_files.map(file => file[..]), after.capacity_file, written)
+    _ = before.revise(ann)
+    _ = after.revise(ann, written)
     whole = cy.get("/bridges/1/comparison?before=1&after=2")
     listed = served_changed(whole, "members", path => whole.text_at("{path}.name"))
     var unchanged = 0
@@ -2019,19 +2036,20 @@ fn set_up_team(name: Str) -> Customer {
       {"load": "traffic", "factor": 1, "optional": true, "leading_factor": 1.5, "action": "road"},
       {"load": "wind left", "factor": 1, "optional": true, "leading_factor": 1.5, "action": "road"}]}
     `
-  two_groups = combinations
+  two_groups = example_combinations
     .replace(`"exclusive": [`, `"exclusive": [["weight", "snow"], `)
     .replace(`"combinations": [`, "\"combinations\": [{winter},")
   set = analyst.post("{bridge}/combinations", two_groups).int_at("id")
   snow = forces_where(line => line.contains("weight")).replace("weight", "snow")
-  force_ids = ["{forces}\nG1,0,shear,crowd,9", snow].map(
-    file => analyst.call_with_bytes("POST", "{bridge}/forces", file).int_at("id")
+  force_ids = ["{example_forces}\nG1,0,shear,crowd,9", snow].map(
+    file => analyst.call_with_bytes("POST", "{bridge}/forces", force_file(file)).int_at("id")
   )
   sources = json.object()
     .put("combinations", set)
     .put(
       "capacities",
-      analyst.call_with_bytes("POST", "{bridge}/capacities", capacities).int_at("id"),
+      analyst.call_with_bytes("POST", "{bridge}/capacities", capacity_file(example_capacities))
+        .int_at("id"),
     )
     .put("forces", force_ids)
   body = json.object().object("uploads", sources).finish()

@@ -1,4 +1,4 @@
-// A small plan, and points for it, which several modules' tests share.
+// A small plan, points for it, and the start of each file, which several modules' tests share.
 import json
 import ./amounts { Capacity, Force, Position }
 import ./aspects { Basis }
@@ -41,3 +41,9 @@ pub fn basis(given: [Point]) -> Basis {
     points: Map.of(given, each => ((Name("G1"), each.effect, each.position), each)),
   }
 }
+
+pub const capacity_header: Str = "member,position,effect,positive,negative"
+pub const force_header: Str = "member,position,effect,load,force"
+
+pub fn capacity_file(rows: Str) -> Text { "{capacity_header}\n{rows}" }
+pub fn force_file(rows: Str) -> Text { "{force_header}\n{rows}" }

@@ -1,4 +1,4 @@
-const header: Str = "member,position,effect,load,force\n"
+import ./samples { capacity_file, capacity_header, force_file, force_header }
 
 fn refusal(file: Str) -> Text {
   _ = read_forces(file) catch error.Error(e) { return "{e.status} {e.public_message()}" }
@@ -15,19 +15,21 @@ test "columns are found by name, in a file as a spreadsheet saves it" {
 
 test "a force that's blank, too precise, too large or not plain is refused, and never read as another" {
   cell = each("", "NaN", "1.0005", "100000000.001", "1 000", "1.5e2")
-  expect refusal("{header}G1,0,shear,wind,1\nG1,0,shear,weight,{cell}\n").contains("line 3")
+  expect refusal(force_file("G1,0,shear,wind,1\nG1,0,shear,weight,{cell}\n")).contains("line 3")
 }
 
 test "two values for one thing are refused, however the position is spelled" {
-  expect refusal("{header}G1,5,shear,wind,1\nG1,5,moment,wind,1\nG1,5.00,shear,wind,1\n")
+  expect refusal(force_file("G1,5,shear,wind,1\nG1,5,moment,wind,1\nG1,5.00,shear,wind,1\n"))
     == "400 line 4 gives a second value for line 2"
-  expect read_capacities(
-    "member,position,effect,positive,negative\nG1,0,shear,1,1\nG1,0,shear,2,2"
-  ) fails error.Error { status: 400, .. }
+  expect read_capacities(capacity_file("G1,0,shear,1,1\nG1,0,shear,2,2")) fails error.Error {
+    status: 400,
+    ..,
+  }
 }
 
 test "an empty or damaged file is refused" {
-  file = each("", copy header, "member,force\nG1,1", "{header}G1,0,shear", "{header}\"G1,0")
+  file =
+    each("", force_file(""), "member,force\nG1,1", force_file("G1,0,shear"), force_file("\"G1,0"))
   expect refusal(file).starts_with("400 ")
   expect read_forces([0xff]) fails error.Error { status: 400, .. }
 }
@@ -35,14 +37,12 @@ test "an empty or damaged file is refused" {
 test "a file may have 100 columns, and no more" {
   (count, expected) = each((95, "accepted"), (96, "400 a row has too many cells, on line 1"))
   more = ",".repeat(count)
-  expect refusal("{header.trim()}{more}\nG1,0,shear,wind,1{more}") == expected
+  expect refusal("{force_header}{more}\nG1,0,shear,wind,1{more}") == expected
 }
 
 test "a capacity is above zero" {
   cells = each("0,1", "1,0", "1,-1", "1,")
-  expect read_capacities(
-    "member,position,effect,positive,negative\nG1,0,shear,{cells}"
-  ) fails error.Error { status: 400, .. }
+  expect read_capacities(capacity_file("G1,0,shear,{cells}")) fails error.Error { status: 400, .. }
 }
 
 // ## Each line is a row
@@ -71,7 +71,7 @@ fn outcome(is_forces: Bool, file: Str) -> Text {
 test "each line of a file is one row, or else the first that isn't is named" {
   (is_forces, is_note_first) = (each(true, false), each(true, false))
   (start, ending) = (each("", "\u{feff}", "\n"), each("\n", "\r\n", "\n\r\n"))
-  columns = "member,position,effect,{if is_forces { "load,force" } else { "positive,negative" }}"
+  columns = if is_forces { force_header } else { capacity_header }
   all = whole_notes + broken_notes
   for notes in all.flat_map(a => all.flat_map(b => all.map(c => [copy a, copy b, copy c]))) {
     var file = Text(start), rows = List<Text>(), broken: Int? = none
@@ -89,6 +89,5 @@ test "each line of a file is one row, or else the first that isn't is named" {
 }
 
 test "a row isn't lost in a note behind a line that ends with just a CR" {
-  expect refusal("member,position,effect,load,force,note\nG1,0,M,w,1,\"\rG2,0,M,w,900,\"\n")
-    .ends_with("on line 2")
+  expect refusal("{force_header},note\nG1,0,M,w,1,\"\rG2,0,M,w,900,\"\n").ends_with("on line 2")
 }

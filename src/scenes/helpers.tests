@@ -10,6 +10,7 @@ import ../amounts { Extreme }
 import ../database
 import ../main
 import ../members { Member }
+import ../samples { capacity_file, force_file }
 import ../uploads { Sources }
 
 // ## The server and its people
@@ -49,8 +50,9 @@ pub fn with_bridge(scene: fn(TestClient, TestClient)) {
 }
 
 // ## README.md's example
+// Here and below, capacities and forces are given as rows, without their file's header.
 
-pub const combinations: Str = `
+pub const example_combinations: Str = `
   {"exclusive": [["wind left", "wind right"]],
    "combinations": [
     {"name": "Strength", "loads": [
@@ -62,15 +64,13 @@ pub const combinations: Str = `
       {"load": "wind right", "factor": 1.4, "optional": true}]}]}
   `
 
-pub const capacities: Str = """
-  member,position,effect,positive,negative
+pub const example_capacities: Str = """
   G1,0,shear,400,400
   G1,10,moment,2000,500
   Pier 1/A,0,axial,50,1000
   """
 
-pub const forces: Str = """
-  member,position,effect,load,force
+pub const example_forces: Str = """
   G1,0,shear,weight,100
   G1,0,shear,traffic,60
   G1,0,shear,wind left,5
@@ -85,9 +85,8 @@ pub const forces: Str = """
   Pier 1/A,0,axial,wind right,240
   """
 
-// The sample's header, and its rows that pass the test.
 pub fn forces_where(keeps: fn(Str) -> Bool) -> Text {
-  forces.lines().filter(line => line.starts_with("member,") or keeps(line)).join("\n")
+  example_forces.lines().filter(keeps).join("\n")
 }
 
 pub const pier: Str = "/bridges/1/revisions/1/members/Pier%201%2FA"
@@ -127,7 +126,19 @@ pub fn leading_load(load: Str, factor: Str, action: Str) -> Text {
 
 // ## Writes
 
-pub fn upload(client: TestClient, kind: Str, file: Str) -> Reply {
+pub fn upload_combinations(client: TestClient, written: Str) -> Reply {
+  client.post("/bridges/1/combinations", written)
+}
+
+pub fn upload_capacities(client: TestClient, rows: Str) -> Reply {
+  upload_file(client, "capacities", capacity_file(rows))
+}
+
+pub fn upload_forces(client: TestClient, rows: Str) -> Reply {
+  upload_file(client, "forces", force_file(rows))
+}
+
+pub fn upload_file(client: TestClient, kind: Str, file: Str) -> Reply {
   client.with_header("content-type", "text/csv").call_with_bytes("POST", "/bridges/1/{kind}", file)
 }
 
@@ -144,28 +155,20 @@ pub fn post_revision(
   analyst.post("/bridges/1/revisions", json.object().object("uploads", sources).finish())
 }
 
-// Uploads the combinations, the capacities and then each file of forces, and makes a revision.
+// Uploads the combinations, the capacities and then each file of forces. Makes a revision of them,
+// and returns its number.
 pub fn revise(
   analyst: TestClient,
-  force_files: [Str] = [forces],
-  capacity_file: Str = capacities,
-  written: Str = combinations,
-) -> Reply {
-  combinations_id = analyst.post("/bridges/1/combinations", written).int_at("id")
-  capacities_id = upload(analyst, "capacities", capacity_file).int_at("id")
-  force_ids = force_files.map(file => upload(analyst, "forces", file).int_at("id"))
-  post_revision(analyst, combinations_id, capacities_id, force_ids)
-}
-
-// Makes a revision from these combinations and rows. Each row lacks only its file's header.
-pub fn revise_rows(analyst: TestClient, written: Str, capacity_rows: Str, force_files: [Str]) {
-  combinations_id = analyst.post("/bridges/1/combinations", written).int_at("id")
-  capacity_file = "member,position,effect,positive,negative\n{capacity_rows}"
-  capacities_id = upload(analyst, "capacities", capacity_file).int_at("id")
-  force_ids = force_files.map(
-    rows => upload(analyst, "forces", "member,position,effect,load,force\n{rows}").int_at("id")
-  )
-  expect post_revision(analyst, combinations_id, capacities_id, force_ids).status() == 201
+  written: Str = example_combinations,
+  capacities: Str = example_capacities,
+  forces: [Str] = [example_forces],
+) -> Int {
+  combinations_id = upload_combinations(analyst, written).int_at("id")
+  capacities_id = upload_capacities(analyst, capacities).int_at("id")
+  force_ids = forces.map(rows => upload_forces(analyst, rows).int_at("id"))
+  made = post_revision(analyst, combinations_id, capacities_id, force_ids)
+  expect made.status() == 201
+  made.int_at("number")
 }
 
 pub fn leave_out_crowd_and_traffic(
@@ -173,7 +176,7 @@ pub fn leave_out_crowd_and_traffic(
   capacity_rows: Str = "G1,0,moment,200,200",
 ) {
   rows = "G1,0,moment,weight,100\nG1,0,moment,traffic,80\nG1,0,moment,crowd,10"
-  revise_rows(analyst, weight_alone.replace("1", "1.25"), capacity_rows, [rows])
+  _ = revise(analyst, weight_alone.replace("1", "1.25"), capacity_rows, [rows])
 }
 
 pub fn sign(client: TestClient, number: Int) -> Reply {
@@ -256,7 +259,7 @@ pub fn expect_whole_revision(part: Reply, whole: Reply) {
 // Revision 1 has C with a moment of 300, and no force for its shear. This adds one that has both.
 pub fn expect_null_range(analyst: TestClient) {
   rows = "C,0,moment,weight,300\nC,0,shear,weight,1"
-  revise_rows(analyst, weight_alone, c_capacities, [rows])
+  _ = revise(analyst, weight_alone, c_capacities, [rows])
   last = analyst.get("/bridges/1/revisions").int_at("items.size")
   for (path, entry) in [
     ("revisions/1", "members.0.effects.1"),
