@@ -23,12 +23,12 @@ import ./envelope
 import ./breakdown
 import ./differences
 import ./scenes/helpers {
-  accept, add_bridge, admin, ample, by_effect, c_capacities, changes_in, columns, copy_revision,
-  example_capacities, example_combinations, example_forces, expect_null_range,
-  expect_whole_revision, forces_where, hire, lane, leading_load, leave_out_crowd_and_traffic,
-  member_changes, moment_in, moments, pier, post_revision, ranking, refusal, refuses_line, revise,
-  road, sign, sum_in, tandem, uls, upload_capacities, upload_combinations, upload_file,
-  upload_forces, weight_alone, with_bridge, with_database, with_server, with_token,
+  Entry, add_bridge, admin, ample, by_effect, c_capacities, changes_in, columns, combination,
+  combinations, copy_revision, entries_in, example_capacities, example_combinations, example_forces,
+  expect_null_range, expect_whole_revision, fields_at, forces_where, hire, lane, leading_load,
+  leave_out_crowd_and_traffic, member_changes, moment_in, moments, pier, post_revision, ranking,
+  refusal, refuses_line, revise, sign, sum_in, tandem, upload_capacities, upload_combinations,
+  upload_file, upload_forces, weight_alone, with_bridge, with_database, with_server, with_token,
 }
 
 with scenarios
@@ -229,7 +229,7 @@ fn places_taking(name: Str, analyst: TestClient) -> List<Text> {
     (
       "combinations[0].loads[0].action",
       none,
-      upload_combinations(analyst, road([tandem(name), lane(name)])),
+      upload_combinations(analyst, combinations([tandem(name), lane(name)])),
     ),
     ("member", 2, upload_capacities(analyst, example_capacities.replace("G1", name))),
     ("effect", 4, upload_capacities(analyst, example_capacities.replace("axial", name))),
@@ -733,7 +733,8 @@ test "only a checker signs off, and the summary then says who did" {
     _ = revise(ann)
     expect ann.get("/bridges/1/revisions/1").json_at("sign_off") == "null"
     expect sign(ann, 1).status() == 403 and sign(admin(), 1).status() == 403
-    expect sign(cy, 2).status() == 404 and sign(cy, 1).status() == 201
+    expect sign(cy, 2).status() == 404
+    expect sign(cy, 1, comment: "The pier needs tying down.").status() == 201
 
     summary = ann.get("/bridges/1/revisions/1")
     expect summary.text_at("sign_off.checker") == "cy"
@@ -768,7 +769,7 @@ test "when two checkers sign at once, only one does" {
 test "later work and a restart leave a signed summary as it was, and the next one unsigned" {
   with_bridge((ann, cy) => {
     _ = revise(ann)
-    _ = sign(cy, 1)
+    _ = sign(cy, 1, comment: "The pier needs tying down.")
     signed = cy.get("/bridges/1/revisions/1").body
     _ = revise(ann, forces: [example_forces.replace("240", "999")])
     kill()
@@ -795,15 +796,15 @@ test "a summary isn't signed unless the checker names just its unused loads" {
     expect summary.json_at("members.0.governing.share") == "0.625"
     expect summary.json_at("unused_loads") == `["crowd","traffic"]`
 
-    expect refuses_over(cy.post("/bridges/1/revisions/1/sign-off", `{}`), "crowd")
-    expect refuses_over(accept(cy, 1, ["crowd", "Traffic"]), "traffic")
-    expect refuses_over(accept(cy, 1, ["crowd", "traffic", "weight"]), "weight")
+    expect refuses_over(sign(cy, 1), "crowd")
+    expect refuses_over(sign(cy, 1, ["crowd", "Traffic"]), "traffic")
+    expect refuses_over(sign(cy, 1, ["crowd", "traffic", "weight"]), "weight")
     for odd in ["", "crowd ", "a\u{0}\n", `{load}`, "x".repeat(70_000)] {
-      expect refuses_over(accept(cy, 1, ["traffic", odd, "crowd", "a"]), odd)
+      expect refuses_over(sign(cy, 1, ["traffic", odd, "crowd", "a"]), odd)
     }
 
     expect cy.get("/bridges/1/revisions/1").json_at("sign_off") == "null"
-    expect accept(cy, 1, ["traffic", "crowd", "traffic"]).status() == 201
+    expect sign(cy, 1, ["traffic", "crowd", "traffic"]).status() == 201
     signed = cy.get("/bridges/1/revisions/1")
     expect signed.json_at("sign_off.accepted_unused_loads") == `["crowd","traffic"]`
     expect signed.json_at("members") == summary.json_at("members")
@@ -814,15 +815,15 @@ test "the other refusals to sign come first, whichever loads are named" {
   with_bridge((ann, cy) => {
     leave_out_crowd_and_traffic(ann)
     leave_out_crowd_and_traffic(ann, "G1,0,moment,200,200\nG1,5,moment,200,200")
-    expect accept(cy, 1, ["crowd", "traffic"]).status() == 201
+    expect sign(cy, 1, ["crowd", "traffic"]).status() == 201
     for (number, code) in [(1, "already_signed"), (2, "incomplete")] {
-      reply = cy.post("/bridges/1/revisions/{number}/sign-off", `{}`)
+      reply = sign(cy, number)
       expect reply.status() == 409 and reply.text_at("code") == code
-      expect accept(cy, number, ["crowd", "traffic"]).text_at("code") == code
-      expect accept(cy, number, [" "]).text_at("code") == code
+      expect sign(cy, number, ["crowd", "traffic"]).text_at("code") == code
+      expect sign(cy, number, [" "]).text_at("code") == code
     }
 
-    expect accept(cy, 3, [" "]).status() == 404 and accept(ann, 1, [" "]).status() == 403
+    expect sign(cy, 3, [" "]).status() == 404 and sign(ann, 1, [" "]).status() == 403
   })
 }
 
@@ -831,8 +832,8 @@ test "any name that a load can have is named in the refusal, and can be accepted
     loads: List<Text> = ["NULL", `a "b", {c}\`, "z", "🌉".repeat(80)]
     rows = loads.map(load => "G1,0,moment,\"{load.replace(`"`, `""`)}\",1").join("\n")
     _ = revise(ann, weight_alone, "G1,0,moment,9,9", ["G1,0,moment,weight,1", rows])
-    for at, load in loads { expect refuses_over(accept(cy, 1, loads[..at]), load) }
-    expect accept(cy, 1, loads.reversed()).status() == 201
+    for at, load in loads { expect refuses_over(sign(cy, 1, loads[..at]), load) }
+    expect sign(cy, 1, loads.reversed()).status() == 201
     expect cy.get("/bridges/1/revisions/1").json_at("sign_off.accepted_unused_loads")
       == json.encode(loads)
   })
@@ -843,7 +844,7 @@ test "of checkers who sign at once, the one who signs has named the unused loads
     leave_out_crowd_and_traffic(ann)
     checkers = [cy, hire("di", :checker), hire("ed", :checker)]
     named: List<List<Text>> = [["crowd"], ["crowd", "traffic"], ["traffic", "crowd"]]
-    statuses = tasks.map_index(3, at => accept(checkers[at], 1, named[at]).status())
+    statuses = tasks.map_index(3, at => sign(checkers[at], 1, named[at]).status())
     expect statuses[0] == 409 and statuses.sorted() == [201, 409, 409]
     winner = if statuses[1] == 201 { "di" } else { "ed" }
     expect ann.get("/bridges/1/revisions/1").text_at("sign_off.checker") == winner
@@ -884,7 +885,7 @@ test "a signature from before unused loads had to be accepted stands" {
     expect summary.json_at("unused_loads") == `["crowd"]`
     expect summary.text_at("sign_off.checker") == "cy"
     expect summary.json_at("sign_off.accepted_unused_loads") == "null"
-    expect accept(cy, 1, ["crowd"]).text_at("code") == "already_signed"
+    expect sign(cy, 1, ["crowd"]).text_at("code") == "already_signed"
 
     // And its revision can be compared with a new one.
     _ = revise(hire("bo", :analyst), weight_alone, "G1,0,moment,100,100", ["G1,0,moment,weight,1"])
@@ -900,11 +901,11 @@ fn left_out_of(point: Reply, extreme: Extreme) -> Text {
 
 test "a permanent load takes whichever of its two factors is worse" {
   with_bridge((ann, cy) => {
-    written = uls(`
-      {"load": "deck", "factor": 1.25, "min_factor": 0.9},
-      {"load": "surfacing", "factor": 1.5, "min_factor": 0.65},
-      {"load": "traffic", "factor": 1.75, "optional": true}
-      `)
+    written = combinations([
+      `{"load": "deck", "factor": 1.25, "min_factor": 0.9}`,
+      `{"load": "surfacing", "factor": 1.5, "min_factor": 0.65}`,
+      `{"load": "traffic", "factor": 1.75, "optional": true}`,
+    ])
     rows = moments("deck,100 surfacing,-40 traffic,60")
     _ = revise(ann, written, ample, [rows])
     point = moment_in(cy, 1)
@@ -922,12 +923,13 @@ test "a permanent load takes whichever of its two factors is worse" {
 
 test "a reversible load acts whichever way is worse, and still needs its force" {
   with_bridge((ann, cy) => {
-    loads = `
-      {"load": "weight", "factor": 1},
-      {"load": "wind", "factor": 1.4, "optional": true, "reversible": true},
-      {"load": "braking", "factor": 1, "optional": true}
-      `
-    (written, capacity) = (uls(loads, `["wind", "braking"]`), "G1,0,moment,75,1000")
+    loads: List<Text> = [
+      `{"load": "weight", "factor": 1}`,
+      `{"load": "wind", "factor": 1.4, "optional": true, "reversible": true}`,
+      `{"load": "braking", "factor": 1, "optional": true}`,
+    ]
+    (written, capacity) =
+      (combinations(loads, exclusive: `["wind", "braking"]`), "G1,0,moment,75,1000")
     _ = revise(ann, written, capacity, [moments("weight,10 wind,-50 braking,60")])
     point = moment_in(cy, 1)
     expect sum_in(point, :high) == "80.000 = weight 1.0000 10.000, wind -1.4000 70.000"
@@ -951,11 +953,11 @@ test "a reversible load acts whichever way is worse, and still needs its force" 
 
 test "choices are compared once rounded, and the full factor and the uploaded direction win ties" {
   with_bridge((ann, cy) => {
-    written = uls(`
-      {"load": "weight", "factor": 1.35, "min_factor": 1},
-      {"load": "creep", "factor": 1.35, "reversible": true},
-      {"load": "settlement", "factor": 1.2, "min_factor": 0.5, "reversible": true}
-      `)
+    written = combinations([
+      `{"load": "weight", "factor": 1.35, "min_factor": 1}`,
+      `{"load": "creep", "factor": 1.35, "reversible": true}`,
+      `{"load": "settlement", "factor": 1.2, "min_factor": 0.5, "reversible": true}`,
+    ])
     _ = revise(ann, written, ample, [moments("weight,-0.001 creep,0.001 settlement,0")])
     point = moment_in(cy, 1)
     expect sum_in(point, :high)
@@ -970,51 +972,58 @@ test "choices are compared once rounded, and the full factor and the uploaded di
 test "a combination may have two factors and both directions for each of 200 loads" {
   with_bridge((ann, cy) => {
     load = `{"load": "L#", "factor": 1.35, "min_factor": 1, "reversible": true}`
-    loads = List.filled_by(200, at => load.replace("#", "{at}")).join(",")
-    _ = revise(ann, uls(loads), ample, [moments(List.filled_by(200, at => "L{at},1").join(" "))])
+    loads = List.filled_by(200, at => load.replace("#", "{at}"))
+    _ = revise(ann, combinations(loads), ample, [
+      moments(List.filled_by(200, at => "L{at},1").join(" ")),
+    ])
     expect columns(moment_in(cy, 1), "combinations", ["high", "low"]) == "270.000 -270.000"
   })
 }
 
-const road_loads: Str = `
-  {"load": "weight", "factor": 1.35, "min_factor": 1},
-  {"load": "tandem", "factor": 1.0125, "optional": true, "leading_factor": 1.35, "action": "traffic"},
-  {"load": "lane", "factor": 0.54, "optional": true, "leading_factor": 1.35, "action": "traffic"},
-  {"load": "wind", "factor": 0.9, "optional": true, "leading_factor": 1.5, "reversible": true}
-  `
+const road_loads: List<Text> = [
+  `{"load": "weight", "factor": 1.35, "min_factor": 1}`,
+  `{"load": "tandem", "factor": 1.0125, "optional": true, "leading_factor": 1.35, "action": "traffic"}`,
+  `{"load": "lane", "factor": 0.54, "optional": true, "leading_factor": 1.35, "action": "traffic"}`,
+  `{"load": "wind", "factor": 0.9, "optional": true, "leading_factor": 1.5, "reversible": true}`,
+]
 
 test "each action leads in turn, with all of its loads, under the combination's one name" {
   with_bridge((ann, cy) => {
     rows = moments("weight,100 tandem,80 lane,50 wind,-100")
-    _ = revise(ann, uls(road_loads), ample, [rows])
+    _ = revise(ann, combinations(road_loads), ample, [rows])
     _ = revise(ann, cy.get("/bridges/1/combinations/1").body, ample, [rows])
-    for point in [moment_in(cy, 1), moment_in(cy, 1, "0?combination=ULS"), moment_in(cy, 2)] {
+    for point in [moment_in(cy, 1), moment_in(cy, 1, "0?combination=U"), moment_in(cy, 2)] {
       expect sum_in(point, :high)
         == "400.500 = weight 1.3500 135.000, tandem 1.3500 108.000, lane 1.3500 67.500, wind -0.9000 90.000"
       expect sum_in(point, :low) == "-50.000 = weight 1.0000 100.000, wind 1.5000 -150.000"
       expect point.text_at("high.leading") == "traffic" and point.text_at("low.leading") == "wind"
-      expect columns(point, "combinations", ["combination", "high", "low"]) == "ULS 400.500 -50.000"
+      expect columns(point, "combinations", ["combination", "high", "low"]) == "U 400.500 -50.000"
     }
 
     summary = cy.get("/bridges/1/revisions/1")
     expect columns(summary, "members.0.effects", [
       "range.high.combination", "range.low.combination",
-    ]) == "ULS ULS"
+    ]) == "U U"
     expect member_changes(cy, 2) == "1 unchanged"
   })
 }
 
 test "a leading load is still optional and exclusive, and the first action leads a tie" {
   with_bridge((ann, cy) => {
-    loads = `
-      {"load": "wind", "factor": 0.5, "optional": true, "leading_factor": 1.5},
-      {"load": "heat", "factor": 1, "optional": true},
-      {"load": "crowd", "factor": 1, "optional": true, "leading_factor": 1.5},
-      {"load": "snow", "factor": 0, "optional": true, "leading_factor": 1.5}
-      `
+    loads: List<Text> = [
+      `{"load": "wind", "factor": 0.5, "optional": true, "leading_factor": 1.5}`,
+      `{"load": "heat", "factor": 1, "optional": true}`,
+      `{"load": "crowd", "factor": 1, "optional": true, "leading_factor": 1.5}`,
+      `{"load": "snow", "factor": 0, "optional": true, "leading_factor": 1.5}`,
+    ]
     given = "wind,100 heat,140 crowd,60 snow,4"
     rows = "{moments(given)}\n{moments(given.replace("60", "10"), 5)}"
-    _ = revise(ann, uls(loads, `["wind", "heat"]`), "{ample}\nG1,5,moment,1000,1000", [rows])
+    _ = revise(
+      ann,
+      combinations(loads, exclusive: `["wind", "heat"]`),
+      "{ample}\nG1,5,moment,1000,1000",
+      [rows],
+    )
     (first, second) = (moment_in(cy, 1), moment_in(cy, 1, "5"))
     expect sum_in(first, :high) == "230.000 = heat 1.0000 140.000, crowd 1.5000 90.000"
     expect first.text_at("high.leading") == "crowd"
@@ -1030,7 +1039,7 @@ test "a leading load is still optional and exclusive, and the first action leads
 
 test "a combination counts toward the limit once for each action" {
   with_bridge((ann, _) => {
-    most = List.filled_by(250, at => "\{\"name\":\"C{at}\",\"loads\":[{road_loads}]}").join(",")
+    most = List.filled_by(250, at => combination("C{at}", road_loads)).join(",")
     expect upload_combinations(ann, "\{\"combinations\":[{most}]}").status() == 201
 
     reply = upload_combinations(ann, weight_alone.replace("]}]", "]},{most}]"))
@@ -1041,7 +1050,7 @@ test "a combination counts toward the limit once for each action" {
 
 // Uploads one load, whose factor is 1, with these fields too.
 fn post_load(analyst: TestClient, fields: Str) -> Reply {
-  upload_combinations(analyst, uls("\{\"load\":\"deck\",\"factor\":1,{fields}}"))
+  upload_combinations(analyst, combinations(["\{\"load\":\"deck\",\"factor\":1,{fields}}"]))
 }
 
 test "a load's choices are refused unless they fit together, with the field that's at fault" {
@@ -1190,13 +1199,13 @@ fn road_result(analyst: TestClient, number: Int, written: Str) -> Text {
 test "a mistyped or forgotten action doesn't pass a failing member" {
   with_bridge((ann, _) => {
     for slip in ["Traffic", "trafic", ""] {
-      reply = upload_combinations(ann, road([tandem("traffic"), lane(slip)]))
+      reply = upload_combinations(ann, combinations([tandem("traffic"), lane(slip)]))
       expect reply.status() == 400 and reply.text_at("field") == "combinations[0].loads[0].action"
       expect reply.text_at("error").contains("correct it or leave it out")
     }
 
     expect ann.get("/bridges/1/uploads").int_at("items.size") == 0
-    expect road_result(ann, 1, road([tandem("traffic"), lane("traffic")]))
+    expect road_result(ann, 1, combinations([tandem("traffic"), lane("traffic")]))
       == "G1 failing 1.097 175.500 traffic"
   })
 }
@@ -1204,22 +1213,22 @@ test "a mistyped or forgotten action doesn't pass a failing member" {
 test "an action is its load's own name, or another load's action in any combination" {
   with_bridge((ann, _) => {
     (good, alone) = ([tandem("traffic"), lane("traffic")], [tandem("traffic")])
-    expect refused_field(ann, road(good, [tandem("traffic"), lane("Traffic")]))
+    expect refused_field(ann, combinations(good, [tandem("traffic"), lane("Traffic")]))
       == "combinations[1].loads[1].action"
-    expect refused_field(ann, road(alone, alone)) == "combinations[0].loads[0].action"
-    for written in [road(good, alone), road(alone, [lane("traffic")])] {
+    expect refused_field(ann, combinations(alone, alone)) == "combinations[0].loads[0].action"
+    for written in [combinations(good, alone), combinations(alone, [lane("traffic")])] {
       expect upload_combinations(ann, written).status() == 201
     }
 
-    expect road_result(ann, 1, road([tandem(""), lane("tandem")]))
+    expect road_result(ann, 1, combinations([tandem(""), lane("tandem")]))
       == "G1 failing 1.097 175.500 tandem"
-    expect road_result(ann, 2, road([tandem("tandem"), lane("")]))
+    expect road_result(ann, 2, combinations([tandem("tandem"), lane("")]))
       == "G1 passing 0.929 148.500 lane"
 
     // Here tandem has another action, or none at all.
-    expect refused_field(ann, road([tandem("lane"), lane("tandem")]))
+    expect refused_field(ann, combinations([tandem("lane"), lane("tandem")]))
       == "combinations[0].loads[0].action"
-    expect refused_field(ann, road([`{"load":"tandem","factor":1}`, lane("tandem")]))
+    expect refused_field(ann, combinations([`{"load":"tandem","factor":1}`, lane("tandem")]))
       == "combinations[0].loads[1].action"
   })
 }
@@ -1227,12 +1236,13 @@ test "an action is its load's own name, or another load's action in any combinat
 test "every other refusal comes before that of a lone action" {
   with_bridge((ann, cy) => {
     lone = [tandem("traffic")]
-    expect upload_combinations(cy, road(lone)).status() == 403
-    expect ann.post("/bridges/2/combinations", road(lone)).status() == 404
-    expect refused_field(ann, road(lone, [lane("road\u{200b}")]))
+    expect upload_combinations(cy, combinations(lone)).status() == 403
+    expect ann.post("/bridges/2/combinations", combinations(lone)).status() == 404
+    expect refused_field(ann, combinations(lone, [lane("road\u{200b}")]))
       == "combinations[1].loads[0].action"
-    expect refused_field(ann, road(lone, [lane(""), lane("")])) == "combinations[1].loads[1]"
-    expect refused_field(ann, road(lone).replace("[]", `[["tandem"]]`)) == "exclusive[0]"
+    expect refused_field(ann, combinations(lone, [lane(""), lane("")]))
+      == "combinations[1].loads[1]"
+    expect refused_field(ann, combinations(lone, exclusive: `["tandem"]`)) == "exclusive[0]"
   })
 }
 
@@ -1245,7 +1255,8 @@ test "no upload is taken with a slip in any one of its actions" (drawn: [DrawnAc
       var actions = drawn.map(action => Text(if action == :left_out { "" } else { action.name }))
       actions[mistyped] = drawn[mistyped].name.upper_ascii()
       u = [tandem(actions[0]), lane(actions[1]), leading_load("crowd", "1", actions[2])]
-      expect refused_field(ann, road(u, [lane(actions[3]), tandem(actions[4])])).ends_with("action")
+      expect refused_field(ann, combinations(u, [lane(actions[3]), tandem(actions[4])]))
+        .ends_with("action")
     }
   })
 }
@@ -1274,10 +1285,10 @@ fn revise_three_members(analyst: TestClient, more: [Str] = []) {
     if words.get(4) is some(traffic) { force_rows.add("{place},traffic,{traffic}\n") }
   }
 
-  written = uls(`
-    {"load": "weight", "factor": 1.35, "min_factor": 1},
-    {"load": "traffic", "factor": 1.5, "optional": true}
-    `)
+  written = combinations([
+    `{"load": "weight", "factor": 1.35, "min_factor": 1}`,
+    `{"load": "traffic", "factor": 1.5, "optional": true}`,
+  ])
   _ = revise(analyst, written, capacity_rows, [force_rows])
 }
 
@@ -1295,8 +1306,8 @@ test "the summary ranks the members by one effect, if it's asked to" {
       == "1 high 168.000, 2 low -99.000"
     expect shear.json_at("members.1.governing.worst.position") == "20.000"
     expect shear.json_at("members.1.effects")
-      == `[{"effect":"shear","range":{"high":{"force":84.000,"position":0.000,"combination":"ULS"},`
-        + `"low":{"force":-99.000,"position":20.000,"combination":"ULS"}}}]`
+      == `[{"effect":"shear","range":{"high":{"force":84.000,"position":0.000,"combination":"U"},`
+        + `"low":{"force":-99.000,"position":20.000,"combination":"U"}}}]`
 
     expect ranking(by_effect(cy, 1, "moment")) == "G1 passing 0.900, G2 passing 0.420"
     pier_alone = by_effect(cy, 1, "N%2Fz")
@@ -1328,7 +1339,7 @@ test "ties in an effect go to the first name and the first point" {
     expect ranking(shear) == "G0 passing 0.840, G2 passing 0.840, G1 passing 0.495"
     expect shear.text_at("members.0.governing.extreme") == "high"
     expect shear.json_at("members.0.governing.worst")
-      == `{"force":168.000,"position":0.000,"combination":"ULS"}`
+      == `{"force":168.000,"position":0.000,"combination":"U"}`
   })
 }
 
@@ -1455,7 +1466,8 @@ test "what a new upload couldn't have keeps its figures and its signature, and c
       and ranking(signed) == "\u{fe0f}G passing 0.929"
     expect sum_in(ann.get("/bridges/1/revisions/2/members/%EF%B8%8FG/M/0"), :high)
       == "148.500 = tandem 1.0125 81.000, lane 1.3500 67.500"
-    expect ann.get("/bridges/1/combinations/4").body == road([tandem("traffic"), lane("Traffic")])
+    expect ann.get("/bridges/1/combinations/4").body
+      == combinations([tandem("traffic"), lane("Traffic")])
 
     expect post_revision(ann, 4, 5, [6]).int_at("number") == 4
     expect ann.get("/bridges/1/comparison?before=2&after=4").json_at("members")
@@ -1504,7 +1516,7 @@ test "writes that arrive together are all saved, and none is thrown away and don
 test "the database refuses to change or remove what was signed" {
   with_bridge((ann, cy) => {
     _ = revise(ann)
-    _ = sign(cy, 1)
+    _ = sign(cy, 1, comment: "The pier needs tying down.")
     expect refusal("update bridge set units = 'N, mm'").contains("bridge_never_changes")
     expect refusal("update upload set uploaded_by = 3").contains("upload_never_changes")
     expect refusal("update combination_set set written = '[]'")
@@ -1945,7 +1957,9 @@ fn facts_of(client: TestClient, number: Int, member: Str, inputs: Inputs) -> Lis
   var shown = List<Text>()
   listed = client.get("/bridges/1/revisions/{number}/members/{member}")
   for at in 0..(if listed.status() == 404 { 0 } else { listed.int_at("points.size") }) {
-    shown.push("{spot_at(listed, "points.{at}")}: {listed.json_at("points.{at}")}")
+    shown.push(
+      "{fields_at(listed, "points.{at}", ["effect", "position"])}: {listed.json_at("points.{at}")}"
+    )
   }
 
   limits = inputs.capacities.map(each => each.row).filter(row => row.member == member)
@@ -1955,10 +1969,6 @@ fn facts_of(client: TestClient, number: Int, member: Str, inputs: Inputs) -> Lis
     loads.map(row => "{row.effect} {row.position}: {row.load} {row.force}"),
     shown,
   ]
-}
-
-fn spot_at(reply: Reply, path: Str) -> Text {
-  "{reply.text_at("{path}.effect")} {reply.json_at("{path}.position")}"
 }
 
 // Returns `changed` as JSON, for the facts that start with the prefix.
@@ -1974,16 +1984,9 @@ fn model_changed(before: [List<Text>], after: [List<Text>], prefix: Str) -> Text
   json.encode(named)
 }
 
-// Returns each entry's `changed`, under the key that's read from its `after` or else its `before`.
-fn served_changed(reply: Reply, list: Str, key_at: fn(Str) -> Text) -> Map<Text, Text> {
-  var served = Map<Text, Text>()
-  for at in 0..reply.int_at("{list}.changes.size") {
-    entry = "{list}.changes.{at}"
-    side = if reply.json_at("{entry}.after") == "null" { "before" } else { "after" }
-    served.put(key_at("{entry}.{side}"), reply.json_at("{entry}.changed"))
-  }
-
-  served
+// Returns each entry's `changed`, under its key.
+fn by_key(entries: [Entry]) -> Map<Text, Text> {
+  Map.of(entries, entry => (entry.key, entry.changed))
 }
 
 test "both comparisons list just what differs, and agree with each other" (
@@ -2003,7 +2006,7 @@ test "both comparisons list just what differs, and agree with each other" (
     _ = before.revise(ann)
     _ = after.revise(ann, written)
     whole = cy.get("/bridges/1/comparison?before=1&after=2")
-    listed = served_changed(whole, "members", path => whole.text_at("{path}.name"))
+    listed = by_key(entries_in(whole, "members", ["name"]))
     var unchanged = 0
     for member in ["G1", "g1"] {
       (was, now) = (facts_of(cy, 1, member, before.inputs), facts_of(cy, 2, member, after.inputs))
@@ -2014,7 +2017,7 @@ test "both comparisons list just what differs, and agree with each other" (
       var expected = Map.of(spots, spot => (spot, model_changed(was, now, "{spot}:")))
       expected.retain((_, changed) => changed != "[]")
       own = cy.get("/bridges/1/comparison/{member}?before=1&after=2")
-      expect served_changed(own, "points", path => spot_at(own, path)) == expected
+      expect by_key(entries_in(own, "points", ["effect", "position"])) == expected
       expect own.int_at("points.unchanged") == spots.size - expected.size
       expect listed.has(member) == (own.int_at("points.changes.size") > 0)
       if not listed.has(member) { unchanged += 1 }

@@ -1,6 +1,6 @@
 // What the scenes in this folder share. A scene runs the real server beside its own database, on a
 // simulated network and clock. A helper that only one subject needs is in that subject's file.
-import json
+import json { Json }
 import sql
 import server/db { Schema }
 import server/scenarios { Reply, TestClient, as_user }
@@ -103,18 +103,17 @@ pub fn moments(given: Str, position: Int = 0) -> Text {
   given.words().map(force => "G1,{position},moment,{force}").join("\n")
 }
 
-// One combination, ULS, with these loads and exclusive groups.
-pub fn uls(loads: Str, exclusive: Str = "") -> Text {
-  "\{\"exclusive\":[{exclusive}],\"combinations\":[\{\"name\":\"ULS\",\"loads\":[{loads}]}]}"
+// An upload of the combination U, and of V too if it's given any loads. Each load is in JSON.
+pub fn combinations(u: [Text], v: [Text] = [], exclusive: Str = "") -> Text {
+  second = if v.is_empty() { "" } else { ",{combination("V", v)}" }
+  "\{\"combinations\":[{combination("U", u)}{second}],\"exclusive\":[{exclusive}]}"
 }
 
-// The combination U, and V too if it has any loads.
-pub fn road(u: [Text], v: [Text] = []) -> Text {
-  second = if v.is_empty() { "" } else { ",\{\"name\":\"V\",\"loads\":[{v.join(",")}]}" }
-  "\{\"combinations\":[\{\"name\":\"U\",\"loads\":[{u.join(",")}]}{second}],\"exclusive\":[]}"
+pub fn combination(name: Str, loads: [Text]) -> Text {
+  "\{\"name\":{json.quote(name)},\"loads\":[{loads.join(",")}]}"
 }
 
-// Each of these is a load of the combination U, and leaves its action out if that's empty.
+// Each of these is a load that can lead, and leaves its action out if that's empty.
 pub fn tandem(action: Str) -> Text { leading_load("tandem", "1.0125", action) }
 
 pub fn lane(action: Str) -> Text { leading_load("lane", "0.5400", action) }
@@ -179,13 +178,17 @@ pub fn leave_out_crowd_and_traffic(
   _ = revise(analyst, weight_alone.replace("1", "1.25"), capacity_rows, [rows])
 }
 
-pub fn sign(client: TestClient, number: Int) -> Reply {
-  client.post("/bridges/1/revisions/{number}/sign-off", `{"comment":"The pier needs tying down."}`)
-}
+data SignOffBody is Json { accept_unused_loads: List<Text>?, comment: Text? }
 
-pub fn accept(checker: TestClient, number: Int, loads: List<Text>) -> Reply {
-  body = json.object().put("accept_unused_loads", loads).finish()
-  checker.post("/bridges/1/revisions/{number}/sign-off", body)
+// A field that's none is left out of the request.
+pub fn sign(
+  client: TestClient,
+  number: Int,
+  accepting: List<Text>? = none,
+  comment: Text? = none,
+) -> Reply {
+  body = json.encode(SignOffBody { accept_unused_loads: accepting, comment })
+  client.post("/bridges/1/revisions/{number}/sign-off", body)
 }
 
 // ## Reads, and what their replies show
@@ -198,14 +201,16 @@ pub fn moment_in(client: TestClient, number: Int, rest: Str = "0") -> Reply {
   client.get("/bridges/1/revisions/{number}/members/G1/moment/{rest}")
 }
 
-// These fields of each item in a list.
+// These fields of one object in a reply, without their quotes.
+pub fn fields_at(reply: Reply, path: Str, fields: [Str]) -> Text {
+  fields.map(field => reply.json_at("{path}.{field}")).join(" ").replace(`"`, "")
+}
+
+// The same for each item in a list.
 pub fn columns(reply: Reply, list: Str, fields: [Str]) -> Text {
   List
-    .filled_by(reply.int_at("{list}.size"), at => {
-      fields.map(field => reply.json_at("{list}.{at}.{field}")).join(" ")
-    })
+    .filled_by(reply.int_at("{list}.size"), at => fields_at(reply, "{list}.{at}", fields))
     .join(", ")
-    .replace(`"`, "")
 }
 
 // Each member's name, status and share, in order.
@@ -229,21 +234,27 @@ pub fn member_changes(client: TestClient, number: Int) -> Text {
   changes_in(client.get("/bridges/1/comparison?before=1&after={number}"), "members", "name")
 }
 
-// Each entry as its name or position, `changed` and `share_change`, and then the count of the rest.
-pub fn changes_in(reply: Reply, list: Str, key: Str) -> Text {
-  var entries = List<Text>()
-  for at in 0..reply.int_at("{list}.changes.size") {
+// One entry of a comparison. `changed` and `share_change` are in JSON.
+pub data Entry { key: Text, changed: Text, share_change: Text }
+
+// An entry's key is these fields of its `after`, or else of its `before`.
+pub fn entries_in(reply: Reply, list: Str, key_fields: [Str]) -> List<Entry> {
+  List.filled_by(reply.int_at("{list}.changes.size"), at => {
     entry = "{list}.changes.{at}"
     side = if reply.json_at("{entry}.after") == "null" { "before" } else { "after" }
-    entries.push(
-      ["{side}.{key}", "changed", "share_change"]
-        .map(field => reply.json_at("{entry}.{field}"))
-        .join(" ")
-    )
-  }
+    Entry {
+      key: fields_at(reply, "{entry}.{side}", key_fields),
+      changed: reply.json_at("{entry}.changed"),
+      share_change: reply.json_at("{entry}.share_change"),
+    }
+  })
+}
 
-  entries.push("{reply.int_at("{list}.unchanged")} unchanged")
-  entries.join("; ").replace(`"`, "")
+// A comparison's entries in one line, and then the count of the rest.
+pub fn changes_in(reply: Reply, list: Str, key_field: Str) -> Text {
+  entries = entries_in(reply, list, [key_field])
+    .map(entry => "{entry.key} {entry.changed.replace(`"`, "")} {entry.share_change}; ")
+  "{entries.join("")}{reply.int_at("{list}.unchanged")} unchanged"
 }
 
 pub fn refuses_line(reply: Reply, line: Int) -> Bool {
