@@ -27,8 +27,9 @@ import ./scenes/helpers {
   combinations, copy_revision, entries_in, example_capacities, example_combinations, example_forces,
   expect_null_range, expect_whole_revision, fields_at, forces_where, hire, lane, leading_load,
   leave_out_crowd_and_traffic, member_changes, moment_in, moments, pier, post_revision, ranking,
-  refusal, refuses_line, revise, sign, sum_in, tandem, upload_capacities, upload_combinations,
-  upload_file, upload_forces, weight_alone, with_bridge, with_database, with_server, with_token,
+  refusal, refuses_line, revise, run_sql, sign, sum_in, tandem, upload_capacities,
+  upload_combinations, upload_file, upload_forces, weight_alone, with_bridge, with_database,
+  with_server, with_token,
 }
 
 with scenarios
@@ -559,12 +560,11 @@ fn is_read<T>(attempt: fn() -> T fails error.Error) -> Bool {
 test "a saved name that a new upload couldn't have is still read" {
   with_bridge((ann, cy) => {
     _ = revise(ann)
-    expect refusal("""
+    run_sql("""
       with added as (
         insert into upload (bridge_id, kind, size, uploaded_by) values (1, 'forces', 1, 2) returning id)
       insert into force select id, 2, 'G1' || chr(160), 0, 'shear', 'weight', 1 from added
       """)
-      == "saved"
     expect post_revision(ann, 1, 2, [3, 4]).int_at("number") == 2
     expect cy.get("/bridges/1/revisions/2/members/G1%C2%A0/shear/0").int_at("forces.size") == 1
   })
@@ -851,36 +851,52 @@ test "of checkers who sign at once, the one who signs has named the unused loads
   })
 }
 
-test "a signature from before unused loads had to be accepted stands" {
-  earlier = database.Migrations.steps[..33]  // up to add_accepted_unused_loads
-  inserts: [Sql; 4] = [
-    "insert into account (name, role, token_hash) values ('ann', 'analyst', null), ('cy', 'checker', sha256('cy'))",
-    "insert into bridge (name, units) values ('Mill Road', 'kN, m')",
-    `
-      with uploads as (
-          insert into upload (bridge_id, kind, size, uploaded_by)
-          values (1, 'combinations', 1, 2), (1, 'capacities', 1, 2), (1, 'forces', 2, 2)),
-        written as (
-          insert into combination_set values (1,
-            '{"combinations": [{"name": "Dead", "loads": [{"load": "weight", "factor": 1}]}]}')),
-        limits as (insert into capacity values (2, 2, 'G1', 0, 'moment', 100, 100)),
-        forces as (
-          insert into force
-          values (3, 2, 'G1', 0, 'moment', 'weight', 1), (3, 3, 'G1', 0, 'moment', 'crowd', 7)),
-        made as (insert into revision values (1, 1, '', 1, 2, array[3], array['crowd'], 0, 0, 1, 0, 2))
-      insert into member_result values (1, 1, 'G1', 1,
-        '{"name": "G1", "status": "passing", "points": 1, "incomplete_points": 0,
-          "governing": {"share": 0.010, "capacity": 100.000, "effect": "moment", "extreme": "high",
-            "worst": {"force": 1.000, "position": 0.000, "combination": "Dead"}},
-          "effects": [{"effect": "moment", "range": {
-            "high": {"force": 1.000, "position": 0.000, "combination": "Dead"},
-            "low": {"force": 1.000, "position": 0.000, "combination": "Dead"}}}]}')
-      `,
-    "insert into sign_off values (1, 1, 3, '')",
-  ]
+const mill_road: Sql = "insert into bridge (name, units) values ('Mill Road', 'kN, m')"
 
-  with_database(earlier, inserts, () => {
-    cy = with_token("cy", "cy")
+// The server starts on what an older build left: an analyst and a checker, whom the scene gets, a
+// bridge, its uploads and revisions, and a signature.
+fn with_older_data(
+  revisions: Sql,
+  signature: Sql,
+  bridge: Sql = mill_road,
+  migrations: [db.Step] = database.Migrations.steps,
+  scene: fn(TestClient, TestClient),
+) {
+  accounts: Sql = `
+    insert into account (name, role, token_hash)
+    values ('ann', 'analyst', sha256('ann')), ('cy', 'checker', sha256('cy'))
+    `
+  with_database(migrations, [accounts, bridge, revisions, signature], () => {
+    scene(with_token("ann", "ann"), with_token("cy", "cy"))
+  })
+}
+
+// Revision 1 has a force for a crowd, which is in no combination.
+const earlier_unused_load: Sql = `
+  with uploads as (
+      insert into upload (bridge_id, kind, size, uploaded_by)
+      values (1, 'combinations', 1, 2), (1, 'capacities', 1, 2), (1, 'forces', 2, 2)),
+    written as (
+      insert into combination_set values (1,
+        '{"combinations": [{"name": "Dead", "loads": [{"load": "weight", "factor": 1}]}]}')),
+    limits as (insert into capacity values (2, 2, 'G1', 0, 'moment', 100, 100)),
+    forces as (
+      insert into force
+      values (3, 2, 'G1', 0, 'moment', 'weight', 1), (3, 3, 'G1', 0, 'moment', 'crowd', 7)),
+    made as (insert into revision values (1, 1, '', 1, 2, array[3], array['crowd'], 0, 0, 1, 0, 2))
+  insert into member_result values (1, 1, 'G1', 1,
+    '{"name": "G1", "status": "passing", "points": 1, "incomplete_points": 0,
+      "governing": {"share": 0.010, "capacity": 100.000, "effect": "moment", "extreme": "high",
+        "worst": {"force": 1.000, "position": 0.000, "combination": "Dead"}},
+      "effects": [{"effect": "moment", "range": {
+        "high": {"force": 1.000, "position": 0.000, "combination": "Dead"},
+        "low": {"force": 1.000, "position": 0.000, "combination": "Dead"}}}]}')
+  `
+
+test "a signature from before unused loads had to be accepted stands" {
+  migrations = database.Migrations.steps[..33]  // up to add_accepted_unused_loads
+  signature: Sql = "insert into sign_off values (1, 1, 3, '')"
+  with_older_data(earlier_unused_load, signature, migrations: migrations, (ann, cy) => {
     summary = cy.get("/bridges/1/revisions/1")
     expect summary.json_at("unused_loads") == `["crowd"]`
     expect summary.text_at("sign_off.checker") == "cy"
@@ -888,7 +904,7 @@ test "a signature from before unused loads had to be accepted stands" {
     expect sign(cy, 1, ["crowd"]).text_at("code") == "already_signed"
 
     // And its revision can be compared with a new one.
-    _ = revise(hire("bo", :analyst), weight_alone, "G1,0,moment,100,100", ["G1,0,moment,weight,1"])
+    _ = revise(ann, weight_alone, "G1,0,moment,100,100", ["G1,0,moment,weight,1"])
     expect member_changes(cy, 2) == "G1 [forces] 0.000; 0 unchanged"
   })
 }
@@ -1151,14 +1167,8 @@ const earlier_example: Sql = `
 
 // That example is there and signed, and the scene gets an analyst.
 fn with_earlier_example(scene: fn(TestClient)) {
-  inserts: [Sql; 4] = [
-    "insert into account (name, role, token_hash) values ('ann', 'analyst', sha256('ann')), ('cy', 'checker', null)",
-    "insert into bridge (name, units) values ('Mill Road', 'kN, m')",
-    earlier_example,
-    "insert into sign_off values (1, 1, 3, '', now(), array[]::text[])",
-  ]
-
-  with_database(database.Migrations.steps, inserts, () => { scene(with_token("ann", "ann")) })
+  signature: Sql = "insert into sign_off values (1, 1, 3, '', now(), array[]::text[])"
+  with_older_data(earlier_example, signature, (ann, _) => scene(ann))
 }
 
 test "a revision that was signed before combinations had choices reads as it did" {
@@ -1449,15 +1459,9 @@ const earlier_slips: Sql = `
   `
 
 test "what a new upload couldn't have keeps its figures and its signature, and can be used again" {
-  inserts: [Sql; 4] = [
-    "insert into account (name, role, token_hash) values ('ann', 'analyst', sha256('ann')), ('cy', 'checker', null)",
-    "insert into bridge (name, units) values ('Mill Road' || chr(1), 'kN, m')",
-    earlier_slips,
-    "insert into sign_off values (1, 2, 3, '', now(), array[]::text[])",
-  ]
-
-  with_database(database.Migrations.steps, inserts, () => {
-    ann = with_token("ann", "ann")
+  bridge: Sql = "insert into bridge (name, units) values ('Mill Road' || chr(1), 'kN, m')"
+  signature: Sql = "insert into sign_off values (1, 2, 3, '', now(), array[]::text[])"
+  with_older_data(earlier_slips, signature, bridge, (ann, _) => {
     expect_null_range(ann)
 
     signed = ann.get("/bridges/1/revisions/2")
@@ -1500,7 +1504,7 @@ test "writes that arrive together are all saved, and none is thrown away and don
     for _ in 1..writes.size { _ = post_revision(ann, 1, 2, [3]) }
 
     // Postgres does this by itself in time, and then scans a small table in place of its index.
-    expect refusal("analyze") == "saved"
+    run_sql("analyze")
 
     statuses = tasks.map_index(writes.size, at => writes[at].send(at + 1, ann, cy).status())
     expect statuses.all(status => status == 201)
@@ -1562,29 +1566,29 @@ test "the database refuses to add to an old upload or revision" {
 }
 
 // Adds an upload of this kind and size, with one force and perhaps a capacity.
-fn upload_rows(kind: Str, size: Int, has_capacity: Bool = false) -> Text {
-  refusal("""
+fn add_upload(kind: Str, size: Int, has_capacity: Bool = false) -> sql.Statement {
+  """
     with added as (
         insert into upload (bridge_id, kind, size, uploaded_by) values (1, {kind}, {size}, 2) returning id),
       limits as (insert into capacity select id, 2, 'G1', 0, 'shear', 1, 1 from added where {has_capacity})
     insert into force select id, 2, 'G1', 0, 'shear', 'weight', 1 from added
-    """)
+    """
 }
 
 test "the database refuses an upload that doesn't have just the rows that it says" {
   with_bridge((_, _) => {
     for (kind, size) in [("forces", 0), ("forces", 2), ("capacities", 1)] {
-      expect upload_rows(kind, size).contains("upload_has_its_rows")
+      expect refusal(add_upload(kind, size)).contains("upload_has_its_rows")
     }
 
-    expect upload_rows("forces", 1, has_capacity: true).contains("upload_has_its_rows")
+    expect refusal(add_upload("forces", 1, has_capacity: true)).contains("upload_has_its_rows")
     expect refusal(
       "insert into upload (bridge_id, kind, size, uploaded_by) values (1, 'capacities', 1, 2)"
     ).contains("upload_has_its_rows")
     expect refusal(
       "insert into upload (bridge_id, kind, size, uploaded_by) values (1, 'combinations', 1, 2)"
     ).contains("upload_has_its_combinations")
-    expect upload_rows("forces", 1) == "saved"
+    run_sql(add_upload("forces", 1))
   })
 }
 
@@ -1596,7 +1600,7 @@ test "the database refuses a revision whose counts aren't its members', or that 
       == 4
     sources = Sources { combinations: 1, capacities: 2, forces: [3] }
     for counts in [[1, 1, 0, 0], [1, 0, 1, 1], [0, 1, 1, 1], [2, 0, 0, 1], [1, 1, 1, 1]] {
-      expect copy_revision(counts, sources).contains("revision_counts_its_members")
+      expect refusal(copy_revision(counts, sources)).contains("revision_counts_its_members")
     }
 
     // Upload 5 doesn't exist yet, so it would join the revision later.
@@ -1608,10 +1612,10 @@ test "the database refuses a revision whose counts aren't its members', or that 
       Sources { ..sources, capacities: 3 },
       Sources { ..sources, combinations: 2 },
     ] {
-      expect copy_revision([1, 1, 0, 1], wrong).contains("revision_names_its_uploads")
+      expect refusal(copy_revision([1, 1, 0, 1], wrong)).contains("revision_names_its_uploads")
     }
 
-    expect copy_revision([1, 1, 0, 1], sources) == "saved"
+    run_sql(copy_revision([1, 1, 0, 1], sources))
   })
 }
 
@@ -1623,7 +1627,7 @@ test "the database refuses a sign-off by the author, or of missing results" {
       .contains("sign_off_is_independent_and_complete")
     expect refusal("insert into sign_off values (1, 2, 3, '')")
       .contains("sign_off_is_independent_and_complete")
-    expect refusal("insert into sign_off values (1, 1, 3, '')") == "saved"
+    run_sql("insert into sign_off values (1, 1, 3, '')")
   })
 }
 
@@ -1638,8 +1642,7 @@ test "the database refuses a sign-off that doesn't accept just the unused loads"
         .contains("sign_off_accepts_the_unused_loads")
     }
 
-    expect refusal("insert into sign_off values (1, 1, 3, '', now(), array['crowd', 'traffic'])")
-      == "saved"
+    run_sql("insert into sign_off values (1, 1, 3, '', now(), array['crowd', 'traffic'])")
   })
 }
 
@@ -1671,26 +1674,26 @@ test "a retried revision is saved once and whole, whatever fails" {
   })
 }
 
-test "a member whose saved line differs isn't counted as unchanged, even if its uploads are" {
-  sim.allow_panics(1)  // Only a bug could cause it.
+// Revision 9 has revision 1's saved lines and revision 2's forces, which differ in the pier. The
+// scene gets a checker.
+fn with_forged_revision(scene: fn(TestClient)) {
+  sim.allow_panics(1)  // That's how a request is refused, since only a bug could cause this.
   with_bridge((ann, cy) => {
     _ = revise(ann)
     _ = revise(ann, forces: [example_forces.replace("240", "241")])
-    expect copy_revision([1, 0, 1, 0], Sources { combinations: 1, capacities: 2, forces: [6] })
-      == "saved"
+    run_sql(copy_revision([1, 0, 1, 0], Sources { combinations: 1, capacities: 2, forces: [6] }))
+    scene(cy)
+  })
+}
+
+test "a member whose saved line differs isn't counted as unchanged, even if its uploads are" {
+  with_forged_revision(cy => {
     expect cy.get("/bridges/1/comparison?before=2&after=9").status() == 500
   })
 }
 
 test "a drill-down is refused if the uploads don't give the saved result" {
-  sim.allow_panics(1)  // That's how it's refused, since only a bug could cause it.
-  with_bridge((ann, cy) => {
-    _ = revise(ann)
-    _ = revise(ann, forces: [example_forces.replace("240", "241")])
-
-    // Revision 9 has revision 1's members, and revision 2's forces.
-    expect copy_revision([1, 0, 1, 0], Sources { combinations: 1, capacities: 2, forces: [6] })
-      == "saved"
+  with_forged_revision(cy => {
     path = "/bridges/1/revisions/9/members"
     expect cy.get("{path}/G1").status() == 200
     expect cy.get(each("{path}/Pier%201%2FA", "{path}/Pier%201%2FA/axial/0")).status() == 500
@@ -1698,12 +1701,7 @@ test "a drill-down is refused if the uploads don't give the saved result" {
 }
 
 test "an effect's summary is refused if the uploads don't give a listed member's saved result" {
-  sim.allow_panics(1)  // Only a bug could cause it.
-  with_bridge((ann, cy) => {
-    _ = revise(ann)
-    _ = revise(ann, forces: [example_forces.replace("240", "241")])
-    expect copy_revision([1, 0, 1, 0], Sources { combinations: 1, capacities: 2, forces: [6] })
-      == "saved"
+  with_forged_revision(cy => {
     expect by_effect(cy, 9, "shear").status() == 200 and by_effect(cy, 9, "axial").status() == 500
   })
 }

@@ -291,22 +291,24 @@ pub const c_capacities: Str = "C,0,moment,100,100\nC,0,shear,100,100"
 
 // ## The database
 
-// Returns why the statement failed, which names the rule that it broke, or "saved".
-pub fn refusal(statement: sql.Statement) -> Text {
-  with db.Pool = db.new_pool(), db.Db = test_db.of_scene() {
-    _ = db.execute(statement) catch e { return "{e.detail()}" }
-  }
-
-  "saved"
+// Runs a statement behind the server's back. It fails, and so does the test, if that's refused.
+pub fn run_sql(statement: sql.Statement) {
+  with db.Pool = db.new_pool(), db.Db = test_db.of_scene() { _ = db.execute(statement) }
 }
 
-// Copies revision 1 and its members, with these counts and these uploads.
-pub fn copy_revision(counts: [Int; 4], sources: Sources) -> Text {
-  refusal("""
+// Returns why the statement was refused, which names the rule that it broke.
+pub fn refusal(statement: sql.Statement) -> Text {
+  run_sql(statement) catch e { return "{e.detail()}" }
+  "it wasn't refused"
+}
+
+// Adds a revision 9 that has revision 1's members, with these counts and these uploads.
+pub fn copy_revision(counts: [Int; 4], sources: Sources) -> sql.Statement {
+  """
     with members as (
       insert into member_result select 1, 9, name, rank, result from member_result where revision = 1)
     insert into revision values (
       1, 9, '', {sources.combinations}, {sources.capacities}, {sources.forces}::bigint[], array[]::text[],
       {counts[0]}, {counts[1]}, {counts[2]}, {counts[3]}, 2)
-    """)
+    """
 }
