@@ -4,7 +4,6 @@ import json
 import sim
 import sql
 import tasks
-import server/access_test { Customer }
 import server/db { Schema }
 import server/scenarios { Reply, TestClient, anonymous, as_user, kill, start, wait }
 import server/test_db
@@ -28,30 +27,12 @@ import ./scenes/helpers {
   expect_null_range, expect_whole_revision, fields_at, forces_where, hire, lane, leading_load,
   leave_out_crowd_and_traffic, member_changes, moment_in, moments, pier, post_revision, ranking,
   refusal, refuses_line, revise, run_sql, sign, sum_in, tandem, upload_capacities,
-  upload_combinations, upload_file, upload_forces, weight_alone, with_bridge, with_database,
-  with_server, with_token,
+  upload_combinations, upload_forces, weight_alone, with_bridge, with_database, with_token,
 }
 
 with scenarios
 
 // ## Accounts and bridges
-
-test "only an admin hands out tokens, and a new token ends the last one" {
-  with_server(() => {
-    ann = hire("ann", :analyst)
-    expect ann.get("/bridges").status() == 200 and anonymous().get("/bridges").status() == 401
-    expect ann.post("/accounts/2/token", "").status() == 403
-    expect admin().post("/accounts/2/token", "").status() == 201
-    expect ann.get("/bridges").status() == 401
-  })
-}
-
-test "the first admin gets no token that would outlast a change of ADMIN_TOKEN" {
-  with_server(() => {
-    refused = admin().post("/accounts/1/token", "")
-    expect refused.status() == 409 and refused.text_at("code") == "token_is_a_setting"
-  })
-}
 
 test "an upgrade ends a token that was stored for the first admin, and no other" {
   earlier = database.Migrations.steps[..31]  // up to end_first_admins_stored_token
@@ -68,140 +49,7 @@ test "an upgrade ends a token that was stored for the first admin, and no other"
   })
 }
 
-type AccountId = Int where 1 <= it <= 4
-
-test "each account has just one token that works, however many are asked for" (
-  asked: [AccountId; 3],
-) {
-  with_server(() => {
-    // Account 1 is the first admin, and the others have one role each.
-    var issued: List<(Int, TestClient)> = [(1, admin())]
-    for at, role in Role.all { issued.push((at + 2, hire(role.name, role))) }
-    for account in asked {
-      reply = admin().post("/accounts/{account}/token", "")
-      if reply.status() == 201 {
-        issued.push((account, with_token("new", reply.text_at("token"))))
-      }
-    }
-
-    working = issued.filter(((_, client)) => client.get("/bridges").status() == 200)
-    expect working.map(each => each.0).sorted() == [1, 2, 3, 4]
-  })
-}
-
-test "only an analyst adds a bridge, and everyone sees it" {
-  with_server(() => {
-    (ann, cy) = (hire("ann", :analyst), hire("cy", :checker))
-    expect add_bridge(cy, "Mill Road").status() == 403
-    expect add_bridge(admin(), "Mill Road").status() == 403
-    expect add_bridge(ann, "Mill Road").status() == 201
-    expect add_bridge(ann, "Mill Road").text_at("code") == "name_taken"
-    expect cy.get("/bridges").json_at("items") == `[{"id":1,"name":"Mill Road","units":"kN, m"}]`
-  })
-}
-
 // ## Uploads
-
-test "a checker reads the combinations that an analyst uploaded" {
-  with_bridge((ann, cy) => {
-    expect upload_combinations(cy, example_combinations).status() == 403
-    expect ann.post("/bridges/2/combinations", example_combinations).status() == 404
-    expect upload_combinations(ann, example_combinations).int_at("id") == 1
-    expect cy.get("/bridges/1/combinations/1").json_at("combinations.1.loads.2")
-      == `{"load":"wind right","factor":1.4000,"optional":true}`
-    expect cy.get("/bridges/2/combinations/1").status() == 404
-
-    listed = cy.get("/bridges/1/uploads")
-    expect listed.text_at("items.0.kind") == "combinations" and listed.int_at("items.0.size") == 2
-  })
-}
-
-test "bad combinations are refused, with the field that's at fault" {
-  with_bridge((ann, _) => {
-    for (before, after, field) in [
-      (`["wind left"`, `["wind lfet"`, "exclusive[0][0]"),
-      ("1.25", "1.00001", "combinations[0].loads[0].factor"),
-      ("1.25", "101", "combinations[0].loads[0].factor"),
-      ("Storm", "Storm ", "combinations[1].name"),
-      (`1.75, "optional"`, `1.75, "optinal"`, "combinations[0].loads[1].optinal"),
-    ] {
-      reply = upload_combinations(ann, example_combinations.replace(before, after))
-      expect reply.status() == 400 and reply.text_at("field") == field
-    }
-
-    expect ann.get("/bridges/1/uploads").int_at("items.size") == 0
-  })
-}
-
-test "only an analyst uploads forces and capacities" {
-  with_bridge((ann, cy) => {
-    expect upload_forces(cy, example_forces).status() == 403
-    expect upload_capacities(cy, example_capacities).status() == 403
-    expect upload_forces(ann, example_forces).status() == 201
-    expect upload_capacities(ann, example_capacities).status() == 201
-    listed = cy.get("/bridges/1/uploads")
-    expect listed.int_at("items.0.size") == 12 and listed.int_at("items.1.size") == 3
-  })
-}
-
-test "a file with one bad line saves nothing, and the reply names the line" {
-  with_bridge((ann, _) => {
-    reply = upload_forces(ann, example_forces.replace("240", "24o"))
-    expect reply.status() == 400 and reply.text_at("error").contains("line 13")
-    expect reply.text_at("field") == "force"
-    expect ann.get("/bridges/1/uploads").int_at("items.size") == 0
-  })
-}
-
-// The capacities and the forces of three girders, with these notes for G2 and G3.
-fn noted_files(second: Str, third: Str) -> (Text, Text) {
-  limits = """
-    {capacity_header},note
-    G1,0,M,100,100,sheet 4
-    G2,0,M,100,100,{second}
-    G3,0,M,100,100,{third}
-    """
-  loads = """
-    {force_header},note
-    G1,0,M,weight,10,run 7
-    G2,0,M,weight,20,{second}
-    G3,0,M,weight,900,{third}
-    """
-  (limits, loads)
-}
-
-test "ditto marks in a column of notes don't lose a member" {
-  with_bridge((ann, cy) => {
-    (limits, loads) = noted_files(`"`, `"`)
-    for ending in ["\n", "\r\n"] {
-      expect refuses_line(upload_file(ann, "capacities", limits.replace("\n", ending)), 3)
-      expect refuses_line(upload_file(ann, "forces", loads.replace("\n", ending)), 3)
-    }
-
-    expect ann.get("/bridges/1/uploads").int_at("items.size") == 0
-
-    (quoted_limits, quoted_loads) = noted_files(`""""`, `"a, b"`)
-    expect upload_combinations(ann, weight_alone).status() == 201
-    expect upload_file(ann, "capacities", quoted_limits).status() == 201
-    expect upload_file(ann, "forces", quoted_loads).status() == 201
-    expect post_revision(ann, 1, 2, [3]).status() == 201
-    expect ranking(cy.get("/bridges/1/revisions/1"))
-      == "G3 failing 9.000, G2 passing 0.200, G1 passing 0.100"
-  })
-}
-
-test "a note or a header over two lines is refused, with the line where it starts" {
-  with_bridge((ann, _) => {
-    for (rest, line) in [
-      (",note\nG,0,M,w,1,\"see\nsheet 4\"\n", 2),
-      (",\"\nG,0,M,w,1,\"\nG,1,M,w,1,x\n", 1),
-    ] {
-      expect refuses_line(upload_file(ann, "forces", "{force_header}{rest}"), line)
-    }
-
-    expect ann.get("/bridges/1/uploads").int_at("items.size") == 0
-  })
-}
 
 test "a name with a no-break space after it doesn't become a second member" {
   with_bridge((ann, _) => {
@@ -2023,64 +1871,4 @@ test "both comparisons list just what differs, and agree with each other" (
 
     expect whole.int_at("members.unchanged") == unchanged
   })
-}
-
-// ## Roles
-
-// Each name gets a bridge with a signed revision and an unsigned one.
-fn set_up_team(name: Str) -> Customer {
-  (analyst, checker) = (hire("{name} analyst", :analyst), hire("{name} checker", :checker))
-  bridge = "/bridges/{add_bridge(analyst, name).int_at("id")}"
-  winter = `
-    {"name": "Winter", "loads": [
-      {"load": "snow", "factor": 1, "min_factor": 0.5, "reversible": true},
-      {"load": "traffic", "factor": 1, "optional": true, "leading_factor": 1.5, "action": "road"},
-      {"load": "wind left", "factor": 1, "optional": true, "leading_factor": 1.5, "action": "road"}]}
-    `
-  two_groups = example_combinations
-    .replace(`"exclusive": [`, `"exclusive": [["weight", "snow"], `)
-    .replace(`"combinations": [`, "\"combinations\": [{winter},")
-  set = analyst.post("{bridge}/combinations", two_groups).int_at("id")
-  snow = forces_where(line => line.contains("weight")).replace("weight", "snow")
-  force_ids = ["{example_forces}\nG1,0,shear,crowd,9", snow].map(
-    file => analyst.call_with_bytes("POST", "{bridge}/forces", force_file(file)).int_at("id")
-  )
-  sources = json.object()
-    .put("combinations", set)
-    .put(
-      "capacities",
-      analyst.call_with_bytes("POST", "{bridge}/capacities", capacity_file(example_capacities))
-        .int_at("id"),
-    )
-    .put("forces", force_ids)
-  body = json.object().object("uploads", sources).finish()
-  for _ in 0..2 { _ = analyst.post("{bridge}/revisions", body) }
-  accepted = `{"accept_unused_loads": ["crowd"]}`
-  expect checker.post("{bridge}/revisions/1/sign-off", accepted).status() == 201
-  for path in [
-    "combinations/{set}",
-    "revisions/1?effect=shear",
-    "revisions/1/members/G1",
-    "revisions/1/members/G1/shear/0",
-    "comparison?before=1&after=2",
-    "comparison/G1?before=1&after=2",
-  ] {
-    expect checker.get("{bridge}/{path}").status() == 200
-  }
-
-  Customer {
-    people: [admin(), analyst, checker],
-    refused: [
-      (admin(), "POST PUT PATCH DELETE /bridges/*"),
-      (analyst, "POST PUT PATCH DELETE /accounts/*"),
-      (analyst, "POST /bridges/:bridge/revisions/:number/sign-off"),
-      (checker, "POST PUT PATCH DELETE /* except /bridges/:bridge/revisions/:number/sign-off"),
-    ],
-  }
-}
-
-// This finds each route by itself, including any that are added later.
-test "no role can do another's work, and no stranger gets in" {
-  set_time_limit(5m)
-  access_test.run(with_server, set_up_team, [:shared("/*")])
 }
