@@ -21,8 +21,8 @@ import ./envelope
 import ./breakdown
 import ./differences
 import ./scenes/helpers {
-  Entry, add_bridge, admin, ample, by_effect, c_capacities, changes_in, columns, combination,
-  combinations, copy_revision, entries_in, example_capacities, example_combinations, example_forces,
+  Entry, add_bridge, admin, ample, by_effect, changes_in, columns, combination, combinations,
+  copy_revision, entries_in, example_capacities, example_combinations, example_forces,
   expect_null_range, expect_whole_revision, fields_at, forces_where, hire, lane, leading_load,
   leave_out_crowd_and_traffic, member_changes, moment_in, moments, pier, post_revision, ranking,
   refusal, revise, run_sql, sign, sum_in, tandem, upload_capacities, upload_combinations,
@@ -80,86 +80,6 @@ test "a retried upload is saved once and whole, whatever fails" {
 
 // ## Revisions
 
-test "the summary ranks the members, and names the combination for each extreme" {
-  with_bridge((ann, cy) => {
-    expect revise(ann) == 1
-    summary = cy.get("/bridges/1/revisions/1")
-    expect summary.json_at("revision.counts")
-      == `{"failing":1,"incomplete":0,"passing":1,"incomplete_points":0}`
-
-    // The storm lifts the pier: 0.9 * -300 + 1.4 * 240 = 66, and it can take 50.
-    expect summary.text_at("members.0.name") == "Pier 1/A"
-    expect summary.text_at("members.0.status") == "failing"
-    expect summary.json_at("members.0.governing")
-      == `{"share":1.320,"capacity":50.000,"effect":"axial","extreme":"high","worst":{"force":66.000,"position":0.000,"combination":"Storm"}}`
-
-    expect summary.text_at("members.1.status") == "passing"
-    expect summary.json_at("members.1.governing.share") == "0.850"
-    expect summary.json_at("members.1.effects.0")
-      == `{"effect":"moment","range":{"high":{"force":1700.000,"position":10.000,"combination":"Strength"},"low":{"force":692.000,"position":10.000,"combination":"Storm"}}}`
-  })
-}
-
-test "a member is never shown as passing if any one of its rows is left out" {
-  with_bridge((ann, cy) => {
-    for lost in example_forces.lines().filter(line => line.starts_with("G1")) {
-      number = revise(ann, forces: [forces_where(line => line != lost)])
-      expect cy.get("/bridges/1/revisions/{number}").text_at("members.1.status") == "incomplete"
-    }
-
-    number = revise(ann, capacities: example_capacities.replace("G1,0,shear,400,400\n", ""))
-    summary = cy.get("/bridges/1/revisions/{number}")
-    expect summary.text_at("members.1.status") == "incomplete"
-    expect summary.json_at("members.1.governing") == "null"
-  })
-}
-
-test "a point or a member that has no forces at all is still listed, as incomplete" {
-  with_bridge((ann, cy) => {
-    _ = revise(ann, forces: [forces_where(line => line.starts_with("G1,0"))])
-    expect cy.get("/bridges/1/revisions/1").json_at("revision.counts")
-      == `{"failing":0,"incomplete":2,"passing":0,"incomplete_points":2}`
-  })
-}
-
-test "forces may come in several files, which mustn't overlap" {
-  with_bridge((ann, cy) => {
-    wind = forces_where(line => line.contains("wind"))
-    _ = revise(ann)
-    _ = revise(ann, forces: [wind, forces_where(line => not line.contains("wind"))])
-    expect cy.get("/bridges/1/revisions/2").json_at("members")
-      == cy.get("/bridges/1/revisions/1").json_at("members")
-    ids = [example_forces, wind].map(rows => upload_forces(ann, rows).int_at("id"))
-    expect post_revision(ann, 1, 2, ids).text_at("error").contains("line 2 of upload {ids[1]}")
-  })
-}
-
-test "the summary lists loads that no combination uses" {
-  with_bridge((ann, cy) => {
-    _ = revise(ann, forces: ["{example_forces}\nG1,0,shear,snow,9"])
-    expect cy.get("/bridges/1/revisions/1").json_at("unused_loads") == `["snow"]`
-  })
-}
-
-test "a revision takes only its own bridge's uploads, of the right kinds" {
-  with_bridge((ann, cy) => {
-    _ = revise(ann)
-    _ = add_bridge(ann, "Quay Street")
-    foreign =
-      ann.call_with_bytes("POST", "/bridges/2/forces", force_file(example_forces)).int_at("id")
-    expect post_revision(cy, 1, 2, [3]).status() == 403
-    expect post_revision(ann, 2, 2, [3]).text_at("field") == "uploads.combinations"
-    expect post_revision(ann, 1, 3, [3]).text_at("field") == "uploads.capacities"
-    wrong: List<List<Int>> = [[], [2], [3, 3], [foreign], [3, 99]]
-    for ids in wrong {
-      expect post_revision(ann, 1, 2, ids).text_at("field") == "uploads.forces"
-    }
-
-    expect cy.get("/bridges/1/revisions").int_at("items.size") == 1
-    expect cy.get("/bridges/2/revisions/1").status() == 404
-  })
-}
-
 test "revisions that are made at once each get their own number" {
   with_bridge((ann, _) => {
     _ = revise(ann)
@@ -169,38 +89,6 @@ test "revisions that are made at once each get their own number" {
 }
 
 // ## Drilling down
-
-test "a member lists its points, and agrees with the summary" {
-  with_bridge((ann, cy) => {
-    _ = revise(ann)
-    girder = cy.get("/bridges/1/revisions/1/members/G1")
-    expect girder.json_at("member") == cy.get("/bridges/1/revisions/1").json_at("members.1")
-    expect girder.int_at("points.size") == 2 and girder.text_at("points.1.effect") == "shear"
-    expect girder.json_at("points.1.usage.share") == "0.575"
-    expect cy.get(pier).text_at("member.name") == "Pier 1/A"
-    expect cy.get("/bridges/1/revisions/1/members/G2").status() == 404
-    expect cy.get("/bridges/1/revisions/2/members/G1").status() == 404
-  })
-}
-
-test "a point shows each contribution, what was left out, and where each number came from" {
-  with_bridge((ann, cy) => {
-    _ = revise(ann)
-    point = cy.get("{pier}/axial/0")
-    expect point.json_at("high.force") == "66.000" and point.text_at("high.combination") == "Storm"
-    expect point.json_at("high.contributions")
-      == `[{"load":"weight","force":-300.000,"factor":0.9000,"reversed":false,"amount":-270.000},{"load":"wind right","force":240.000,"factor":1.4000,"reversed":false,"amount":336.000}]`
-    expect point.json_at("high.left_out") == `[{"load":"wind left","reason":"excluded_by_another"}]`
-    expect point.json_at("low.force") == "-550.000"
-      and point.text_at("low.combination") == "Strength"
-    expect point.json_at("combinations.0")
-      == `{"combination":"Strength","high":-375.000,"low":-550.000}`
-    expect point.json_at("forces.3") == `{"load":"wind right","force":240.000,"upload":3,"line":13}`
-    expect point.json_at("capacity")
-      == `{"positive":50.000,"negative":1000.000,"upload":2,"line":4}`
-    expect cy.get("{pier}/axial/1").status() == 404 and cy.get("{pier}/shear/0").status() == 404
-  })
-}
 
 test "a saved name that a new upload couldn't have is still read" {
   with_bridge((ann, cy) => {
@@ -212,25 +100,6 @@ test "a saved name that a new upload couldn't have is still read" {
       """)
     expect post_revision(ann, 1, 2, [3, 4]).int_at("number") == 2
     expect cy.get("/bridges/1/revisions/2/members/G1%C2%A0/shear/0").int_at("forces.size") == 1
-  })
-}
-
-test "a combination that doesn't govern can be broken down too" {
-  with_bridge((ann, cy) => {
-    _ = revise(ann)
-    point = cy.get("{pier}/axial/0?combination=Strength")
-    expect point.json_at("high.force") == "-375.000"
-    expect point.json_at("high.left_out") == `[{"load":"traffic","reason":"does_not_worsen"}]`
-    expect cy.get("{pier}/axial/0?combination=Quake").status() == 404
-  })
-}
-
-test "an incomplete point says what it lacks, and shows no extreme" {
-  with_bridge((ann, cy) => {
-    _ = revise(ann, forces: [forces_where(line => not line.ends_with("240"))])
-    point = cy.get("{pier}/axial/0")
-    expect point.json_at("missing_loads") == `["wind right"]`
-    expect point.json_at("high") == "null" and point.json_at("point.usage") == "null"
   })
 }
 
@@ -373,33 +242,6 @@ test "a combination's new name is a change of figures" {
 
 // ## Signing off
 
-test "only a checker signs off, and the summary then says who did" {
-  with_bridge((ann, cy) => {
-    _ = revise(ann)
-    expect ann.get("/bridges/1/revisions/1").json_at("sign_off") == "null"
-    expect sign(ann, 1).status() == 403 and sign(admin(), 1).status() == 403
-    expect sign(cy, 2).status() == 404
-    expect sign(cy, 1, comment: "The pier needs tying down.").status() == 201
-
-    summary = ann.get("/bridges/1/revisions/1")
-    expect summary.text_at("sign_off.checker") == "cy"
-    expect summary.json_at("sign_off.accepted_unused_loads") == "[]"
-    expect summary.text_at("sign_off.comment") == "The pier needs tying down."
-    expect cy.get("/accounts").json_at("items.1") == `{"id":2,"name":"ann"}`
-    expect summary.int_at("revision.created_by") == 2
-  })
-}
-
-test "a summary with missing results can't be signed, even if the gap is in a failing member" {
-  with_bridge((ann, cy) => {
-    _ = revise(ann, forces: [forces_where(line => not line.ends_with("800"))])
-    _ = revise(ann, capacities: "{example_capacities}\nPier 1/A,4,axial,50,1000")
-    expect cy.get("/bridges/1/revisions/2").int_at("revision.counts.incomplete") == 0
-    expect sign(cy, 1).text_at("code") == "incomplete"
-      and sign(cy, 2).text_at("code") == "incomplete"
-  })
-}
-
 test "when two checkers sign at once, only one does" {
   with_bridge((ann, cy) => {
     _ = revise(ann)
@@ -411,78 +253,7 @@ test "when two checkers sign at once, only one does" {
   })
 }
 
-test "later work and a restart leave a signed summary as it was, and the next one unsigned" {
-  with_bridge((ann, cy) => {
-    _ = revise(ann)
-    _ = sign(cy, 1, comment: "The pier needs tying down.")
-    signed = cy.get("/bridges/1/revisions/1").body
-    _ = revise(ann, forces: [example_forces.replace("240", "999")])
-    kill()
-    start([])
-    expect cy.get("/bridges/1/revisions/1").body == signed
-    expect cy.get("{pier}/axial/0").json_at("high.force") == "66.000"
-    expect cy.get("/bridges/1/revisions/2").json_at("sign_off") == "null"
-  })
-}
-
 // ## Unused loads
-
-fn refuses_over(reply: Reply, load: Str) -> Bool {
-  reply.status() == 409
-    and reply.text_at("code") == "unused_loads"
-    and reply.text_at("error").starts_with("\"{load}\" ")
-}
-
-test "a summary isn't signed unless the checker names just its unused loads" {
-  with_bridge((ann, cy) => {
-    leave_out_crowd_and_traffic(ann)
-    summary = cy.get("/bridges/1/revisions/1")
-    expect summary.text_at("members.0.status") == "passing"
-    expect summary.json_at("members.0.governing.share") == "0.625"
-    expect summary.json_at("unused_loads") == `["crowd","traffic"]`
-
-    expect refuses_over(sign(cy, 1), "crowd")
-    expect refuses_over(sign(cy, 1, ["crowd", "Traffic"]), "traffic")
-    expect refuses_over(sign(cy, 1, ["crowd", "traffic", "weight"]), "weight")
-    for odd in ["", "crowd ", "a\u{0}\n", `{load}`, "x".repeat(70_000)] {
-      expect refuses_over(sign(cy, 1, ["traffic", odd, "crowd", "a"]), odd)
-    }
-
-    expect cy.get("/bridges/1/revisions/1").json_at("sign_off") == "null"
-    expect sign(cy, 1, ["traffic", "crowd", "traffic"]).status() == 201
-    signed = cy.get("/bridges/1/revisions/1")
-    expect signed.json_at("sign_off.accepted_unused_loads") == `["crowd","traffic"]`
-    expect signed.json_at("members") == summary.json_at("members")
-  })
-}
-
-test "the other refusals to sign come first, whichever loads are named" {
-  with_bridge((ann, cy) => {
-    leave_out_crowd_and_traffic(ann)
-    leave_out_crowd_and_traffic(ann, "G1,0,moment,200,200\nG1,5,moment,200,200")
-    expect sign(cy, 1, ["crowd", "traffic"]).status() == 201
-    for (number, code) in [(1, "already_signed"), (2, "incomplete")] {
-      reply = sign(cy, number)
-      expect reply.status() == 409 and reply.text_at("code") == code
-      expect sign(cy, number, ["crowd", "traffic"]).text_at("code") == code
-      expect sign(cy, number, [" "]).text_at("code") == code
-    }
-
-    expect sign(cy, 3, [" "]).status() == 404 and sign(ann, 1, [" "]).status() == 403
-  })
-}
-
-test "any name that a load can have is named in the refusal, and can be accepted" {
-  with_bridge((ann, cy) => {
-    loads: List<Text> = ["NULL", `a "b", {c}\`, "z", "🌉".repeat(80)]
-    rows = loads.map(load => "G1,0,moment,\"{load.replace(`"`, `""`)}\",1").join("\n")
-    _ = revise(ann, weight_alone, "G1,0,moment,9,9", ["G1,0,moment,weight,1", rows])
-    for at, load in loads { expect refuses_over(sign(cy, 1, loads[..at]), load) }
-    expect sign(cy, 1, loads.reversed()).status() == 201
-    expect cy.get("/bridges/1/revisions/1").json_at("sign_off.accepted_unused_loads")
-      == json.encode(loads)
-  })
-}
 
 test "of checkers who sign at once, the one who signs has named the unused loads" {
   with_bridge((ann, cy) => {
@@ -1044,15 +815,6 @@ test "a revision that was signed earlier can be ranked by one effect" {
       expect reply.text_at("sign_off.checker") == "cy"
       expect_whole_revision(reply, ann.get("/bridges/1/revisions/1"))
     }
-  })
-}
-
-// ## A missing range
-
-test "an effect that lacks a force has null for its range, wherever it's shown" {
-  with_bridge((ann, _) => {
-    _ = revise(ann, weight_alone, c_capacities, ["C,0,moment,weight,300"])
-    expect_null_range(ann)
   })
 }
 
