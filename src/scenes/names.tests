@@ -2,7 +2,6 @@
 import error
 import json
 import server/scenarios { Reply, TestClient }
-import ../points
 import ../samples { capacity_file, force_file }
 import ../sheets
 import ./helpers {

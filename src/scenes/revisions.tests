@@ -1,7 +1,6 @@
 // Making a revision, and reading its summary.
 import server/scenarios
 import ../samples { force_file }
-import ../summary
 import ./helpers {
   add_bridge, c_capacities, combination, example_capacities, example_forces, expect_null_range,
   forces_where, post_revision, revise, upload_forces, weight_alone, with_bridge,

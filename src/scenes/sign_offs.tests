@@ -1,7 +1,6 @@
 // Signing off a summary.
 import json
 import server/scenarios { Reply, kill, start }
-import ../summary
 import ./helpers {
   admin, example_capacities, example_forces, forces_where, leave_out_crowd_and_traffic, pier,
   refusal, revise, sign, weight_alone, with_bridge,
