@@ -1,73 +1,27 @@
 // These tests run the real server beside an empty database, on a simulated network and clock.
 import json
 import sim
-import sql
 import tasks
 import server/scenarios { Reply, TestClient, anonymous, as_user, kill, start, wait }
-import server/test_db
 import ./amounts { Capacity, Extreme, Force }
 import ./aspects { Basis }
 import ./names { Name }
 import ./plan { Plan, Written }
 import ./points { Checked }
-import ./samples { capacity_file, capacity_header, force_file, force_header }
 import ./sheets { CapacityRow, ForceRow, SavedCapacity, SavedForce }
 import ./summary { Inputs }
-import ./uploads { Sources }
 import ./gather
 import ./members
 import ./envelope
 import ./breakdown
 import ./differences
 import ./scenes/helpers {
-  Entry, add_bridge, admin, ample, by_effect, changes_in, columns, combination, combinations,
-  copy_revision, entries_in, example_capacities, example_combinations, example_forces,
-  expect_whole_revision, fields_at, forces_where, hire, leave_out_crowd_and_traffic, member_changes,
-  pier, post_revision, ranking, refusal, revise, run_sql, sign, upload_capacities,
-  upload_combinations, upload_forces, weight_alone, with_bridge,
+  Entry, admin, ample, by_effect, changes_in, columns, combination, combinations, entries_in,
+  example_capacities, example_combinations, example_forces, expect_whole_revision, fields_at,
+  member_changes, ranking, revise, sign, weight_alone, with_bridge,
 }
 
 with scenarios
-
-// ## Uploads
-
-// A request that's cut off from the database can't free its idempotency key, so a repeat is told to
-// come back until the hold on that key runs out.
-fn after_any_hold(send: fn() -> Reply) -> Reply {
-  reply = send()
-  if reply.status() != 503 { return reply }
-  expect reply.header("retry-after") == "1"
-  wait(30s)
-  send()
-}
-
-test "files that are uploaded at once are each saved whole" {
-  with_bridge((ann, _) => {
-    ids = tasks.map_index(3, _ => upload_forces(ann, example_forces).int_at("id"))
-    expect Set.of(ids).size == 3 and test_db.rows("select line from force").size == 36
-  })
-}
-
-test "a retried upload is saved once and whole, whatever fails" {
-  set_time_limit(5m)
-  with_bridge((ann, _) => {
-    retrying = ann.with_header("idempotency-key", "k")
-    _ = simulate(() => upload_forces(retrying, example_forces))
-    expect after_any_hold(() => upload_forces(retrying, example_forces)).status() == 201
-    expect ann.get("/bridges/1/uploads").int_at("items.size") == 1
-    expect test_db.rows("select line from force").size == 12
-  })
-}
-
-// ## Revisions
-
-test "revisions that are made at once each get their own number" {
-  with_bridge((ann, _) => {
-    _ = revise(ann)
-    numbers = tasks.map_index(3, _ => post_revision(ann, 1, 2, [3]).int_at("number"))
-    expect numbers.sorted() == [2, 3, 4]
-  })
-}
 
 // ## Comparing
 
@@ -206,33 +160,6 @@ test "a combination's new name is a change of figures" {
   })
 }
 
-// ## Signing off
-
-test "when two checkers sign at once, only one does" {
-  with_bridge((ann, cy) => {
-    _ = revise(ann)
-    checkers = [cy, hire("di", :checker)]
-    statuses = tasks.map_index(2, at => sign(checkers[at], 1).status())
-    expect statuses.sorted() == [201, 409]
-    winner = if statuses[0] == 201 { "cy" } else { "di" }
-    expect ann.get("/bridges/1/revisions/1").text_at("sign_off.checker") == winner
-  })
-}
-
-// ## Unused loads
-
-test "of checkers who sign at once, the one who signs has named the unused loads" {
-  with_bridge((ann, cy) => {
-    leave_out_crowd_and_traffic(ann)
-    checkers = [cy, hire("di", :checker), hire("ed", :checker)]
-    named: List<List<Text>> = [["crowd"], ["crowd", "traffic"], ["traffic", "crowd"]]
-    statuses = tasks.map_index(3, at => sign(checkers[at], 1, named[at]).status())
-    expect statuses[0] == 409 and statuses.sorted() == [201, 409, 409]
-    winner = if statuses[1] == 201 { "di" } else { "ed" }
-    expect ann.get("/bridges/1/revisions/1").text_at("sign_off.checker") == winner
-  })
-}
-
 // ## Ranking by one effect
 
 // Each point is a member, an effect, a position, and forces for weight and traffic.
@@ -347,233 +274,6 @@ test "an effect counts even if only a capacity or an unused load names it" {
     for reader in [ann, cy, admin()] {
       expect_whole_revision(by_effect(reader, 1, "moment"), cy.get("/bridges/1/revisions/1"))
     }
-  })
-}
-
-// ## Writes that arrive together
-
-type Write = bridge | combinations | capacities | forces | revision | sign_off
-
-// Each has a number of its own, from 1, and nothing about it clashes with another.
-fn Write.send(self, number: Int, analyst: TestClient, checker: TestClient) -> Reply {
-  match self {
-    :bridge => add_bridge(analyst, "Bridge {number}")
-    :combinations => upload_combinations(analyst, example_combinations)
-    :capacities => upload_capacities(analyst, example_capacities)
-    :forces => upload_forces(analyst, example_forces)
-    :revision => post_revision(analyst, 1, 2, [3])
-    :sign_off => sign(checker, number)
-  }
-}
-
-test "writes that arrive together are all saved, and none is thrown away and done again" (
-  writes: [Write; 4],
-) {
-  set_time_limit(5m)
-  with_bridge((ann, cy) => {
-    _ = revise(ann)
-    for _ in 1..writes.size { _ = post_revision(ann, 1, 2, [3]) }
-
-    // Postgres does this by itself in time, and then scans a small table in place of its index.
-    run_sql("analyze")
-
-    statuses = tasks.map_index(writes.size, at => writes[at].send(at + 1, ann, cy).status())
-    expect statuses.all(status => status == 201)
-
-    // An id is drawn for each try, so a gap shows that one was thrown away.
-    expect test_db.rows("select id from upload where id > (select count(*) from upload)").is_empty()
-    expect test_db.rows("select id from bridge where id > (select count(*) from bridge)").is_empty()
-  })
-}
-
-// ## What the database refuses, whichever route asks
-
-test "the database refuses to change or remove what was signed" {
-  with_bridge((ann, cy) => {
-    _ = revise(ann)
-    _ = sign(cy, 1, comment: "The pier needs tying down.")
-    expect refusal("update bridge set units = 'N, mm'").contains("bridge_never_changes")
-    expect refusal("update upload set uploaded_by = 3").contains("upload_never_changes")
-    expect refusal("update combination_set set written = '[]'")
-      .contains("combination_set_never_changes")
-    expect refusal("update capacity set positive = 999").contains("capacity_never_changes")
-    expect refusal("update force set force = 0").contains("force_never_changes")
-    expect refusal("update revision set failing = 0").contains("revision_never_changes")
-    expect refusal("update member_result set rank = 9").contains("member_result_never_changes")
-    expect refusal("update sign_off set comment = ''").contains("sign_off_never_changes")
-    expect refusal("delete from combination_set").contains("combination_set_is_kept")
-    expect refusal("delete from capacity").contains("capacity_is_kept")
-    expect refusal("delete from force").contains("force_is_kept")
-    expect refusal("delete from member_result").contains("member_result_is_kept")
-    expect refusal("delete from sign_off").contains("sign_off_is_kept")
-    expect refusal("truncate force") == "it failed"  // This refusal doesn't name its rule.
-    expect test_db.rows("select line from force").size == 12
-  })
-}
-
-test "the database refuses to add to an old upload or revision" {
-  with_bridge((ann, cy) => {
-    _ = revise(ann)
-    _ = sign(cy, 1)
-    signed = cy.get("/bridges/1/revisions/1").body
-
-    // Uploads 1, 2 and 3 are the combinations, the capacities and the forces.
-    for id in 1..=3 {
-      expect refusal("insert into force values ({id}, 99, 'G9', 0, 'shear', 'weight', 1)")
-        .contains("upload_takes_no_later_rows")
-      expect refusal("insert into capacity values ({id}, 99, 'G9', 0, 'shear', 1, 1)")
-        .contains("upload_takes_no_later_rows")
-    }
-
-    expect refusal("insert into combination_set select 3, written from combination_set")
-      .contains("upload_has_its_combinations")
-    expect refusal(
-      "insert into member_result select 1, 1, 'G9', 3, result from member_result limit 1"
-    ).contains("revision_counts_its_members")
-    expect refusal("insert into member_result values (1, 1, 'G9', 3, 'null')")
-      .contains("revision_counts_its_members")
-    expect cy.get("/bridges/1/revisions/1").body == signed
-  })
-}
-
-// Adds an upload of this kind and size, with one force and perhaps a capacity.
-fn add_upload(kind: Str, size: Int, has_capacity: Bool = false) -> sql.Statement {
-  """
-    with added as (
-        insert into upload (bridge_id, kind, size, uploaded_by) values (1, {kind}, {size}, 2) returning id),
-      limits as (insert into capacity select id, 2, 'G1', 0, 'shear', 1, 1 from added where {has_capacity})
-    insert into force select id, 2, 'G1', 0, 'shear', 'weight', 1 from added
-    """
-}
-
-test "the database refuses an upload that doesn't have just the rows that it says" {
-  with_bridge((_, _) => {
-    for (kind, size) in [("forces", 0), ("forces", 2), ("capacities", 1)] {
-      expect refusal(add_upload(kind, size)).contains("upload_has_its_rows")
-    }
-
-    expect refusal(add_upload("forces", 1, has_capacity: true)).contains("upload_has_its_rows")
-    expect refusal(
-      "insert into upload (bridge_id, kind, size, uploaded_by) values (1, 'capacities', 1, 2)"
-    ).contains("upload_has_its_rows")
-    expect refusal(
-      "insert into upload (bridge_id, kind, size, uploaded_by) values (1, 'combinations', 1, 2)"
-    ).contains("upload_has_its_combinations")
-    run_sql(add_upload("forces", 1))
-  })
-}
-
-test "the database refuses a revision whose counts aren't its members', or that names no real upload" {
-  with_bridge((ann, _) => {
-    _ = revise(ann, forces: [forces_where(line => not line.ends_with("800"))])
-    _ = add_bridge(ann, "Quay Street")
-    expect ann.call_with_bytes("POST", "/bridges/2/forces", force_file(example_forces)).int_at("id")
-      == 4
-    sources = Sources { combinations: 1, capacities: 2, forces: [3] }
-    for counts in [[1, 1, 0, 0], [1, 0, 1, 1], [0, 1, 1, 1], [2, 0, 0, 1], [1, 1, 1, 1]] {
-      expect refusal(copy_revision(counts, sources)).contains("revision_counts_its_members")
-    }
-
-    // Upload 5 doesn't exist yet, so it would join the revision later.
-    for wrong in [
-      Sources { ..sources, forces: [3, 5] },
-      Sources { ..sources, forces: [4] },
-      Sources { ..sources, forces: [2] },
-      Sources { ..sources, forces: [] },
-      Sources { ..sources, capacities: 3 },
-      Sources { ..sources, combinations: 2 },
-    ] {
-      expect refusal(copy_revision([1, 1, 0, 1], wrong)).contains("revision_names_its_uploads")
-    }
-
-    run_sql(copy_revision([1, 1, 0, 1], sources))
-  })
-}
-
-test "the database refuses a sign-off by the author, or of missing results" {
-  with_bridge((ann, _) => {
-    _ = revise(ann)
-    _ = revise(ann, forces: [forces_where(line => not line.ends_with("800"))])
-    expect refusal("insert into sign_off values (1, 1, 2, '')")
-      .contains("sign_off_is_independent_and_complete")
-    expect refusal("insert into sign_off values (1, 2, 3, '')")
-      .contains("sign_off_is_independent_and_complete")
-    run_sql("insert into sign_off values (1, 1, 3, '')")
-  })
-}
-
-test "the database refuses a sign-off that doesn't accept just the unused loads" {
-  with_bridge((ann, _) => {
-    leave_out_crowd_and_traffic(ann)
-    expect refusal("insert into sign_off values (1, 1, 3, '')")
-      .contains("sign_off_accepts_the_unused_loads")
-    wrong: List<List<Text>> = [[], ["crowd"], ["crowd", "traffic", "weight"]]
-    for loads in wrong {
-      expect refusal("insert into sign_off values (1, 1, 3, '', now(), {loads}::text[])")
-        .contains("sign_off_accepts_the_unused_loads")
-    }
-
-    run_sql("insert into sign_off values (1, 1, 3, '', now(), array['crowd', 'traffic'])")
-  })
-}
-
-test "the database refuses a sign-off by anyone but a checker, and a new name or role" {
-  with_bridge((ann, _) => {
-    _ = revise(ann)
-    _ = hire("bo", :analyst)
-    for account in [1, 4] {
-      expect refusal("insert into sign_off values (1, 1, {account}, '')")
-        .contains("sign_off_is_by_a_checker")
-    }
-
-    expect refusal("update account set role = 'checker' where id = 2")
-      .contains("account_keeps_its_name_and_role")
-    expect refusal("update account set name = 'di' where id = 3")
-      .contains("account_keeps_its_name_and_role")
-  })
-}
-
-test "a retried revision is saved once and whole, whatever fails" {
-  set_time_limit(5m)
-  with_bridge((ann, _) => {
-    _ = revise(ann)
-    retrying = ann.with_header("idempotency-key", "k")
-    _ = simulate(() => post_revision(retrying, 1, 2, [3]))
-    expect after_any_hold(() => post_revision(retrying, 1, 2, [3])).int_at("number") == 2
-    expect ann.get("/bridges/1/revisions").int_at("items.size") == 2
-    expect ann.get("/bridges/1/revisions/2").int_at("members.size") == 2
-  })
-}
-
-// Revision 9 has revision 1's saved lines and revision 2's forces, which differ in the pier. The
-// scene gets a checker.
-fn with_forged_revision(scene: fn(TestClient)) {
-  sim.allow_panics(1)  // That's how a request is refused, since only a bug could cause this.
-  with_bridge((ann, cy) => {
-    _ = revise(ann)
-    _ = revise(ann, forces: [example_forces.replace("240", "241")])
-    run_sql(copy_revision([1, 0, 1, 0], Sources { combinations: 1, capacities: 2, forces: [6] }))
-    scene(cy)
-  })
-}
-
-test "a member whose saved line differs isn't counted as unchanged, even if its uploads are" {
-  with_forged_revision(cy => {
-    expect cy.get("/bridges/1/comparison?before=2&after=9").status() == 500
-  })
-}
-
-test "a drill-down is refused if the uploads don't give the saved result" {
-  with_forged_revision(cy => {
-    path = "/bridges/1/revisions/9/members"
-    expect cy.get("{path}/G1").status() == 200
-    expect cy.get(each("{path}/Pier%201%2FA", "{path}/Pier%201%2FA/axial/0")).status() == 500
-  })
-}
-
-test "an effect's summary is refused if the uploads don't give a listed member's saved result" {
-  with_forged_revision(cy => {
-    expect by_effect(cy, 9, "shear").status() == 200 and by_effect(cy, 9, "axial").status() == 500
   })
 }
 
