@@ -3,22 +3,14 @@ import json
 import sim
 import tasks
 import server/scenarios { Reply, TestClient, anonymous, as_user, kill, start, wait }
-import ./amounts { Capacity, Extreme, Force }
-import ./aspects { Basis }
-import ./names { Name }
-import ./plan { Plan, Written }
 import ./points { Checked }
-import ./sheets { CapacityRow, ForceRow, SavedCapacity, SavedForce }
 import ./summary { Inputs }
-import ./gather
 import ./members
-import ./envelope
-import ./breakdown
-import ./differences
+import ./scenes/drawn { DrawnPoint, Slot, Tweak, draw, tweaked }
 import ./scenes/helpers {
   Entry, admin, ample, by_effect, changes_in, columns, combination, combinations, entries_in,
   example_capacities, example_combinations, example_forces, expect_whole_revision, fields_at,
-  member_changes, ranking, revise, sign, weight_alone, with_bridge,
+  member_changes, ranking, revise, weight_alone, with_bridge,
 }
 
 with scenarios
@@ -277,170 +269,6 @@ test "an effect counts even if only a capacity or an unused load names it" {
   })
 }
 
-// ## Against the proved calculation
-// The proofs start at rows and end at records. This checks all that's around them: reading the
-// files, saving the rows and reading them back, and the replies.
-
-type Gap = no_capacity | no_traffic | no_forces | nothing_uploaded
-data DrawnPoint { forces: [Force; 4], positive: Capacity, negative: Capacity, gap: Gap? }
-
-// Each of the others differs from the first in just one part.
-const drawn_places: List<gather.Place> = [
-  ("G1", "shear", 0),
-  ("G1", "shear", 0.001),
-  ("G1", "moment", 0),
-  ("g1", "shear", 0),
-]
-
-data Drawn { inputs: Inputs, capacities: Text, forces: List<Text> }
-
-// The forces go in two files, and each point has some in both.
-fn draw(points: [DrawnPoint; 4]) -> Drawn {
-  loads: List<Name> = ["weight", "traffic", "wind left", "wind right"]
-  var drawn = Drawn {
-    inputs: Inputs {
-      written: json.decode<Written>(example_combinations),
-      capacities: [],
-      forces: [],
-    },
-    capacities: "",
-    forces: ["", ""],
-  }
-
-  for at, (member, effect, position) in drawn_places {
-    point = points[at]
-
-    // No file may be empty, so the first point has no gap.
-    gap = if at == 0 { none } else { point.gap }
-    if gap == :nothing_uploaded { continue }
-    if gap != :no_capacity {
-      row = CapacityRow {
-        member,
-        position,
-        effect,
-        positive: point.positive,
-        negative: point.negative,
-      }
-
-      drawn.capacities.add("{member},{position},{effect},{row.positive},{row.negative}\n")
-      drawn.inputs.capacities.push(SavedCapacity { upload_id: 0, line: 0, row })
-    }
-
-    for number, load in loads {
-      if gap == :no_forces or (gap == :no_traffic and load == "traffic") { continue }
-      row = ForceRow { member, position, effect, load, force: point.forces[number] }
-      drawn.forces[number % 2].add("{member},{position},{effect},{load},{row.force}\n")
-      drawn.inputs.forces.push(SavedForce { upload_id: 0, line: 0, row })
-    }
-  }
-
-  drawn
-}
-
-fn Drawn.revise(self, analyst: TestClient, written: Str = example_combinations) -> Int {
-  revise(analyst, written, @capacities, @forces.map(rows => rows[..]))
-}
-
-// Checks the revision's summary, each member's points and each point's breakdowns.
-fn expect_served(client: TestClient, number: Int, inputs: Inputs) {
-  (path, made) = ("/bridges/1/revisions/{number}", summary.of(inputs))
-  served = client.get(path)
-  expect served.json_at("members") == json.encode(made.ranked)
-  expect served.int_at("revision.counts.failing") == made.counts.failing
-  expect served.int_at("revision.counts.incomplete") == made.counts.incomplete
-  expect served.int_at("revision.counts.passing") == made.counts.passing
-  expect served.int_at("revision.counts.incomplete_points") == made.counts.incomplete_points
-
-  planned = Plan.new(inputs.written)
-  for member in gather.by_member(inputs.capacities, inputs.forces) {
-    expect client.get("{path}/members/{member.name}").body
-      == json.encode(members.assess(member.name, member.points, planned))
-    for point in member.points {
-      detail = client.get("{path}/members/{member.name}/{point.effect}/{point.position}")
-      expect detail.json_at("point") == json.encode(point.check(planned))
-      expect detail.int_at("forces.size") == point.forces.size
-      expect detail.int_at("missing_loads.size") == 4 - point.forces.size
-      expect (detail.json_at("capacity") == "null") == (point.capacities is none)
-      given = point.forces_for(planned) else continue
-      for extreme in Extreme.all {
-        at = envelope.governing(planned.combinations, given, extreme).combination
-        expect detail.json_at(extreme.name)
-          == json.encode(breakdown.of(planned.combinations[at], planned.loads, given, extreme))
-      }
-    }
-  }
-}
-
-fn all_members(inputs: Inputs) -> differences.AllMembers {
-  points = gather.by_place(inputs.capacities, inputs.forces)
-  basis = Basis { plan: Plan.new(inputs.written), points }
-  differences.AllMembers { ranked: summary.of(inputs).ranked, basis }
-}
-
-test "what's served is what the calculation gives for the rows that were sent" (
-  first: [DrawnPoint; 4],
-  second: [DrawnPoint; 4],
-) {
-  set_time_limit(5m)
-  with_bridge((ann, cy) => {
-    (before, after) = (draw(first), draw(second))
-    expect before.revise(ann) == 1 and after.revise(ann) == 2
-    expect_served(cy, 1, before.inputs)
-    expect_served(cy, 2, after.inputs)
-    expect cy.get("/bridges/1/comparison?before=1&after=2").json_at("members")
-      == json.encode(differences.of_members(all_members(before.inputs), all_members(after.inputs)))
-
-    has_gap = second[1..].any(point => point.gap is some(gap) and gap != :nothing_uploaded)
-    expect sign(cy, 2).status() == if has_gap { 409 } else { 201 }
-  })
-}
-
-// Expects each object to have the keys of the first that was seen at its place in a reply.
-fn expect_same_keys(edit seen: Map<Text, Text>, place: Str, value: json.Tree) {
-  match value {
-    :list(items) => for item in items { expect_same_keys(edit seen, place, item) }
-    :object(fields) => {
-      keys = "{place}: {fields.names.join(" ")}"
-      expect keys == seen.get_or_insert(place, keys)
-      for at, name in fields.names {
-        expect_same_keys(edit seen, "{place}.{name}", fields.values[at])
-      }
-    }
-    else => {}
-  }
-}
-
-test "whatever a revision lacks, its replies have the keys of a complete one's" (
-  points: [DrawnPoint; 4],
-) {
-  set_time_limit(5m)
-  with_bridge((ann, cy) => {
-    no_gaps: List<(Slot, Tweak)?> = [(1, :gap(none)), (2, :gap(none)), (3, :gap(none))]
-    var seen = Map<Text, Text>()
-    for at, drawn in [draw(tweaked(points, no_gaps)), draw(points)] {
-      number = drawn.revise(ann)
-      if at == 0 { expect sign(cy, number).status() == 201 }
-      path = "revisions/{number}"
-      var asked: List<(Text, Text)> = [
-        ("summary", path),
-        ("summary", "{path}?effect=shear"),
-        ("comparison", "comparison?before=1&after={number}"),
-      ]
-      for member in gather.by_member(drawn.inputs.capacities, drawn.inputs.forces) {
-        asked.push(("member", "{path}/members/{member.name}"))
-        asked.push(("member's comparison", "comparison/{member.name}?before=1&after={number}"))
-        for point in member.points {
-          asked.push(("point", "{path}/members/{member.name}/{point.effect}/{point.position}"))
-        }
-      }
-
-      for (route, rest) in asked {
-        expect_same_keys(edit seen, route, json.parse(cy.get("/bridges/1/{rest}").body).tree())
-      }
-    }
-  })
-}
-
 // ## One effect, against a plain model
 
 // Checks a member's line for an effect against its own list of points, as that's served.
@@ -503,23 +331,7 @@ test "an effect's summary has just what its members' own lists of points give" (
 // ## Comparisons, against a plain model
 // The model goes by the rows that were sent, and by each member's list of points as it's served.
 
-type Slot = Int where 0 <= it < 4
-type Tweak = positive(Capacity) | negative(Capacity) | force(Slot, Force) | gap(Gap?)
 type Rewrite = same | other_factor | traffic_unused
-
-fn tweaked(take points: [DrawnPoint; 4], tweaks: [(Slot, Tweak)?]) -> [DrawnPoint; 4] {
-  for each in tweaks {
-    (at, tweak) = each else continue
-    match tweak {
-      :positive(size) => points[at].positive = size
-      :negative(size) => points[at].negative = size
-      :force(load, force) => points[at].forces[load] = force
-      :gap(gap) => points[at].gap = gap
-    }
-  }
-
-  points
-}
 
 // A member's capacities, forces and figures, as facts about its points: "effect position: value".
 fn facts_of(client: TestClient, number: Int, member: Str, inputs: Inputs) -> List<List<Text>> {
