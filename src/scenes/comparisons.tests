@@ -1,19 +1,15 @@
-// These tests run the real server beside an empty database, on a simulated network and clock.
+// Comparing two revisions, and one member's points in them.
 import json
-import sim
-import tasks
-import server/scenarios { Reply, TestClient, anonymous, as_user, kill, start, wait }
-import ./summary { Inputs }
-import ./scenes/drawn { DrawnPoint, Slot, Tweak, draw, tweaked }
-import ./scenes/helpers {
+import server/scenarios { TestClient }
+import ../summary { Inputs }
+import ./drawn { DrawnPoint, Slot, Tweak, draw, tweaked }
+import ./helpers {
   Entry, changes_in, combination, combinations, entries_in, example_capacities,
   example_combinations, example_forces, fields_at, member_changes, revise, weight_alone,
   with_bridge,
 }
 
 with scenarios
-
-// ## Comparing
 
 test "a comparison shows the members that changed, and by how much" {
   with_bridge((ann, cy) => {
@@ -58,11 +54,14 @@ test "a member's comparison shows a point that changed, even if it doesn't gover
   })
 }
 
+// ## What `changed` names
+
 fn g1_changes(client: TestClient, number: Int) -> Text {
   changes_in(client.get("/bridges/1/comparison/G1?before=1&after={number}"), "points", "position")
 }
 
 const two_capacities: Str = "G1,0,moment,100,100\nG1,5,moment,100,100"
+
 const two_weights: Str = "G1,0,moment,weight,1\nG1,5,moment,weight,80"
 
 fn with_two_points(scene: fn(TestClient, TestClient)) {
@@ -150,7 +149,7 @@ test "a combination's new name is a change of figures" {
   })
 }
 
-// ## Comparisons, against a plain model
+// ## Against a plain model
 // The model goes by the rows that were sent, and by each member's list of points as it's served.
 
 type Rewrite = same | other_factor | traffic_unused
