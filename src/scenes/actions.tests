@@ -1,8 +1,8 @@
 // A new upload is refused if it has a lone action, which is how a mistyped one shows.
 import server/scenarios { TestClient }
 import ./helpers {
-  combination, combinations, lane, leading_load, moment_in, moments, ranking, refusal, revise,
-  tandem, upload_combinations, with_bridge,
+  combinations, lane, leading_load, moment_in, moments, ranking, revise, tandem,
+  upload_combinations, with_bridge,
 }
 
 with scenarios

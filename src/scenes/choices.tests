@@ -2,8 +2,8 @@
 import server/scenarios { Reply, TestClient }
 import ../amounts { Extreme }
 import ./helpers {
-  ample, columns, combination, combinations, lane, member_changes, moment_in, moments, revise,
-  sum_in, tandem, upload_combinations, weight_alone, with_bridge,
+  ample, columns, combination, combinations, member_changes, moment_in, moments, revise, sum_in,
+  upload_combinations, weight_alone, with_bridge,
 }
 
 with scenarios

@@ -4,9 +4,8 @@ import server/scenarios { TestClient }
 import ../summary { Inputs }
 import ./drawn { DrawnPoint, Slot, Tweak, draw, tweaked }
 import ./helpers {
-  Entry, changes_in, combination, combinations, entries_in, example_capacities,
-  example_combinations, example_forces, fields_at, member_changes, revise, weight_alone,
-  with_bridge,
+  Entry, changes_in, entries_in, example_capacities, example_combinations, example_forces,
+  fields_at, member_changes, revise, weight_alone, with_bridge,
 }
 
 with scenarios

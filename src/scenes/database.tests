@@ -5,8 +5,8 @@ import server/test_db
 import ../samples { force_file }
 import ../uploads { Sources }
 import ./helpers {
-  add_bridge, combinations, copy_revision, example_forces, forces_where, hire,
-  leave_out_crowd_and_traffic, pier, refusal, revise, run_sql, sign, with_bridge,
+  add_bridge, copy_revision, example_forces, forces_where, hire, leave_out_crowd_and_traffic, pier,
+  refusal, revise, run_sql, sign, with_bridge,
 }
 
 with scenarios

@@ -1,6 +1,6 @@
 // Drilling into a member and its points.
 import server/scenarios
-import ./helpers { combination, forces_where, pier, revise, with_bridge }
+import ./helpers { forces_where, pier, revise, with_bridge }
 
 with scenarios
 

@@ -4,8 +4,8 @@ import server/scenarios { Reply, TestClient, wait }
 import server/test_db
 import ../uploads { Sources }
 import ./helpers {
-  by_effect, combinations, copy_revision, example_forces, post_revision, revise, run_sql,
-  upload_forces, with_bridge,
+  by_effect, copy_revision, example_forces, post_revision, revise, run_sql, upload_forces,
+  with_bridge,
 }
 
 with scenarios

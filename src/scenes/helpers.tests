@@ -1,5 +1,6 @@
 // What the scenes in this folder share. A scene runs the real server beside its own database, on a
-// simulated network and clock. A helper that only one subject needs is in that subject's file.
+// simulated network and clock. A helper that only one subject needs is in that subject's file,
+// and drawn.tests has those that generate revisions.
 import json { Json }
 import sql
 import server/db { Schema }
@@ -98,6 +99,8 @@ pub const weight_alone: Str =
 
 pub const ample: Str = "G1,0,moment,1000,1000"
 
+pub const c_capacities: Str = "C,0,moment,100,100\nC,0,shear,100,100"
+
 // Rows for G1's moment, from forces such as "deck,100 wind,-5".
 pub fn moments(given: Str, position: Int = 0) -> Text {
   given.words().map(force => "G1,{position},moment,{force}").join("\n")
@@ -170,6 +173,7 @@ pub fn revise(
   made.int_at("number")
 }
 
+// Makes a revision in which those two loads have forces, and are in no combination.
 pub fn leave_out_crowd_and_traffic(
   analyst: TestClient,
   capacity_rows: Str = "G1,0,moment,200,200",
@@ -261,6 +265,7 @@ pub fn refuses_line(reply: Reply, line: Int) -> Bool {
   reply.status() == 400 and reply.text_at("error").ends_with("on line {line}")
 }
 
+// A summary for one effect has the whole one's other fields.
 pub fn expect_whole_revision(part: Reply, whole: Reply) {
   for field in ["bridge", "revision", "sign_off", "unused_loads"] {
     expect part.json_at(field) == whole.json_at(field)
@@ -286,8 +291,6 @@ pub fn expect_null_range(analyst: TestClient) {
     == `{"effect":"moment","range":{"high":{"force":300.000,"position":0.000,"combination":"Dead"},`
       + `"low":{"force":300.000,"position":0.000,"combination":"Dead"}}}`
 }
-
-pub const c_capacities: Str = "C,0,moment,100,100\nC,0,shear,100,100"
 
 // ## The database
 

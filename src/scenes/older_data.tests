@@ -5,9 +5,9 @@ import server/db { Schema }
 import server/scenarios { TestClient }
 import ../database
 import ./helpers {
-  admin, by_effect, columns, combinations, expect_null_range, expect_whole_revision, lane,
-  member_changes, moment_in, pier, post_revision, ranking, refusal, revise, run_sql, sign, sum_in,
-  tandem, weight_alone, with_bridge, with_database, with_token,
+  by_effect, columns, combinations, expect_null_range, expect_whole_revision, lane, member_changes,
+  moment_in, pier, post_revision, ranking, refusal, revise, run_sql, sign, sum_in, tandem,
+  weight_alone, with_bridge, with_database, with_token,
 }
 
 with scenarios

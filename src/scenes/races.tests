@@ -3,7 +3,7 @@ import tasks
 import server/scenarios { Reply, TestClient }
 import server/test_db
 import ./helpers {
-  add_bridge, combinations, example_capacities, example_combinations, example_forces, hire,
+  add_bridge, example_capacities, example_combinations, example_forces, hire,
   leave_out_crowd_and_traffic, post_revision, revise, run_sql, sign, upload_capacities,
   upload_combinations, upload_forces, with_bridge,
 }

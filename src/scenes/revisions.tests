@@ -2,8 +2,8 @@
 import server/scenarios
 import ../samples { force_file }
 import ./helpers {
-  add_bridge, c_capacities, combination, example_capacities, example_forces, expect_null_range,
-  forces_where, post_revision, revise, upload_forces, weight_alone, with_bridge,
+  add_bridge, c_capacities, example_capacities, example_forces, expect_null_range, forces_where,
+  post_revision, revise, upload_forces, weight_alone, with_bridge,
 }
 
 with scenarios

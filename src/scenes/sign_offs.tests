@@ -3,7 +3,7 @@ import json
 import server/scenarios { Reply, kill, start }
 import ./helpers {
   admin, example_capacities, example_forces, forces_where, leave_out_crowd_and_traffic, pier,
-  refusal, revise, sign, weight_alone, with_bridge,
+  revise, sign, weight_alone, with_bridge,
 }
 
 with scenarios

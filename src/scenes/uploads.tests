@@ -3,9 +3,8 @@
 import server/scenarios
 import ../samples { capacity_header, force_header }
 import ./helpers {
-  combinations, example_capacities, example_combinations, example_forces, post_revision, ranking,
-  refuses_line, upload_capacities, upload_combinations, upload_file, upload_forces, weight_alone,
-  with_bridge,
+  example_capacities, example_combinations, example_forces, post_revision, ranking, refuses_line,
+  upload_capacities, upload_combinations, upload_file, upload_forces, weight_alone, with_bridge,
 }
 
 with scenarios
