@@ -1,8 +1,8 @@
 // A new upload is refused if it has a lone action, which is how a mistyped one shows.
 import server/scenarios { TestClient }
 import ./helpers {
-  combinations, lane, leading_load, moment_in, moments, ranking, revise, tandem,
-  upload_combinations, with_bridge,
+  combinations, lane, leading_load, moment_in, moments, ranking, refuses_field, revise, tandem,
+  upload_combinations, w_alone, with_bridge,
 }
 
 with scenarios
@@ -25,7 +25,7 @@ test "a mistyped or forgotten action doesn't pass a failing member" {
   with_bridge((ann, _) => {
     for slip in ["Traffic", "trafic", ""] {
       reply = upload_combinations(ann, combinations([tandem("traffic"), lane(slip)]))
-      expect reply.status() == 400 and reply.text_at("field") == "combinations[0].loads[0].action"
+      expect refuses_field(reply, "combinations[0].loads[0].action")
       expect reply.text_at("error").contains("correct it or leave it out")
     }
 
@@ -68,6 +68,23 @@ test "every other refusal comes before that of a lone action" {
     expect refused_field(ann, combinations(lone, [lane(""), lane("")]))
       == "combinations[1].loads[1]"
     expect refused_field(ann, combinations(lone, exclusive: `["tandem"]`)) == "exclusive[0]"
+  })
+}
+
+test "a bad name is refused first, then a repeated load, an unknown bridge and a lone action" {
+  with_bridge((ann, _) => {
+    t = `{"load": "t", "factor": 1, "optional": true, "leading_factor": 2, "action": "traffic"}`
+    w = `{"load": "w", "factor": 1}`
+    (repeated, lone) = (combinations([t, w, w], [w]), combinations([t, w], [w]))
+    misnamed = repeated.replace(`"V"`, "\"V\u{200b}\"")
+    nowhere = "/bridges/2/combinations"
+    expect refuses_field(ann.post(nowhere, misnamed), "combinations[1].name")
+    expect refuses_field(ann.post(nowhere, repeated), "combinations[0].loads[2]")
+    expect ann.post(nowhere, lone).status() == 404
+    expect refused_field(ann, lone) == "combinations[0].loads[0].action"
+
+    // None of those used up an id.
+    expect upload_combinations(ann, w_alone()).int_at("id") == 1
   })
 }
 

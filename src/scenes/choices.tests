@@ -2,8 +2,8 @@
 import server/scenarios { Reply, TestClient }
 import ../amounts { Extreme }
 import ./helpers {
-  ample, columns, combination, combinations, member_changes, moment_in, moments, revise, sum_in,
-  upload_combinations, weight_alone, with_bridge,
+  ample, columns, combination, combinations, member_changes, moment_in, moments, refuses_field,
+  revise, sum_in, upload_combinations, weight_alone, with_bridge,
 }
 
 with scenarios
@@ -160,7 +160,7 @@ test "a combination counts toward the limit once for each action" {
     expect upload_combinations(ann, "\{\"combinations\":[{most}]}").status() == 201
 
     reply = upload_combinations(ann, weight_alone.replace("]}]", "]},{most}]"))
-    expect reply.status() == 400 and reply.text_at("field") == "combinations"
+    expect refuses_field(reply, "combinations")
     expect columns(ann.get("/bridges/1/uploads"), "items", ["size"]) == "250"
   })
 }
@@ -189,7 +189,7 @@ test "a load's choices are refused unless they fit together, with the field that
       (`"optional": true, "leading_factor": 1.5, "action": "traffic\u00a0"`, "action"),
     ] {
       reply = post_load(ann, fields)
-      expect reply.status() == 400 and reply.text_at("field") == "combinations[0].loads[0].{field}"
+      expect refuses_field(reply, "combinations[0].loads[0].{field}")
     }
 
     expect ann.get("/bridges/1/uploads").int_at("items.size") == 0

@@ -5,7 +5,7 @@ import ../summary { Inputs }
 import ./drawn { DrawnPoint, Slot, Tweak, draw, tweaked }
 import ./helpers {
   Entry, changes_in, entries_in, example_capacities, example_combinations, example_forces,
-  fields_at, member_changes, revise, weight_alone, with_bridge,
+  fields_at, member_changes, refuses_field, revise, w_alone, weight_alone, with_bridge,
 }
 
 with scenarios
@@ -50,6 +50,21 @@ test "a member's comparison shows a point that changed, even if it doesn't gover
     expect compared.int_at("points.unchanged") == 1
     expect compared.text_at("points.changes.0.after.effect") == "shear"
     expect compared.json_at("points.changes.0.share_change") == "-0.075"
+  })
+}
+
+test "a comparison can go back to an earlier revision, and needs two that exist" {
+  with_bridge((ann, cy) => {
+    for moment in [10, 80] {
+      _ = revise(ann, w_alone(), "G,0,M,100,100\nG,0,V,100,100", ["G,0,M,w,{moment}\nG,0,V,w,50"])
+    }
+
+    expect changes_in(cy.get("/bridges/1/comparison?before=2&after=1"), "members", "name")
+      == "G [forces,figures] -0.300; 0 unchanged"
+    expect changes_in(cy.get("/bridges/1/comparison/G?before=2&after=1"), "points", "effect")
+      == "M [forces,figures] -0.700; 1 unchanged"
+    expect cy.get("/bridges/1/comparison/G?before=1&after=3").status() == 404
+    expect refuses_field(cy.get("/bridges/1/comparison?before=1"), "after")
   })
 }
 

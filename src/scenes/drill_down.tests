@@ -1,6 +1,6 @@
 // Drilling into a member and its points.
 import server/scenarios
-import ./helpers { forces_where, pier, revise, with_bridge }
+import ./helpers { columns, forces_where, pier, revise, sum_in, w_alone, with_bridge }
 
 with scenarios
 
@@ -52,5 +52,34 @@ test "an incomplete point says what it lacks, and shows no extreme" {
     point = cy.get("{pier}/axial/0")
     expect point.json_at("missing_loads") == `["wind right"]`
     expect point.json_at("high") == "null" and point.json_at("point.usage") == "null"
+  })
+}
+
+test "a member whose name looks like another's point has its own drill-down" {
+  with_bridge((ann, cy) => {
+    _ = revise(ann, w_alone(), "G,0,M,100,100\nG/M/0,0,M,100,100", ["G,0,M,w,10\nG/M/0,0,M,w,90"])
+    members = "/bridges/1/revisions/1/members"
+    expect cy.get("{members}/G/M/0").json_at("high.force") == "10.000"
+    expect columns(cy.get("{members}/G%2FM%2F0"), "points", ["usage.share"]) == "0.900"
+    expect cy.get("{members}/G%2FM%2F0/M/0").json_at("high.force") == "90.000"
+  })
+}
+
+test "a point with just a force is broken down, and one with just capacities isn't" {
+  with_bridge((ann, cy) => {
+    _ = revise(ann, w_alone(), "G,0,M,100,100", ["G,2.5,M,w,10"])
+    moment = "/bridges/1/revisions/1/members/G/M"
+    loaded = cy.get("{moment}/2.500")
+    expect loaded.json_at("capacity") == "null" and loaded.json_at("point.usage") == "null"
+    expect loaded.json_at("missing_loads") == "[]"
+    expect sum_in(loaded, :high) == "10.000 = w 1.0000 10.000"
+    expect sum_in(loaded, :low) == "10.000 = w 1.0000 10.000"
+    expect cy.get("{moment}/2.500?combination=X").status() == 404
+
+    for query in ["", "?combination=X"] {
+      unloaded = cy.get("{moment}/0{query}")
+      expect unloaded.json_at("missing_loads") == `["w"]`
+      expect unloaded.json_at("high") == "null" and unloaded.json_at("low") == "null"
+    }
   })
 }

@@ -5,8 +5,8 @@ import ../members
 import ../points { Checked }
 import ./drawn { DrawnPoint, draw }
 import ./helpers {
-  admin, ample, by_effect, columns, combinations, expect_whole_revision, ranking, revise,
-  weight_alone, with_bridge,
+  admin, ample, by_effect, columns, combinations, expect_whole_revision, ranking, refuses_field,
+  revise, w_alone, weight_alone, with_bridge,
 }
 
 with scenarios
@@ -111,6 +111,13 @@ test "an effect that no point has isn't found, and a stranger isn't told which t
     expect by_effect(cy, 2, "shear").status() == 404
     expect cy.get("/bridges/2/revisions/1?effect=shear").status() == 404
     expect by_effect(anonymous(), 1, each("shear", "torsion")).status() == 401
+  })
+}
+
+test "a summary is for one effect at most" {
+  with_bridge((ann, cy) => {
+    _ = revise(ann, w_alone(), "G,0,M,100,100\nG,0,V,100,100", ["G,0,M,w,10\nG,0,V,w,50"])
+    expect refuses_field(cy.get("/bridges/1/revisions/1?effect=M&effect=V"), "effect")
   })
 }
 

@@ -97,6 +97,8 @@ pub const pier: Str = "/bridges/1/revisions/1/members/Pier%201%2FA"
 pub const weight_alone: Str =
   `{"combinations": [{"name": "Dead", "loads": [{"load": "weight", "factor": 1}]}]}`
 
+pub fn w_alone() -> Text { combinations([`{"load": "w", "factor": 1}`]) }
+
 pub const ample: Str = "G1,0,moment,1000,1000"
 
 pub const c_capacities: Str = "C,0,moment,100,100\nC,0,shear,100,100"
@@ -259,6 +261,10 @@ pub fn changes_in(reply: Reply, list: Str, key_field: Str) -> Text {
   entries = entries_in(reply, list, [key_field])
     .map(entry => "{entry.key} {entry.changed.replace(`"`, "")} {entry.share_change}; ")
   "{entries.join("")}{reply.int_at("{list}.unchanged")} unchanged"
+}
+
+pub fn refuses_field(reply: Reply, field: Str) -> Bool {
+  reply.status() == 400 and reply.text_at("field") == field
 }
 
 pub fn refuses_line(reply: Reply, line: Int) -> Bool {

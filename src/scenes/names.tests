@@ -6,8 +6,8 @@ import ../samples { capacity_file, force_file }
 import ../sheets
 import ./helpers {
   add_bridge, ample, combinations, example_capacities, example_combinations, example_forces, lane,
-  refuses_line, revise, tandem, upload_capacities, upload_combinations, upload_forces, weight_alone,
-  with_bridge,
+  refuses_field, refuses_line, revise, tandem, upload_capacities, upload_combinations,
+  upload_forces, weight_alone, with_bridge,
 }
 
 with scenarios
@@ -55,7 +55,7 @@ fn places_taking(name: Str, analyst: TestClient) -> List<Text> {
     if reply.status() == 201 {
       taking.push(field)
     } else {
-      expect reply.status() == 400 and reply.text_at("field") == field
+      expect refuses_field(reply, field)
       if line is some(number) { expect refuses_line(reply, number) }
     }
   }

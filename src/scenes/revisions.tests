@@ -1,9 +1,11 @@
 // Making a revision, and reading its summary.
-import server/scenarios
+import json
+import server/scenarios { Reply, TestClient }
 import ../samples { force_file }
 import ./helpers {
-  add_bridge, c_capacities, example_capacities, example_forces, expect_null_range, forces_where,
-  post_revision, revise, upload_forces, weight_alone, with_bridge,
+  add_bridge, c_capacities, columns, example_capacities, example_forces, expect_null_range,
+  forces_where, post_revision, refuses_field, revise, upload_forces, w_alone, weight_alone,
+  with_bridge,
 }
 
 with scenarios
@@ -38,6 +40,34 @@ test "a revision takes only its own bridge's uploads, of the right kinds" {
 
     expect cy.get("/bridges/1/revisions").int_at("items.size") == 1
     expect cy.get("/bridges/2/revisions/1").status() == 404
+  })
+}
+
+// Makes another revision of the first one's uploads.
+fn post_note(analyst: TestClient, note: Str) -> Reply {
+  uploads = json.object().put("combinations", 1).put("capacities", 2).put("forces", [3])
+  body = json.object().object("uploads", uploads).put("note", note).finish()
+  analyst.post("/bridges/1/revisions", body)
+}
+
+test "a note has up to 2,000 characters and no NUL, and is in the list, which comes in pages" {
+  with_bridge((ann, cy) => {
+    _ = revise(ann, w_alone(), "G,0,M,100,100", ["G,0,M,w,10"])
+    longest = "é".repeat(2_000)
+    expect post_note(ann, longest).int_at("number") == 2
+    expect refuses_field(post_note(ann, "{longest}é"), "note")
+    with_nul = post_note(ann, "a\u{0}b")
+    expect with_nul.status() == 400 and with_nul.body == `{"error":"a value is invalid"}`
+    expect post_note(ann, "third").int_at("number") == 3
+
+    first = cy.get("/bridges/1/revisions?limit=2")
+    expect columns(first, "items", ["number", "note"]) == "1 , 2 {longest}"
+    last = cy.get("/bridges/1/revisions?limit=2&after={first.text_at("next").percent_encode()}")
+    expect columns(last, "items", ["number", "note"]) == "3 third"
+    expect json.parse(last.body).at("next").opt_text() is none
+    for query in ["after=2", "limit=0", "limit=101"] {
+      expect cy.get("/bridges/1/revisions?{query}").status() == 400
+    }
   })
 }
 

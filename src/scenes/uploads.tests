@@ -3,8 +3,9 @@
 import server/scenarios
 import ../samples { capacity_header, force_header }
 import ./helpers {
-  example_capacities, example_combinations, example_forces, post_revision, ranking, refuses_line,
-  upload_capacities, upload_combinations, upload_file, upload_forces, weight_alone, with_bridge,
+  example_capacities, example_combinations, example_forces, post_revision, ranking, refuses_field,
+  refuses_line, upload_capacities, upload_combinations, upload_file, upload_forces, weight_alone,
+  with_bridge,
 }
 
 with scenarios
@@ -35,7 +36,7 @@ test "bad combinations are refused, with the field that's at fault" {
       (`1.75, "optional"`, `1.75, "optinal"`, "combinations[0].loads[1].optinal"),
     ] {
       reply = upload_combinations(ann, example_combinations.replace(before, after))
-      expect reply.status() == 400 and reply.text_at("field") == field
+      expect refuses_field(reply, field)
     }
 
     expect ann.get("/bridges/1/uploads").int_at("items.size") == 0
@@ -61,6 +62,20 @@ test "a file with one bad line saves nothing, and the reply names the line" {
     expect reply.status() == 400 and reply.text_at("error").contains("line 13")
     expect reply.text_at("field") == "force"
     expect ann.get("/bridges/1/uploads").int_at("items.size") == 0
+  })
+}
+
+test "of a file's faults, a bad number is named first, then a member, a load and a second value" {
+  with_bridge((ann, _) => {
+    rows = ["G,0,M,w,1", "G,0,M,w,2", "G,1,M,w\u{200b},1", "G//A,0,M,w,1", "G,2,M,w,x"]
+    for (last_line, field) in [(6, "force"), (5, "member"), (4, "load")] {
+      reply = upload_forces(ann, rows[..last_line - 1].join("\n"))
+      expect refuses_field(reply, field) and refuses_line(reply, last_line)
+    }
+
+    repeated = upload_forces(ann, rows[..2].join("\n"))
+    expect repeated.status() == 400
+    expect repeated.text_at("error") == "line 3 gives a second value for line 2"
   })
 }
 
