@@ -3,11 +3,9 @@
 import ./amounts { Extreme, Factor, Force, Total, rounded, toward }
 import ./envelope { Case, Combination, Slot, Term, covers, reach, reach_of_picks }
 import ./names { Name }
-import ./plan {
-  Plan, Written, WrittenCombination, WrittenLoad, are_rivals, has_groups_of, has_loads_of,
-  is_as_written, stands_for,
-}
+import ./plan { Plan, has_groups_of, has_loads_of, is_as_written, stands_for }
 import ./points { Point, are_forces_of, is_safe }
+import ./written { Written, WrittenCombination, WrittenLoad, are_rivals }
 
 // ## What the claims mean
 

@@ -6,8 +6,9 @@ import ./amounts { Extreme, Factor, Factored, Force, Total, factored, is_rounded
 import ./arrangements { bounds_choices, exact_at }
 import ./envelope { Case, Combination, Contribution, Figure, Slot, Term, reach }
 import ./names { Name }
-import ./plan { WrittenCombination, WrittenLoad, are_rivals, is_as_written, stands_for }
+import ./plan { is_as_written, stands_for }
 import ./points { Point, are_forces_of }
+import ./written { WrittenCombination, WrittenLoad, are_rivals }
 
 // `amount` is `force` times `factor`, which is negated if the load is reversed.
 pub data Part { load: Name, force: Force, factor: Factor, reversed: Bool, amount: Factored }

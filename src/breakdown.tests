@@ -1,4 +1,5 @@
-import ./plan { Plan, Written }
+import ./plan { Plan }
+import ./written { Written }
 
 fn of_winds(forces: [Force]) -> Breakdown {
   made = Plan.new(json.decode<Written>(`

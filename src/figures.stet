@@ -10,11 +10,12 @@ import ./envelope
 import ./gather { is_as_uploaded }
 import ./members { Assessed, Member }
 import ./names { Name }
-import ./plan { Plan, Written }
+import ./plan { Plan }
 import ./points { Checked, Point, Worst, are_forces_of }
 import ./revisions
 import ./summary { Inputs }
 import ./uploads
+import ./written { Written }
 
 pub fn add_routes(edit router: http.Router<Text>) {
   router.with(revisions.large_options, large => {

@@ -1,103 +1,18 @@
 // Checks the combinations that an analyst wrote, and arranges them for the search.
-import error
-import json { Json }
-import ./amounts { Factor, max_loads }
+import ./amounts { max_loads }
 import ./envelope { Case, Combination, Slot, Term }
 import ./names { Name }
-
-const max_combinations = 500
-
-// A field that's none wasn't given, and is left out when the upload is read back.
-pub data WrittenLoad {
-  load: Name,
-  factor: Factor,
-  optional: Bool = false,
-  min_factor: Factor? = none,
-  reversible: Bool? = none,
-  leading_factor: Factor? = none,
-  action: Name? = none,
+import ./written {
+  Written, WrittenCombination, WrittenLoad, actions_in, are_rivals, is_used, refusal,
 }
 
-// A null may be a factor that the analyst's own tool lost, so it isn't taken for one left out.
-pub WrittenLoad is Json { null_is_none = false }
-
-pub data WrittenCombination { name: Name, loads: List<WrittenLoad> }
-
-// Each list in `exclusive` is a group of loads that never act together, in any combination.
-pub data Written { combinations: List<WrittenCombination>, exclusive: List<List<Name>> = [] }
-pub Written is Json { is_saved = true }
+const max_combinations = 500
 
 // `loads` has every load that a combination uses. A term's `load` is a position in it.
 pub type Plan { pub readonly loads: List<Name>, pub readonly combinations: List<Combination> }
   where not combinations.is_empty()
 
 // ## What the claims mean
-
-pub spec fn is_used(load: Name, combinations: [WrittenCombination]) -> Bool {
-  any combination in combinations {
-    any each in combination.loads { each.load == load }
-  }
-}
-
-// They can't both be applied: they're the same load, or the analyst put them in one group.
-pub spec fn are_rivals(a: Name, b: Name, exclusive: [List<Name>]) -> Bool {
-  a == b or any group in exclusive { group.has(a) and group.has(b) }
-}
-
-// The load leads just when this action does.
-pub spec fn WrittenLoad.is_in(self, action: Name) -> Bool {
-  @leading_factor is not none and (@action == action or (@action is none and @load == action))
-}
-
-// The load names an action that isn't its own name, and that no other load is in.
-spec fn WrittenLoad.is_alone(self, combinations: [WrittenCombination]) -> Bool {
-  @action is some(action) and action != @load and every combination in combinations {
-    every other in combination.loads { other.load == @load or not other.is_in(action) }
-  }
-}
-
-pub spec fn Written.has_lone_action(self) -> Bool {
-  any combination in @combinations {
-    any each in combination.loads { each.is_alone(@combinations) }
-  }
-}
-
-pub spec fn WrittenLoad.full_factor(self, leading: Name?) -> Factor {
-  if leading is some(action) and @is_in(action) and @leading_factor is some(factor) {
-    factor
-  } else {
-    @factor
-  }
-}
-
-// The analyst allowed this factor and direction under this leader. A reversed factor is negated.
-pub spec fn WrittenLoad.allows(self, factor: Factor, is_reversed: Bool, leading: Name?) -> Bool {
-  units = if is_reversed { -factor.units } else { factor.units }
-  (units == @full_factor(leading).units or @min_factor?.units == units)
-    and (@reversible == true or not is_reversed)
-}
-
-// One of the combination's actions leads, unless it has none.
-pub spec fn WrittenCombination.may_lead(self, leading: Name?) -> Bool {
-  match leading {
-    some(action) => any each in @loads { each.is_in(action) }
-    none => every each in @loads { each.leading_factor is none }
-  }
-}
-
-// Each action once, in the order that they first appear.
-spec fn actions_in(loads: [WrittenLoad]) -> [Name] {
-  claim every action: Name {
-    result.has(action) == any each in loads { each.is_in(action) }
-  }
-
-  claim result.is_empty() == every each in loads { each.leading_factor is none }
-
-  last = loads.last() else return []
-  before = actions_in(loads[..loads.size - 1])
-  action = last.action else last.load
-  if last.is_in(action) and not before.has(action) { before + [action] } else { before }
-}
 
 pub spec fn stands_for(
   term: Term,
@@ -186,15 +101,6 @@ pub spec fn Plan.follows(self, written: Written) -> Bool {
     }
 }
 
-spec fn WrittenLoad.is_sound(self) -> Bool {
-  (if @min_factor is some(least) { not @optional and 0 <= least <= @factor })
-    and if @leading_factor is some(most) {
-      @optional and 0 <= @factor <= most
-    } else {
-      @action is none
-    }
-}
-
 // Each load is sound and there once, and rivals are there together only if both are optional.
 spec fn is_consistent(loads: [WrittenLoad], exclusive: [List<Name>]) -> Bool {
   (every each in loads { each.is_sound() }) and every later in 0..loads.size {
@@ -243,16 +149,6 @@ spec fn is_numbered(loads: Map<Name, Size>) -> Bool {
   every at in 0..loads.size { loads.value_at(at) == at }
 }
 
-spec fn leads_with(load: Name, action: Name, combinations: [WrittenCombination]) -> Bool {
-  any combination in combinations {
-    any each in combination.loads { each.load == load and each.is_in(action) }
-  }
-}
-
-spec fn is_listed(load: Name, action: Name, by_action: Map<Name, Set<Name>>) -> Bool {
-  by_action.get(action) is some(loads) and loads.has(load)
-}
-
 // Two loads have the same group just if they're rivals.
 spec fn is_grouped(groups: [Size], loads: Map<Name, Size>, exclusive: [List<Name>]) -> Bool {
   groups.size == loads.size and every i in 0..loads.size {
@@ -263,85 +159,6 @@ spec fn is_grouped(groups: [Size], loads: Map<Name, Size>, exclusive: [List<Name
 }
 
 // ## Making a plan
-
-fn refusal(field: Str, reason: error.Sentence) -> error.Error {
-  error.with_field(error.bad_request(reason), field)
-}
-
-// For a new upload. A name in `exclusive` has to be one of these loads, so it's covered too.
-pub fn Written.refuse_flawed_names(self) {
-  for at, combination in @combinations {
-    if names.flaw(combination.name) is some(flaw) { fail refusal("combinations[{at}].name", flaw) }
-    for place, each in combination.loads {
-      if names.flaw(each.load) is some(flaw) {
-        fail refusal("combinations[{at}].loads[{place}].load", flaw)
-      }
-
-      if each.action is some(action) and names.flaw(action) is some(flaw) {
-        fail refusal("combinations[{at}].loads[{place}].action", flaw)
-      }
-    }
-  }
-}
-
-// For a new upload too. A mistyped action would lead apart from the loads that it belongs with, and
-// so understate the extremes. What gives it away is that no other load has it.
-pub fn Written.refuse_lone_actions(self) {
-  claim fails == @has_lone_action()
-
-  by_action = loads_by_action(@combinations)
-  for at, combination in @combinations {
-    for place, each in combination.loads {
-      invariant every done in combination.loads[..place] { not done.is_alone(@combinations) }
-
-      action = each.action else continue
-      if action == each.load { continue }
-      if by_action.get(action) is some(loads) and loads.any(load => load != each.load) { continue }
-      prove every load: Name {
-        load == each.load or not leads_with(load, action, @combinations)
-      }
-
-      prove each.is_alone(@combinations)
-      fail refusal(
-        "combinations[{at}].loads[{place}].action",
-        "no other load has this action, so correct it or leave it out",
-      )
-    }
-  }
-}
-
-fn loads_by_action(combinations: [WrittenCombination]) -> Map<Name, Set<Name>> {
-  claim every action: Name {
-    every load: Name {
-      is_listed(load, action, result) == leads_with(load, action, combinations)
-    }
-  }
-
-  var found = Map<Name, Set<Name>>()
-  for at, combination in combinations {
-    invariant every action: Name {
-      every load: Name {
-        is_listed(load, action, found) == leads_with(load, action, combinations[..at])
-      }
-    }
-
-    for place, each in combination.loads {
-      invariant every action: Name {
-        every load: Name {
-          is_listed(load, action, found)
-            == (leads_with(load, action, combinations[..at])
-              or any done in combination.loads[..place] {
-                done.load == load and done.is_in(action)
-              })
-        }
-      }
-
-      if each.own_action() is some(action) { found.get_or_insert(action, Set()).add(each.load) }
-    }
-  }
-
-  found
-}
 
 pub fn Plan.new(written: Written) -> Plan {
   claim if succeeds { result.follows(written) }
@@ -508,55 +325,6 @@ fn group_loads(loads: Map<Name, Size>, exclusive: [List<Name>]) -> List<Size> {
   }
 
   groups
-}
-
-// Returns a field that doesn't fit with the load's others, and why.
-fn WrittenLoad.flaw(self) -> (Text, error.Sentence)? {
-  claim (result is none) == @is_sound()
-
-  if @min_factor is some(least) {
-    if @optional {
-      return ("min_factor", "is only for a load that isn't optional")
-    }
-
-    if not (0 <= least <= @factor) { return ("min_factor", "must be from 0 to the load's factor") }
-  }
-
-  if @leading_factor is some(most) {
-    if not @optional { return ("leading_factor", "is only for an optional load") }
-    if not (0 <= @factor <= most) {
-      return ("leading_factor", "must be at least the load's factor, which can't be negative")
-    }
-  } else if @action is not none {
-    return ("action", "is only for a load that has a leading_factor")
-  }
-
-  none
-}
-
-// The action that the load leads with, or none if it never leads.
-fn WrittenLoad.own_action(self) -> Name? {
-  if @leading_factor is none { none } else { @action else @load }
-}
-
-fn WrittenLoad.factor_under(self, leading: Name?) -> Factor {
-  if @leading_factor is some(factor) and @own_action() == leading { factor } else { @factor }
-}
-
-// Returns the actions in the order that they first appear, or just a none if there aren't any.
-fn WrittenCombination.leaders(self) -> List<Name?> {
-  claim every leading: Name? { result.has(leading) == @may_lead(leading) }
-  claim result.size == max(actions_in(@loads).size, 1)
-  claim every at, action in actions_in(@loads) { result[at] == action }
-
-  var actions = Set<Name>()
-  for at, each in @loads {
-    invariant actions.keys() == actions_in(@loads[..at])
-
-    if each.own_action() is some(action) { actions.add(action) }
-  }
-
-  if actions.is_empty() { [none] } else { actions.keys().map(action => some(action)) }
 }
 
 fn cases_of(

@@ -1,4 +1,6 @@
-import ./amounts { Extreme, Force }
+import error
+import json
+import ./amounts { Extreme, Factor, Force }
 
 fn refused_field(combinations: Str, exclusive: Str) -> Text {
   text = "\{\"combinations\":[{combinations}],\"exclusive\":[{exclusive}]}"

@@ -3,8 +3,9 @@ import json
 import ./amounts { Capacity, Force, Position }
 import ./aspects { Basis }
 import ./names { Name }
-import ./plan { Plan, Written }
+import ./plan { Plan }
 import ./points { Capacities, Point }
+import ./written { Written }
 
 // With a weight of w and a wind of v >= 0, the high is w + v in "Windy", and the low is w in
 // "Calm".

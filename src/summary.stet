@@ -5,9 +5,10 @@ import ./arrangements { is_within_capacity }
 import ./gather { Gathered, Place, capacity_is_at, force_is_at, is_as_uploaded, is_named }
 import ./members { Assessed, Member }
 import ./names { Name }
-import ./plan { Plan, Written, is_used }
+import ./plan { Plan }
 import ./points { Point, is_complete }
 import ./sheets { SavedCapacity, SavedForce }
+import ./written { Written, is_used }
 
 pub data Inputs { written: Written, capacities: List<SavedCapacity>, forces: List<SavedForce> }
 

@@ -8,9 +8,11 @@ import server/row
 import server/verbs { Verbs }
 import ./access { Analyst }
 import ./bridges { Added, Paging }
-import ./plan { Plan, Written }
+import ./new_combinations
+import ./plan { Plan }
 import ./sheets { CapacityRow, ForceRow, Line, SavedCapacity, SavedForce, max_rows }
 import ./summary { Inputs }
+import ./written { Written }
 
 pub const max_bytes = 16 << 20
 
@@ -57,14 +59,14 @@ fn add_combinations(
   bridge: Int,
   written: Written,
 ) -> Created<Added> {
-  claim if succeeds { not written.has_lone_action() }
+  claim if succeeds { not new_combinations.has_any_lone_action(written) }
 
-  written.refuse_flawed_names()
+  new_combinations.refuse_flawed_names(written)
   size = Plan.new(written).combinations.size
 
   // Every other refusal comes before a lone action's, even that of a bridge that isn't there.
   _ = bridges.find(edit tx, bridge)
-  written.refuse_lone_actions()
+  new_combinations.refuse_lone_actions(written)
 
   upload = add_upload(analyst, edit tx, bridge, :combinations, size)
   tx.execute("""

@@ -5,9 +5,9 @@ import server/scenarios { TestClient }
 import ../amounts { Capacity, Force }
 import ../gather
 import ../names { Name }
-import ../plan { Written }
 import ../sheets { CapacityRow, ForceRow, SavedCapacity, SavedForce }
 import ../summary { Inputs }
+import ../written { Written }
 import ./helpers { example_combinations, revise }
 
 pub type Gap = no_capacity | no_traffic | no_forces | nothing_uploaded
