@@ -123,7 +123,7 @@ pub fn refusal(field: Str, reason: error.Sentence) -> error.Error {
 }
 
 // Returns a field that doesn't fit with the load's others, and why.
-pub fn WrittenLoad.flaw(self) -> (Text, error.Sentence)? {
+pub fn WrittenLoad.conflicting_field(self) -> (Text, error.Sentence)? {
   claim (result is none) == @is_sound()
 
   if @min_factor is some(least) {
