@@ -1,6 +1,9 @@
 // The rules for a new upload of combinations alone. A saved upload may break them, and still makes
 // revisions.
+import error
+import ./bridges { Bridge }
 import ./names { Name }
+import ./soundness
 import ./written { Written, WrittenCombination, WrittenLoad, refusal }
 
 // ## What the claims mean
@@ -30,8 +33,20 @@ spec fn is_listed(load: Name, action: Name, by_action: Map<Name, Set<Name>>) -> 
 
 // ## The checks
 
+// Makes every refusal of a new upload, in order, and returns the bridge that it's for. A lone
+// action comes last, after even a bridge that isn't there.
+pub fn check(written: Written, find_bridge: fn() -> Bridge fails error.Error) -> Bridge {
+  claim if succeeds { not has_any_lone_action(written) }
+
+  refuse_flawed_names(written)
+  _ = soundness.check(written)
+  bridge = find_bridge()
+  refuse_lone_actions(written)
+  bridge
+}
+
 // A name in `exclusive` has to be one of these loads, so it's covered too.
-pub fn refuse_flawed_names(written: Written) {
+fn refuse_flawed_names(written: Written) {
   for at, combination in written.combinations {
     if names.flaw(combination.name) is some(flaw) { fail refusal("combinations[{at}].name", flaw) }
     for place, each in combination.loads {
@@ -48,7 +63,7 @@ pub fn refuse_flawed_names(written: Written) {
 
 // A mistyped action would lead apart from the loads that it belongs with, and so understate the
 // extremes. What gives it away is that no other load has it.
-pub fn refuse_lone_actions(written: Written) {
+fn refuse_lone_actions(written: Written) {
   claim fails == has_any_lone_action(written)
 
   by_action = loads_by_action(written.combinations)

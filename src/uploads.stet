@@ -7,9 +7,8 @@ import server/http { Created, SignedIn }
 import server/row
 import server/verbs { Verbs }
 import ./access { Analyst }
-import ./bridges { Added, Paging }
+import ./bridges { Added, Bridge, Paging }
 import ./new_combinations
-import ./plan { Plan }
 import ./sheets { CapacityRow, ForceRow, Line, SavedCapacity, SavedForce, max_rows }
 import ./summary { Inputs }
 import ./written { Written }
@@ -43,11 +42,10 @@ fn list_uploads(_: SignedIn<Text>, edit tx: Tx, bridge: Int, paging: Paging) -> 
   tx.page<Upload>(access.uploads().where("bridge_id = {bridge}"), "id", paging.page())
 }
 
-fn add_upload(analyst: Analyst, edit tx: Tx, bridge: Int, kind: Kind, size: Int) -> Added {
-  _ = bridges.find(edit tx, bridge)
+fn add_upload(analyst: Analyst, edit tx: Tx, bridge: Bridge, kind: Kind, size: Int) -> Added {
   row.required(tx.execute_one<Added>("""
     insert into {access.uploads_to_add(analyst)} (bridge_id, kind, size, uploaded_by)
-    values ({bridge}, {kind}, {size}, {analyst.account}) returning id
+    values ({bridge.id}, {kind}, {size}, {analyst.account}) returning id
     """))
 }
 
@@ -61,14 +59,8 @@ fn add_combinations(
 ) -> Created<Added> {
   claim if succeeds { not new_combinations.has_any_lone_action(written) }
 
-  new_combinations.refuse_flawed_names(written)
-  size = Plan.new(written).combinations.size
-
-  // Every other refusal comes before a lone action's, even that of a bridge that isn't there.
-  _ = bridges.find(edit tx, bridge)
-  new_combinations.refuse_lone_actions(written)
-
-  upload = add_upload(analyst, edit tx, bridge, :combinations, size)
+  found = new_combinations.check(written, () => bridges.find(edit tx, bridge))
+  upload = add_upload(analyst, edit tx, found, :combinations, written.combinations.size)
   tx.execute("""
     insert into {access.combination_sets_to_add(analyst)} (upload_id, written)
     values ({upload.id}, {json.AsText(written)})
@@ -104,7 +96,8 @@ fn read_capacities(
 }
 
 fn add_capacities(analyst: Analyst, edit tx: Tx, sheet: Sheet<CapacityRow>) -> Created<Added> {
-  upload = add_upload(analyst, edit tx, sheet.bridge, :capacities, sheet.lines.size)
+  bridge = bridges.find(edit tx, sheet.bridge)
+  upload = add_upload(analyst, edit tx, bridge, :capacities, sheet.lines.size)
   rows = sheet.lines.map(line => SavedCapacity {
     upload_id: upload.id,
     line: line.number,
@@ -126,7 +119,8 @@ fn read_forces(
 }
 
 fn add_forces(analyst: Analyst, edit tx: Tx, sheet: Sheet<ForceRow>) -> Created<Added> {
-  upload = add_upload(analyst, edit tx, sheet.bridge, :forces, sheet.lines.size)
+  bridge = bridges.find(edit tx, sheet.bridge)
+  upload = add_upload(analyst, edit tx, bridge, :forces, sheet.lines.size)
   rows =
     sheet.lines.map(line => SavedForce { upload_id: upload.id, line: line.number, row: line.row })
   _ = tx.insert_all(access.forces_to_add(analyst), rows)
