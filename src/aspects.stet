@@ -33,7 +33,7 @@ pub spec fn figures_at(place: Place, basis: Basis) -> Checked? {
 
 pub spec fn differs_in(member: Name, aspect: Aspect, before: Basis, after: Basis) -> Bool {
   any place: Place {
-    place.0 == member and differs_at(place, aspect, before, after)
+    place.member == member and differs_at(place, aspect, before, after)
   }
 }
 
@@ -77,22 +77,22 @@ pub fn Aspect.members_differing(self, before: Basis, after: Basis) -> Set<Name> 
     invariant every member in found { differs_in(member, self, before, after) }
     invariant every done: Place {
       if after.points.has(done) and not _rest.has(done) and differs_at(done, self, before, after) {
-        found.has(done.0)
+        found.has(done.member)
       }
     }
 
-    if not found.has(place.0) and @differs_at(place, before, after) { found.add(place.0) }
+    if not found.has(place.member) and @differs_at(place, before, after) { found.add(place.member) }
   }
 
   for place, _ in before.points {
     invariant every member in found { differs_in(member, self, before, after) }
     invariant every done: Place {
       if (after.points.has(done) or not _rest.has(done)) and differs_at(done, self, before, after) {
-        found.has(done.0)
+        found.has(done.member)
       }
     }
 
-    if not after.points.has(place) and @differs_at(place, before, after) { found.add(place.0) }
+    if not after.points.has(place) and @differs_at(place, before, after) { found.add(place.member) }
   }
 
   found

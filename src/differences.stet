@@ -125,7 +125,7 @@ fn point_differs(
   before: MemberPoints,
   after: MemberPoints,
 ) -> Bool {
-  place = (member, now.effect, now.position)
+  place = Place { member, effect: now.effect, position: now.position }
   from = before.uploaded.get(place) else panic("a member's points come from its uploads")
   to = after.uploaded.get(place) else panic("a member's points come from its uploads")
   aspect.differs(from, to, () => was != now)
@@ -210,22 +210,25 @@ spec fn has_distinct_names(ranked: [Member]) -> Bool { ranked.all_distinct(membe
 spec fn is_same_throughout(member: Name, before: Basis, after: Basis) -> Bool {
   every place: Place {
     every aspect: Aspect {
-      place.0 != member or not differs_at(place, aspect, before, after)
+      place.member != member or not differs_at(place, aspect, before, after)
     }
   }
+}
+
+spec fn place_checked(member: Name, point: Checked) -> Place {
+  Place { member, effect: point.effect, position: point.position }
 }
 
 // It has each of the member's points in that revision once, with its uploads and its figures.
 spec fn MemberPoints.are_those_of(self, member: Name, basis: Basis) -> Bool {
   @checked.all_distinct(point => (point.effect, point.position))
-    and (every point in @checked {
-      figures_at((member, point.effect, point.position), basis) == point
-    })
+    and (every point in @checked { figures_at(place_checked(member, point), basis) == point })
     and every place: Place {
-      if place.0 == member {
+      if place.member == member {
         identical(@uploaded.get(place), basis.points.get(place))
-          and basis.points.has(place)
-            == any point in @checked { point.effect == place.1 and point.position == place.2 }
+          and basis.points.has(place) == any point in @checked {
+            point.effect == place.effect and point.position == place.position
+          }
       }
     }
 }
@@ -246,13 +249,13 @@ proof fn same_points_are_unchanged(
   }
 
   prove every now in after.checked {
-    place = (member, now.effect, now.position)
+    place = place_checked(member, now)
     not differs_at(place, :figures, from, to)
       and not differs_at(place, :forces, from, to)
       and not differs_at(place, :capacities, from, to)
   }
 
-  prove every now in after.checked { figures_at((member, now.effect, now.position), from) == now }
+  prove every now in after.checked { figures_at(place_checked(member, now), from) == now }
 }
 
 // Two ways of telling what differs make the same comparison, if they always agree.

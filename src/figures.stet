@@ -7,7 +7,7 @@ import server/verbs { Verbs }
 import ./amounts { Capacity, Extreme, Force, Position, Total }
 import ./breakdown { Breakdown }
 import ./envelope
-import ./gather { is_as_uploaded }
+import ./gather { Place, is_as_uploaded, place_of }
 import ./members { Assessed, Member }
 import ./names { Name }
 import ./plan { Plan }
@@ -54,12 +54,7 @@ pub fn MemberInputs.rework(self) -> Reworked {
 
   claim if succeeds {
     gather.points_are_in_order(result.points) and every point in result.points {
-      is_as_uploaded(
-        point,
-        (@result.name, point.effect, point.position),
-        @inputs.capacities,
-        @inputs.forces,
-      )
+      is_as_uploaded(point, place_of(@result.name, point), @inputs.capacities, @inputs.forces)
     }
   }
 
@@ -164,7 +159,7 @@ fn point_detail(saved: MemberInputs, effect: Str, position: Position, chosen: St
     any point: Point {
       is_as_uploaded(
         point,
-        (saved.result.name, result.point.effect, position),
+        Place { member: saved.result.name, effect: result.point.effect, position },
         saved.inputs.capacities,
         saved.inputs.forces,
       )

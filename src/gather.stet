@@ -5,23 +5,32 @@ import ./amounts { Position }
 import ./names { Name }
 import ./plan { Plan }
 import ./points { Capacities, Point }
-import ./sheets { SavedCapacity, SavedForce }
+import ./sheets { CapacityRow, ForceRow, SavedCapacity, SavedForce }
 
 const max_points = 50_000
 
 pub data Gathered { name: Name, points: List<Point> }
 
-// Which point a row is about: its member, effect and position.
-pub type Place = (Name, Name, Position)
+// Which point a row is about. Places are ordered by these fields, in turn.
+pub data Place { member: Name, effect: Name, position: Position }
+pub Place is Ordered
 
 // ## What the claims mean
 
+pub spec fn place_of(member: Name, point: Point) -> Place {
+  Place { member, effect: point.effect, position: point.position }
+}
+
 pub spec fn capacity_is_at(saved: SavedCapacity, place: Place) -> Bool {
-  saved.row.member == place.0 and saved.row.effect == place.1 and saved.row.position == place.2
+  saved.row.member == place.member
+    and saved.row.effect == place.effect
+    and saved.row.position == place.position
 }
 
 pub spec fn force_is_at(saved: SavedForce, place: Place) -> Bool {
-  saved.row.member == place.0 and saved.row.effect == place.1 and saved.row.position == place.2
+  saved.row.member == place.member
+    and saved.row.effect == place.effect
+    and saved.row.position == place.position
 }
 
 pub spec fn is_named(place: Place, capacities: [SavedCapacity], forces: [SavedForce]) -> Bool {
@@ -57,8 +66,8 @@ pub spec fn is_as_uploaded(
   capacities: [SavedCapacity],
   forces: [SavedForce],
 ) -> Bool {
-  point.effect == place.1
-    and point.position == place.2
+  point.effect == place.effect
+    and point.position == place.position
     and has_capacities_of(point, place, capacities)
     and has_forces_of(point, place, forces)
 }
@@ -67,12 +76,21 @@ pub spec fn has_overlap(forces: [SavedForce]) -> Bool {
   any later in 0..forces.size {
     row = forces[later].row
     any earlier in forces[..later] {
-      force_is_at(earlier, (row.member, row.effect, row.position)) and earlier.row.load == row.load
+      force_is_at(earlier, Place { member: row.member, effect: row.effect, position: row.position })
+        and earlier.row.load == row.load
     }
   }
 }
 
 // ## Sorting the rows
+
+fn Place.of_capacity(row: CapacityRow) -> Place {
+  Place { member: row.member, effect: row.effect, position: row.position }
+}
+
+fn Place.of_force(row: ForceRow) -> Place {
+  Place { member: row.member, effect: row.effect, position: row.position }
+}
 
 // Returns the members in order of name, with their points in order of effect and then of position.
 pub fn by_member(capacities: [SavedCapacity], forces: [SavedForce]) -> List<Gathered> {
@@ -80,7 +98,7 @@ pub fn by_member(capacities: [SavedCapacity], forces: [SavedForce]) -> List<Gath
   claim if succeeds {
     every member in result {
       every point in member.points {
-        place = (member.name, point.effect, point.position)
+        place = place_of(member.name, point)
         is_named(place, capacities, forces) and is_as_uploaded(point, place, capacities, forces)
       }
     }
@@ -103,8 +121,9 @@ pub fn by_member(capacities: [SavedCapacity], forces: [SavedForce]) -> List<Gath
 
 pub spec fn has_place(members: [Gathered], place: Place) -> Bool {
   any member in members {
-    member.name == place.0
-      and any point in member.points { point.effect == place.1 and point.position == place.2 }
+    member.name == place.member and any point in member.points {
+      point.effect == place.effect and point.position == place.position
+    }
   }
 }
 
@@ -147,7 +166,7 @@ pub fn by_place(capacities: [SavedCapacity], forces: [SavedForce]) -> Map<Place,
     }
 
     row = saved.row
-    place = (row.member, row.effect, row.position)
+    place = Place.of_capacity(row)
     if found.has(place) { panic("an upload has one row of capacities for each point") }
     found.put(place, Point {
       position: row.position,
@@ -167,10 +186,8 @@ pub fn by_place(capacities: [SavedCapacity], forces: [SavedForce]) -> Map<Place,
     }
 
     row = saved.row
-    edit point = found.get_or_insert((row.member, row.effect, row.position), Point {
-      position: row.position,
-      effect: row.effect,
-    })
+    edit point =
+      found.get_or_insert(Place.of_force(row), Point { position: row.position, effect: row.effect })
 
     if point.forces.has(row.load) {
       fail error.bad_request(
@@ -186,12 +203,12 @@ pub fn by_place(capacities: [SavedCapacity], forces: [SavedForce]) -> Map<Place,
 
 fn into_members(take found: Map<Place, Point>) -> List<Gathered> {
   proved require every place, point in found {
-    point.effect == place.1 and point.position == place.2
+    point.effect == place.effect and point.position == place.position
   }
 
   claim every member in result {
     every point in member.points {
-      identical((old found).get((member.name, point.effect, point.position)), some(point))
+      identical((old found).get(place_of(member.name, point)), some(point))
     }
   }
 
@@ -210,15 +227,16 @@ fn into_members(take found: Map<Place, Point>) -> List<Gathered> {
     invariant is_in_order(members)
     invariant every member in members {
       every point in member.points {
-        every later in places[at..] { (member.name, point.effect, point.position) < later }
+        every later in places[at..] { place_of(member.name, point) < later }
       }
     }
 
+    prove every member in members { place_of(member.name, member.points[0]) < place }
     point = found.swap_remove(place) else panic("it's one of the keys")
-    if edit members.last() is some(member) and member.name == place.0 {
+    if edit members.last() is some(member) and member.name == place.member {
       member.points.push(point)
     } else {
-      members.push(Gathered { name: place.0, points: [point] })
+      members.push(Gathered { name: place.member, points: [point] })
     }
   }
 

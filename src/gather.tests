@@ -1,5 +1,4 @@
 import ./amounts { Force }
-import ./sheets { CapacityRow, ForceRow }
 
 fn force_at(
   member: Name,

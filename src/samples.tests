@@ -2,6 +2,7 @@
 import json
 import ./amounts { Capacity, Force, Position }
 import ./aspects { Basis }
+import ./gather { Place }
 import ./names { Name }
 import ./plan { Plan }
 import ./points { Capacities, Point }
@@ -39,7 +40,10 @@ pub fn point(
 pub fn basis(given: [Point]) -> Basis {
   Basis {
     plan: plan(),
-    points: Map.of(given, each => ((Name("G1"), each.effect, each.position), each)),
+    points: Map.of(
+      given,
+      each => (Place { member: "G1", effect: each.effect, position: each.position }, each),
+    ),
   }
 }
 

@@ -2,7 +2,7 @@
 // so they go from the analyst's rows and combinations to the verdicts.
 import sql { Row }
 import ./arrangements { is_within_capacity }
-import ./gather { Gathered, Place, capacity_is_at, force_is_at, is_as_uploaded, is_named }
+import ./gather { Gathered, Place, capacity_is_at, force_is_at, is_as_uploaded, is_named, place_of }
 import ./members { Assessed, Member }
 import ./names { Name }
 import ./plan { Plan }
@@ -53,7 +53,7 @@ pub fn of(inputs: Inputs) -> Summary {
   claim every name: Name {
     if succeeds {
       (any member in result.ranked { member.name == name })
-        == any place: Place { place.0 == name and inputs.names(place) }
+        == any place: Place { place.member == name and inputs.names(place) }
     }
   }
 
@@ -66,7 +66,7 @@ pub fn of(inputs: Inputs) -> Summary {
   claim if succeeds {
     every member in result.ranked {
       every place: Place {
-        if member.status == :passing and place.0 == member.name and inputs.names(place) {
+        if member.status == :passing and place.member == member.name and inputs.names(place) {
           inputs.has_results_at(place) and inputs.is_safe_at(place)
         }
       }
@@ -103,12 +103,10 @@ pub fn of(inputs: Inputs) -> Summary {
     any at in 0..gathered.size { all[at] == member }
   }
 
-  prove every each in gathered {
-    inputs.names((each.name, each.points[0].effect, each.points[0].position))
-  }
+  prove every each in gathered { inputs.names(place_of(each.name, each.points[0])) }
 
   prove every member in ranked {
-    any place: Place { place.0 == member.name and inputs.names(place) }
+    any place: Place { place.member == member.name and inputs.names(place) }
   }
 
   prove every member in all { ranked.has(member) }
@@ -129,28 +127,20 @@ pub fn of(inputs: Inputs) -> Summary {
 fn assess(found: Gathered, plan: Plan, inputs: Inputs) -> Assessed {
   proved require plan.follows(inputs.written)
   proved require every point in found.points {
-    is_as_uploaded(
-      point,
-      (found.name, point.effect, point.position),
-      inputs.capacities,
-      inputs.forces,
-    )
+    is_as_uploaded(point, place_of(found.name, point), inputs.capacities, inputs.forces)
   }
 
   claim result == members.assess(found.name, found.points, plan)
   claim result.member.name == found.name and result.member.incomplete_points >= 0
-  claim (result.member.incomplete_points == 0) == every point in found.points {
-    inputs.has_results_at((found.name, point.effect, point.position))
-  }
+  claim (result.member.incomplete_points == 0)
+    == every point in found.points { inputs.has_results_at(place_of(found.name, point)) }
 
   claim if result.member.status == :passing {
-    every point in found.points {
-      inputs.is_safe_at((found.name, point.effect, point.position))
-    }
+    every point in found.points { inputs.is_safe_at(place_of(found.name, point)) }
   }
 
   prove every point in found.points {
-    is_complete(point, plan) == inputs.has_results_at((found.name, point.effect, point.position))
+    is_complete(point, plan) == inputs.has_results_at(place_of(found.name, point))
   }
 
   prove every point in found.points {
@@ -171,7 +161,7 @@ spec fn has_effect(found: Gathered, effect: Str) -> Bool {
 // The member has all of its results, and is within capacity, in every effect.
 spec fn Inputs.passes(self, member: Name) -> Bool {
   every place: Place {
-    if place.0 == member and @names(place) { @has_results_at(place) and @is_safe_at(place) }
+    if place.member == member and @names(place) { @has_results_at(place) and @is_safe_at(place) }
   }
 }
 
@@ -189,7 +179,7 @@ pub fn of_effect(inputs: Inputs, effect: Str, saved: [Member]) -> List<Member> {
   claim every name: Name {
     if succeeds {
       (any line in result { line.name == name }) == any place: Place {
-        place.0 == name and place.1 == effect and inputs.names(place)
+        place.member == name and place.effect == effect and inputs.names(place)
       }
     }
   }
@@ -245,8 +235,10 @@ pub fn of_effect(inputs: Inputs, effect: Str, saved: [Member]) -> List<Member> {
     whole = saved[saved_at.get(each.name) else panic("each member has a saved result")]
     line = line_for(effect, each, plan, inputs, whole)
     prove every place: Place {
-      if place.0 == each.name and inputs.names(place) {
-        any point in each.points { point.effect == place.1 and point.position == place.2 }
+      if place.member == each.name and inputs.names(place) {
+        any point in each.points {
+          point.effect == place.effect and point.position == place.position
+        }
       }
     }
 
@@ -259,7 +251,7 @@ pub fn of_effect(inputs: Inputs, effect: Str, saved: [Member]) -> List<Member> {
   prove every line in lines { ranked.has(line) }
   prove every line in ranked {
     any place: Place {
-      place.0 == line.name and place.1 == effect and inputs.names(place)
+      place.member == line.name and place.effect == effect and inputs.names(place)
     }
   }
 
@@ -269,18 +261,13 @@ pub fn of_effect(inputs: Inputs, effect: Str, saved: [Member]) -> List<Member> {
 fn line_for(effect: Str, found: Gathered, plan: Plan, inputs: Inputs, saved: Member) -> Member {
   proved require plan.follows(inputs.written) and has_effect(found, effect)
   proved require every point in found.points {
-    is_as_uploaded(
-      point,
-      (found.name, point.effect, point.position),
-      inputs.capacities,
-      inputs.forces,
-    )
+    is_as_uploaded(point, place_of(found.name, point), inputs.capacities, inputs.forces)
   }
 
   claim is_line_of(result, effect, found, plan)
   claim if result.status == :passing {
     every point in found.points {
-      place = (found.name, point.effect, point.position)
+      place = place_of(found.name, point)
       inputs.has_results_at(place) and inputs.is_safe_at(place)
     }
   }

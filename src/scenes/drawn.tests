@@ -3,7 +3,7 @@
 import json
 import server/scenarios { TestClient }
 import ../amounts { Capacity, Force }
-import ../gather
+import ../gather { Place }
 import ../names { Name }
 import ../sheets { CapacityRow, ForceRow, SavedCapacity, SavedForce }
 import ../summary { Inputs }
@@ -15,11 +15,11 @@ pub type Gap = no_capacity | no_traffic | no_forces | nothing_uploaded
 pub data DrawnPoint { forces: [Force; 4], positive: Capacity, negative: Capacity, gap: Gap? }
 
 // Each of the others differs from the first in just one part.
-const drawn_places: List<gather.Place> = [
-  ("G1", "shear", 0),
-  ("G1", "shear", 0.001),
-  ("G1", "moment", 0),
-  ("g1", "shear", 0),
+const drawn_places: List<Place> = [
+  Place { member: "G1", effect: "shear", position: 0 },
+  Place { member: "G1", effect: "shear", position: 0.001 },
+  Place { member: "G1", effect: "moment", position: 0 },
+  Place { member: "g1", effect: "shear", position: 0 },
 ]
 
 pub data Drawn { inputs: Inputs, capacities: Text, forces: List<Text> }
@@ -37,7 +37,8 @@ pub fn draw(points: [DrawnPoint; 4]) -> Drawn {
     forces: ["", ""],
   }
 
-  for at, (member, effect, position) in drawn_places {
+  for at, place in drawn_places {
+    Place { member, effect, position } = place
     point = points[at]
 
     // No file may be empty, so the first point has no gap.
