@@ -79,7 +79,7 @@ fn compare_member(
 
 // A member that isn't in the revision has none.
 fn points_of(request: http.Request, bridge: Int, number: Int, member: Str) -> MemberPoints {
-  found = figures.find_member(bridge, number, member) else return MemberPoints {}
+  found = figures.load_member(bridge, number, member) else return MemberPoints {}
   request.compute(() => MemberPoints {
     checked: found.rework().assessed.points,
     uploaded: gather.by_place(found.inputs.capacities, found.inputs.forces),

@@ -29,14 +29,14 @@ pub fn add_routes(edit router: http.Router<Text>) {
 
 // ## A member
 
-// A revision keeps only each member's result, so the detail is worked out again from its uploads.
-pub data MemberInputs { result: Member, inputs: Inputs }
+// A revision keeps only each member's line, so the detail is worked out again from its uploads.
+pub data MemberInputs { saved_line: Member, inputs: Inputs }
 
-pub fn find_member(bridge: Int, number: Int, name: Str) -> MemberInputs? {
+pub fn load_member(bridge: Int, number: Int, name: Str) -> MemberInputs? {
   db.snapshot(tx => {
     sources = revisions.find(edit tx, bridge, number).uploads
-    saved = revisions.find_member(edit tx, bridge, number, name) else return none
-    MemberInputs { result: saved, inputs: uploads.load(edit tx, bridge, sources, only: name) }
+    saved_line = revisions.find_saved_line(edit tx, bridge, number, name) else return none
+    MemberInputs { saved_line, inputs: uploads.load(edit tx, bridge, sources, only: name) }
   })
 }
 
@@ -44,17 +44,17 @@ pub data Reworked { plan: Plan, points: List<Point>, assessed: Assessed }
 
 pub fn MemberInputs.rework(self) -> Reworked {
   claim if succeeds {
-    result.assessed.member == @result and result.plan.follows(@inputs.written)
+    result.assessed.member == @saved_line and result.plan.follows(@inputs.written)
   }
 
   claim if succeeds {
     not result.points.is_empty()
-      and result.assessed == members.assess(@result.name, result.points, result.plan)
+      and result.assessed == members.assess(@saved_line.name, result.points, result.plan)
   }
 
   claim if succeeds {
     gather.points_are_in_order(result.points) and every point in result.points {
-      is_as_uploaded(point, place_of(@result.name, point), @inputs.capacities, @inputs.forces)
+      is_as_uploaded(point, place_of(@saved_line.name, point), @inputs.capacities, @inputs.forces)
     }
   }
 
@@ -64,7 +64,7 @@ pub fn MemberInputs.rework(self) -> Reworked {
   assessed = members.assess(only.name, only.points, plan)
 
   // It's better to show no detail than detail that disagrees with the summary.
-  if assessed.member != @result { panic("a member's uploads no longer give its saved result") }
+  if assessed.member != @saved_line { panic("a member's uploads no longer give its saved result") }
   Reworked { plan, points: only.points, assessed }
 }
 
@@ -75,8 +75,8 @@ fn show_member(
   number: Int,
   member: WithSlashes,
 ) -> Assessed {
-  saved = error.found(find_member(bridge, number, member.text))
-  request.compute(() => saved.rework().assessed)
+  found = error.found(load_member(bridge, number, member.text))
+  request.compute(() => found.rework().assessed)
 }
 
 // ## A point
@@ -111,8 +111,8 @@ fn show_point(
   position: Position,
   choice: Choice,
 ) -> PointDetail {
-  saved = error.found(find_member(bridge, number, member.text))
-  request.compute(() => point_detail(saved, effect.text, position, choice.combination))
+  found = error.found(load_member(bridge, number, member.text))
+  request.compute(() => point_detail(found, effect.text, position, choice.combination))
 }
 
 // The breakdown for this extreme has that figure's force and combination.
@@ -140,12 +140,17 @@ spec fn is_explained(shown: Breakdown, written: Written, point: Point, extreme: 
   any source in written.combinations { shown.explains(source, written.exclusive, point, extreme) }
 }
 
-fn point_detail(saved: MemberInputs, effect: Str, position: Position, chosen: Str?) -> PointDetail {
+fn point_detail(
+  member: MemberInputs,
+  effect: Str,
+  position: Position,
+  chosen: Str?,
+) -> PointDetail {
   claim if succeeds {
     result.point.effect == effect and result.point.position == position
   }
 
-  claim if succeeds and chosen is none { result.agrees_with(saved.result) }
+  claim if succeeds and chosen is none { result.agrees_with(member.saved_line) }
   claim if succeeds {
     match (result.point.range, chosen) {
       (none, _) => result.high is none and result.low is none
@@ -159,23 +164,23 @@ fn point_detail(saved: MemberInputs, effect: Str, position: Position, chosen: St
     any point: Point {
       is_as_uploaded(
         point,
-        Place { member: saved.result.name, effect: result.point.effect, position },
-        saved.inputs.capacities,
-        saved.inputs.forces,
+        Place { member: member.saved_line.name, effect: result.point.effect, position },
+        member.inputs.capacities,
+        member.inputs.forces,
       )
-        and is_explained(high, saved.inputs.written, point, :high)
-        and is_explained(low, saved.inputs.written, point, :low)
+        and is_explained(high, member.inputs.written, point, :high)
+        and is_explained(low, member.inputs.written, point, :low)
     }
   }
 
-  reworked = saved.rework()
+  reworked = member.rework()
   at = error.found(
     reworked.points.find_where(point => point.effect == effect and point.position == position)
   )
   (plan, point) = (reworked.plan, reworked.points[at])
   var detail = PointDetail {
     point: reworked.assessed.points[at],
-    capacity: saved.inputs.capacities
+    capacity: member.inputs.capacities
       .first_where(each => each.row.effect == effect and each.row.position == position)
       .map(each => TracedCapacity {
         positive: each.row.positive,
@@ -183,7 +188,7 @@ fn point_detail(saved: MemberInputs, effect: Str, position: Position, chosen: St
         upload: each.upload_id,
         line: each.line,
       }),
-    forces: saved.inputs.forces
+    forces: member.inputs.forces
       .filter(each => each.row.effect == effect and each.row.position == position)
       .map(each => TracedForce {
         load: each.row.load,
@@ -199,7 +204,7 @@ fn point_detail(saved: MemberInputs, effect: Str, position: Position, chosen: St
     if other.effect == effect and other.position == position { other == detail.point }
   }
 
-  prove members.has_figures_of(saved.result, reworked.assessed.points)
+  prove members.has_figures_of(member.saved_line, reworked.assessed.points)
   forces = point.forces_for(plan) else return detail
   detail.high = break_down(plan, forces, :high, chosen)
   detail.low = break_down(plan, forces, :low, chosen)

@@ -22,7 +22,7 @@ pub const large_options = http.Options { time_limit: 2m, cpu: 2s, memory: 1 << 3
 pub fn add_routes(edit router: http.Router<Text>) {
   router.query("GET /bridges/:bridge/revisions", list_revisions)
   router.with(large_options, large => {
-    large.change_after("POST /bridges/:bridge/revisions", assess, add_revision)
+    large.change_after("POST /bridges/:bridge/revisions", work_out, add_revision)
     large.read("GET /bridges/:bridge/revisions/:number", show_summary)
   })
 }
@@ -55,18 +55,18 @@ fn list_revisions(_: SignedIn<Text>, edit tx: Tx, bridge: Int, paging: Paging) -
 pub type Note = Text where it.char_count() <= 2_000
 data NewRevision is Json { uploads: Sources, note: Note = "" }
 
-data Assessment { bridge: Int, new: NewRevision, summary: Summary }
+data WorkedOut { bridge: Int, new: NewRevision, summary: Summary }
 
 // Uploads never change, so this can run before the transaction, and what it read is still true.
-fn assess(
+fn work_out(
   _: Analyst,
   take _key: http.CallKey,
   request: http.Request,
   bridge: Int,
   new: NewRevision,
-) -> Assessment {
+) -> WorkedOut {
   inputs = db.snapshot(tx => uploads.load(edit tx, bridge, new.uploads))
-  Assessment { bridge, new, summary: request.compute(() => summary.of(inputs)) }
+  WorkedOut { bridge, new, summary: request.compute(() => summary.of(inputs)) }
 }
 
 data SavedMember is Row {
@@ -79,7 +79,7 @@ data SavedMember is Row {
 
 data Numbered is Json { number: Int }
 
-fn add_revision(analyst: Analyst, edit tx: Tx, made: Assessment) -> Created<Numbered> {
+fn add_revision(analyst: Analyst, edit tx: Tx, made: WorkedOut) -> Created<Numbered> {
   (bridge, sources) = (made.bridge, made.new.uploads)
 
   // A bridge's revisions take turns from here, so that each gets the next number.
@@ -172,7 +172,7 @@ pub fn ranked_members(edit tx: Tx, bridge: Int, number: Int) -> List<Member> {
     .map(saved => saved.value)
 }
 
-pub fn find_member(edit tx: Tx, bridge: Int, number: Int, name: Str) -> Member? {
+pub fn find_saved_line(edit tx: Tx, bridge: Int, number: Int, name: Str) -> Member? {
   saved = try tx.one<json.AsText<Member>>("""
     select result from {access.member_results()}
     where bridge_id = {bridge} and revision = {number} and name = {name}

@@ -94,7 +94,7 @@ pub fn of(inputs: Inputs) -> Summary {
 
   plan = Plan.new(inputs.written)
   gathered = gather.by_member(inputs.capacities, inputs.forces)
-  all = gathered.map(each => assess(each, plan, inputs).member)
+  all = gathered.map(each => assess_rows(each, plan, inputs).member)
   ranked = members.ranked(all)
   prove every at, each in gathered { all[at].name == each.name }
   prove members.is_by_name(all)
@@ -124,7 +124,8 @@ pub fn of(inputs: Inputs) -> Summary {
   }
 }
 
-fn assess(found: Gathered, plan: Plan, inputs: Inputs) -> Assessed {
+// The same as `members.assess`, with claims that go back to the uploaded rows.
+fn assess_rows(found: Gathered, plan: Plan, inputs: Inputs) -> Assessed {
   proved require plan.follows(inputs.written)
   proved require every point in found.points {
     is_as_uploaded(point, place_of(found.name, point), inputs.capacities, inputs.forces)
@@ -272,7 +273,7 @@ fn line_for(effect: Str, found: Gathered, plan: Plan, inputs: Inputs, saved: Mem
     }
   }
 
-  assessed = assess(found, plan, inputs)
+  assessed = assess_rows(found, plan, inputs)
   if assessed.member != saved { panic("a member's uploads no longer give its saved result") }
   assessed.for_effect(effect) else panic("one of its points has the effect")
 }
