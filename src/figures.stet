@@ -13,6 +13,7 @@ import ./names { Name }
 import ./plan { Plan }
 import ./points { Checked, Point, Worst, are_forces_of }
 import ./revisions
+import ./saved_lines
 import ./summary { Inputs }
 import ./uploads
 import ./written { Written }
@@ -29,7 +30,7 @@ pub fn add_routes(edit router: http.Router<Text>) {
 
 // ## A member
 
-// A revision keeps only each member's line, so the detail is worked out again from its uploads.
+// A member's line in a revision's summary, and its own rows of that revision's uploads.
 pub data MemberInputs { saved_line: Member, inputs: Inputs }
 
 pub fn load_member(bridge: Int, number: Int, name: Str) -> MemberInputs? {
@@ -61,10 +62,7 @@ pub fn MemberInputs.rework(self) -> Reworked {
   plan = Plan.new(@inputs.written)
   found = gather.by_member(@inputs.capacities, @inputs.forces)
   [only] = found else panic("a member has rows in its revision's uploads")
-  assessed = members.assess(only.name, only.points, plan)
-
-  // It's better to show no detail than detail that disagrees with the summary.
-  if assessed.member != @saved_line { panic("a member's uploads no longer give its saved result") }
+  assessed = saved_lines.reassess(only, plan, @saved_line)
   Reworked { plan, points: only.points, assessed }
 }
 

@@ -50,6 +50,7 @@ pub fn assess(name: Name, points: [Point], plan: Plan) -> Assessed {
     every point in points { is_complete(point, plan) and is_safe(point, plan) }
   }
 
+  claim (result.member.incomplete_points == 0) == every point in points { is_complete(point, plan) }
   claim result.points == points.map(point => point.check(plan))
   claim result.member == Member.of(name, result.points)
   claim has_figures_of(result.member, result.points)

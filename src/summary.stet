@@ -7,6 +7,7 @@ import ./members { Assessed, Member }
 import ./names { Name }
 import ./plan { Plan }
 import ./points { Point, is_complete }
+import ./saved_lines { SavedLines }
 import ./sheets { SavedCapacity, SavedForce }
 import ./written { Written, is_used }
 
@@ -44,6 +45,24 @@ spec fn Inputs.is_safe_at(self, place: Place) -> Bool {
   any point: Point {
     is_as_uploaded(point, place, @capacities, @forces) and is_within_capacity(point, @written)
   }
+}
+
+// Each of the member's points has just what the rows give for it.
+spec fn Inputs.gave(self, found: Gathered) -> Bool {
+  every point in found.points {
+    is_as_uploaded(point, place_of(found.name, point), @capacities, @forces)
+  }
+}
+
+// The line has no gaps just if the rows have none, and passes only if they're within capacity.
+spec fn Inputs.bear_out(self, line: Member, found: Gathered) -> Bool {
+  line.name == found.name
+    and line.incomplete_points >= 0
+    and (line.incomplete_points == 0)
+      == (every point in found.points { @has_results_at(place_of(found.name, point)) })
+    and if line.status == :passing {
+      every point in found.points { @is_safe_at(place_of(found.name, point)) }
+    }
 }
 
 // ## Working it out
@@ -94,7 +113,11 @@ pub fn of(inputs: Inputs) -> Summary {
 
   plan = Plan.new(inputs.written)
   gathered = gather.by_member(inputs.capacities, inputs.forces)
-  all = gathered.map(each => assess_rows(each, plan, inputs).member)
+  all = gathered.map(each => members.assess(each.name, each.points, plan).member)
+  prove every at, each in gathered { inputs.bear_out(all[at], each) } by {
+    verdict_is_true_of_rows(each, plan, inputs)
+  }
+
   ranked = members.ranked(all)
   prove every at, each in gathered { all[at].name == each.name }
   prove members.is_by_name(all)
@@ -124,20 +147,11 @@ pub fn of(inputs: Inputs) -> Summary {
   }
 }
 
-// The same as `members.assess`, with claims that go back to the uploaded rows.
-fn assess_rows(found: Gathered, plan: Plan, inputs: Inputs) -> Assessed {
-  proved require plan.follows(inputs.written)
-  proved require every point in found.points {
-    is_as_uploaded(point, place_of(found.name, point), inputs.capacities, inputs.forces)
-  }
-
-  claim result == members.assess(found.name, found.points, plan)
-  claim result.member.name == found.name and result.member.incomplete_points >= 0
-  claim (result.member.incomplete_points == 0)
-    == every point in found.points { inputs.has_results_at(place_of(found.name, point)) }
-
-  claim if result.member.status == :passing {
-    every point in found.points { inputs.is_safe_at(place_of(found.name, point)) }
+// What a member's verdict says about the rows that were uploaded for it.
+proof fn verdict_is_true_of_rows(found: Gathered, plan: Plan, inputs: Inputs) {
+  require plan.follows(inputs.written), inputs.gave(found), not found.points.is_empty()
+  claim if members.assess(found.name, found.points, plan) returns assessed {
+    inputs.bear_out(assessed.member, found)
   }
 
   prove every point in found.points {
@@ -149,8 +163,6 @@ fn assess_rows(found: Gathered, plan: Plan, inputs: Inputs) -> Assessed {
   } by {
     arrangements.safe_is_within_capacity(point, plan, inputs.written)
   }
-
-  members.assess(found.name, found.points, plan)
 }
 
 // ## One effect
@@ -206,35 +218,29 @@ pub fn of_effect(inputs: Inputs, effect: Str, saved: [Member]) -> List<Member> {
 
   plan = Plan.new(inputs.written)
   gathered = gather.by_member(inputs.capacities, inputs.forces)
-  var saved_at = Map<Name, Int>()
-  for at, member in saved { saved_at.put(member.name, at) }
-
-  var lines = List<Member>()
-  for at, each in gathered {
-    invariant members.is_by_name(lines)
-    invariant every line in lines {
-      every later in gathered[at..] { line.name < later.name }
+  by_name = SavedLines(saved)
+  lines = gathered.filter_map(each => line_for(effect, each, plan, by_name))
+  ranked = members.ranked(lines)
+  prove members.is_by_name(lines)
+  prove every line in lines {
+    any each in gathered {
+      has_effect(each, effect) and is_line_of(line, effect, each, plan)
     }
+  }
 
-    invariant every line in lines {
-      any done in gathered[..at] {
-        has_effect(done, effect) and is_line_of(line, effect, done, plan)
-      }
+  prove every each in gathered {
+    if has_effect(each, effect) {
+      any line in lines { line.name == each.name }
     }
+  }
 
-    invariant every line in lines {
-      if line.status == :passing { inputs.passes(line.name) }
+  prove every each in gathered {
+    if members.assess(each.name, each.points, plan) returns whole
+        and whole.member.status == :passing {
+      inputs.passes(each.name)
     }
-
-    invariant every done in gathered[..at] {
-      if has_effect(done, effect) {
-        any line in lines { line.name == done.name }
-      }
-    }
-
-    if not each.points.any(point => point.effect == effect) { continue }
-    whole = saved[saved_at.get(each.name) else panic("each member has a saved result")]
-    line = line_for(effect, each, plan, inputs, whole)
+  } by {
+    verdict_is_true_of_rows(each, plan, inputs)
     prove every place: Place {
       if place.member == each.name and inputs.names(place) {
         any point in each.points {
@@ -242,11 +248,8 @@ pub fn of_effect(inputs: Inputs, effect: Str, saved: [Member]) -> List<Member> {
         }
       }
     }
-
-    lines.push(line)
   }
 
-  ranked = members.ranked(lines)
   prove lines.all_distinct(line => line.name)
   prove every line in ranked { lines.has(line) }
   prove every line in lines { ranked.has(line) }
@@ -259,21 +262,12 @@ pub fn of_effect(inputs: Inputs, effect: Str, saved: [Member]) -> List<Member> {
   ranked
 }
 
-fn line_for(effect: Str, found: Gathered, plan: Plan, inputs: Inputs, saved: Member) -> Member {
-  proved require plan.follows(inputs.written) and has_effect(found, effect)
-  proved require every point in found.points {
-    is_as_uploaded(point, place_of(found.name, point), inputs.capacities, inputs.forces)
-  }
+// Returns none if the member doesn't have the effect.
+fn line_for(effect: Str, found: Gathered, plan: Plan, saved: SavedLines) -> Member? {
+  claim (result is not none) == has_effect(found, effect)
+  claim if result is some(line) { is_line_of(line, effect, found, plan) }
 
-  claim is_line_of(result, effect, found, plan)
-  claim if result.status == :passing {
-    every point in found.points {
-      place = place_of(found.name, point)
-      inputs.has_results_at(place) and inputs.is_safe_at(place)
-    }
-  }
-
-  assessed = assess_rows(found, plan, inputs)
-  if assessed.member != saved { panic("a member's uploads no longer give its saved result") }
-  assessed.for_effect(effect) else panic("one of its points has the effect")
+  if not found.points.any(point => point.effect == effect) { return none }
+  whole = saved.get(found.name) else panic("each member has a saved result")
+  saved_lines.reassess(found, plan, whole).for_effect(effect)
 }
