@@ -5,6 +5,7 @@ import ./gather { Place }
 import ./members { Member }
 import ./names { Name }
 import ./points { Checked, Point, Share }
+import ./saved_lines { SavedLines }
 
 // `before` is none for something that was added, and `after` for something that was removed. Either
 // way, `changed` is none too.
@@ -48,6 +49,7 @@ pub fn of_members(before: AllMembers, after: AllMembers) -> Differences<Member> 
     }
   }
 
+  confirm_unchanged(before.ranked, after.ranked, differing)
   found = differences(
     before.ranked,
     after.ranked,
@@ -65,6 +67,22 @@ pub fn of_members(before: AllMembers, after: AllMembers) -> Differences<Member> 
     (aspect, _, member) => differs_in(member.name, aspect, before.basis, after.basis),
   )
   found
+}
+
+// A member's line is saved, and its points are worked out again, so those could disagree.
+fn confirm_unchanged(before: [Member], after: [Member], differing: [Set<Name>; 3]) {
+  claim unchanged_are_equal(
+    before,
+    after,
+    member => member.name,
+    (aspect, _, member) => differing[Int(aspect)].has(member.name),
+  )
+
+  earlier = SavedLines(before)
+  for now in after {
+    if differing.any(names => names.has(now.name)) { continue }
+    if earlier.get(now.name) is some(was) { saved_lines.confirm(now, was) }
+  }
 }
 
 // One member's list of points in a revision, and what was uploaded for them.
@@ -166,6 +184,23 @@ spec fn is_unchanged<T: Equal + Copy, K: Key>(
 ) -> Bool {
   any was in before {
     key_of(was) == key_of(item) and every aspect: Aspect { not differs(aspect, was, item) }
+  }
+}
+
+// An item that differs in no way is the same as it was.
+spec fn unchanged_are_equal<T: Equal + Copy, K: Key>(
+  before: [T],
+  after: [T],
+  key_of: fn(T) -> K,
+  differs: fn(Aspect, T, T) -> Bool,
+) -> Bool {
+  not before.all_distinct(key_of) or every was in before {
+    every now in after {
+      if key_of(was) == key_of(now)
+          and every aspect: Aspect { differs(aspect, was, now) returns false } {
+        was == now
+      }
+    }
   }
 }
 
@@ -293,6 +328,7 @@ fn differences<T: Equal + Copy + Owned, K: Key + Copy + Owned>(
   share_of: fn(T) -> Share?,
   differs: fn(Aspect, T, T) -> Bool,
 ) -> Differences<T> {
+  proved require unchanged_are_equal(before, after, key_of, differs)
   claim compares(result, before, after, key_of, share_of, differs)
   claim if before.all_distinct(key_of) and after.all_distinct(key_of) {
     every item in after {
@@ -335,8 +371,6 @@ fn differences<T: Equal + Copy + Owned, K: Key + Copy + Owned>(
     earlier = unmatched.swap_remove(key_of(item))
     changed = earlier.map(was => Aspect.all.filter(aspect => differs(aspect, was, item)))
     if changed is some(named) and named.is_empty() {
-      // A member's line is saved, and its points are worked out again, so those could disagree.
-      if earlier != some(item) { panic("a member's uploads no longer give its saved result") }
       found.unchanged += 1
       continue
     }

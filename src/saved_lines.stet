@@ -24,6 +24,8 @@ pub fn confirm(saved: Member, expected: Member) {
 
 // A revision's lines, to look up by their members' names.
 pub type SavedLines { lines: [Member], positions: Map<Name, Int> }
+  claim every name, at in @positions { 0 <= at < @lines.size and @lines[at].name == name }
+  claim every line in @lines { @positions.has(line.name) }
 
 pub fn SavedLines.new(lines: [Member]) -> SavedLines {
   var positions = Map<Name, Int>()
