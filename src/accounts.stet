@@ -1,14 +1,13 @@
 // Admins add accounts, and hand out their tokens.
 import error
 import json { Json }
-import sql { Row }
 import server/auth
 import server/db { Page, Tx }
 import server/http { Created, SignedIn, Staff }
 import server/row
 import server/verbs { Verbs }
 import ./access { Person, Role }
-import ./bridges { Paging }
+import ./api { Added, Paging }
 
 pub fn add_routes(edit router: http.Router<Text>) {
   router.read("GET /accounts", list_accounts)
@@ -23,10 +22,9 @@ fn list_accounts(_: SignedIn<Text>, paging: Paging) -> Page<Person> {
   db.page<Person>(access.people(), "id", paging.page())
 }
 
-type Name = Text where 1 <= it.char_count() <= 100
+type AccountName = Text where 1 <= it.char_count() <= 100
 
-data NewAccount is Json { name: Name, role: Role }
-data Added is Json, Row { id: Int }
+data NewAccount is Json { name: AccountName, role: Role }
 
 fn add_account(staff: Staff<Text>, edit tx: Tx, new: NewAccount) -> Created<Added> {
   Created(row.required(tx.execute_one<Added>("""

@@ -4,18 +4,15 @@ import json { Json }
 import sql { Row }
 import server/db { Page, Tx }
 import server/http { Created, SignedIn }
-import server/owned
 import server/verbs { Verbs }
 import ./access { Analyst }
+import ./api { Added, Paging }
 import ./names
 
 pub fn add_routes(edit router: http.Router<Text>) {
   router.read("GET /bridges", list_bridges)
   router.change("POST /bridges", add_bridge)
 }
-
-// Reads a list's `after` and `limit` from the query string.
-pub type Paging = owned.Wanted<100>
 
 // `units` is a label for readers, such as "kN, m". Nothing is converted.
 pub data Bridge is Json, Row { id: Int, name: Text, units: Text }
@@ -34,7 +31,6 @@ type BridgeName = Label
   where names.has_visible_ends(it), "can't begin or end with a space or an invisible character"
 
 data NewBridge is Json { name: BridgeName, units: Label }
-pub data Added is Json, Row { id: Int }
 
 fn add_bridge(analyst: Analyst, edit tx: Tx, new: NewBridge) -> Created<Added> {
   added = tx.execute_one<Added>("""

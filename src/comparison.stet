@@ -4,6 +4,7 @@ import json { Json }
 import server/db
 import server/http { SignedIn, WithSlashes }
 import server/verbs { Verbs }
+import ./api
 import ./aspects { Basis }
 import ./differences { AllMembers, Differences, MemberPoints }
 import ./figures
@@ -15,7 +16,7 @@ import ./revisions { Revision }
 import ./uploads
 
 pub fn add_routes(edit router: http.Router<Text>) {
-  router.with(revisions.large_options, large => {
+  router.with(api.large_options, large => {
     large.read("GET /bridges/:bridge/comparison", compare_revisions)
     large.read("GET /bridges/:bridge/comparison/:member*", compare_member)
   })

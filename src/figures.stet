@@ -5,6 +5,7 @@ import server/db
 import server/http { SignedIn, WithSlashes }
 import server/verbs { Verbs }
 import ./amounts { Capacity, Extreme, Force, Position, Total }
+import ./api
 import ./breakdown { Breakdown }
 import ./envelope
 import ./gather { Place, is_as_uploaded, place_of }
@@ -19,7 +20,7 @@ import ./uploads
 import ./written { Written }
 
 pub fn add_routes(edit router: http.Router<Text>) {
-  router.with(revisions.large_options, large => {
+  router.with(api.large_options, large => {
     large.read("GET /bridges/:bridge/revisions/:number/members/:member*", show_member)
     large.read(
       "GET /bridges/:bridge/revisions/:number/members/:member*/:effect*/:position",

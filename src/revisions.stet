@@ -8,20 +8,17 @@ import server/http { Created, SignedIn }
 import server/row
 import server/verbs { Verbs }
 import ./access { Analyst }
-import ./bridges { Bridge, Paging }
+import ./api { Note, Paging }
+import ./bridges { Bridge }
 import ./members { Member }
 import ./names { Name }
 import ./sign_offs { SignOff }
 import ./summary { Counts, Summary }
 import ./uploads { Sources }
 
-// For each route that holds a whole revision or member. With long names, the largest of those don't
-// fit in the usual 256 MiB.
-pub const large_options = http.Options { time_limit: 2m, cpu: 2s, memory: 1 << 30 }
-
 pub fn add_routes(edit router: http.Router<Text>) {
   router.query("GET /bridges/:bridge/revisions", list_revisions)
-  router.with(large_options, large => {
+  router.with(api.large_options, large => {
     large.change_after("POST /bridges/:bridge/revisions", work_out, add_revision)
     large.read("GET /bridges/:bridge/revisions/:number", show_summary)
   })
@@ -52,7 +49,6 @@ fn list_revisions(_: SignedIn<Text>, edit tx: Tx, bridge: Int, paging: Paging) -
 
 // ## Creating one
 
-pub type Note = Text where it.char_count() <= 2_000
 data NewRevision is Json { uploads: Sources, note: Note = "" }
 
 data WorkedOut { bridge: Int, new: NewRevision, summary: Summary }

@@ -7,12 +7,12 @@ import server/db { Tx }
 import server/http { Created }
 import server/verbs { Verbs }
 import ./access { Checker }
-import ./revisions { Note }
-import ./uploads
+import ./api { Note }
+import ./revisions
 
 // A revision can have as many unused loads as forces, so the request may be as large as an upload.
 pub fn add_routes(edit router: http.Router<Text>) {
-  router.with(http.Options { ..revisions.large_options, max_body: uploads.max_bytes }, large => {
+  router.with(http.Options { ..api.large_options, max_body: api.max_upload_bytes }, large => {
     large.with_errors(name_the_load, group => {
       group.change("POST /bridges/:bridge/revisions/:number/sign-off", sign_off)
     })

@@ -7,13 +7,12 @@ import server/http { Created, SignedIn }
 import server/row
 import server/verbs { Verbs }
 import ./access { Analyst }
-import ./bridges { Added, Bridge, Paging }
+import ./api { Added, Paging }
+import ./bridges { Bridge }
 import ./new_combinations
 import ./sheets { CapacityRow, ForceRow, Line, SavedCapacity, SavedForce, max_rows }
 import ./summary { Inputs }
 import ./written { Written }
-
-pub const max_bytes = 16 << 20
 
 pub fn add_routes(edit router: http.Router<Text>) {
   router.query("GET /bridges/:bridge/uploads", list_uploads)
@@ -23,7 +22,7 @@ pub fn add_routes(edit router: http.Router<Text>) {
     slow.query("GET /bridges/:bridge/combinations/:id", show_combinations)
   })
 
-  router.with(http.Options { max_body: max_bytes, time_limit: 2m, cpu: 2s }, large => {
+  router.with(http.Options { max_body: api.max_upload_bytes, time_limit: 2m, cpu: 2s }, large => {
     large.change("POST /bridges/:bridge/combinations", add_combinations)
     large.change_after("POST /bridges/:bridge/capacities", read_capacities, add_capacities)
     large.change_after("POST /bridges/:bridge/forces", read_forces, add_forces)
