@@ -17,6 +17,7 @@ import ./database
 import ./figures
 import ./revisions
 import ./sign_offs
+import ./summary_view
 import ./uploads
 
 fn add_routes(edit router: http.Router<Text>) {
@@ -24,6 +25,7 @@ fn add_routes(edit router: http.Router<Text>) {
   bridges.add_routes(edit router)
   uploads.add_routes(edit router)
   revisions.add_routes(edit router)
+  summary_view.add_routes(edit router)
   figures.add_routes(edit router)
   comparison.add_routes(edit router)
   sign_offs.add_routes(edit router)

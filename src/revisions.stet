@@ -12,7 +12,6 @@ import ./api { Note, Paging }
 import ./bridges { Bridge }
 import ./members { Member }
 import ./names { Name }
-import ./sign_offs { SignOff }
 import ./summary { Counts, Summary }
 import ./uploads { Sources }
 
@@ -20,7 +19,6 @@ pub fn add_routes(edit router: http.Router<Text>) {
   router.query("GET /bridges/:bridge/revisions", list_revisions)
   router.with(api.large_options, large => {
     large.change_after("POST /bridges/:bridge/revisions", work_out, add_revision)
-    large.read("GET /bridges/:bridge/revisions/:number", show_summary)
   })
 }
 
@@ -112,45 +110,7 @@ fn add_revision(analyst: Analyst, edit tx: Tx, made: WorkedOut) -> Created<Numbe
   Created(Numbered { number })
 }
 
-// ## Its summary
-
-data SummaryView {
-  bridge: Bridge,
-  revision: Revision,
-  sign_off: SignOff?,
-  unused_loads: List<Text>,
-  effect: Text?,
-  members: List<Member>,
-}
-
-SummaryView is Json { writes_null = true }
-
-// An empty `?effect=` is kept as it is, so that it can't be taken for the whole summary.
-data Scope { effect: Text? = none }
-Scope is http.Query { null_is_none = false }
-
-fn show_summary(
-  _: SignedIn<Text>,
-  request: http.Request,
-  bridge: Int,
-  number: Int,
-  scope: Scope,
-) -> SummaryView {
-  var view = db.snapshot(tx => SummaryView {
-    bridge: bridges.find(edit tx, bridge),
-    revision: find(edit tx, bridge, number),
-    sign_off: sign_offs.find(edit tx, bridge, number),
-    unused_loads: unused_loads(edit tx, bridge, number),
-    effect: scope.effect,
-    members: ranked_members(edit tx, bridge, number),
-  })
-
-  effect = scope.effect else return view
-  inputs = db.snapshot(tx => uploads.load(edit tx, bridge, view.revision.uploads))
-  view.members = request.compute(() => summary.of_effect(inputs, effect, view.members))
-  if view.members.is_empty() { fail error.not_found() }
-  view
-}
+// ## Reading what it saved
 
 pub fn unused_loads(edit tx: Tx, bridge: Int, number: Int) -> List<Text> {
   row.required(
