@@ -28,7 +28,7 @@ type Label = Text where 1 <= it.char_count() <= 200
 
 // Otherwise a second bridge could have what looks like the first one's name.
 type BridgeName = Label
-  where names.has_visible_ends(it), "can't begin or end with a space or an invisible character"
+  where names.ends_suit_new_name(it), "can't begin or end with a space or an invisible character"
 
 data NewBridge is Json { name: BridgeName, units: Label }
 

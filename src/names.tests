@@ -36,7 +36,7 @@ test "of all characters, just the visible ones can begin or end a name, apart fr
       ("葛\u{fe0f}{char}", is_visible),
       ("X{char}\u{fe0f}", is_visible and code > 127),
     ] {
-      if has_visible_ends(name) != is_taken { misjudged.add(code.hex(4)) }
+      if ends_suit_new_name(name) != is_taken { misjudged.add(code.hex(4)) }
     }
   }
 

@@ -48,13 +48,16 @@ pub fn check(written: Written, find_bridge: fn() -> Bridge fails error.Error) ->
 // A name in `exclusive` has to be one of these loads, so it's covered too.
 fn refuse_flawed_names(written: Written) {
   for at, combination in written.combinations {
-    if names.flaw(combination.name) is some(flaw) { fail refusal("combinations[{at}].name", flaw) }
+    if names.flaw_in_new_name(combination.name) is some(flaw) {
+      fail refusal("combinations[{at}].name", flaw)
+    }
+
     for place, each in combination.loads {
-      if names.flaw(each.load) is some(flaw) {
+      if names.flaw_in_new_name(each.load) is some(flaw) {
         fail refusal("combinations[{at}].loads[{place}].load", flaw)
       }
 
-      if each.action is some(action) and names.flaw(action) is some(flaw) {
+      if each.action is some(action) and names.flaw_in_new_name(action) is some(flaw) {
         fail refusal("combinations[{at}].loads[{place}].action", flaw)
       }
     }

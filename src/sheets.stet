@@ -35,17 +35,17 @@ pub data SavedForce is Row { upload_id: Int, line: Int, row: ForceRow }
 
 pub fn read_forces(file: [u8]) -> List<Line<ForceRow>> {
   lines = read_lines<ForceRow>(file)
-  refuse_flaws(lines, "member", row => names.flaw_in_path(row.member))
-  refuse_flaws(lines, "effect", row => names.flaw_in_path(row.effect))
-  refuse_flaws(lines, "load", row => names.flaw(row.load))
+  refuse_flaws(lines, "member", row => names.flaw_in_new_path_name(row.member))
+  refuse_flaws(lines, "effect", row => names.flaw_in_new_path_name(row.effect))
+  refuse_flaws(lines, "load", row => names.flaw_in_new_name(row.load))
   refuse_repeats(lines, row => (row.member, row.position, row.effect, row.load))
   lines
 }
 
 pub fn read_capacities(file: [u8]) -> List<Line<CapacityRow>> {
   lines = read_lines<CapacityRow>(file)
-  refuse_flaws(lines, "member", row => names.flaw_in_path(row.member))
-  refuse_flaws(lines, "effect", row => names.flaw_in_path(row.effect))
+  refuse_flaws(lines, "member", row => names.flaw_in_new_path_name(row.member))
+  refuse_flaws(lines, "effect", row => names.flaw_in_new_path_name(row.effect))
   refuse_repeats(lines, row => (row.member, row.position, row.effect))
   lines
 }
@@ -61,6 +61,9 @@ fn read_lines<T: Csv + Owned>(file: [u8]) -> List<Line<T>> {
     rest = rest[line.size..]
     step = reader.add_line(line)
     if step is :invalid(kind) { fail csv.ParseError { line: reader.line, kind }.error() }
+
+    // A spreadsheet takes a CR on its own for the end of a line, so one in quotes could hide a row
+    // too.
     if reader.is_mid_row() or line.trim_suffix("\r\n").has('\r') {
       fail error.bad_request(
         "a cell has a line break, or a quote that isn't closed, on line {reader.line}"
