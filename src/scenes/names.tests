@@ -64,24 +64,13 @@ fn places_taking(name: Str, analyst: TestClient) -> List<Text> {
 }
 
 // Unicode's spaces, and then the marks that take no room.
-const unseen: Str = "\u{a0}\u{1680}\u{2000}\u{2003}\u{2007}\u{2009}\u{200a}\u{202f}\u{205f}\u{3000}"
-  + "\u{ad}\u{200b}\u{200c}\u{200d}\u{2060}\u{3164}\u{feff}"
+const invisible: Str =
+  "\u{a0}\u{1680}\u{2000}\u{2003}\u{2007}\u{2009}\u{200a}\u{202f}\u{205f}\u{3000}"
+    + "\u{ad}\u{200b}\u{200c}\u{200d}\u{2060}\u{3164}\u{feff}\u{fe0f}\u{34f}"
 
-test "no name can begin or end with something unseen, though it may have that inside" {
+test "no new name can begin or end with an invisible character" {
   with_bridge((ann, _) => {
-    for char in unseen.chars {
-      for name in ["{char}X", "X{char}", "{char}"] { expect places_taking(name, ann) == [] }
-      expect places_taking("X{char}Y", ann).size == 9
-    }
-
-    // These end with an accent, and with a mark that picks a character's shape.
-    for name in ["Cafe\u{301}", "葛\u{e0100}"] { expect places_taking(name, ann).size == 9 }
-  })
-}
-
-test "no name can begin or end with an invisible mark or a control character" {
-  with_bridge((ann, _) => {
-    for char in "\u{fe0f}\u{34f}\u{1}\u{7f}".chars {
+    for char in "{invisible}\u{1}\u{7f}".chars {
       for name in ["{char}X", "X{char}", "{char}", "{char}Mill Road", "Mill Road{char}"] {
         expect places_taking(name, ann) == []
       }
@@ -90,12 +79,20 @@ test "no name can begin or end with an invisible mark or a control character" {
     expect places_taking("葛\u{e0100}\u{e0100}", ann) == []
     expect ann.get("/bridges/1/uploads").int_at("items.size") == 0
     expect ann.get("/bridges").int_at("items.size") == 1
+  })
+}
 
-    for name in ["G \u{26a0}\u{fe0f}", "X\u{fe0f}Y", "X\u{34f}Y"] {
+test "a new name may have an invisible character inside, or end with a mark on a visible one" {
+  with_bridge((ann, _) => {
+    for char in invisible.chars { expect places_taking("X{char}Y", ann).size == 9 }
+
+    // Only a bridge's name may have a control character inside.
+    expect places_taking("X\u{1}Y", ann) == ["name"]
+
+    // These end with an accent, or with a mark that picks a character's shape.
+    for name in ["Cafe\u{301}", "葛\u{e0100}", "G \u{26a0}\u{fe0f}"] {
       expect places_taking(name, ann).size == 9
     }
-
-    expect places_taking("X\u{1}Y", ann) == ["name"]
   })
 }
 
