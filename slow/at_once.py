@@ -6,7 +6,8 @@ import sys
 from concurrent.futures import ThreadPoolExecutor
 
 sys.path.insert(0, "test")
-from full_size import FORCES, call, draw_plan, draw_points, revise, run_by_hand
+from drawn import draw_plan, draw_points
+from harness import FORCES, call, revise, revise_from, run_by_hand
 
 
 def at_once(count, send):
@@ -17,16 +18,17 @@ def at_once(count, send):
 def uploads(analyst, checker):
     """An id is drawn for each try, so a gap shows that a file was written and thrown away."""
     file = FORCES + "".join(f"G{member},0,M,weight,1\n" for member in range(200_000))
+    last = call(analyst, "/bridges/1/forces", FORCES + "G,0,M,weight,1")["id"]
     ids = at_once(16, lambda: call(analyst, "/bridges/1/forces", file)["id"])
-    assert ids == list(range(1, 17)), ids
+    assert ids == list(range(last + 1, last + 17)), ids
 
 
 def revisions(analyst, checker):
     loads = ["weight", "truck", "left", "right"]
     capacities, forces = draw_points([(f"G{member}", 0, "M") for member in range(50_000)], loads)
-    body = {"uploads": revise(analyst, draw_plan(loads, 2, []), capacities, forces)}
-    numbers = at_once(12, lambda: call(analyst, "/bridges/1/revisions", body)["number"])
-    assert numbers == list(range(2, 14)), numbers
+    first = revise(analyst, draw_plan(loads, 2, []), capacities, forces)
+    numbers = at_once(12, lambda: revise_from(analyst, first.uploads).number)
+    assert numbers == list(range(first.number + 1, first.number + 13)), numbers
 
 
 run_by_hand(uploads, revisions)

@@ -6,7 +6,8 @@ import sys
 from urllib.parse import quote
 
 sys.path.insert(0, "test")
-from full_size import call, draw_plan, draw_points, revise, run_by_hand
+from drawn import draw_plan, draw_points
+from harness import call, compare, revise, revise_from, run_by_hand
 
 POINTS = 50_000
 
@@ -20,19 +21,18 @@ def read_everything(analyst, checker, keys, complete):
     points have a capacity, since those have to fit in one file."""
     loads = [longest(load) for load in range(4)]
     capacities, forces = draw_points(keys, loads)
-    uploads = revise(analyst, draw_plan(loads, 2, []), {key: capacities[key] for key in keys[:complete]}, forces)
+    first = revise(analyst, draw_plan(loads, 2, []), {key: capacities[key] for key in keys[:complete]}, forces)
     other = call(analyst, "/bridges/1/combinations", draw_plan(loads, 2, []))["id"]
-    number = call(analyst, "/bridges/1/revisions", {"uploads": {**uploads, "combinations": other}})["number"]
+    second = revise_from(analyst, {**first.uploads, "combinations": other})
 
     members = len({member for member, _, _ in keys})
     member, effect = quote(keys[0][0]), quote(keys[0][2])
-    revision, between = f"/bridges/1/revisions/{number}", f"?before={number - 1}&after={number}"
-    assert len(call(checker, revision)["members"]) == members
-    assert len(call(checker, f"{revision}?effect={effect}")["members"]) == members
-    assert len(call(checker, f"{revision}/members/{member}")["points"]) == POINTS // members
-    assert len(call(checker, f"{revision}/members/{member}/{effect}/0")["forces"]) == 4
-    assert len(call(checker, f"/bridges/1/comparison{between}")["members"]["changes"]) == members
-    assert len(call(checker, f"/bridges/1/comparison/{member}{between}")["points"]["changes"]) == POINTS // members
+    assert len(call(checker, second.path)["members"]) == members
+    assert len(call(checker, f"{second.path}?effect={effect}")["members"]) == members
+    assert len(call(checker, f"{second.path}/members/{member}")["points"]) == POINTS // members
+    assert len(call(checker, f"{second.path}/members/{member}/{effect}/0")["forces"]) == 4
+    assert len(compare(checker, first, second)["changes"]) == members
+    assert len(compare(checker, first, second, member)["changes"]) == POINTS // members
 
 
 def the_most_members(analyst, checker):

@@ -2,7 +2,7 @@
 """Runs the built program on files of 16 MiB, in one long line or in blank ones."""
 import os
 
-from full_size import FORCES, call, run
+from harness import FORCES, call, run
 
 
 def the_longest_files(analyst, _checker):
