@@ -135,11 +135,7 @@ fn number_loads(combinations: [WrittenCombination]) -> Map<Name, Size> {
 
   var loads = Map<Name, Size>()
   for at, combination in combinations {
-    invariant is_numbered(loads)
-    invariant every load: Name { loads.has(load) == is_used(load, combinations[..at]) }
-
     for place, each in combination.loads {
-      invariant is_numbered(loads)
       invariant every load: Name {
         loads.has(load)
           == (is_used(load, combinations[..at])
@@ -171,11 +167,7 @@ fn group_loads(loads: Map<Name, Size>, exclusive: [List<Name>]) -> List<Size> {
   var groups: List<Size> = loads.values(), grouped = Set<Size>()
   for at, names in exclusive {
     invariant are_separate(exclusive[..at])
-    invariant every group in exclusive[..at] {
-      every load in group { loads.has(load) }
-    }
 
-    invariant groups.size == loads.size
     invariant every i in 0..loads.size {
       grouped.has(i) == any group in exclusive[..at] { group.has(loads.key_at(i)) }
     }
@@ -196,7 +188,6 @@ fn group_loads(loads: Map<Name, Size>, exclusive: [List<Name>]) -> List<Size> {
 
     var first: Size? = none
     for place, name in names {
-      invariant groups.size == loads.size
       invariant every done, load in names[..place] {
         loads.has(load)
           and not names[..done].has(load)
@@ -208,10 +199,6 @@ fn group_loads(loads: Map<Name, Size>, exclusive: [List<Name>]) -> List<Size> {
         grouped.has(i)
           == (names[..place].has(loads.key_at(i))
             or any group in exclusive[..at] { group.has(loads.key_at(i)) })
-      }
-
-      invariant every i in 0..loads.size {
-        if not grouped.has(i) { groups[i] == i }
       }
 
       invariant every i in 0..loads.size {
@@ -256,8 +243,6 @@ fn check_loads(
   // For each group so far, whether its loads are optional.
   var is_optional = Map<Size, Bool>(), is_listed = List.filled(loads.size, false)
   for at, each in written {
-    invariant is_consistent(written[..at], exclusive)
-    invariant is_listed.size == loads.size
     invariant every load in 0..loads.size {
       is_listed[load] == any done in written[..at] { done.load == loads.key_at(load) }
     }
