@@ -218,36 +218,15 @@ pub fn of_effect(inputs: Inputs, effect: Str, saved: [Member]) -> List<Member> {
 
   plan = Plan.new(inputs.written)
   gathered = gather.by_member(inputs.capacities, inputs.forces)
-  by_name = SavedLines(saved)
-  lines = gathered.filter_map(each => line_for(effect, each, plan, by_name))
+  lines = lines_for(effect, gathered, plan, SavedLines(saved))
   ranked = members.ranked(lines)
-  prove members.is_by_name(lines)
-  prove every line in lines {
-    any each in gathered {
-      has_effect(each, effect) and is_line_of(line, effect, each, plan)
-    }
-  }
-
-  prove every each in gathered {
-    if has_effect(each, effect) {
-      any line in lines { line.name == each.name }
-    }
-  }
-
   prove every each in gathered {
     if members.assess(each.name, each.points, plan) returns whole
         and whole.member.status == :passing {
       inputs.passes(each.name)
     }
   } by {
-    verdict_is_true_of_rows(each, plan, inputs)
-    prove every place: Place {
-      if place.member == each.name and inputs.names(place) {
-        any point in each.points {
-          point.effect == place.effect and point.position == place.position
-        }
-      }
-    }
+    pass_is_true_of_rows(each, gathered, plan, inputs)
   }
 
   prove lines.all_distinct(line => line.name)
@@ -262,12 +241,57 @@ pub fn of_effect(inputs: Inputs, effect: Str, saved: [Member]) -> List<Member> {
   ranked
 }
 
-// Returns none if the member doesn't have the effect.
-fn line_for(effect: Str, found: Gathered, plan: Plan, saved: SavedLines) -> Member? {
-  claim (result is not none) == has_effect(found, effect)
-  claim if result is some(line) { is_line_of(line, effect, found, plan) }
+// Returns a line for each member that has the effect.
+fn lines_for(effect: Str, gathered: [Gathered], plan: Plan, saved: SavedLines) -> List<Member> {
+  proved require gather.is_in_order(gathered)
+  claim members.is_by_name(result)
+  claim every line in result {
+    any each in gathered {
+      has_effect(each, effect)
+        and members.assess(each.name, each.points, plan) returns _
+        and is_line_of(line, effect, each, plan)
+    }
+  }
 
-  if not found.points.any(point => point.effect == effect) { return none }
-  whole = saved.get(found.name) else panic("each member has a saved result")
-  saved_lines.reassess(found, plan, whole).for_effect(effect)
+  claim every each in gathered {
+    if has_effect(each, effect) {
+      any line in result { line.name == each.name }
+    }
+  }
+
+  var lines = List<Member>()
+  for at, each in gathered {
+    invariant members.is_by_name(lines)
+    invariant every line in lines {
+      every later in gathered[at..] { line.name < later.name }
+    }
+
+    if not each.points.any(point => point.effect == effect) { continue }
+    whole = saved.get(each.name) else panic("each member has a saved result")
+    assessed = saved_lines.reassess(each, plan, whole)
+    lines.push(assessed.for_effect(effect) else panic("one of its points has the effect"))
+  }
+
+  lines
+}
+
+// A member that passes does so at every place that the rows name for it.
+proof fn pass_is_true_of_rows(found: Gathered, gathered: [Gathered], plan: Plan, inputs: Inputs) {
+  require plan.follows(inputs.written), gather.is_in_order(gathered)
+  require gathered.has(found), inputs.gave(found)
+  require every place: Place {
+    if inputs.names(place) { gather.has_place(gathered, place) }
+  }
+
+  claim if members.assess(found.name, found.points, plan) returns whole
+      and whole.member.status == :passing {
+    inputs.passes(found.name)
+  }
+
+  verdict_is_true_of_rows(found, plan, inputs)
+  prove every place: Place {
+    if place.member == found.name and inputs.names(place) {
+      any point in found.points { place_of(found.name, point) == place }
+    }
+  }
 }
