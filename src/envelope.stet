@@ -19,13 +19,20 @@ pub data Term {
 pub data Slot { terms: List<Term>, is_optional: Bool } where is_optional or terms.size == 1
 
 // A combination's terms, with the factors that they have while one of its actions leads.
-pub data Case { leading: Name? = none, slots: List<Slot> }
-  where slots.size <= max_loads and keeps_groups_apart(slots)
+pub type Case { pub readonly leading: Name? = none, pub readonly slots: List<Slot> }
+  where slots.size <= max_loads
+  claim keeps_groups_apart(@slots)
+
+pub fn Case.new(take leading: Name?, take slots: List<Slot>) -> Case {
+  proved require keeps_groups_apart(slots)
+
+  Case { leading, slots }
+}
 
 // It has a case for each of its actions, or else just one, in which nothing leads.
 pub data Combination { name: Text, cases: List<Case> } where not cases.is_empty()
 
-fn keeps_groups_apart(slots: [Slot]) -> Bool {
+spec fn keeps_groups_apart(slots: [Slot]) -> Bool {
   every later in 0..slots.size {
     every earlier in 0..later {
       slots[earlier].terms.all(a => slots[later].terms.all(b => a.group != b.group))

@@ -136,7 +136,7 @@ fn cases_of(
   claim are_cases_of(result, written, exclusive, numbering.loads.keys())
 
   written.leaders()
-    .map(leading => Case { leading, slots: slots_of(written.loads, leading, numbering, exclusive) })
+    .map(leading => Case(leading, slots_of(written.loads, leading, numbering, exclusive)))
 }
 
 fn slots_of(

@@ -29,6 +29,7 @@ pub type SavedLines { lines: [Member], positions: Map<Name, Int> }
 
 pub fn SavedLines.new(lines: [Member]) -> SavedLines {
   var positions = Map<Name, Int>()
+  positions.reserve(lines.size)
   for at, line in lines { positions.put(line.name, at) }
   SavedLines { lines, positions }
 }

@@ -64,7 +64,7 @@ test "a note has up to 2,000 characters and no NUL, and is in the list, which co
     expect columns(first, "items", ["number", "note"]) == "1 , 2 {longest}"
     last = cy.get("/bridges/1/revisions?limit=2&after={first.text_at("next").percent_encode()}")
     expect columns(last, "items", ["number", "note"]) == "3 third"
-    expect json.parse(last.body).at("next").opt_text() is none
+    expect not last.contains(`"next"`)
     for query in ["after=2", "limit=0", "limit=101"] {
       expect cy.get("/bridges/1/revisions?{query}").status() == 400
     }
