@@ -1,18 +1,86 @@
 # Governing bridge load cases
 
-An HTTP service on Postgres that combines imported load results into the worst high and low for
-every bridge member, and names the combination responsible for each. Analysts upload forces,
-capacities and factored combinations, and make a *revision* of them. Checkers read its ranked
-summary, drill into any figure, compare it with another revision, and sign it off.
+A bridge engineer has thousands of calculated forces, and needs to know which ones matter. This HTTP
+service combines them into the worst high and low for every member of a bridge, names the combination
+of loads that's responsible for each, and ranks the members by how much of their capacity they use.
+It keeps its data in Postgres.
+
+## How it's used
+A *member* is a part of a bridge, such as a girder or a pier. A *point* is a position along a member
+together with an *effect* there, such as moment or shear. Each *load*, such as weight, traffic or
+wind, causes a force at each point. A *combination* says which loads may act together, and by what
+factor each is multiplied.
+
+1. An *analyst* uploads the forces, the capacities and the combinations, and makes a *revision* of
+   them. Nothing is ever edited or deleted, so a correction is a new upload and a new revision.
+2. The service finds each point's *high* and *low*, which are the greatest and least forces that any
+   combination allows. The point's *share* is the part of its capacity that the worse of them uses,
+   so a share of over 1 is an overload.
+3. A *checker* reads the revision's *summary*, which ranks the members. They can drill down into any
+   figure, compare the revision with another, and sign it off.
+
+An *admin* adds the accounts and issues their tokens. Each account has one name and one role for
+good, and can read every bridge.
+
+## The three files
+The folder example/ has one of each. The **capacities** are a CSV file with a row for each point:
+
+    member,position,effect,positive,negative
+    G1,0,shear,400,400
+    G1,10,moment,2000,500
+    Pier 1/A,0,axial,50,1000
+
+`positive` and `negative` say how much the point can bear in each direction. Both are sizes, so both
+are above zero, and a point that can bear nothing in one direction is given 0.001.
+
+The **forces** are a CSV file with a row for each load at each point, before any factor is applied.
+These are the pier's:
+
+    member,position,effect,load,force
+    Pier 1/A,0,axial,weight,-300
+    Pier 1/A,0,axial,traffic,-100
+    Pier 1/A,0,axial,wind left,200
+    Pier 1/A,0,axial,wind right,240
+
+A point needs a force for every load that any combination uses, even an optional one. A missing force
+is never taken for zero. A revision may take its forces from several files, so long as no two give
+the same one.
+
+Both kinds of file are UTF-8, and begin with a header. The columns may be in any order, and any
+others are ignored. Each line is one row, and a file with any bad line is refused whole. So a cell
+can't have a line break, even in a column that's ignored, and it can't be a ditto mark (`"`) on its
+own. As a CSV cell, that mark is written `""""`.
+
+The **combinations** are JSON:
+
+    {"exclusive": [["wind left", "wind right"]],
+     "combinations": [
+      {"name": "Strength", "loads": [
+        {"load": "weight", "factor": 1.25},
+        {"load": "traffic", "factor": 1.75, "optional": true}]},
+      {"name": "Storm", "loads": [
+        {"load": "weight", "factor": 0.9},
+        {"load": "wind left", "factor": 1.4, "optional": true},
+        {"load": "wind right", "factor": 1.4, "optional": true}]}]}
+
+An `optional` load is included only where it makes the high or the low worse. Each list in `exclusive`
+is a group of loads that never act together.
 
 ## Running it
-`stet release` builds out/main. It needs Postgres 14 or later, named by `DATABASE_URL`, and creates
-its own tables. `HOST` and `PORT` say where it listens, and `HOSTS` lists its public names.
+The program needs Postgres 14 or later, which `DATABASE_URL` names, and it creates its own tables.
+`HOST` and `PORT` say where it listens, and `HOSTS` lists its public names. `ADMIN_TOKEN` is the
+first admin's token.
 
+Run these in bash, from the project's top. They build the program and start it. If `DATABASE_URL`
+isn't set, it gets a development database of its own.
+
+    stet release
     export ADMIN_TOKEN=$(openssl rand -hex 16)
-    kit/bin/with-database out/main &    # on a development database, if DATABASE_URL isn't set
+    kit/bin/with-database out/main &
+    until curl -sf 127.0.0.1:8080/healthz; do sleep 1; done
 
-Once it's ready, this takes the files in example/ from upload to sign-off:
+The rest takes the example from upload to sign-off. It uses the ids that an empty database gives.
+First the admin adds an analyst and a checker, and issues their tokens:
 
     as() { curl -s -w '\n' -H "Authorization: Bearer $1" "127.0.0.1:8080$2" "${@:3}"; }
     as $ADMIN_TOKEN /accounts --json '{"name": "Ann", "role": "analyst"}'
@@ -20,19 +88,52 @@ Once it's ready, this takes the files in example/ from upload to sign-off:
     ANN=$(as $ADMIN_TOKEN /accounts/2/token -X POST | cut -d'"' -f4)
     CY=$(as $ADMIN_TOKEN /accounts/3/token -X POST | cut -d'"' -f4)
 
+The analyst adds a bridge, uploads the three files, and makes a revision of them:
+
     as $ANN /bridges --json '{"name": "Mill Road", "units": "kN, m"}'
     as $ANN /bridges/1/combinations --json @example/combinations.json
     as $ANN /bridges/1/capacities --data-binary @example/capacities.csv
     as $ANN /bridges/1/forces --data-binary @example/forces.csv
     as $ANN /bridges/1/revisions --json '{"uploads": {"combinations": 1, "capacities": 2, "forces": [3]}}'
 
+The checker reads the summary, ranks the members by shear alone, drills into the pier, and signs:
+
     as $CY /bridges/1/revisions/1                               # the pier fails, at 1.320
     as $CY '/bridges/1/revisions/1?effect=shear'                # just G1, at 0.575
     as $CY /bridges/1/revisions/1/members/Pier%201%2FA/axial/0  # in "Storm", -270 + 336 = 66
     as $CY /bridges/1/revisions/1/sign-off --json '{"comment": "The pier needs tying down."}'
 
+The storm lifts the pier with a force of 0.9 × -300 + 1.4 × 240 = 66, and it can bear only 50. A
+signature says that the summary is right, and not that the bridge passes. So a summary with failing
+members can be signed, but one with missing results can't.
+
+## Reading the results
+- **A point** is *complete* if it has its capacities, and a force for every load that the
+  combinations use. If it lacks a force, it has no high or low, and nor has that effect for the whole
+  member, so the `range` of each is null.
+- **A member** is `failing` if a complete point is over capacity, `incomplete` if not but a point
+  lacks something, and otherwise `passing`. Members are ranked in that order, and then by `share`.
+  That comes from the point that uses the most, which is shown as `governing`. An incomplete member
+  has none.
+- **Unused loads** have forces, but are in no combination, and so in no figure. The summary lists
+  them in `unused_loads`, and a checker has to accept them to sign it.
+- **A summary for one effect** names it in `effect`, which is otherwise null. Each member's counts,
+  figures and rank come from its points with that effect. So does its status, except that **it's
+  never `passing` unless the whole member is.** One that's fine in shear, and overloaded or
+  incomplete in moment, is `failing` or `incomplete`, with its shear's share and rank. The rest of
+  the reply is the whole revision's, including its `counts`.
+- **A comparison** lists each member or point that changed, came or went. It gives each entry a list,
+  `changed`, which is null if it came or went. That has `capacities` if a capacity changed, came or
+  went, and `forces` if any load's force did, used or not. It has `figures` if a point's high, low or
+  usage differs, or a member gained or lost a point.
+- **Numbers** are fixed-point, with 3 places, or 4 for a factor. Read them as decimals and not floats.
+  A load's force times its factor is its *contribution*, which is rounded to 0.001 toward the extreme
+  that's sought. A share is rounded up.
+
 ## Writing a combination once
-A load can have choices, so that one combination stands for all that a design code asks of it:
+A load can have choices, so that one combination stands for all that a design code asks of it. For
+example, loads that vary together, such as those of traffic, make up an *action*, and each action in
+turn can *lead*, with larger factors than the rest:
 
     {"combinations": [{"name": "ULS", "loads": [
       {"load": "weight", "factor": 1.35, "min_factor": 1},
@@ -40,11 +141,11 @@ A load can have choices, so that one combination stands for all that a design co
       {"load": "lane", "factor": 0.54, "optional": true, "leading_factor": 1.35, "action": "traffic"},
       {"load": "wind", "factor": 0.9, "optional": true, "leading_factor": 1.5, "reversible": true}]}]}
 
-| Field | For | What |
+| Field | Which loads may have it | What it means |
 |-|-|-|
-| `min_factor` | a load that isn't optional | It takes either this or `factor`. 0 ≤ `min_factor` ≤ `factor` |
-| `reversible` | any load | If true, it may also act the opposite way |
-| `leading_factor` | an optional load | Replaces `factor` while its action leads. 0 ≤ `factor` ≤ `leading_factor` |
+| `min_factor` | a load that isn't optional | The load takes either this or `factor`. It's from 0 to `factor` |
+| `reversible` | any load | If it's true, the load may also act the opposite way |
+| `leading_factor` | an optional load | This replaces `factor` while the load's action leads. It's at least `factor`, which can't then be negative |
 | `action` | a load with a `leading_factor` | Loads with the same action lead together, and one action leads at a time. It's the load's own name if left out |
 
 Each point's high and low are the worst of all those choices. With forces of 100, 80, 50 and -100,
@@ -57,84 +158,94 @@ which is negated if `reversed` is true.
 extremes. So unless it's its load's own name, it has to be the action of a differently named load
 too, in any combination of that upload. A load with a `leading_factor` and no `action` counts under
 its own name. Otherwise the upload gets 400, with `field` at the first such `action`, and you correct
-it or leave it out. All other refusals come first. The rule can't catch these slips, so check for them:
+it or leave it out. One that breaks this rule is called a *lone action*. All other refusals come first,
+even the 404 for an unknown bridge. The rule can't catch these slips, so check for them:
 - The same mistake on two differently named loads.
 - A wrong action that's the load's own name, or that another load has.
 - A forgotten `action`, unless that leaves just one load naming it in the whole upload. So it can be
   forgotten on all of its loads, on one of three, or in one combination if another has it right.
 
-**A build from before these fields ignores them,** and so would understate the extremes. Stop every
-older copy before anyone uploads them, and don't go back to one afterward.
-
 ## The API
-Anyone with an account may read. Below, B stands for `/bridges/:bridge`, and R for
-`B/revisions/:number`.
+Below, B stands for `/bridges/:bridge`, and R for `B/revisions/:number`. Anyone with an account may
+call a route that names no role.
 
-| Route | Who | What |
+| Route | Role | What it does |
 |-|-|-|
-| `POST /accounts`, `POST /accounts/:id/token` | admin | Adds an analyst, checker or admin. A new token ends their last. Account 1's is `ADMIN_TOKEN`, and it can't have another |
-| `POST /bridges` | analyst | Adds a bridge |
-| `POST B/combinations`, `B/capacities`, `B/forces` | analyst | Saves an upload, in the form of its file in example/ |
+| `POST /accounts`, `POST /accounts/:id/token` | admin | Adds an analyst, checker or admin, or issues a token. A new token ends their last. Account 1's is `ADMIN_TOKEN`, and it can't have another |
+| `POST /bridges` | analyst | Adds a bridge, whose name has to be unique. Its `units` are only a label, so all of its uploads have to use them |
+| `POST B/combinations`, `B/capacities`, `B/forces` | analyst | Saves an upload |
 | `POST B/revisions` | analyst | Works out a revision from `uploads`, with an optional `note`. Earlier uploads can be used again |
-| `GET /accounts`, `/bridges`, `B/uploads`, `B/revisions` | | Lists them. Pass a page's `next` as `?after=` |
-| `GET B/combinations/:id` | | Those combinations, as uploaded |
-| `GET R` | | The summary: members in rank order, each with its status, governing point, and high and low for each effect |
-| `GET R?effect=shear` | | The same for just the members that have that effect, ranked by the share that it uses. The name is matched exactly, and gets 404 if no point has it. Escape it, as in `N%2Fz` or `M%2B` |
-| `GET R/members/:member` | | The high, low and share at each of its points |
-| `GET R/members/:member/:effect/:position` | | The contributions, the loads left out, every combination's totals, and the line that each input came from. `?combination=` breaks down one that doesn't govern |
-| `GET B/comparison?before=1&after=2` | | The members that changed, came or went, and a count of the rest |
-| `GET B/comparison/:member?before=1&after=2` | | The same for one member's points |
+| `GET /accounts`, `/bridges`, `B/uploads`, `B/revisions` | | Lists them, a page at a time, with a `?limit=` of 1 to 100. Pass a page's `next` as `?after=` |
+| `GET B/combinations/:id` | | Shows those combinations, as uploaded |
+| `GET R` | | Shows the summary: members in rank order, each with its status, governing point, and high and low for each effect |
+| `GET R?effect=shear` | | Does the same for just the members that have that effect, ranked by the share that it uses. The name is matched exactly, and gets 404 if no point has it, even if it's empty. Escape it, as in `N%2Fz` or `M%2B` |
+| `GET R/members/:member` | | Lists the high, low and share at each of its points |
+| `GET R/members/:member/:effect/:position` | | Shows the contributions, the loads left out, every combination's totals, and the line that each input came from. `?combination=` breaks down one that doesn't govern |
+| `GET B/comparison?before=1&after=2` | | Lists the members that changed, came or went, and counts the rest |
+| `GET B/comparison/:member?before=1&after=2` | | Does the same for one member's points |
 | `POST R/sign-off` | checker | Signs the summary, with an optional `comment`. `accept_unused_loads` has to name just its `unused_loads`, in any order, or the answer is 409 `unused_loads`. The summary's `sign_off` then has them as `accepted_unused_loads` |
 
 A write that's repeated with the same `Idempotency-Key` header is done once, apart from a new token.
-A refusal is JSON with an `error`, which names the field or line at fault.
 
-- **A point** is a position along a member and an effect there, such as moment or shear. It needs a
-  `positive` and a `negative` capacity, both given as sizes, and a force for every load that any
-  combination uses.
-- **A member** is `failing` if a complete point is over capacity, `incomplete` if not but a point
-  lacks something, and otherwise `passing`. They're ranked in that order, and then by `share`.
-- **A summary for one effect** names it in `effect`, which is otherwise null. Each member's counts,
-  figures and rank come from its points with that effect. So does its status, except that **it's
-  never `passing` unless the whole member is.** One that's fine in shear, and overloaded or
-  incomplete in moment, is `failing` or `incomplete`, with its shear's share and rank. The rest of
-  the reply is the whole revision's, including its `counts`.
-- **A comparison** gives each entry a list, `changed`, which is null if it came or went. That has
-  `capacities` if a capacity changed, came or went, and `forces` if any load's force did, used or
-  not. It has `figures` if a point's high, low or usage differs, or a member gained or lost a point.
-- **Numbers** are fixed-point: 3 places, or 4 for a factor. Read them as decimals and not floats.
-  Each contribution is rounded to 0.001 toward the extreme that's sought, and a share is rounded up.
-- **Files** have one row on each line. A cell with a line break is refused, even in a column that's
-  ignored, and so is a ditto mark (`"`) on its own. As a CSV cell, that's written `""""`.
+A refusal is JSON with an `error`, which usually names the field or line at fault. But a NUL in a
+note, a comment, a bridge's units or an account's name gets a 400 that names no field.
+
+**Names** of members, effects, loads, actions and combinations have up to 80 characters, and are
+matched exactly, including case. A new one, or a new bridge's name, can't begin or end with a space,
+a control character or any other invisible one. It may end with one variation selector, straight
+after a visible character that isn't ASCII.
+
+**There are limits** on sizes:
+- A force, a capacity or a position can be up to 100,000,000, and a factor is from -100 to 100.
+- An upload or a sign-off can be up to 16 MiB, and a note or a comment up to 2,000 characters. A file
+  can have 200,000 rows and 100 columns.
+- A revision can have 200,000 forces, 50,000 points, 200 loads and 500 combinations. A combination
+  with actions counts once for each.
+
+The largest revision takes about 5 seconds. A comparison works out both revisions again, and a summary
+for one effect works out its own, so each can take as long as making them. A request that makes,
+reads, compares or signs one may use up to 1 GiB.
+
+## What to watch out for
 - **A file that was cut short before upload can be taken for a whole one.** A last force of 1200
   may be read as 12, and a member may be lost. Check a file's end, and its upload's `size` in rows.
-- **Members and points** are only those in a revision's files. One that's left out of both isn't
-  missing, so the rest can pass and be signed.
-- **Names** that only look alike are different, and two accounts may share one, so go by their ids.
-  A new name of a member, effect, load, action, combination or bridge can't begin or end with a
-  space, a control character or any other invisible one. It may end with one variation selector,
-  straight after a visible character that isn't ASCII.
-- **Admins** are trusted to give each person one account. Someone who has two, or an admin, can sign
-  their own work.
-- **Limits:** forces and capacities up to 100,000,000, factors from -100 to 100, and 16 MiB for an
-  upload or a sign-off. A revision has up to 200,000 forces, 50,000 points, 200 loads and 500 combinations, and
-  the largest takes about 5 seconds. A combination with actions counts once for each.
-  A comparison works out both revisions again, and a summary for one effect works out its own, so
-  each can take as long as making them. A request that makes, reads, compares or signs one may use
-  up to 1 GiB.
+- **Members and points are only those that a revision's capacities or forces name.** One that's left
+  out of both isn't missing, so the rest can pass and be signed. It shows only in a comparison, as
+  removed.
+- **A gap can hide a larger overload.** A failing member that also has gaps shows the share of its
+  complete points, so the true one may be higher.
+- **A saved upload with a lone action still makes revisions, and can understate their extremes.** The
+  rules for new names, files and actions don't apply to what was saved before them, so check an older
+  upload's actions before you use it again.
+- **A build from before loads had choices ignores them,** and so would understate the extremes. Stop
+  every older copy before anyone uploads those fields, and don't go back to one afterward.
+- **Names that only look alike are different.** Two accounts may even share one, so go by their ids.
+- **Admins are trusted to give each person one account.** Someone who has two, or an admin, can sign
+  their own work. An admin can issue anyone's token, and so can sign in a checker's name.
+- **A header that's padded with megabytes of spaces can hold an upload for two minutes,** and then
+  get 503.
 
 ## What's proved
+In short, the calculation is proved, and what's around it is tested. For any rows and combinations
+that a revision accepts, it's proved that:
+- Each high and low is the worst that the combinations allow, and comes from the one that's named.
+- The listed contributions add up exactly to the force. An optional load is among them only if it
+  worsens the extreme, and no two of them exclude each other.
+- A member is never shown as passing if it lacks a result or is over capacity.
+- The members are ranked in the order given above.
+
+Reading the files, saving and fetching rows, JSON and who may call each route are only tested. The
+database itself refuses any change to what was signed. The rest of this page has the details.
+
 The proofs start at a revision's rows and the combinations as the analyst wrote them, and end at the
 records that are saved or sent. They say that an answer is right, and not that you'll get one, so
-they don't rule out a 500, or a 404 for a figure that exists. Below, a point is *complete* if it has
-its capacities and a force for every load that the combinations use. Other loads are in no figure.
+they don't rule out a 500, or a 404 for a figure that exists.
 
 **The inputs**
 - The calculation uses the loads, factors, directions, actions, optional flags and exclusive groups
   that the analyst wrote. If their names and numbers are well formed, combinations are refused just
-  if they break a limit or a rule in NOTES.md.
-- No new upload is accepted with an `action` that needs a second load and lacks one, and that check
-  refuses no other upload.
+  if they break a limit, or a rule here or in NOTES.md.
+- No new upload is accepted with a lone action, and that check refuses no other upload.
 - Every row reaches its own member and point, and a point has nothing else. No member or point is
   lost or listed twice. Grouping the rows fails only if a force is given twice, or there are too many
   points.
@@ -211,6 +322,7 @@ summary. So does a summary for one effect, for each member that it lists. The br
 fails in the same way if a member's saved lines differ and its points don't.
 
 ## What's only tested
+These are tested, and not proved:
 - Reading files, saving rows and results and reading them back, which revisions a route compares,
   and JSON. A test sends generated rows through all of that, and compares the replies with the
   proved calculation. Another checks that each line of a file is one row.
