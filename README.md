@@ -77,7 +77,7 @@ isn't set, it gets a development database of its own.
     stet release
     export ADMIN_TOKEN=$(openssl rand -hex 16)
     kit/bin/with-database out/main &
-    until curl -sf 127.0.0.1:8080/healthz; do sleep 1; done
+    until curl -sf 127.0.0.1:8080/healthz > /dev/null; do sleep 1; done
 
 The rest takes the example from upload to sign-off. It uses the ids that an empty database gives.
 First the admin adds an analyst and a checker, and issues their tokens:
@@ -196,7 +196,7 @@ a control character or any other invisible one. It may end with one variation se
 after a visible character that isn't ASCII.
 
 **There are limits** on sizes:
-- A force, a capacity or a position can be up to 100,000,000, and a factor is from -100 to 100.
+- A force, a capacity or a position can be up to 100,000,000 in size, and a factor up to 100.
 - An upload or a sign-off can be up to 16 MiB, and a note or a comment up to 2,000 characters. A file
   can have 200,000 rows and 100 columns.
 - A revision can have 200,000 forces, 50,000 points, 200 loads and 500 combinations. A combination
