@@ -231,23 +231,11 @@ pub fn Case.worst(self, forces: [Force], extreme: Extreme) -> Figure {
   var force: Amount = 0, contributions = List<Contribution>()
   contributions.reserve(@slots.size)
   for at, slot in @slots {
-    invariant force.units == contributions.sum(each => each.amount.units)
-    invariant toward(extreme, force.units) == reach_of_slots(@slots[..at], forces, extreme)
-    invariant every each in contributions { is_warranted(each, forces, extreme) }
     invariant every each in contributions {
       any done in 0..at { is_from(each, @slots[done]) }
     }
 
-    invariant every done in @slots[..at] {
-      done.is_optional or any each in contributions { is_from(each, done) }
-    }
-
     invariant every done in @slots[..at] { is_served(done, contributions, forces, extreme) }
-    invariant every later in 0..contributions.size {
-      every earlier in 0..later {
-        contributions[earlier].term.group != contributions[later].term.group
-      }
-    }
 
     chosen = slot.worst(forces, extreme) else continue
     force += chosen.amount

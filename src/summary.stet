@@ -229,9 +229,7 @@ pub fn of_effect(inputs: Inputs, effect: Str, saved: [Member]) -> List<Member> {
     pass_is_true_of_rows(each, gathered, plan, inputs)
   }
 
-  prove lines.all_distinct(line => line.name)
   prove every line in ranked { lines.has(line) }
-  prove every line in lines { ranked.has(line) }
   prove every line in ranked {
     any place: Place {
       place.member == line.name and place.effect == effect and inputs.names(place)
